@@ -1,0 +1,82 @@
+// The shape of the coral: where every polyp is, and which one it budded from.
+import ./space { Spot }
+import ./species { Depth, Species }
+
+// No two polyps are closer than `elbow_room`, and a bud is within `longest_link` of its parent.
+pub const elbow_room = 14
+pub const longest_link = 19
+
+// A polyp is known by its place in the list. A colony is known by its `foot`, the polyp that was
+// its larva, and a branch by its first polyp.
+pub data Polyp {
+  spot: Spot,
+  species: Species,
+  parent: Size?,
+  foot: Size,
+  branch: Size,
+  depth: Depth,
+  birth_month: Size,
+}
+
+// A larva's own body is free, and every bud is paid for.
+pub fn Polyp.price(self) -> Int {
+  if @parent is none { 0 } else { @species.price_at(@depth) }
+}
+
+pub fn are_apart(a: Spot, b: Spot) -> Bool { a.distance_squared(b) >= elbow_room * elbow_room }
+pub fn can_link(a: Spot, b: Spot) -> Bool { a.distance_squared(b) <= longest_link * longest_link }
+
+pub type Coral { pub readonly polyps: List<Polyp> }
+  // No polyp is ever in another's space.
+  claim every later in 0..@polyps.size {
+    every earlier in 0..later { are_apart(@polyps[earlier].spot, @polyps[later].spot) }
+  }
+  // Every polyp is the foot of a colony, or is joined to an older one of the same colony.
+  claim every i, polyp in @polyps {
+    match polyp.parent {
+      none => polyp.foot == i
+      some(parent) => parent < i
+        and @polyps[parent].foot == polyp.foot
+        and can_link(@polyps[parent].spot, polyp.spot)
+    }
+  }
+  claim every i, polyp in @polyps { polyp.foot <= i and polyp.branch <= i }
+
+pub fn Coral.new() -> Coral { Coral { polyps: [] } }
+
+pub fn Coral.has_room_at(self, spot: Spot) -> Bool {
+  @polyps.all(polyp => are_apart(polyp.spot, spot))
+}
+
+pub fn Coral.feet(self) -> List<Polyp> { @polyps.filter(polyp => polyp.parent is none) }
+
+pub fn Coral.settle(edit self, species: Species, spot: Spot, month: Size) {
+  proved require @has_room_at(spot)
+
+  foot = @polyps.size
+  @polyps.push(Polyp {
+    spot,
+    species,
+    parent: none,
+    foot,
+    branch: foot,
+    depth: 0,
+    birth_month: month,
+  })
+}
+
+// A polyp's first bud carries on its branch, and each later one starts a new branch.
+pub fn Coral.bud(edit self, parent: Size, spot: Spot, month: Size) {
+  proved require parent < @polyps.size and Depth.of(@polyps[parent].depth + 1) is not none
+  proved require @has_room_at(spot) and can_link(@polyps[parent].spot, spot)
+
+  is_fork = @polyps.any(polyp => polyp.parent == parent)
+  @polyps.push(Polyp {
+    ..@polyps[parent],
+    spot,
+    parent,
+    branch: if is_fork { @polyps.size } else { @polyps[parent].branch },
+    depth: @polyps[parent].depth + 1,
+    birth_month: month,
+  })
+}

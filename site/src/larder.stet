@@ -1,0 +1,120 @@
+// The food that each polyp has saved, in crumbs.
+import ./coral { Coral }
+
+// Each month a polyp passes on this part of its lead over a neighbor, and lives on this part of its
+// savings.
+const sharing_divisor = 10
+const upkeep_divisor = 40
+
+pub type Larder {
+  pub readonly savings: List<Int> = [],
+  pub readonly received: Int = 0,
+  pub readonly spent_on_buds: Int = 0,
+  pub readonly spent_on_living: Int = 0,
+}
+  // No polyp is ever in debt, and no crumb appears from nowhere or goes missing.
+  claim every saved in @savings { saved >= 0 }
+  claim @received == @savings.sum() + @spent_on_buds + @spent_on_living
+
+pub fn Larder.new() -> Larder { Larder {} }
+
+pub fn Larder.add_larva(edit self, yolk: Size) {
+  @savings.push(yolk)
+  @received += yolk
+}
+
+pub fn Larder.feed(edit self, polyp: Size, crumbs: Size) {
+  proved require polyp < @savings.size
+
+  @savings[polyp] += crumbs
+  @received += crumbs
+}
+
+// The parent pays the whole price, and the bud starts with nothing.
+pub fn Larder.add_bud(edit self, parent: Size, price: Int) {
+  proved require parent < @savings.size and price <= @savings[parent]
+
+  @savings[parent] -= price
+  @spent_on_buds += price
+  @savings.push(0)
+}
+
+pub fn Larder.pay_upkeep(edit self) {
+  claim @savings.size == old @savings.size
+  claim @received == old @received and @spent_on_buds == old @spent_on_buds
+  claim every i, saved in @savings { saved <= (old @savings)[i] }
+
+  for i in 0..@savings.size {
+    upkeep = @savings[i] / upkeep_divisor
+    @savings[i] -= upkeep
+    @spent_on_living += upkeep
+  }
+}
+
+// Moves some food along every link between a bud and its parent, toward whichever has less.
+pub fn Larder.share(edit self, coral: Coral) {
+  proved require @savings.size == coral.polyps.size
+  claim identical(self, Larder { ..old self, savings: @savings })
+
+  // No food ever crosses from one colony to another, however closely they grow.
+  claim colonies_hold_the_same(old @savings, @savings, coral)
+
+  for bud in 0..coral.polyps.size {
+    invariant colonies_hold_the_same(old @savings, @savings, coral)
+
+    @share_with_parent(coral, bud)
+  }
+}
+
+fn Larder.share_with_parent(edit self, coral: Coral, bud: Size) {
+  proved require bud < @savings.size == coral.polyps.size
+  claim identical(self, Larder { ..old self, savings: @savings })
+  claim colonies_hold_the_same(old @savings, @savings, coral)
+
+  // Only the two ends of the link are touched.
+  claim every i, saved in @savings {
+    i == bud or i == coral.polyps[bud].parent or saved == (old @savings)[i]
+  }
+
+  parent = coral.polyps[bud].parent else return
+  gift = (@savings[bud] - @savings[parent]) / sharing_divisor
+  spec before = @savings
+  @savings[bud] -= gift
+  spec midway = @savings
+  @savings[parent] += gift
+  prove every foot: Int {
+    held_by(@savings, coral, foot) == held_by(before, coral, foot)
+  } by {
+    change_one(before, midway, coral, bud, foot)
+    change_one(midway, @savings, coral, parent, foot)
+  }
+}
+
+spec fn colonies_hold_the_same(before: [Int], after: [Int], coral: Coral) -> Bool {
+  before.size == after.size
+    and every foot: Int { held_by(before, coral, foot) == held_by(after, coral, foot) }
+}
+
+// The savings of the whole colony whose foot is given.
+spec fn held_by(savings: [Int], coral: Coral, foot: Int) -> Int {
+  range_list(0, savings.size).sum(i => part_of(savings, coral, foot, i))
+}
+
+spec fn part_of(savings: [Int], coral: Coral, foot: Int, polyp: Int) -> Int {
+  if coral.polyps[polyp].foot == foot { savings[polyp] } else { 0 }
+}
+
+// A change to one polyp's savings changes its own colony's by as much, and no other's.
+proof fn change_one(before: [Int], after: [Int], coral: Coral, polyp: Int, foot: Int) {
+  require 0 <= polyp < before.size and before.size == after.size == coral.polyps.size
+  require every i, saved in after { i == polyp or saved == before[i] }
+  claim held_by(after, coral, foot) - part_of(after, coral, foot, polyp)
+    == held_by(before, coral, foot) - part_of(before, coral, foot, polyp)
+
+  sum_differs_at(
+    range_list(0, before.size),
+    polyp,
+    i => part_of(before, coral, foot, i),
+    i => part_of(after, coral, foot, i),
+  )
+}
