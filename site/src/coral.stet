@@ -48,6 +48,7 @@ pub fn Coral.has_room_at(self, spot: Spot) -> Bool {
   @polyps.all(polyp => are_apart(polyp.spot, spot))
 }
 
+pub fn Coral.colony_count(self) -> Size { @polyps.count(polyp => polyp.parent is none) }
 pub fn Coral.feet(self) -> List<Polyp> { @polyps.filter(polyp => polyp.parent is none) }
 
 pub fn Coral.settle(edit self, species: Species, spot: Spot, month: Size) {
@@ -70,13 +71,9 @@ pub fn Coral.bud(edit self, parent: Size, spot: Spot, month: Size) {
   proved require parent < @polyps.size and Depth.of(@polyps[parent].depth + 1) is not none
   proved require @has_room_at(spot) and can_link(@polyps[parent].spot, spot)
 
+  mother = @polyps[parent]
   is_fork = @polyps.any(polyp => polyp.parent == parent)
-  @polyps.push(Polyp {
-    ..@polyps[parent],
-    spot,
-    parent,
-    branch: if is_fork { @polyps.size } else { @polyps[parent].branch },
-    depth: @polyps[parent].depth + 1,
-    birth_month: month,
-  })
+  branch = if is_fork { @polyps.size } else { mother.branch }
+  bud = Polyp { ..mother, spot, parent, branch, depth: mother.depth + 1, birth_month: month }
+  @polyps.push(bud)
 }

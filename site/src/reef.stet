@@ -1,0 +1,144 @@
+// The whole scene, and the rules that tie its parts together. The simulation and the visitor only
+// ever propose a change, and the functions here decide whether it happens.
+import ./coral { Coral, can_link }
+import ./larder { Larder }
+import ./seabed { Seabed, Stone }
+import ./snow { Fate, Snow }
+import ./space { Across, Spot, Vector }
+import ./species { Depth, Species, crumbs_a_flake }
+
+pub const ticks_a_month = 5
+pub const most_colonies = 9
+
+// A larva brings enough food for its first few buds.
+const yolk = 6000
+
+pub table Refusal | reason: Str {
+  no_larvae       | "You have no larvae left."
+  crowded         | "There's no room for a larva there."
+  anchored        | "Coral has taken hold on that stone, so it stays."
+  crushes         | "That would crush the coral."
+  uproots         | "That would bring down a stone that coral lives on."
+}
+
+pub type Reef {
+  pub readonly seabed: Seabed,
+  pub readonly coral: Coral = Coral(),
+  pub readonly larder: Larder = Larder(),
+  pub readonly snow: Snow = Snow(),
+  pub readonly ticks: Size = 0,
+}
+  claim @larder.savings.size == @coral.polyps.size
+  claim @coral.colony_count() <= most_colonies
+  // No polyp is ever inside rock, and no colony is ever left standing on nothing.
+  claim is_clear(@coral, @seabed) and is_rooted(@coral, @seabed)
+  // The coral has had just one meal from each flake that it caught, and nothing else but yolk.
+  claim @larder.received == @snow.caught * crumbs_a_flake + @coral.colony_count() * yolk
+  // Every bud has been paid for in full.
+  claim @larder.spent_on_buds == @coral.polyps.sum(polyp => polyp.price())
+
+fn is_clear(coral: Coral, seabed: Seabed) -> Bool {
+  coral.polyps.all(polyp => not seabed.is_solid(polyp.spot))
+}
+
+fn is_rooted(coral: Coral, seabed: Seabed) -> Bool {
+  coral.polyps.all(polyp => polyp.parent is not none or seabed.holds(polyp.spot))
+}
+
+pub fn Reef.new(take seabed: Seabed) -> Reef { Reef { seabed } }
+
+pub fn Reef.month(self) -> Size { @ticks / ticks_a_month }
+pub fn Reef.larvae_left(self) -> Int { most_colonies - @coral.colony_count() }
+
+pub fn Reef.is_free(self, spot: Spot) -> Bool {
+  not @seabed.is_solid(spot) and @coral.has_room_at(spot)
+}
+
+// Returns none if a larva can settle at `spot`.
+pub fn Reef.why_not_settle(self, spot: Spot) -> Refusal? {
+  if @larvae_left() == 0 { return :no_larvae }
+  if not (@is_free(spot) and @seabed.holds(spot)) { return :crowded }
+  none
+}
+
+// Settles a larva on whatever lies below `x`.
+pub fn Reef.settle(edit self, species: Species, x: Across) {
+  claim if fails { identical(self, old self) }
+
+  spot = @seabed.surface_at(x)
+  if @why_not_settle(spot) is some(refusal) { fail refusal }
+  @coral.settle(species, spot, @month())
+  @larder.add_larva(yolk)
+}
+
+pub fn Reef.is_anchored(self, stone: Stone) -> Bool {
+  @coral.polyps.any(polyp => polyp.parent is none and stone.holds(polyp.spot))
+}
+
+pub fn Reef.shift_stone(edit self, stone: Size, x: Across) {
+  require stone < @seabed.stones.size
+  claim if fails { identical(self, old self) }
+  claim identical(self, Reef { ..old self, seabed: @seabed })
+
+  if @is_anchored(@seabed.stones[stone]) { fail Refusal.anchored }
+  shifted = @seabed.with_stone_at(stone, x)
+  if not is_rooted(@coral, shifted) { fail Refusal.uproots }
+  if not is_clear(@coral, shifted) { fail Refusal.crushes }
+  @seabed = shifted
+}
+
+pub fn Reef.can_afford_bud(self, parent: Size) -> Bool {
+  require parent < @coral.polyps.size
+
+  polyp = @coral.polyps[parent]
+  depth = Depth.of(polyp.depth + 1) else return false
+  @larder.savings[parent] >= polyp.species.price_at(depth)
+}
+
+// Returns whether the polyp budded.
+pub fn Reef.bud(edit self, parent: Size, spot: Spot) -> Bool {
+  require parent < @coral.polyps.size
+  spec mother = old @coral.polyps[parent]
+
+  // A polyp buds just when it has saved enough, and the spot is free and within its reach.
+  claim result
+    == (old @can_afford_bud(parent) and old @is_free(spot) and can_link(mother.spot, spot))
+  claim if result {
+    bud = @coral.polyps[old @coral.polyps.size]
+    @coral.polyps == old @coral.polyps + [bud]
+      and bud.spot == spot
+      and bud.parent == parent
+      and @larder.savings[parent] == old @larder.savings[parent] - bud.price()
+  } else {
+    identical(self, old self)
+  }
+
+  if not @can_afford_bud(parent) { return false }
+  polyp = @coral.polyps[parent]
+  if not can_link(polyp.spot, spot) or not @is_free(spot) { return false }
+  price = polyp.species.price_at(polyp.depth + 1)
+  @coral.bud(parent, spot, @month())
+  @larder.add_bud(parent, price)
+  true
+}
+
+pub fn Reef.add_flake(edit self, position: Vector) { @snow.add_flake(position) }
+
+// Moves time on by a tick, in which each drifting flake meets the fate at its place in `fates`.
+pub fn Reef.tick(edit self, fates: [Fate]) {
+  require fates.size == @snow.drifting.size
+
+  for fate in fates {
+    if fate is :caught(polyp) {
+      if polyp >= @coral.polyps.size { panic("a flake was caught by a polyp that doesn't exist") }
+      @larder.feed(polyp, crumbs_a_flake)
+    }
+  }
+
+  @snow.advance(fates)
+  @ticks += 1
+  if @ticks % ticks_a_month == 0 {
+    @larder.share(@coral)
+    @larder.pay_upkeep()
+  }
+}

@@ -1,0 +1,67 @@
+// The floor is at 1400, and one stone stands on another at x = 1000.
+fn with_cairn() -> Reef {
+  var seabed = Seabed.flat(1400)
+  for x in [1000, 1000, 2000] { seabed.drop_stone(80, x) }
+
+  Reef(seabed)
+}
+
+test "a larva settles on the floor, or on top of a stone" {
+  var reef = with_cairn()
+  reef.settle(:fan, 300)
+  reef.settle(:whip, 1000)
+  expect reef.coral.polyps.map(polyp => polyp.spot)
+    == [Spot { x: 300, y: 1399 }, Spot { x: 1000, y: 1139 }]
+}
+
+test "larvae need room, and run out after nine" {
+  var reef = with_cairn()
+  reef.settle(:fan, 0)
+  expect reef.settle(:fan, 13) fails Refusal.crowded
+  for i in 1..9 { reef.settle(:fan, i * 14) }
+
+  expect reef.settle(:fan, 500) fails Refusal.no_larvae
+}
+
+test "a stone can't crush coral, carry it off or be pulled from under it" {
+  var reef = with_cairn()
+  reef.settle(:fan, 300)
+  reef.settle(:whip, 1000)
+  expect reef.shift_stone(2, 330) fails Refusal.crushes
+  expect reef.shift_stone(1, 1500) fails Refusal.anchored
+  expect reef.shift_stone(0, 1500) fails Refusal.uproots
+  reef.shift_stone(2, 500)
+  expect reef.seabed.stones[2].center == Spot { x: 500, y: 1360 }
+}
+
+test "a polyp buds only into open water within its reach" {
+  var reef = with_cairn()
+  reef.settle(:fan, 300)
+  expect not reef.bud(0, Spot { x: 316, y: 1400 })
+  expect not reef.bud(0, Spot { x: 300, y: 1386 })
+  expect not reef.bud(0, Spot { x: 300, y: 1379 })
+  expect reef.bud(0, Spot { x: 300, y: 1380 })
+  expect reef.larder.savings == [5300, 0]
+}
+
+test "a polyp that has saved too little buds once it has caught a flake" {
+  var reef = with_cairn()
+  reef.settle(:fan, 300)
+  expect reef.bud(0, Spot { x: 300, y: 1383 })
+  expect not reef.bud(1, Spot { x: 300, y: 1367 })
+  reef.add_flake(Vector { x: 300.0, y: 1380.0 })
+  reef.tick([:caught(1)])
+  expect reef.bud(1, Spot { x: 300, y: 1367 })
+  expect reef.larder.savings == [5300, 300, 0]
+}
+
+test "food is shared and upkeep is paid once a month" {
+  var reef = with_cairn()
+  reef.settle(:fan, 300)
+  expect reef.bud(0, Spot { x: 300, y: 1383 })
+  for _ in 0..4 { reef.tick([]) }
+
+  expect reef.larder.savings == [5300, 0]
+  reef.tick([])
+  expect reef.month() == 1 and reef.larder.savings == [4770 - 119, 530 - 13]
+}
