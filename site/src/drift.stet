@@ -1,0 +1,71 @@
+// Where the snow comes from, and how it travels. Speeds are in millimeters a tick.
+import random { Rng }
+import ./current { Current }
+import ./neighborhood { Neighborhood }
+import ./reef { Reef }
+import ./snow { Fate, Flake }
+import ./space { Vector, scene_width }
+
+const flakes_a_tick = 6.0
+const usual_sinking = 5.0
+const eddy_speed = 2.2
+
+// A polyp's tentacles reach this far, and have this chance each tick of holding a flake.
+pub const tentacle_reach = 12.0
+const catch_chance = 0.22
+
+// From 0 for the finest flake to 1 for the heaviest. The golden ratio spreads them out evenly.
+pub fn weight_of(flake: Flake) -> F64 { (F64(flake.number) * 0.6180339887).floor_mod(1.0) }
+
+// Returns where this tick's new flakes appear. Besides those from above, the current brings some in
+// at the side, so that the snow is as thick there as anywhere else.
+pub fn new_flakes(reef: Reef, flow: F64, edit rng: Rng) -> List<Vector> {
+  width = F64(scene_width)
+  side = if flow > 0.0 { 0 } else { scene_width }
+  depth = F64(reef.seabed.floor_at(side))
+  from_side = flakes_a_tick * flow.abs() * depth / (usual_sinking * width)
+
+  var found = List<Vector>()
+  for _ in 0..whole_number_near(flakes_a_tick, edit rng) {
+    found.push(Vector { x: rng.float() * width })
+  }
+
+  for _ in 0..whole_number_near(from_side, edit rng) {
+    found.push(Vector { x: F64(side), y: rng.float() * depth })
+  }
+
+  found
+}
+
+fn whole_number_near(average: F64, edit rng: Rng) -> Int {
+  (average + rng.float()).floor().to_int_clamped(0, 1000)
+}
+
+pub fn fate_of(
+  flake: Flake,
+  reef: Reef,
+  current: Current,
+  flow: F64,
+  neighborhood: Neighborhood,
+  edit rng: Rng,
+) -> Fate {
+  position = flake.position
+  if not (0.0 <= position.x <= F64(scene_width)) { return :leaves }
+  if reef.seabed.is_solid(position.spot()) { return :settles }
+  if neighborhood.nearest(tentacle_reach, position) is some(polyp) and rng.chance(catch_chance) {
+    return :caught(polyp)
+  }
+
+  sinking = Vector { y: usual_sinking * (0.7 + 0.6 * weight_of(flake)) }
+  :drifts(current.velocity_at(position) * flow + eddy_at(position, reef.ticks) + sinking)
+}
+
+// Slow swirls keep the snow from falling in straight lines. Each part of the motion is the same all
+// along its own direction, so the swirls never gather the flakes into clumps.
+fn eddy_at(position: Vector, ticks: Size) -> Vector {
+  time = F64(ticks)
+  Vector {
+    x: eddy_speed * (position.y * 0.013 + time * 0.031).sin(),
+    y: eddy_speed * 0.5 * (position.x * 0.009 - time * 0.023).sin(),
+  }
+}

@@ -1,0 +1,118 @@
+// Where a polyp would like to put its next bud. This is all that makes a fan look like a fan, and
+// the reef still has the last word.
+import random { Rng }
+import ./coral { Polyp }
+import ./neighborhood { Neighborhood }
+import ./space { Spot, Vector }
+import ./species { Species }
+
+const stride = 16.5
+
+// A growing tip leans away from whatever polyps are this near.
+const sensing_range = 52.0
+
+// Above this level is open water that a wide window may not show.
+const ceiling = 380
+
+data Habit {
+  // The chances that a polyp with enough saved tries to bud in a given month.
+  tip_chance: F64,
+  fork_chance: F64,
+  // No polyp further than this from the foot ever forks.
+  last_fork: Int,
+  fork_angle: F64,
+  // How much a tip turns upward, away from its foot, away from its neighbors, and at random.
+  rise: F64,
+  spread: F64,
+  shyness: F64,
+  wander: F64,
+  // How far a bud stays from all but its closest kin.
+  spacing: F64,
+}
+
+fn habit_of(species: Species) -> Habit {
+  match species {
+    :fan => Habit {
+      tip_chance: 0.3,
+      fork_chance: 0.12,
+      last_fork: 120,
+      fork_angle: 0.85,
+      rise: 0.09,
+      spread: 0.3,
+      shyness: 0.22,
+      wander: 0.13,
+      spacing: 20.0,
+    }
+    :whip => Habit {
+      tip_chance: 0.5,
+      fork_chance: 0.2,
+      last_fork: 5,
+      fork_angle: 0.9,
+      rise: 0.07,
+      spread: 0.0,
+      shyness: 0.1,
+      wander: 0.05,
+      spacing: 17.0,
+    }
+    :thicket => Habit {
+      tip_chance: 0.25,
+      fork_chance: 0.15,
+      last_fork: 120,
+      fork_angle: 1.1,
+      rise: 0.04,
+      spread: 0.3,
+      shyness: 0.3,
+      wander: 0.5,
+      spacing: 24.0,
+    }
+  }
+}
+
+// Returns none if the polyp won't try this month, or doesn't like the place that it picked.
+pub fn propose_bud(
+  polyps: [Polyp],
+  parent: Size,
+  neighborhood: Neighborhood,
+  edit rng: Rng,
+) -> Spot? {
+  polyp = polyps[parent]
+  habit = habit_of(polyp.species)
+  var angle = heading_of(polyps, polyp).angle()
+  if neighborhood.is_tip(parent) {
+    if not rng.chance(habit.tip_chance) { return none }
+    angle = steer(polyps, parent, habit, neighborhood).angle()
+  } else {
+    if not (2 <= polyp.depth <= habit.last_fork and rng.chance(habit.fork_chance)) { return none }
+    angle += if rng.chance(0.5) { habit.fork_angle } else { -habit.fork_angle }
+  }
+
+  position = polyp.spot.vector() + Vector.at_angle(angle + rng.normal() * habit.wander) * stride
+  is_crowded = neighborhood.within(habit.spacing, position)
+    .any(neighbor => { not is_close_kin(polyps, parent, neighbor.polyp) })
+
+  if is_crowded or position.spot().y < ceiling { none } else { position.spot() }
+}
+
+fn heading_of(polyps: [Polyp], polyp: Polyp) -> Vector {
+  parent = polyp.parent else return Vector.at_angle(0.0)
+  (polyp.spot.vector() - polyps[parent].spot.vector()).unit()
+}
+
+fn steer(polyps: [Polyp], tip: Size, habit: Habit, neighborhood: Neighborhood) -> Vector {
+  polyp = polyps[tip]
+  position = polyp.spot.vector()
+  var away = Vector {}
+  for neighbor in neighborhood.within(sensing_range, position) {
+    offset = position - neighbor.position
+    away += offset.unit() * (2.0 - 2.0 * offset.length() / sensing_range)
+  }
+
+  heading_of(polyps, polyp)
+    + Vector.at_angle(0.0) * habit.rise
+    + (position - polyps[polyp.foot].spot.vector()).unit() * habit.spread
+    + away * habit.shyness
+}
+
+fn is_close_kin(polyps: [Polyp], polyp: Size, other: Size) -> Bool {
+  other == polyp or polyps[other].parent == polyp
+}

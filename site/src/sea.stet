@@ -1,0 +1,103 @@
+// The simulation. It moves the water, and proposes to the reef what happens in each tick.
+import math { tau }
+import random { Rng }
+import ./current { Current }
+import ./drift
+import ./growth
+import ./neighborhood { Neighborhood }
+import ./reef { Reef, ticks_a_month }
+import ./snow { Fate }
+import ./space { Across }
+import ./species { Species }
+
+pub const ticks_a_year = 12 * ticks_a_month
+
+// In millimeters a tick.
+const full_flow = 7.0
+const ticks_a_tide = 5 * ticks_a_year
+
+pub table Tide | title: Str {
+  westward     | "Westward"
+  turning      | "Turning"
+  eastward     | "Eastward"
+}
+
+pub type Sea {
+  pub readonly reef: Reef,
+  pub tide: Tide,
+  // The speed of the open water, which is negative while it runs westward.
+  pub readonly flow: F64,
+  pub readonly current: Current,
+  pub readonly neighborhood: Neighborhood,
+  rng: Rng,
+}
+
+pub fn Sea.new(take reef: Reef, tide: Tide, seed: Int) -> Sea {
+  var sea = Sea {
+    flow: flow_of(tide, reef.ticks),
+    current: Current(reef.seabed),
+    neighborhood: Neighborhood(),
+    rng: random.new(seed),
+    tide,
+    reef,
+  }
+
+  for polyp in 0..sea.reef.coral.polyps.size { sea.take_note_of(polyp) }
+
+  sea
+}
+
+fn flow_of(tide: Tide, ticks: Size) -> F64 {
+  match tide {
+    :westward => -full_flow
+    :turning => full_flow * (tau * F64(ticks) / F64(ticks_a_tide)).cos()
+    :eastward => full_flow
+  }
+}
+
+// From now on, a new polyp catches flakes and slows the water.
+fn Sea.take_note_of(edit self, polyp: Size) {
+  @neighborhood.add(@reef.coral.polyps[polyp])
+  @current.add_polyp(@reef.coral.polyps[polyp].spot)
+}
+
+pub fn Sea.settle(edit self, species: Species, x: Across) {
+  @reef.settle(species, x)
+  @take_note_of(@reef.coral.polyps.size - 1)
+}
+
+pub fn Sea.shift_stone(edit self, stone: Size, x: Across) {
+  @reef.shift_stone(stone, x)
+  @current.reshape(@reef.seabed)
+  @current.relax(60)
+}
+
+pub fn Sea.advance(edit self, ticks: Int) {
+  for _ in 0..ticks {
+    @flow += (flow_of(@tide, @reef.ticks) - @flow) * 0.1
+    @move_snow()
+    if @reef.ticks % ticks_a_month == 0 {
+      @grow()
+      @current.relax(2)
+    }
+  }
+}
+
+fn Sea.move_snow(edit self) {
+  for position in drift.new_flakes(@reef, @flow, edit @rng) { @reef.add_flake(position) }
+
+  var fates = List<Fate>()
+  for flake in @reef.snow.drifting {
+    fates.push(drift.fate_of(flake, @reef, @current, @flow, @neighborhood, edit @rng))
+  }
+
+  @reef.tick(fates)
+}
+
+fn Sea.grow(edit self) {
+  for parent in 0..@reef.coral.polyps.size {
+    if not @reef.can_afford_bud(parent) { continue }
+    spot = growth.propose_bud(@reef.coral.polyps, parent, @neighborhood, edit @rng) else continue
+    if @reef.bud(parent, spot) { @take_note_of(@reef.coral.polyps.size - 1) }
+  }
+}

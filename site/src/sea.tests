@@ -1,0 +1,27 @@
+import ./seabed { Seabed }
+
+fn bare_sea(tide: Tide) -> Sea { Sea(Reef(Seabed.flat(1400)), tide, 7) }
+
+fn size_of(sea: Sea, foot: Size) -> Int { sea.reef.coral.polyps.count(polyp => polyp.foot == foot) }
+
+test "with no coral, snow falls, settles and leaves, and none is caught" {
+  var sea = bare_sea(:eastward)
+  sea.advance(10 * ticks_a_year)
+  snow = sea.reef.snow
+  expect snow.caught == 0 and snow.settled > 1000 and snow.departed > 1000
+  expect 1200 < snow.drifting.size < 2200
+}
+
+test "the snow goes the way that the current is set" {
+  tide = each(Tide.westward, Tide.eastward)
+  var sea = bare_sea(tide)
+  sea.advance(ticks_a_year)
+  expect sea.reef.snow.drifting.all(flake => (flake.velocity.x > 0.0) == (tide == :eastward))
+}
+
+test "a colony outgrows its yolk by catching snow" {
+  var sea = bare_sea(:turning)
+  sea.settle(:fan, 1400)
+  sea.advance(15 * ticks_a_year)
+  expect sea.reef.snow.caught > 100 and size_of(sea, 0) > 50
+}
