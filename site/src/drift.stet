@@ -12,10 +12,13 @@ const eddy_speed = 2.2
 
 // A polyp's tentacles reach this far, and have this chance each tick of holding a flake.
 pub const tentacle_reach = 12.0
-const catch_chance = 0.22
+const catch_chance = 0.16
 
 // From 0 for the finest flake to 1 for the heaviest. The golden ratio spreads them out evenly.
-pub fn weight_of(flake: Flake) -> F64 { (F64(flake.number) * 0.6180339887).floor_mod(1.0) }
+pub fn weight_of(flake: Flake) -> F64 {
+  turns = F64(flake.number) * 0.6180339887
+  turns - turns.floor()
+}
 
 // Returns where this tick's new flakes appear. Besides those from above, the current brings some in
 // at the side, so that the snow is as thick there as anywhere else.
@@ -65,7 +68,13 @@ pub fn fate_of(
 fn eddy_at(position: Vector, ticks: Size) -> Vector {
   time = F64(ticks)
   Vector {
-    x: eddy_speed * (position.y * 0.013 + time * 0.031).sin(),
-    y: eddy_speed * 0.5 * (position.x * 0.009 - time * 0.023).sin(),
+    x: eddy_speed * wave(position.y * 0.002 + time * 0.005),
+    y: eddy_speed * 0.5 * wave(position.x * 0.0014 - time * 0.0037),
   }
+}
+
+// This swings between -1 and 1 once a turn, much as a sine does, and takes far less time.
+fn wave(turns: F64) -> F64 {
+  phase = (turns - turns.floor()) * 2.0 - 1.0
+  4.0 * phase * (1.0 - phase.abs())
 }

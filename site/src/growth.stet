@@ -3,7 +3,7 @@
 import random { Rng }
 import ./coral { Polyp }
 import ./neighborhood { Neighborhood }
-import ./space { Spot, Vector }
+import ./space { Spot, Vector, scene_width }
 import ./species { Species }
 
 const stride = 16.5
@@ -11,15 +11,15 @@ const stride = 16.5
 // A growing tip leans away from whatever polyps are this near.
 const sensing_range = 52.0
 
-// Above this level is open water that a wide window may not show.
+// Above this level is open water, which a wide window may not show.
 const ceiling = 380
 
 data Habit {
   // The chances that a polyp with enough saved tries to bud in a given month.
   tip_chance: F64,
   fork_chance: F64,
-  // No polyp further than this from the foot ever forks.
-  last_fork: Int,
+  // Only a whip keeps its forks to the bottom of its main stem.
+  forks_anywhere: Bool = true,
   fork_angle: F64,
   // How much a tip turns upward, away from its foot, away from its neighbors, and at random.
   rise: F64,
@@ -33,37 +33,35 @@ data Habit {
 fn habit_of(species: Species) -> Habit {
   match species {
     :fan => Habit {
-      tip_chance: 0.3,
-      fork_chance: 0.12,
-      last_fork: 120,
-      fork_angle: 0.85,
-      rise: 0.09,
+      tip_chance: 0.25,
+      fork_chance: 0.22,
+      fork_angle: 0.8,
+      rise: 0.1,
       spread: 0.3,
-      shyness: 0.22,
-      wander: 0.13,
-      spacing: 20.0,
+      shyness: 0.2,
+      wander: 0.12,
+      spacing: 18.5,
     }
     :whip => Habit {
-      tip_chance: 0.5,
-      fork_chance: 0.2,
-      last_fork: 5,
-      fork_angle: 0.9,
-      rise: 0.07,
+      tip_chance: 0.3,
+      fork_chance: 0.15,
+      forks_anywhere: false,
+      fork_angle: 0.95,
+      rise: 0.13,
       spread: 0.0,
-      shyness: 0.1,
+      shyness: 0.12,
       wander: 0.05,
-      spacing: 17.0,
+      spacing: 18.0,
     }
     :thicket => Habit {
       tip_chance: 0.25,
-      fork_chance: 0.15,
-      last_fork: 120,
+      fork_chance: 0.2,
       fork_angle: 1.1,
-      rise: 0.04,
-      spread: 0.3,
+      rise: 0.06,
+      spread: 0.35,
       shyness: 0.3,
-      wander: 0.5,
-      spacing: 24.0,
+      wander: 0.42,
+      spacing: 22.0,
     }
   }
 }
@@ -82,7 +80,7 @@ pub fn propose_bud(
     if not rng.chance(habit.tip_chance) { return none }
     angle = steer(polyps, parent, habit, neighborhood).angle()
   } else {
-    if not (2 <= polyp.depth <= habit.last_fork and rng.chance(habit.fork_chance)) { return none }
+    if not (may_fork(polyp, habit) and rng.chance(habit.fork_chance)) { return none }
     angle += if rng.chance(0.5) { habit.fork_angle } else { -habit.fork_angle }
   }
 
@@ -90,8 +88,14 @@ pub fn propose_bud(
   is_crowded = neighborhood.within(habit.spacing, position)
     .any(neighbor => { not is_close_kin(polyps, parent, neighbor.polyp) })
 
-  if is_crowded or position.spot().y < ceiling { none } else { position.spot() }
+  if is_crowded or not is_in_view(position.spot()) { none } else { position.spot() }
 }
+
+fn may_fork(polyp: Polyp, habit: Habit) -> Bool {
+  polyp.depth >= 2 and (habit.forks_anywhere or (polyp.branch == polyp.foot and polyp.depth <= 9))
+}
+
+fn is_in_view(spot: Spot) -> Bool { spot.y >= ceiling and 0 < spot.x < scene_width }
 
 fn heading_of(polyps: [Polyp], polyp: Polyp) -> Vector {
   parent = polyp.parent else return Vector.at_angle(0.0)

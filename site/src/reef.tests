@@ -41,7 +41,7 @@ test "a polyp buds only into open water within its reach" {
   expect not reef.bud(0, Spot { x: 300, y: 1386 })
   expect not reef.bud(0, Spot { x: 300, y: 1379 })
   expect reef.bud(0, Spot { x: 300, y: 1380 })
-  expect reef.larder.savings == [5300, 0]
+  expect reef.larder.savings == [5400, 0]
 }
 
 test "a polyp that has saved too little buds once it has caught a flake" {
@@ -52,7 +52,7 @@ test "a polyp that has saved too little buds once it has caught a flake" {
   reef.add_flake(Vector { x: 300.0, y: 1380.0 })
   reef.tick([:caught(1)])
   expect reef.bud(1, Spot { x: 300, y: 1367 })
-  expect reef.larder.savings == [5300, 300, 0]
+  expect reef.larder.savings == [5400, 400, 0]
 }
 
 test "food is shared and upkeep is paid once a month" {
@@ -61,7 +61,7 @@ test "food is shared and upkeep is paid once a month" {
   expect reef.bud(0, Spot { x: 300, y: 1383 })
   for _ in 0..4 { reef.tick([]) }
 
-  expect reef.larder.savings == [5300, 0]
+  expect reef.larder.savings == [5400, 0]
   reef.tick([])
-  expect reef.month() == 1 and reef.larder.savings == [4770 - 119, 530 - 13]
+  expect reef.month() == 1 and reef.larder.savings == [4860 - 121, 540 - 13]
 }

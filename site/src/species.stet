@@ -1,9 +1,9 @@
 // A bud costs `bud_price` crumbs at the foot of its colony, and twice that `span` polyps further
 // out. Food is counted in crumbs so that a flake can be shared exactly.
 pub table Species | title: Str | bud_price: Int | span: Int {
-  fan             | "Sea fan"  | 700            | 26
-  whip            | "Sea whip" | 450            | 42
-  thicket         | "Thicket"  | 800            | 15
+  fan             | "Sea fan"  | 600            | 29
+  whip            | "Sea whip" | 750            | 34
+  thicket         | "Thicket"  | 700            | 17
 }
 
 pub const crumbs_a_flake = 1000
@@ -18,5 +18,5 @@ pub fn Species.price_at(self, depth: Depth) -> Int {
   @bud_price + @bud_price * depth * depth * depth / (@span * @span * @span)
 }
 
-expect Species.fan.price_at(0) == 700
-expect Species.fan.price_at(26) == 1400
+expect Species.fan.price_at(0) == 600
+expect Species.fan.price_at(29) == 1200

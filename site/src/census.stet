@@ -1,0 +1,43 @@
+// The figures that the page shows about each colony.
+import ./reef { Reef }
+import ./space { Spot }
+import ./species { Species }
+
+pub data Colony {
+  foot: Size,
+  spot: Spot,
+  species: Species,
+  // Colonies of one species are numbered from 1, in the order that they settled.
+  number: Size,
+  age_in_years: Int,
+  polyps: Int = 0,
+  branches: Int = 0,
+  // In millimeters, from its foot to its highest polyp.
+  height: Int = 0,
+}
+
+pub fn Colony.name(self) -> Text { "{@species.title} {@number}" }
+
+pub fn colonies_of(reef: Reef) -> List<Colony> {
+  var colonies = List<Colony>()
+  for i, polyp in reef.coral.polyps {
+    if polyp.parent is none {
+      colonies.push(Colony {
+        foot: i,
+        spot: polyp.spot,
+        species: polyp.species,
+        number: 1 + colonies.count(colony => colony.species == polyp.species),
+        age_in_years: (reef.month() - polyp.birth_month) / 12,
+      })
+    }
+
+    at = colonies.find_where(colony => colony.foot == polyp.foot)
+      else panic("a polyp has no colony")
+    edit colony = colonies[at]
+    colony.polyps += 1
+    if polyp.branch == i { colony.branches += 1 }
+    colony.height = max(colony.height, colony.spot.y - polyp.spot.y)
+  }
+
+  colonies
+}

@@ -1,0 +1,22 @@
+// Coral leans a little with the water. That's only for show, and the rules know nothing of it.
+import ./coral { Polyp }
+import ./sea { Sea }
+import ./space { Vector }
+
+// Returns how far a colony is pushed sideways for each millimeter above its foot.
+pub fn lean_of(sea: Sea, foot: Size, tick_part: F64) -> F64 {
+  give = match sea.reef.coral.polyps[foot].species {
+    :fan => 1.0
+    :whip => 2.0
+    :thicket => 0.2
+  }
+
+  time = F64(sea.reef.ticks) + tick_part
+  give * (sea.flow * 0.0025 + 0.007 * (time * 0.08 + F64(foot)).sin())
+}
+
+// Returns where a polyp is drawn.
+pub fn position_of(sea: Sea, polyp: Polyp, tick_part: F64) -> Vector {
+  height = F64(sea.reef.coral.polyps[polyp.foot].spot.y - polyp.spot.y)
+  polyp.spot.vector() + Vector { x: height * lean_of(sea, polyp.foot, tick_part) }
+}
