@@ -4,14 +4,18 @@ import ./coral { Coral, can_link }
 import ./larder { Larder }
 import ./seabed { Seabed, Stone }
 import ./snow { Fate, Snow }
-import ./space { Across, Spot, Vector }
+import ./space { Across, Spot, Vector, scene_width }
 import ./species { Depth, Species, crumbs_a_flake }
+import ./stars { Star, best_branch, home_on, is_best }
 
 pub const ticks_a_month = 5
 pub const most_colonies = 9
 
 // A larva brings enough food for its first few buds.
 const yolk = 6000
+
+// A recent catch loses this part of itself each month, so it's about the last two years' worth.
+const fading_divisor = 24
 
 pub table Refusal | reason: Str {
   no_larvae       | "You have no larvae left."
@@ -26,9 +30,12 @@ pub type Reef {
   pub readonly coral: Coral = Coral(),
   pub readonly larder: Larder = Larder(),
   pub readonly snow: Snow = Snow(),
+  // Each polyp's own recent catch, in crumbs. What it was given by a neighbor doesn't count.
+  pub readonly recent_catch: List<Int> = [],
+  pub readonly stars: List<Star> = [],
   pub readonly ticks: Size = 0,
 }
-  claim @larder.savings.size == @coral.polyps.size
+  claim @larder.savings.size == @coral.polyps.size == @recent_catch.size
   claim @coral.colony_count() <= most_colonies
   // No polyp is ever inside rock, and no colony is ever left standing on nothing.
   claim is_clear(@coral, @seabed) and is_rooted(@coral, @seabed)
@@ -36,6 +43,13 @@ pub type Reef {
   claim @larder.received == @snow.caught * crumbs_a_flake + @coral.colony_count() * yolk
   // Every bud has been paid for in full.
   claim @larder.spent_on_buds == @coral.polyps.sum(polyp => polyp.price())
+  claim every star in @stars { star.fits(@coral.polyps.size) }
+  // No two stars ever have the same branch for a home.
+  claim every i, star in @stars {
+    every j, other in @stars {
+      i == j or star.home is not some(home) or not other.lives_on(home.branch)
+    }
+  }
 
 fn is_clear(coral: Coral, seabed: Seabed) -> Bool {
   coral.polyps.all(polyp => not seabed.is_solid(polyp.spot))
@@ -69,6 +83,7 @@ pub fn Reef.settle(edit self, species: Species, x: Across) {
   if @why_not_settle(spot) is some(refusal) { fail refusal }
   @coral.settle(species, spot, @month())
   @larder.add_larva(yolk)
+  @recent_catch.push(0)
 }
 
 pub fn Reef.is_anchored(self, stone: Stone) -> Bool {
@@ -119,6 +134,7 @@ pub fn Reef.bud(edit self, parent: Size, spot: Spot) -> Bool {
   price = polyp.species.price_at(polyp.depth + 1)
   @coral.bud(parent, spot, @month())
   @larder.add_bud(parent, price)
+  @recent_catch.push(0)
   true
 }
 
@@ -132,6 +148,7 @@ pub fn Reef.tick(edit self, fates: [Fate]) {
     if fate is :caught(polyp) {
       if polyp >= @coral.polyps.size { panic("a flake was caught by a polyp that doesn't exist") }
       @larder.feed(polyp, crumbs_a_flake)
+      @recent_catch[polyp] += crumbs_a_flake
     }
   }
 
@@ -140,5 +157,30 @@ pub fn Reef.tick(edit self, fates: [Fate]) {
   if @ticks % ticks_a_month == 0 {
     @larder.share(@coral)
     @larder.pay_upkeep()
+    for edit crumbs in @recent_catch { crumbs -= crumbs.ceil_div(fading_divisor) }
   }
+}
+
+// A new star crawls in from one side of the scene.
+pub fn Reef.add_star(edit self, from_west: Bool) {
+  @stars.push(Star {
+    place: :on_seabed(if from_west { 0 } else { scene_width }),
+    roams_east: from_west,
+  })
+}
+
+pub fn Reef.move_stars(edit self) {
+  for edit star in @stars { star.crawl(@coral) }
+}
+
+// This is the only way that a star gets a home.
+pub fn Reef.choose_home(edit self, star: Size) {
+  require star < @stars.size
+  claim is_best(@stars[star].home?.branch, @coral, @recent_catch, old @stars, star)
+  claim identical(self, Reef { ..old self, stars: @stars })
+  claim @stars
+    == (old @stars).with_item_at(star, Star { ..old @stars[star], home: @stars[star].home })
+
+  branch = best_branch(@coral, @recent_catch, @stars, star)
+  @stars[star].home = branch.map(it => home_on(@coral, it))
 }

@@ -65,3 +65,18 @@ test "food is shared and upkeep is paid once a month" {
   reef.tick([])
   expect reef.month() == 1 and reef.larder.savings == [4860 - 121, 540 - 13]
 }
+
+test "a catch counts as recent only for the polyp that made it, and fades away" {
+  var reef = with_cairn()
+  reef.settle(:fan, 300)
+  expect reef.bud(0, Spot { x: 300, y: 1383 })
+  reef.add_flake(Vector { x: 300.0, y: 1380.0 })
+  reef.tick([:caught(1)])
+  expect reef.recent_catch == [0, 1000]
+  for _ in 0..4 { reef.tick([]) }
+
+  expect reef.recent_catch == [0, 958]
+  for _ in 0..600 { reef.tick([]) }
+
+  expect reef.recent_catch == [0, 0]
+}

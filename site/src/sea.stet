@@ -16,6 +16,12 @@ pub const ticks_a_year = 12 * ticks_a_month
 const full_flow = 7.0
 const ticks_a_tide = 5 * ticks_a_year
 
+// A brittle star arrives every few years, until there's one for each so many polyps.
+const months_between_stars = 36
+const polyps_a_star = 220
+const most_stars = 12
+const months_between_moves = 72
+
 pub table Tide | title: Str {
   westward     | "Westward"
   turning      | "Turning"
@@ -76,8 +82,10 @@ pub fn Sea.advance(edit self, ticks: Int) {
   for _ in 0..ticks {
     @flow += (flow_of(@tide, @reef.ticks) - @flow) * 0.1
     @move_snow()
+    if @reef.ticks % 2 == 0 { @reef.move_stars() }
     if @reef.ticks % ticks_a_month == 0 {
       @grow()
+      @house_stars()
       @current.relax(2)
     }
   }
@@ -99,5 +107,19 @@ fn Sea.grow(edit self) {
     if not @reef.can_afford_bud(parent) { continue }
     spot = growth.propose_bud(@reef.coral.polyps, parent, @neighborhood, edit @rng) else continue
     if @reef.bud(parent, spot) { @take_note_of(@reef.coral.polyps.size - 1) }
+  }
+}
+
+fn Sea.house_stars(edit self) {
+  month = @reef.month()
+  room_for = min(@reef.coral.polyps.size / polyps_a_star, most_stars)
+  if month % months_between_stars == 0 and @reef.stars.size < room_for {
+    @reef.add_star(@rng.chance(0.5))
+  }
+
+  // A star with no home is always looking, and the others take turns to look for a better one.
+  for i in 0..@reef.stars.size {
+    is_restless = @reef.stars[i].is_at_home() and (month + i * 7) % months_between_moves == 0
+    if @reef.stars[i].home is none or is_restless { @reef.choose_home(i) }
   }
 }

@@ -25,3 +25,32 @@ test "a colony outgrows its yolk by catching snow" {
   sea.advance(15 * ticks_a_year)
   expect sea.reef.snow.caught > 100 and size_of(sea, 0) > 50
 }
+
+test "brittle stars come only once the coral is large, and then make it their home" {
+  var sea = bare_sea(:turning)
+  sea.settle(:fan, 1400)
+  sea.advance(6 * ticks_a_year)
+  expect sea.reef.stars.is_empty()
+  sea.advance(34 * ticks_a_year)
+  expect sea.reef.stars.any(star => star.is_at_home())
+}
+
+test "a fan grows into a steady current" {
+  (tide, upstream) = each((Tide.eastward, -1), (Tide.westward, 1))
+  var sea = bare_sea(tide)
+  sea.settle(:fan, 1400)
+  sea.advance(30 * ticks_a_year)
+  expect sea.reef.coral.polyps.sum(polyp => (polyp.spot.x - 1400) * upstream) > 20 * size_of(sea, 0)
+}
+
+test "a colony in the lee of a grown fan goes hungry" {
+  var open = bare_sea(:eastward), shaded = bare_sea(:eastward)
+  shaded.settle(:fan, 1200)
+  shaded.advance(30 * ticks_a_year)
+  foot = shaded.reef.coral.polyps.size
+  shaded.settle(:thicket, 1700)
+  shaded.advance(15 * ticks_a_year)
+  open.settle(:thicket, 1700)
+  open.advance(15 * ticks_a_year)
+  expect size_of(shaded, foot) * 2 < size_of(open, 0)
+}

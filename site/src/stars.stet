@@ -1,0 +1,172 @@
+// Brittle stars: how one chooses a home, and how it gets there.
+import ./branches { lengths_by_branch, total_of, totals_by_branch }
+import ./coral { Coral }
+import ./space { Across, scene_width }
+
+// A star can't swim, and will crawl no further than this over the seabed to the foot of a colony.
+pub const crawling_range = 600
+const crawling_step = 12
+
+// A branch of fewer polyps than this won't bear a star.
+pub const shortest_home = 6
+
+pub type Place = on_seabed(x: Across) | on_polyp(polyp: Size)
+
+// The perch is the polyp of the branch that the star makes for.
+pub data Home { branch: Size, perch: Size }
+
+pub data Star { place: Place, home: Home? = none, roams_east: Bool }
+
+pub fn Star.is_at_home(self) -> Bool { @home is some(home) and @place == :on_polyp(home.perch) }
+pub fn Star.lives_on(self, branch: Int) -> Bool { @home is some(home) and home.branch == branch }
+
+// Whether every polyp that the star knows of is among the first `count`.
+pub fn Star.fits(self, count: Int) -> Bool {
+  (@place is not :on_polyp(polyp) or polyp < count)
+    and (@home is not some(home) or (home.branch < count and home.perch < count))
+}
+
+// Returns where on the seabed a polyp's colony stands.
+fn foot_x(coral: Coral, polyp: Size) -> Across { coral.polyps[coral.polyps[polyp].foot].spot.x }
+
+fn Star.x_on_seabed(self, coral: Coral) -> Across {
+  match @place {
+    :on_seabed(x) => x
+    :on_polyp(polyp) => foot_x(coral, polyp)
+  }
+}
+
+// A branch is reachable if it's near enough, will bear a star, and isn't another's home.
+pub spec fn is_reachable(coral: Coral, stars: [Star], chooser: Size, branch: Size) -> Bool {
+  count = coral.polyps.size
+  -crawling_range <= foot_x(coral, branch) - stars[chooser].x_on_seabed(coral) <= crawling_range
+    and total_of(coral, List.filled(count, 1), branch, count) >= shortest_home
+    and every i, other in stars { i == chooser or not other.lives_on(branch) }
+}
+
+// Whether `choice` is a reachable branch whose recent catch no other beats, or is none because no
+// branch is reachable.
+pub spec fn is_best(
+  choice: Size?,
+  coral: Coral,
+  recent: [Int],
+  stars: [Star],
+  chooser: Size,
+) -> Bool {
+  count = coral.polyps.size
+  match choice {
+    none => every branch in 0..count { not is_reachable(coral, stars, chooser, branch) }
+    some(best) => best < count
+      and is_reachable(coral, stars, chooser, best)
+      and every branch in 0..count {
+        not is_reachable(coral, stars, chooser, branch)
+          or total_of(coral, recent, branch, count) <= total_of(coral, recent, best, count)
+      }
+  }
+}
+
+// `recent` has each polyp's recent catch. Of branches that tie, the oldest is chosen.
+pub fn best_branch(coral: Coral, recent: [Int], stars: [Star], chooser: Size) -> Size? {
+  proved require recent.size == coral.polyps.size
+  proved require chooser < stars.size and stars[chooser].fits(coral.polyps.size)
+  claim is_best(result, coral, recent, stars, chooser)
+
+  highest_allowed(totals_by_branch(coral, recent), reachable_branches(coral, stars, chooser))
+}
+
+fn reachable_branches(coral: Coral, stars: [Star], chooser: Size) -> List<Bool> {
+  proved require chooser < stars.size and stars[chooser].fits(coral.polyps.size)
+  claim result.size == coral.polyps.size
+  claim every branch, is_open in result { is_open == is_reachable(coral, stars, chooser, branch) }
+
+  lengths = lengths_by_branch(coral)
+  from = stars[chooser].x_on_seabed(coral)
+  List.filled_by(coral.polyps.size, branch => {
+    lengths[branch] >= shortest_home
+      and (foot_x(coral, branch) - from).abs() <= crawling_range
+      and not is_taken(stars, chooser, branch)
+  })
+}
+
+fn is_taken(stars: [Star], chooser: Size, branch: Size) -> Bool {
+  for i, other in stars {
+    if i != chooser and other.lives_on(branch) { return true }
+  }
+
+  false
+}
+
+fn highest_allowed(scores: [Int], is_allowed: [Bool]) -> Size? {
+  proved require scores.size == is_allowed.size
+  claim if result is some(best) { best < scores.size and is_allowed[best] }
+  claim every i, score in scores {
+    not is_allowed[i] or (result is some(best) and score <= scores[best])
+  }
+
+  var best: Size? = none
+  for i, score in scores {
+    if is_allowed[i] and (best is not some(leader) or score > scores[leader]) { best = i }
+  }
+
+  best
+}
+
+// A star perches two thirds of the way along its branch.
+pub fn home_on(coral: Coral, branch: Size) -> Home {
+  claim result.branch == branch
+  claim result.perch == branch or result.perch < coral.polyps.size
+
+  var perch = branch, passed = 0
+  length = coral.polyps.count(polyp => polyp.branch == branch)
+  for i, polyp in coral.polyps {
+    if polyp.branch != branch { continue }
+    if passed == length * 2 / 3 { perch = i }
+    passed += 1
+  }
+
+  Home { branch, perch }
+}
+
+// Takes one step toward home, or along the seabed if it has none.
+pub fn Star.crawl(edit self, coral: Coral) {
+  proved require @fits(coral.polyps.size)
+  claim @fits(coral.polyps.size) and @home == old @home
+
+  match (@place, @home) {
+    (:on_seabed(x), none) => @roam(x)
+    (:on_seabed(x), some(home)) => @place = step_to_colony(coral, x, home.perch)
+    (:on_polyp(polyp), some(home)) => @place = step_along_coral(coral, polyp, home.perch)
+    (:on_polyp(_), none) => {}
+  }
+}
+
+fn Star.roam(edit self, x: Across) {
+  step = if @roams_east { crawling_step } else { -crawling_step }
+  if Across.of(x + step) is some(next) {
+    @place = :on_seabed(next)
+  } else {
+    @roams_east = not @roams_east
+  }
+}
+
+fn step_to_colony(coral: Coral, x: Across, goal: Size) -> Place {
+  gap = foot_x(coral, goal) - x
+  if gap == 0 { return :on_polyp(coral.polyps[goal].foot) }
+  :on_seabed(x + gap.clamp(-crawling_step, crawling_step))
+}
+
+// The way leads outward if the goal grew from here, and otherwise back toward the foot and off it.
+fn step_along_coral(coral: Coral, here: Size, goal: Size) -> Place {
+  if here == goal { return :on_polyp(here) }
+  var outer = goal
+  while coral.polyps[outer].parent is some(inner) {
+    if inner == here { return :on_polyp(outer) }
+    outer = inner
+  }
+
+  if coral.polyps[here].parent is some(inner) {
+    :on_polyp(inner)
+  } else {
+    :on_seabed(foot_x(coral, here))
+  }
+}

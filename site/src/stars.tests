@@ -1,0 +1,71 @@
+import ./space { Spot }
+
+// Each colony is one upright stem of the given length. They're numbered one after another.
+fn stems(places: [(Across, Int)]) -> Coral {
+  var coral = Coral()
+  for (x, length) in places {
+    spot = Spot { x, y: 1399 }
+    if coral.has_room_at(spot) { coral.settle(:whip, spot, 0) }
+    for i in 1..length {
+      grow(edit coral, coral.polyps.size - 1, Spot { x, y: 1399 - 16 * i })
+    }
+  }
+
+  coral
+}
+
+fn grow(edit coral: Coral, parent: Size, spot: Spot) { coral.bud(parent, spot, 0) }
+
+fn walker(x: Across) -> Star { Star { place: :on_seabed(x), roams_east: true } }
+
+fn catches(coral: Coral, by_polyp: [(Int, Int)]) -> List<Int> {
+  var recent = List.filled(coral.polyps.size, 0)
+  for (polyp, crumbs) in by_polyp { recent[polyp] = crumbs }
+
+  recent
+}
+
+test "a star chooses by a whole branch's catch, and not by its best polyp's" {
+  coral = stems([(100, 6), (300, 6), (500, 6)])
+  recent = catches(coral, [(1, 500), (7, 300), (11, 300), (13, 100)])
+  expect best_branch(coral, recent, [walker(0)], 0) == 6
+}
+
+test "a better branch is passed over if it's too far, too short or another's home" {
+  coral = stems([(100, 6), (300, 5), (600, 6), (701, 6)])
+  recent = catches(coral, [(0, 1), (6, 900), (11, 50), (17, 900)])
+  neighbor = Star { ..walker(0), home: home_on(coral, 11) }
+  expect best_branch(coral, recent, [walker(100)], 0) == 11
+  expect best_branch(coral, recent, [walker(101)], 0) == 17
+  expect best_branch(coral, recent, [walker(100), neighbor], 0) == 0
+  expect best_branch(coral, recent, [walker(100), neighbor], 1) == 11
+  expect best_branch(coral, recent, [walker(1302)], 0) is none
+}
+
+test "a tie goes to the older branch, and bare seabed has nothing to choose" {
+  coral = stems([(300, 6), (100, 6)])
+  expect best_branch(coral, catches(coral, []), [walker(0)], 0) == 0
+  expect best_branch(Coral(), [], [walker(0)], 0) is none
+}
+
+test "a star moves house by climbing down, crossing the seabed and climbing up" {
+  coral = stems([(100, 6), (130, 6)])
+  var star = Star { ..walker(0), place: :on_polyp(2), home: home_on(coral, 6) }
+  var path = List<Place>()
+  while not star.is_at_home() {
+    star.crawl(coral)
+    path.push(star.place)
+  }
+
+  down: List<Place> = [:on_polyp(1), :on_polyp(0)]
+  across = [100, 112, 124, 130].map(x => Place.on_seabed(x))
+  up = [6, 7, 8, 9, 10].map(polyp => Place.on_polyp(polyp))
+  expect path == down + across + up
+}
+
+test "a star with no home turns back at the edge of the scene" {
+  var star = walker(scene_width - 12)
+  for _ in 0..4 { star.crawl(Coral()) }
+
+  expect star.place == :on_seabed(scene_width - 24)
+}
