@@ -2,6 +2,7 @@ import test_tabs
 import ./helpers { color_at, is_gold, is_gray, is_red, is_water, open_page }
 import ./opening
 import ./space { Spot }
+import ./sway
 
 with test_tabs
 
@@ -16,4 +17,14 @@ test "a first visit shows a fan, a whip and the stones, each in its place" {
   }
 
   expect is_water(color_at(tab, Spot { x: 1150, y: 1300 }))
+}
+
+test "a brittle star is drawn where it has made its home" {
+  tab = open_page()
+  var sea = opening.first_sea()
+  test_tabs.wait(2s)
+  sea.advance(32)
+  expect sea.reef.stars[0].is_at_home()
+  color = color_at(tab, sway.star_position(sea, sea.reef.stars[0], 0.0).spot())
+  expect color.g > 150 and color.g > color.r
 }

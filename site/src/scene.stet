@@ -17,20 +17,19 @@ pub view Scene() {
 }
 
 fn animate(canvas: HTMLCanvasElement) {
-  var painter: Painter? = none
   var last_frame = await Window.next_frame()
+  var painter = Painter(visit.sea, fit_to_screen(canvas))
   loop {
-    scale = fit_to_screen(canvas)
-    if painter?.scale != scale { painter = Painter(visit.sea, scale) }
-    if edit painter is some(it) {
-      it.paint(pen_of(canvas), visit.sea, visit.colonies, visit.tick_part)
-    }
-
     now = await Window.next_frame()
 
     // A hidden tab gets no frames, so a long gap counts as a short one.
-    visit.pass_time(min(now - last_frame, 250.0) / 1000.0)
+    seconds = min(now - last_frame, 250.0) / 1000.0
     last_frame = now
+    visit.pass_time(seconds)
+    scale = fit_to_screen(canvas)
+    if painter.scale != scale { painter = Painter(visit.sea, scale) }
+    painter.glide(visit.sea, visit.tick_part, seconds)
+    painter.paint(pen_of(canvas), visit.sea, visit.colonies, visit.tick_part)
   }
 }
 

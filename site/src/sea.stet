@@ -6,7 +6,7 @@ import ./drift
 import ./growth
 import ./neighborhood { Neighborhood }
 import ./reef { Reef, ticks_a_month }
-import ./snow { Fate }
+import ./snow { Fate, Flake }
 import ./space { Across }
 import ./species { Species }
 
@@ -28,6 +28,11 @@ pub table Tide | title: Str {
   eastward     | "Eastward"
 }
 
+// The sea remembers for this many ticks how a flake ended, so that it can be shown.
+pub const ending_ticks = 30
+
+pub data Ending { flake: Flake, fate: Fate, tick: Size }
+
 pub type Sea {
   pub readonly reef: Reef,
   pub tide: Tide,
@@ -35,6 +40,7 @@ pub type Sea {
   pub readonly flow: F64,
   pub readonly current: Current,
   pub readonly neighborhood: Neighborhood,
+  pub readonly endings: List<Ending> = [],
   rng: Rng,
 }
 
@@ -94,9 +100,13 @@ pub fn Sea.advance(edit self, ticks: Int) {
 fn Sea.move_snow(edit self) {
   for position in drift.new_flakes(@reef, @flow, edit @rng) { @reef.add_flake(position) }
 
+  tick = @reef.ticks
+  @endings.retain(ending => tick - ending.tick < ending_ticks)
   var fates = List<Fate>()
   for flake in @reef.snow.drifting {
-    fates.push(drift.fate_of(flake, @reef, @current, @flow, @neighborhood, edit @rng))
+    fate = drift.fate_of(flake, @reef, @current, @flow, @neighborhood, edit @rng)
+    if fate is not :drifts(_) { @endings.push(Ending { flake, fate, tick }) }
+    fates.push(fate)
   }
 
   @reef.tick(fates)

@@ -2,6 +2,7 @@
 import ./coral { Polyp }
 import ./sea { Sea }
 import ./space { Vector }
+import ./stars { Star }
 
 // Returns how far a colony is pushed sideways for each millimeter above its foot.
 pub fn lean_of(sea: Sea, foot: Size, tick_part: F64) -> F64 {
@@ -19,4 +20,11 @@ pub fn lean_of(sea: Sea, foot: Size, tick_part: F64) -> F64 {
 pub fn position_of(sea: Sea, polyp: Polyp, tick_part: F64) -> Vector {
   height = F64(sea.reef.coral.polyps[polyp.foot].spot.y - polyp.spot.y)
   polyp.spot.vector() + Vector { x: height * lean_of(sea, polyp.foot, tick_part) }
+}
+
+pub fn star_position(sea: Sea, star: Star, tick_part: F64) -> Vector {
+  match star.place {
+    :on_seabed(x) => sea.reef.seabed.surface_at(x).vector()
+    :on_polyp(polyp) => position_of(sea, sea.reef.coral.polyps[polyp], tick_part)
+  }
 }

@@ -2,10 +2,12 @@
 import browser
 import ../census { Colony }
 import ../sea { Sea }
+import ../space { Vector }
 import ../sway
 import ./colony { colony_layer }
 import ./ground
 import ./layer { Layer, Pen }
+import ./star { paint_star }
 import ./tint { tint_of }
 import ./water { SnowBrush }
 
@@ -19,6 +21,9 @@ pub type Painter {
   stones: List<Layer>,
   snow: SnowBrush,
   portraits: Map<Size, Portrait> = Map(),
+  // Stones and stars move in jumps, and are drawn gliding after where they really are.
+  stone_positions: List<Vector> = [],
+  star_positions: List<Vector> = [],
   frame: Int = 0,
 }
 
@@ -34,6 +39,21 @@ pub fn Painter.new(sea: Sea, scale: F64) -> Painter {
   }
 }
 
+// Moves what's drawn on by `seconds`.
+pub fn Painter.glide(edit self, sea: Sea, tick_part: F64, seconds: F64) {
+  stones = sea.reef.seabed.stones.map(stone => stone.center.vector())
+  stars = sea.reef.stars.map(star => sway.star_position(sea, star, tick_part))
+  @stone_positions = glided(@stone_positions, stones, seconds * 22.0)
+  @star_positions = glided(@star_positions, stars, seconds * 7.0)
+}
+
+fn glided(positions: [Vector], goals: [Vector], pull: F64) -> List<Vector> {
+  List.filled_by(
+    goals.size,
+    i => (positions.get(i) else goals[i]).toward(goals[i], 1.0 - (-pull).exp()),
+  )
+}
+
 pub fn Painter.paint(edit self, pen: Pen, sea: Sea, colonies: [Colony], tick_part: F64) {
   @frame += 1
   @refresh_portraits(sea, colonies)
@@ -41,8 +61,13 @@ pub fn Painter.paint(edit self, pen: Pen, sea: Sea, colonies: [Colony], tick_par
   @backdrop.copy_to(pen)
   @snow.paint(pen, sea.reef.snow.drifting, tick_part)
   @paint_coral(pen, sea, tick_part)
-  @paint_stones(pen, sea)
+  for i, position in @stone_positions { @stones[i].copy_to(pen, offset: position) }
+
   @mud.copy_to(pen)
+  @snow.paint_endings(pen, sea, tick_part)
+  for i, position in @star_positions {
+    paint_star(pen, position, i, F64(sea.reef.ticks) + tick_part)
+  }
 }
 
 fn Painter.paint_coral(self, pen: Pen, sea: Sea, tick_part: F64) {
@@ -53,10 +78,6 @@ fn Painter.paint_coral(self, pen: Pen, sea: Sea, tick_part: F64) {
     portrait.layer.copy_to(pen)
     pen.restore()
   }
-}
-
-fn Painter.paint_stones(self, pen: Pen, sea: Sea) {
-  for i, stone in sea.reef.seabed.stones { @stones[i].copy_to(pen, offset: stone.center.vector()) }
 }
 
 // A large colony is slow to paint, so of those that have grown, just the one that has waited
