@@ -2,4 +2,55 @@
 
 @palette { color: #ff8f7a; gray: cool }
 
-.scene canvas { display: block; width: 100%; aspect-ratio: 2800 / 1600 }
+/* It's always dark down here, whatever the device prefers. */
+:root {
+  color-scheme: dark;
+  --abyss: #040b16;
+  --background: var(--abyss);
+  --foreground: #e3eef4;
+  --muted-foreground: #93abbb;
+  --muted: #0d1c2c;
+  --card: #0a1726;
+  --popover: #102336;
+  --secondary: #14293d;
+  --accent: #19344c;
+  --border: #1b3146;
+  --font-heading: "Iowan Old Style", "Palatino Linotype", Palatino, Georgia, serif;
+}
+
+.dive {
+  display: grid;
+  grid-template: minmax(19rem, 1fr) auto / minmax(0, 1fr);
+  height: 100svh;
+  min-height: min-content;
+}
+
+/* The heading and the hint float over the scene. */
+.dive > :is(.stage, .masthead, .hint) { grid-area: 1 / 1 }
+.masthead, .hint { z-index: 1; pointer-events: none; text-shadow: 0 0 0.6rem var(--abyss) }
+
+.masthead {
+  display: flex;
+  align-items: start;
+  justify-content: space-between;
+  gap: 1rem;
+  padding: clamp(0.9rem, 2.2vw, 2rem);
+}
+
+.masthead h1, .year {
+  margin: 0;
+  font: 400 clamp(1.3rem, 2.6vw, 2.2rem) / 1.15 var(--font-heading);
+}
+
+.masthead p:not(.year) { margin: 0.3rem 0 0; color: var(--muted-foreground) }
+.clock { text-align: end; white-space: nowrap; font-variant-numeric: lining-nums tabular-nums }
+
+.hint {
+  align-self: end;
+  margin: 0;
+  padding: 0 1rem 0.6rem;
+  text-align: center;
+  text-wrap: balance;
+}
+
+.toasts { --toasts-inset: 8.5rem 1rem auto auto }

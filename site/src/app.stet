@@ -1,7 +1,38 @@
+import widgets/toasts
+import widgets/tooltips
+import ./hint { Hint }
 import ./scene { Scene }
+import ./toolbar { Toolbar }
+import ./visit
 
 view Page() {
   <main class="dark">
-    <Scene/>
+    <div class="dive">
+      <Masthead/>
+      <Scene/>
+      <Hint/>
+      <Toolbar/>
+    </div>
+    <toasts.ToastList/>
+    <tooltips.Tooltips/>
   </main>
+}
+
+view Masthead() {
+  live polyps = visit.sea.reef.coral.polyps.size
+  live stars = visit.sea.reef.stars.size
+
+  <header class="masthead">
+    <div>
+      <h1>"Catching the Marine Snow"</h1>
+      <p>"Deep-sea coral branches wherever it catches the falling food."</p>
+    </div>
+    <div class="clock">
+      <p class="year">"Year {visit.year}"</p>
+      <p class="polyps">{@polyps.with_noun("polyp", "polyps")}</p>
+      if @stars > 0 {
+        <p class="stars">{@stars.with_noun("brittle star", "brittle stars")}</p>
+      }
+    </div>
+  </header>
 }

@@ -1,12 +1,12 @@
 import test_tabs { BrowserTab, TestColor, css, open_blank_tab, wait }
 import ./space { Spot, scene_width }
 
-// Frames come once a tick, so that a test doesn't wait for ones that it won't look at.
+// Frames come slowly, so that a test doesn't wait for ones that it won't look at.
 pub fn open_page() -> BrowserTab {
   tab = open_blank_tab()
-  tab.set_frame_rate(15)
+  tab.set_frame_rate(5)
   tab.visit("/")
-  wait(200ms)
+  wait(450ms)
   tab
 }
 
@@ -16,6 +16,29 @@ pub fn pixels_of(tab: BrowserTab, millimeters: Int) -> F64 {
 
 pub fn color_at(tab: BrowserTab, spot: Spot) -> TestColor {
   tab.color_at(css("canvas"), pixels_of(tab, spot.x), pixels_of(tab, spot.y))
+}
+
+pub fn hover_at(tab: BrowserTab, spot: Spot) {
+  tab.point_at(css(".scene"), pixels_of(tab, spot.x), pixels_of(tab, spot.y))
+}
+
+pub fn click_at(tab: BrowserTab, spot: Spot) {
+  hover_at(tab, spot)
+  tab.pointer_down()
+  tab.pointer_up()
+  wait(450ms)
+}
+
+pub fn text_of(tab: BrowserTab, selector: Str) -> Text { tab.texts(css(selector)).join("|") }
+
+// Opens the page with time stopped at the very start, so that it shows `opening.first_sea()`.
+pub fn open_paused() -> BrowserTab {
+  tab = open_blank_tab()
+  tab.set_frame_rate(5)
+  tab.set_reduced_motion(true)
+  tab.visit("/")
+  wait(450ms)
+  tab
 }
 
 pub fn is_red(color: TestColor) -> Bool { color.r > 120 and color.r > color.g + 40 }

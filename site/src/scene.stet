@@ -1,46 +1,56 @@
-// The canvas, and the loop that keeps it moving.
+// The canvas, and the unseen controls that lie over it.
 import browser
-import ./paint/layer { pen_of }
-import ./paint/painter { Painter }
-import ./space { scene_height, scene_width }
-import ./visit
+import ./film
+import ./hand
+import ./space { Vector, scene_width }
 
-// More pixels than this across cost frames, and add little.
-const most_pixels = 2800.0
+// An arrow key moves the pointer this many millimeters.
+const key_step = 40.0
 
 pub view Scene() {
   <div class="stage">
     <div class="scene">
-      <canvas role="img" aria-label="The reef" on.mount={await animate(element)}></canvas>
+      <canvas role="img" aria-label="The reef" on.mount={await film.play(element)}></canvas>
+      <Water/>
     </div>
   </div>
 }
 
-fn animate(canvas: HTMLCanvasElement) {
-  var last_frame = await Window.next_frame()
-  var painter = Painter(visit.sea, fit_to_screen(canvas))
-  loop {
-    now = await Window.next_frame()
+view Water() {
+  <button
+    class="water"
+    aria-label="Settle a larva"
+    aria-describedby="hint"
+    on.pointermove={hand.point_at(position_of(event))}
+    on.pointerleave={hand.point_at(none)}
+    on.blur={hand.point_at(none)}
+    on.keydown={
+      if direction_of(event) is some(direction) {
+        event.prevent_default()
+        hand.move_pointer(direction * key_step)
+      }
+    }
+    on.click={
+      // A click that comes from the keyboard has no position of its own.
+      if event.click_count > 0 { hand.point_at(position_of(event)) }
 
-    // A hidden tab gets no frames, so a long gap counts as a short one.
-    seconds = min(now - last_frame, 250.0) / 1000.0
-    last_frame = now
-    visit.pass_time(seconds)
-    scale = fit_to_screen(canvas)
-    if painter.scale != scale { painter = Painter(visit.sea, scale) }
-    painter.glide(visit.sea, visit.tick_part, seconds)
-    painter.paint(pen_of(canvas), visit.sea, visit.colonies, visit.tick_part)
-  }
+      // The second half of a double click would only land on the first one's larva.
+      if event.click_count < 2 { hand.release_larva() }
+    }
+  ></button>
 }
 
-// Gives the canvas as many pixels as it covers, and returns how many that is to the millimeter.
-fn fit_to_screen(canvas: HTMLCanvasElement) -> F64 {
-  pixels = (F64(canvas.client_width) * window.device_pixel_ratio).round().clamp(300.0, most_pixels)
-  scale = pixels / F64(scene_width)
-  if F64(canvas.width) != pixels {
-    canvas.width = pixels
-    canvas.height = (F64(scene_height) * scale).floor()
-  }
+// The event has to be from a handler on an element that's as large as the scene.
+fn position_of(event: PointerEvent) -> Vector {
+  Vector { x: event.x, y: event.y } * (F64(scene_width) / event.width)
+}
 
-  scale
+fn direction_of(event: KeyEvent) -> Vector? {
+  match event.key {
+    "ArrowLeft" => Vector { x: -1.0 }
+    "ArrowRight" => Vector { x: 1.0 }
+    "ArrowUp" => Vector { y: -1.0 }
+    "ArrowDown" => Vector { y: 1.0 }
+    else => none
+  }
 }

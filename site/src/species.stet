@@ -1,9 +1,9 @@
 // A bud costs `bud_price` crumbs at the foot of its colony, and twice that `span` polyps further
 // out. Food is counted in crumbs so that a flake can be shared exactly.
-pub table Species | title: Str | bud_price: Int | span: Int {
-  fan             | "Sea fan"  | 600            | 29
-  whip            | "Sea whip" | 750            | 34
-  thicket         | "Thicket"  | 700            | 17
+pub table Species | title: Str | bud_price: Int | span: Int | habit: Str {
+  fan             | "Sea fan"  | 600            | 29        | "It spreads a fine, wide net."
+  whip            | "Sea whip" | 750            | 34        | "It sends up a few tall stems."
+  thicket         | "Thicket"  | 700            | 17        | "It stays low and tangled."
 }
 
 pub const crumbs_a_flake = 1000

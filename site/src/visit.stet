@@ -1,17 +1,62 @@
 // The sea that's on show, and the passing of time in it.
 import ./census
 import ./opening
+import ./sea { Sea, ticks_a_year }
+import ./space { Across }
+import ./species { Species }
 
-const ticks_a_second = 15.0
+pub table Pace | ticks_a_second: F64 {
+  paused       | 0.0
+  gentle       | 15.0
+  swift        | 60.0
+}
+
+const skipped_ticks_a_second = 200.0
 
 pub var sea = opening.first_sea()
 pub live colonies = census.colonies_of(@sea.reef)
+pub live year = @sea.reef.ticks / ticks_a_year
+
+// This goes up whenever another sea takes the place of the one on show.
+pub var edition = 0
+
+pub var pace = if Window.matches_media("(prefers-reduced-motion: reduce)") {
+  Pace.paused
+} else {
+  Pace.gentle
+}
 
 // The part of a tick that has passed since the last one, by which the picture runs ahead.
 pub var tick_part = 0.0
 
+// A skipped decade is played out quickly, and this much of it is left.
+var ticks_to_skip = 0
+pub live is_skipping = @ticks_to_skip > 0
+
 pub fn pass_time(seconds: F64) {
-  due = @tick_part + seconds * ticks_a_second
-  @sea.advance(due.floor().to_int_clamped())
+  rate = if @is_skipping { skipped_ticks_a_second } else { @pace.ticks_a_second }
+  due = @tick_part + seconds * rate
   @tick_part = due - due.floor()
+  var ticks = due.floor().to_int_clamped()
+  if @is_skipping {
+    ticks = min(ticks, @ticks_to_skip)
+    @ticks_to_skip -= ticks
+  }
+
+  if ticks > 0 { @sea.advance(ticks) }
 }
+
+pub fn set_pace(chosen: Pace) {
+  @pace = chosen
+  @ticks_to_skip = 0
+}
+
+pub fn skip_decade() { @ticks_to_skip = 10 * ticks_a_year }
+
+pub fn show(take other: Sea) {
+  @sea = other
+  @edition += 1
+  @ticks_to_skip = 0
+}
+
+pub fn settle(species: Species, x: Across) { @sea.settle(species, x) }

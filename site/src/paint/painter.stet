@@ -7,6 +7,7 @@ import ../sway
 import ./colony { colony_layer }
 import ./ground
 import ./layer { Layer, Pen }
+import ./marks
 import ./star { paint_star }
 import ./tint { tint_of }
 import ./water { SnowBrush }
@@ -60,6 +61,7 @@ pub fn Painter.paint(edit self, pen: Pen, sea: Sea, colonies: [Colony], tick_par
   pen.set_transform(@scale, 0, 0, @scale, 0, 0)
   @backdrop.copy_to(pen)
   @snow.paint(pen, sea.reef.snow.drifting, tick_part)
+  marks.paint_seedlings(pen, colonies)
   @paint_coral(pen, sea, tick_part)
   for i, position in @stone_positions { @stones[i].copy_to(pen, offset: position) }
 

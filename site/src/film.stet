@@ -1,0 +1,56 @@
+// The loop that moves time on, and paints each frame.
+import browser
+import ./hand
+import ./paint/layer { Pen, pen_of }
+import ./paint/marks
+import ./paint/painter { Painter }
+import ./paint/tint { tint_of }
+import ./space { scene_height, scene_width }
+import ./visit
+
+// More pixels than this across cost frames, and add little.
+const most_pixels = 2800.0
+
+pub fn play(canvas: HTMLCanvasElement) {
+  var last_frame = await Window.next_frame()
+  var painter = Painter(visit.sea, fit_to_screen(canvas)), edition = visit.edition
+  loop {
+    now = await Window.next_frame()
+
+    // A hidden tab gets no frames, so a long gap counts as a short one.
+    seconds = min(now - last_frame, 250.0) / 1000.0
+    last_frame = now
+    visit.pass_time(seconds)
+
+    scale = fit_to_screen(canvas)
+    if painter.scale != scale or edition != visit.edition {
+      (painter, edition) = (Painter(visit.sea, scale), visit.edition)
+    }
+
+    pen = pen_of(canvas)
+    painter.glide(visit.sea, visit.tick_part, seconds)
+    painter.paint(pen, visit.sea, visit.colonies, visit.tick_part)
+    paint_marks(pen)
+  }
+}
+
+fn paint_marks(pen: Pen) {
+  pointer = hand.pointer else return
+  marks.paint_pointer(pen, pointer)
+  if hand.landing is some(landing) {
+    number = 1 + visit.colonies.count(colony => colony.species == hand.species)
+    marks.paint_landing(pen, pointer, landing.vector(), tint_of(hand.species, number))
+  }
+}
+
+// Gives the canvas as many pixels as it covers, and returns how many that is to the millimeter.
+fn fit_to_screen(canvas: HTMLCanvasElement) -> F64 {
+  pixels = (F64(canvas.client_width) * window.device_pixel_ratio).round().clamp(300.0, most_pixels)
+  scale = pixels / F64(scene_width)
+  if F64(canvas.width) != pixels {
+    canvas.width = pixels
+    canvas.height = (F64(scene_height) * scale).floor()
+  }
+
+  scale
+}

@@ -1,0 +1,45 @@
+// What the visitor is pointing at, and what they do with it.
+import widgets/toasts
+import ./sea { Sea }
+import ./space { Spot, Vector }
+import ./species { Species }
+import ./visit
+
+const keyboard_start = Vector { x: 1200.0, y: 900.0 }
+
+pub var species = Species.fan
+
+// Where the pointer is in the scene. The arrow keys move it too.
+pub var pointer: Vector? = none
+
+// Where a larva would settle if it were let go now.
+pub live landing: Spot? = landing_below(try @pointer)
+
+fn landing_below(position: Vector) -> Spot? {
+  spot = visit.sea.reef.seabed.surface_at(position.spot().x)
+  if visit.sea.reef.why_not_settle(spot) is none { spot } else { none }
+}
+
+pub fn choose(chosen: Species) { @species = chosen }
+pub fn point_at(position: Vector?) { @pointer = position }
+
+pub fn move_pointer(step: Vector) {
+  @pointer = ((@pointer else keyboard_start) + step).spot().vector()
+}
+
+pub fn release_larva() {
+  position = @pointer else return move_pointer(Vector {})
+  before = visit.sea
+  _ = visit.settle(@species, position.spot().x) catch refusal { return toasts.show(refusal.reason) }
+  offer_undo(before)
+}
+
+// Undoing goes back to the very moment before, so the offer is brief.
+action offer_undo(take before: Sea) {
+  restart if running
+
+  name = visit.colonies.last()?.name() else return
+  if await toasts.show_with_button("{name} has settled.", "Undo", duration: 6s) {
+    visit.show(before)
+  }
+}

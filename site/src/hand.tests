@@ -1,0 +1,68 @@
+import test_tabs
+import test_tabs { css, wait }
+import ./helpers { click_at, color_at, is_gold, is_water, hover_at, open_paused, text_of }
+import ./opening
+
+with test_tabs
+
+test "the chosen kind of larva settles below the click, and grows there" {
+  tab = open_paused()
+  foot = opening.bare_sea(3).reef.seabed.surface_at(1150)
+  stem = Spot { ..foot, y: foot.y - 12 }
+  tab.click("Sea whip")
+  hover_at(tab, Spot { x: 1150, y: 600 })
+  expect text_of(tab, ".hint") == "Settle a sea whip here. It sends up a few tall stems."
+  expect tab.is_visible("7 larvae to settle")
+  click_at(tab, Spot { x: 1150, y: 600 })
+  expect tab.is_visible("Sea whip 2 has settled.") and tab.is_visible("6 larvae to settle")
+  tab.click("+10 years")
+  wait(4s)
+  expect color_at(tab, stem).g > 120
+}
+
+test "a second larva can't settle on the first" {
+  tab = open_paused()
+  click_at(tab, Spot { x: 1150, y: 600 })
+  expect text_of(tab, ".hint") == "There's no room for a larva there."
+  click_at(tab, Spot { x: 1157, y: 800 })
+  expect tab.has_text(css(".toasts"), "There's no room for a larva there.")
+  expect tab.is_visible("6 larvae to settle")
+}
+
+test "a double click settles one larva, with no complaint" {
+  tab = open_paused()
+  tab.double_click("Settle a larva")
+  expect tab.is_visible("6 larvae to settle") and tab.count(css(".toast")) == 1
+}
+
+test "Undo takes back just the latest larva, and wipes it from the picture" {
+  tab = open_paused()
+  foot = opening.bare_sea(3).reef.seabed.surface_at(1150)
+  above = Spot { ..foot, y: foot.y - 14 }
+  click_at(tab, Spot { x: 1750, y: 600 })
+  click_at(tab, Spot { x: 1150, y: 600 })
+  expect not is_water(color_at(tab, above))
+  tab.click("Undo")
+  wait(450ms)
+  expect tab.is_visible("6 larvae to settle") and not tab.is_visible("Undo")
+  expect is_water(color_at(tab, above))
+}
+
+test "the larvae run out" {
+  tab = open_paused()
+  for i in 0..8 { click_at(tab, Spot { x: 1100 + 100 * i, y: 600 }) }
+
+  expect tab.is_visible("0 larvae to settle") and tab.is_disabled("Sea fan")
+  expect tab.has_text(css(".toasts"), "You have no larvae left.")
+}
+
+test "the keyboard can aim and settle a larva" {
+  tab = open_paused()
+  tab.press_in("Settle a larva", "enter")
+  expect tab.is_visible("7 larvae to settle")
+  expect text_of(tab, ".hint").starts_with("Settle a sea fan here.")
+  tab.press("enter")
+  tab.press("left")
+  tab.press("enter")
+  expect tab.is_visible("5 larvae to settle")
+}

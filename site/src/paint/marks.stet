@@ -1,0 +1,46 @@
+// Marks that are drawn over the scene to guide the visitor.
+import browser
+import ../census { Colony }
+import ../space { Vector }
+import ./layer { Pen, add_dot, add_line, fill, stroke }
+import ./tint { Tint, tint_of }
+
+// A colony of fewer polyps than this is easy to miss.
+const seedling_size = 14
+
+pub fn paint_pointer(pen: Pen, pointer: Vector) {
+  pen.begin_path()
+  add_dot(pen, pointer, 16.0)
+  stroke(pen, "rgb(255 255 255 / 0.6)", 2.5)
+}
+
+// Shows the way that a larva would sink from the pointer.
+pub fn paint_landing(pen: Pen, pointer: Vector, landing: Vector, tint: Tint) {
+  pen.begin_path()
+  add_line(pen, landing, pointer)
+  pen.set_line_dash([1.0, 18.0])
+  stroke(pen, tint.paler().css(opacity: 0.8), 4.5)
+  pen.set_line_dash(List<F64>())
+  paint_glow(pen, landing, 55.0, tint)
+  pen.begin_path()
+  add_dot(pen, landing - Vector { y: 6.0 }, 8.0)
+  fill(pen, tint.css())
+}
+
+pub fn paint_seedlings(pen: Pen, colonies: [Colony]) {
+  for colony in colonies {
+    if colony.polyps >= seedling_size { continue }
+    pen.global_alpha = 1.0 - F64(colony.polyps) / F64(seedling_size)
+    paint_glow(pen, colony.spot.vector(), 90.0, tint_of(colony.species, colony.number))
+  }
+
+  pen.global_alpha = 1.0
+}
+
+fn paint_glow(pen: Pen, center: Vector, radius: F64, tint: Tint) {
+  glow = pen.create_radial_gradient(center.x, center.y, 0, center.x, center.y, radius)
+  glow.add_color_stop(0, tint.css(opacity: 0.55))
+  glow.add_color_stop(1, tint.css(opacity: 0.0))
+  pen.fill_style = glow
+  pen.fill_rect(center.x - radius, center.y - radius, radius * 2.0, radius * 2.0)
+}

@@ -1,0 +1,32 @@
+.stage { position: relative; container-type: size; overflow: auto hidden; scrollbar-width: thin }
+
+/* A wide window crops the open water at the top, and a narrow one scrolls sideways. */
+.scene {
+  position: absolute;
+  inset: auto 0 0;
+  width: max(min(100cqw, 222cqh), min(175cqh, 860px));
+  aspect-ratio: 2800 / 1600;
+  margin-inline: auto;
+  user-select: none;
+}
+
+.scene::after {
+  content: "";
+  position: absolute;
+  inset: 0;
+  box-shadow: inset 0 0 2.5rem 0.75rem var(--abyss);
+  pointer-events: none;
+}
+
+canvas, .water { position: absolute; inset: 0; width: 100%; height: 100% }
+
+.water {
+  padding: 0;
+  border: 0;
+  border-radius: 0;
+  background: none;
+  box-shadow: none;
+  outline-offset: -4px;
+  cursor: crosshair;
+  -webkit-tap-highlight-color: transparent;
+}

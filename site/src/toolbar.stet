@@ -1,0 +1,71 @@
+// The controls below the scene.
+import icons { Icon }
+import ./hand
+import ./species { Species }
+import ./visit { Pace }
+
+pub view Toolbar() {
+  <div class="toolbar">
+    <Larvae/>
+    <Time/>
+  </div>
+}
+
+view Group(label: Str, children: view()) {
+  <fieldset>
+    <legend>{label}</legend>
+    <div class="row">children()</div>
+  </fieldset>
+}
+
+view Larvae() {
+  live left = visit.sea.reef.larvae_left()
+
+  <Group label="{@left.with_noun("larva", "larvae")} to settle">
+    <div class="segmented">
+      for species in Species.all {
+        <button
+          aria-pressed={hand.species == species}
+          disabled={@left == 0}
+          data-tip={species.habit}
+          on.click={hand.choose(species)}
+        >
+          <svg class="glyph {species.name}" viewBox="0 0 24 24" aria-hidden="true">
+            <path d={glyph_of(species)}/>
+          </svg>
+          {species.title}
+        </button>
+      }
+    </div>
+  </Group>
+}
+
+table glyph_of(species: Species) -> Literal {
+  :fan     => "M12 22V3M12 17C7 15 4 12 2 8M12 17C17 15 20 12 22 8M12 12C9 10 7 7 6.5 4M12 12C15 10 17 7 17.5 4"
+  :whip    => "M12 22C11 14 14 9 13 2M12 20C7 17 6 11 7 5M12 19C17 17 19 13 19 8"
+  :thicket => "M12 22V17L7 15L3 16M7 15L6 10L3 8M6 10L9 7M12 17L14 12L13 7M12 17L18 16L21 12M14 12L18 8"
+}
+
+view Time() {
+  <Group label="Time">
+    <div class="segmented">
+      <PaceButton pace={:paused} label="Pause" icon={icons.pause}/>
+      <PaceButton pace={:gentle} label="Play" icon={icons.play}/>
+      <PaceButton pace={:swift} label="Fast" icon={icons.fast_forward}/>
+    </div>
+    <button class="primary" disabled={visit.is_skipping} on.click={visit.skip_decade()}>
+      "+10 years"
+    </button>
+  </Group>
+}
+
+view PaceButton(pace: Pace, label: Str, icon: icons.Drawing) {
+  <button
+    aria-label={label}
+    data-tip={label}
+    aria-pressed={visit.pace == pace}
+    on.click={visit.set_pace(pace)}
+  >
+    <Icon name={icon}/>
+  </button>
+}

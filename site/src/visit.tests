@@ -1,0 +1,40 @@
+import test_tabs
+import test_tabs { wait }
+import ./helpers { open_page, open_paused, text_of }
+
+with test_tabs
+
+test "a year takes four seconds, or one when it's fast, and none passes in a pause" {
+  tab = open_page()
+  wait(3500ms)
+  expect text_of(tab, ".year") == "Year 25"
+  wait(1s)
+  expect text_of(tab, ".year") == "Year 26"
+  tab.click("Fast")
+  wait(2s)
+  expect text_of(tab, ".year") == "Year 28"
+  tab.click("Pause")
+  wait(4s)
+  expect text_of(tab, ".year") == "Year 28"
+}
+
+test "skipping passes just ten years, and the heading counts what lives then" {
+  tab = open_paused()
+  tab.click("+10 years")
+  expect tab.is_disabled("+10 years")
+  wait(4s)
+  var later = opening.first_sea()
+  later.advance(600)
+  expect text_of(tab, ".year") == "Year 35" and tab.is_enabled("+10 years")
+  expect text_of(tab, ".polyps") == "{later.reef.coral.polyps.size.with_commas()} polyps"
+  expect text_of(tab, ".stars") == "{later.reef.stars.size} brittle stars"
+}
+
+test "Pause stops a skip partway" {
+  tab = open_page()
+  tab.click("+10 years")
+  wait(1s)
+  tab.click("Pause")
+  wait(3s)
+  expect text_of(tab, ".year") == "Year 28"
+}
