@@ -1,5 +1,6 @@
 // The loop that moves time on, and paints each frame.
 import browser
+import ./grip
 import ./hand
 import ./paint/layer { Pen, pen_of }
 import ./paint/marks
@@ -28,13 +29,20 @@ pub fn play(canvas: HTMLCanvasElement) {
     }
 
     pen = pen_of(canvas)
-    painter.glide(visit.sea, visit.tick_part, seconds)
+    painter.glide(visit.sea, visit.tick_part, seconds, shows_flow: grip.stone is not none)
     painter.paint(pen, visit.sea, visit.colonies, visit.tick_part)
     paint_marks(pen)
   }
 }
 
 fn paint_marks(pen: Pen) {
+  if grip.snag is some(snag) {
+    marks.paint_snag(
+      pen,
+      visit.sea.reef.seabed.with_stone_at(snag.stone, snag.x).stones[snag.stone],
+    )
+  }
+
   pointer = hand.pointer else return
   marks.paint_pointer(pen, pointer)
   if hand.landing is some(landing) {

@@ -30,3 +30,15 @@ canvas, .water { position: absolute; inset: 0; width: 100%; height: 100% }
   cursor: crosshair;
   -webkit-tap-highlight-color: transparent;
 }
+
+.stone {
+  position: absolute;
+  aspect-ratio: 3 / 2;
+  translate: -50% -50%;
+  border-radius: 50%;
+  cursor: grab;
+  touch-action: none;
+}
+
+.stone:active { cursor: grabbing }
+.stone.anchored { cursor: not-allowed }

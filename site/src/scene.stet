@@ -1,8 +1,12 @@
 // The canvas, and the unseen controls that lie over it.
 import browser
+import page
 import ./film
+import ./grip
 import ./hand
-import ./space { Vector, scene_width }
+import ./seabed { Stone }
+import ./space { Vector, scene_height, scene_width }
+import ./visit
 
 // An arrow key moves the pointer this many millimeters.
 const key_step = 40.0
@@ -12,6 +16,7 @@ pub view Scene() {
     <div class="scene">
       <canvas role="img" aria-label="The reef" on.mount={await film.play(element)}></canvas>
       <Water/>
+      for i, stone in visit.sea.reef.seabed.stones key i { <StoneHandle number={i} stone={stone}/> }
     </div>
   </div>
 }
@@ -38,6 +43,40 @@ view Water() {
       if event.click_count < 2 { hand.release_larva() }
     }
   ></button>
+}
+
+view StoneHandle(number: Size, stone: Stone) {
+  <div
+    class="stone"
+    class.anchored={visit.sea.reef.is_anchored(stone)}
+    role="slider"
+    tabindex="0"
+    aria-label="Stone {number + 1}"
+    aria-describedby="hint"
+    aria-valuemin="0"
+    aria-valuemax={scene_width}
+    aria-valuenow={stone.center.x}
+    style.left="{percent(stone.center.x, scene_width)}%"
+    style.top="{percent(stone.center.y, scene_height)}%"
+    style.width="{percent(stone.half_width() * 2, scene_width)}%"
+    on.pointerenter={grip.touch(number)}
+    on.pointerleave={grip.touch(none)}
+    on.focus={grip.touch(number)}
+    on.blur={grip.touch(none)}
+    on.pointerdown={if event.button == 0 { grip.take_hold(number, event.id, scene_x(event)) }}
+    on.pointermove={grip.drag(event.id, scene_x(event))}
+    on.pointerup={grip.let_go(event.id)}
+    on.pointercancel={grip.let_go(event.id)}
+    on.keydown.left.prevent={grip.nudge(number, -1)}
+    on.keydown.right.prevent={grip.nudge(number, 1)}
+  ></div>
+}
+
+fn percent(part: Int, whole: Int) -> F64 { F64(part) * 100.0 / F64(whole) }
+
+fn scene_x(event: PointerEvent) -> F64 {
+  box = page.rect(".scene") else panic("the scene has gone")
+  (event.client_x - box.x) * F64(scene_width) / box.width
 }
 
 // The event has to be from a handler on an element that's as large as the scene.

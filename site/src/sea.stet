@@ -24,7 +24,7 @@ const months_between_moves = 72
 
 pub table Tide | title: Str {
   westward     | "Westward"
-  turning      | "Turning"
+  turning      | "To and fro"
   eastward     | "Eastward"
 }
 
@@ -38,6 +38,8 @@ pub type Sea {
   pub tide: Tide,
   // The speed of the open water, which is negative while it runs westward.
   pub readonly flow: F64,
+  // How far the open water has moved eastward in all.
+  pub readonly water_passed: F64 = 0.0,
   pub readonly current: Current,
   pub readonly neighborhood: Neighborhood,
   pub readonly endings: List<Ending> = [],
@@ -87,6 +89,7 @@ pub fn Sea.shift_stone(edit self, stone: Size, x: Across) {
 pub fn Sea.advance(edit self, ticks: Int) {
   for _ in 0..ticks {
     @flow += (flow_of(@tide, @reef.ticks) - @flow) * 0.1
+    @water_passed += @flow
     @move_snow()
     if @reef.ticks % 2 == 0 { @reef.move_stars() }
     if @reef.ticks % ticks_a_month == 0 {

@@ -1,12 +1,14 @@
 // The controls below the scene.
 import icons { Icon }
 import ./hand
+import ./sea { Tide }
 import ./species { Species }
 import ./visit { Pace }
 
 pub view Toolbar() {
   <div class="toolbar">
     <Larvae/>
+    <Current/>
     <Time/>
   </div>
 }
@@ -44,6 +46,27 @@ table glyph_of(species: Species) -> Literal {
   :fan     => "M12 22V3M12 17C7 15 4 12 2 8M12 17C17 15 20 12 22 8M12 12C9 10 7 7 6.5 4M12 12C15 10 17 7 17.5 4"
   :whip    => "M12 22C11 14 14 9 13 2M12 20C7 17 6 11 7 5M12 19C17 17 19 13 19 8"
   :thicket => "M12 22V17L7 15L3 16M7 15L6 10L3 8M6 10L9 7M12 17L14 12L13 7M12 17L18 16L21 12M14 12L18 8"
+}
+
+view Current() {
+  <Group label="Current">
+    <div class="segmented">
+      <TideButton tide={:westward} icon={icons.arrow_left}/>
+      <TideButton tide={:turning} icon={icons.arrow_left_right}/>
+      <TideButton tide={:eastward} icon={icons.arrow_right}/>
+    </div>
+  </Group>
+}
+
+view TideButton(tide: Tide, icon: icons.Drawing) {
+  <button
+    aria-label={tide.title}
+    data-tip={tide.title}
+    aria-pressed={visit.sea.tide == tide}
+    on.click={visit.set_tide(tide)}
+  >
+    <Icon name={icon}/>
+  </button>
 }
 
 view Time() {

@@ -1,7 +1,7 @@
 // The sea that's on show, and the passing of time in it.
 import ./census
 import ./opening
-import ./sea { Sea, ticks_a_year }
+import ./sea { Sea, Tide, ticks_a_year }
 import ./space { Across }
 import ./species { Species }
 
@@ -60,3 +60,5 @@ pub fn show(take other: Sea) {
 }
 
 pub fn settle(species: Species, x: Across) { @sea.settle(species, x) }
+pub fn shift_stone(stone: Size, x: Across) { @sea.shift_stone(stone, x) }
+pub fn set_tide(tide: Tide) { @sea.tide = tide }

@@ -38,3 +38,15 @@ test "Pause stops a skip partway" {
   wait(3s)
   expect text_of(tab, ".year") == "Year 28"
 }
+
+test "the coral grows as it would in the current that's chosen" {
+  tab = open_paused()
+  tab.click("Westward")
+  expect tab.attribute("Westward", "aria-pressed") == "true"
+  tab.click("+10 years")
+  wait(4s)
+  var later = opening.first_sea()
+  later.tide = :westward
+  later.advance(600)
+  expect text_of(tab, ".polyps") == "{later.reef.coral.polyps.size.with_commas()} polyps"
+}

@@ -1,6 +1,8 @@
 // Marks that are drawn over the scene to guide the visitor.
 import browser
+import math { tau }
 import ../census { Colony }
+import ../seabed { Stone }
 import ../space { Vector }
 import ./layer { Pen, add_dot, add_line, fill, stroke }
 import ./tint { Tint, tint_of }
@@ -43,4 +45,14 @@ fn paint_glow(pen: Pen, center: Vector, radius: F64, tint: Tint) {
   glow.add_color_stop(1, tint.css(opacity: 0.0))
   pen.fill_style = glow
   pen.fill_rect(center.x - radius, center.y - radius, radius * 2.0, radius * 2.0)
+}
+
+// Outlines where a stone would have gone, had the coral allowed it.
+pub fn paint_snag(pen: Pen, stone: Stone) {
+  pen.begin_path()
+  pen.ellipse(stone.center.x, stone.center.y, stone.half_width(), stone.radius, 0, 0, tau)
+  fill(pen, "rgb(255 120 110 / 0.14)")
+  pen.set_line_dash([14.0, 14.0])
+  stroke(pen, "rgb(255 170 160 / 0.9)", 4.0)
+  pen.set_line_dash(List<F64>())
 }

@@ -5,6 +5,7 @@ import ../sea { Sea }
 import ../space { Vector }
 import ../sway
 import ./colony { colony_layer }
+import ./flow { paint_flow }
 import ./ground
 import ./layer { Layer, Pen }
 import ./marks
@@ -25,6 +26,7 @@ pub type Painter {
   // Stones and stars move in jumps, and are drawn gliding after where they really are.
   stone_positions: List<Vector> = [],
   star_positions: List<Vector> = [],
+  flow_opacity: F64 = 0.0,
   frame: Int = 0,
 }
 
@@ -41,7 +43,8 @@ pub fn Painter.new(sea: Sea, scale: F64) -> Painter {
 }
 
 // Moves what's drawn on by `seconds`.
-pub fn Painter.glide(edit self, sea: Sea, tick_part: F64, seconds: F64) {
+pub fn Painter.glide(edit self, sea: Sea, tick_part: F64, seconds: F64, shows_flow: Bool) {
+  @flow_opacity = (@flow_opacity + seconds * if shows_flow { 5.0 } else { -1.5 }).clamp(0.0, 1.0)
   stones = sea.reef.seabed.stones.map(stone => stone.center.vector())
   stars = sea.reef.stars.map(star => sway.star_position(sea, star, tick_part))
   @stone_positions = glided(@stone_positions, stones, seconds * 22.0)
@@ -60,6 +63,7 @@ pub fn Painter.paint(edit self, pen: Pen, sea: Sea, colonies: [Colony], tick_par
   @refresh_portraits(sea, colonies)
   pen.set_transform(@scale, 0, 0, @scale, 0, 0)
   @backdrop.copy_to(pen)
+  if @flow_opacity > 0.0 { paint_flow(pen, sea, tick_part, @flow_opacity) }
   @snow.paint(pen, sea.reef.snow.drifting, tick_part)
   marks.paint_seedlings(pen, colonies)
   @paint_coral(pen, sea, tick_part)

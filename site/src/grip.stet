@@ -1,0 +1,61 @@
+// Moving a stone. It slides over the seabed as it's dragged, so wherever a drag is cut short, the
+// stone is already somewhere that it may stay.
+import ./reef { Refusal }
+import ./space { Across, scene_width }
+import ./visit
+
+// An arrow key moves a stone at least this many millimeters.
+const key_step = 40
+
+// `offset` is how far the pointer was from the stone's center when it took hold.
+data Hold { stone: Size, pointer_id: Int, offset: F64 }
+
+// A move that the reef wouldn't allow.
+pub data Snag { stone: Size, x: Across, refusal: Refusal }
+
+var hold: Hold? = none
+pub var snag: Snag? = none
+
+// The stone that the pointer or the keyboard's focus is on.
+var touched: Size? = none
+
+pub live stone: Size? = if @hold is some(hold) { hold.stone } else { @touched }
+
+pub fn touch(which: Size?) {
+  @touched = which
+  if @hold is none { @snag = none }
+}
+
+pub fn take_hold(which: Size, pointer_id: Int, x: F64) {
+  @hold = Hold { stone: which, pointer_id, offset: x - F64(center_x(which)) }
+}
+
+pub fn drag(pointer_id: Int, x: F64) {
+  if @hold is some(hold) and hold.pointer_id == pointer_id {
+    shift(hold.stone, (x - hold.offset).round().to_int_clamped(0, scene_width))
+  }
+}
+
+pub fn let_go(pointer_id: Int) {
+  if @hold?.pointer_id == pointer_id { (@hold, @snag) = (none, none) }
+}
+
+// Moves a stone to the next place where it can rest. A short step might only roll back off a
+// neighbor or land on coral, so this tries longer and longer ones.
+pub fn nudge(which: Size, direction: Int) {
+  start = center_x(which)
+  for steps in 1..=scene_width / key_step {
+    x = Across.of(start + direction * steps * key_step) else return
+    rest = visit.sea.reef.seabed.with_stone_at(which, x).stones[which].center.x
+    if (rest - start) * direction <= 0 { continue }
+    shift(which, x)
+    if @snag?.refusal != :crushes { return }
+  }
+}
+
+fn shift(which: Size, x: Across) {
+  @snag = none
+  _ = visit.shift_stone(which, x) catch refusal { @snag = Snag { stone: which, x, refusal } }
+}
+
+fn center_x(which: Size) -> Across { visit.sea.reef.seabed.stones[which].center.x }
