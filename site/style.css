@@ -26,8 +26,8 @@
 }
 
 /* The heading and the hint float over the scene. */
-.dive > :is(.stage, .masthead, .hint) { grid-area: 1 / 1 }
-.masthead, .hint { z-index: 1; pointer-events: none; text-shadow: 0 0 0.6rem var(--abyss) }
+.dive > :is(.stage, .masthead, .caption) { grid-area: 1 / 1 }
+.masthead, .caption { z-index: 1; pointer-events: none; text-shadow: 0 0 0.6rem var(--abyss) }
 
 .masthead {
   display: flex;
@@ -45,12 +45,10 @@
 .masthead p:not(.year) { margin: 0.3rem 0 0; color: var(--muted-foreground) }
 .clock { text-align: end; white-space: nowrap; font-variant-numeric: lining-nums tabular-nums }
 
-.hint {
-  align-self: end;
-  margin: 0;
-  padding: 0 1rem 0.6rem;
-  text-align: center;
-  text-wrap: balance;
-}
+.caption { align-self: end; padding: 0 1rem 0.6rem; text-align: center; text-wrap: balance }
+.caption p { margin: 0.2rem 0 0 }
+.legend { display: flex; justify-content: center; align-items: center; gap: 0.6rem; font-size: 0.8rem }
+.shades { display: flex; overflow: hidden; border-radius: 1rem }
+.shades i { width: 0.9rem; height: 0.5rem }
 
 .toasts { --toasts-inset: 8.5rem 1rem auto auto }

@@ -1,5 +1,6 @@
 import test_tabs
-import ./helpers { color_at, is_gold, is_gray, is_red, is_water, open_page }
+import test_tabs { wait }
+import ./helpers { color_at, is_gold, is_gray, is_red, is_water, open_page, open_paused }
 import ./opening
 import ./space { Spot }
 import ./sway
@@ -22,9 +23,24 @@ test "a first visit shows a fan, a whip and the stones, each in its place" {
 test "a brittle star is drawn where it has made its home" {
   tab = open_page()
   var sea = opening.first_sea()
-  test_tabs.wait(2s)
+  wait(2s)
   sea.advance(32)
   expect sea.reef.stars[0].is_at_home()
   color = color_at(tab, sway.star_position(sea, sea.reef.stars[0], 0.0).spot())
   expect color.g > 150 and color.g > color.r
+}
+
+test "the Age view shades the oldest wood blue, and Natural brings its color back" {
+  tab = open_paused()
+  foot = opening.bare_sea(3).reef.seabed.surface_at(640)
+  trunk = Spot { ..foot, y: foot.y - 12 }
+  tab.click("Age")
+  wait(450ms)
+  shade = color_at(tab, trunk)
+  expect (shade.r, shade.g, shade.b) == (0x3b, 0x4a, 0x8c)
+  expect opening.first_sea().reef.coral.polyps.map(polyp => polyp.birth_month / 12).max() == 24
+  expect tab.is_visible("Budded in year 0") and tab.is_visible("year 24")
+  tab.click("Natural")
+  wait(450ms)
+  expect is_red(color_at(tab, trunk)) and not tab.is_visible("year 24")
 }

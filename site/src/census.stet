@@ -1,7 +1,8 @@
-// The figures that the page shows about each colony.
+// The figures that the page shows about each colony and branch.
+import ./branches { lengths_by_branch, totals_by_branch }
 import ./reef { Reef }
 import ./space { Spot }
-import ./species { Species }
+import ./species { Species, crumbs_a_flake }
 
 pub data Colony {
   foot: Size,
@@ -40,4 +41,17 @@ pub fn colonies_of(reef: Reef) -> List<Colony> {
   }
 
   colonies
+}
+
+pub data Branch { foot: Size, polyps: Int, recent_flakes: F64, is_a_home: Bool }
+
+// These are the same figures that a brittle star goes by.
+pub fn branch_of(reef: Reef, branch: Size) -> Branch {
+  Branch {
+    foot: reef.coral.polyps[branch].foot,
+    polyps: lengths_by_branch(reef.coral)[branch],
+    recent_flakes: F64(totals_by_branch(reef.coral, reef.recent_catch)[branch])
+      / F64(crumbs_a_flake),
+    is_a_home: reef.stars.any(star => star.lives_on(branch)),
+  }
 }

@@ -29,8 +29,9 @@ pub fn play(canvas: HTMLCanvasElement) {
     }
 
     pen = pen_of(canvas)
-    painter.glide(visit.sea, visit.tick_part, seconds, shows_flow: grip.stone is not none)
-    painter.paint(pen, visit.sea, visit.colonies, visit.tick_part)
+    shows_flow = visit.lens == :flow or grip.stone is not none
+    painter.glide(visit.sea, visit.tick_part, seconds, shows_flow)
+    painter.paint(pen, visit.sea, visit.colonies, visit.lens, visit.tick_part)
     paint_marks(pen)
   }
 }
@@ -44,6 +45,7 @@ fn paint_marks(pen: Pen) {
   }
 
   pointer = hand.pointer else return
+  if hand.branch is some(branch) { marks.paint_branch(pen, visit.sea, branch, visit.tick_part) }
   marks.paint_pointer(pen, pointer)
   if hand.landing is some(landing) {
     number = 1 + visit.colonies.count(colony => colony.species == hand.species)

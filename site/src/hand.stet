@@ -3,8 +3,10 @@ import widgets/toasts
 import ./sea { Sea }
 import ./space { Spot, Vector }
 import ./species { Species }
+import ./sway
 import ./visit
 
+const pointing_reach = 26.0
 const keyboard_start = Vector { x: 1200.0, y: 900.0 }
 
 pub var species = Species.fan
@@ -12,8 +14,16 @@ pub var species = Species.fan
 // Where the pointer is in the scene. The arrow keys move it too.
 pub var pointer: Vector? = none
 
+// The branch that the pointer is on. Pointing at coral is for looking, and settles no larva.
+pub live branch: Size? = branch_at(try @pointer)
+
 // Where a larva would settle if it were let go now.
-pub live landing: Spot? = landing_below(try @pointer)
+pub live landing: Spot? = if @branch is none { landing_below(try @pointer) } else { none }
+
+fn branch_at(position: Vector) -> Size? {
+  polyp = try sway.polyp_drawn_at(visit.sea, position, pointing_reach, visit.tick_part)
+  visit.sea.reef.coral.polyps[polyp].branch
+}
 
 fn landing_below(position: Vector) -> Spot? {
   spot = visit.sea.reef.seabed.surface_at(position.spot().x)
@@ -29,6 +39,7 @@ pub fn move_pointer(step: Vector) {
 
 pub fn release_larva() {
   position = @pointer else return move_pointer(Vector {})
+  if @branch is not none { return }
   before = visit.sea
   _ = visit.settle(@species, position.spot().x) catch refusal { return toasts.show(refusal.reason) }
   offer_undo(before)

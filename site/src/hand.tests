@@ -66,3 +66,18 @@ test "the keyboard can aim and settle a larva" {
   tab.press("enter")
   expect tab.is_visible("5 larvae to settle")
 }
+
+test "pointing at coral lights up a branch and gives its figures, and a click settles nothing" {
+  tab = open_paused()
+  sea = opening.first_sea()
+  polyps = sea.reef.coral.polyps
+  home = sea.reef.stars[1].home else panic("the star has no home")
+  members = List.filled_by(polyps.size, i => i).filter(i => polyps[i].branch == home.branch)
+  flakes = (F64(members.sum(i => sea.reef.recent_catch[i])) / 1000.0).to_fixed(1)
+  stem = sway.position_of(sea, polyps[members[1]], 0.0).spot()
+  expect is_gold(color_at(tab, stem))
+  click_at(tab, sway.position_of(sea, polyps[members[members.size - 2]], 0.0).spot())
+  expect text_of(tab, ".hint")
+    == "Sea whip 1: this branch has {members.size} polyps, and a recent catch of {flakes} flakes. A brittle star has chosen it."
+  expect color_at(tab, stem).b > 230 and tab.is_visible("7 larvae to settle")
+}

@@ -4,6 +4,8 @@ import ./sea { Sea }
 import ./space { Vector }
 import ./stars { Star }
 
+const furthest_sway = 55.0
+
 // Returns how far a colony is pushed sideways for each millimeter above its foot.
 pub fn lean_of(sea: Sea, foot: Size, tick_part: F64) -> F64 {
   give = match sea.reef.coral.polyps[foot].species {
@@ -27,4 +29,16 @@ pub fn star_position(sea: Sea, star: Star, tick_part: F64) -> Vector {
     :on_seabed(x) => sea.reef.seabed.surface_at(x).vector()
     :on_polyp(polyp) => position_of(sea, sea.reef.coral.polyps[polyp], tick_part)
   }
+}
+
+// Returns the polyp that's drawn nearest to `position`, unless none is drawn within `radius`.
+pub fn polyp_drawn_at(sea: Sea, position: Vector, radius: F64, tick_part: F64) -> Size? {
+  var nearest: Size? = none, least = radius
+  for neighbor in sea.neighborhood.within(radius + furthest_sway, position) {
+    distance =
+      (position_of(sea, sea.reef.coral.polyps[neighbor.polyp], tick_part) - position).length()
+    if distance <= least { (nearest, least) = (neighbor.polyp, distance) }
+  }
+
+  nearest
 }

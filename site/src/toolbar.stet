@@ -1,6 +1,7 @@
 // The controls below the scene.
 import icons { Icon }
 import ./hand
+import ./lens { Lens }
 import ./sea { Tide }
 import ./species { Species }
 import ./visit { Pace }
@@ -9,6 +10,7 @@ pub view Toolbar() {
   <div class="toolbar">
     <Larvae/>
     <Current/>
+    <Lenses/>
     <Time/>
   </div>
 }
@@ -67,6 +69,18 @@ view TideButton(tide: Tide, icon: icons.Drawing) {
   >
     <Icon name={icon}/>
   </button>
+}
+
+view Lenses() {
+  <Group label="View">
+    <div class="segmented">
+      for lens in Lens.all {
+        <button aria-pressed={visit.lens == lens} on.click={visit.set_lens(lens)}>
+          {lens.title}
+        </button>
+      }
+    </div>
+  </Group>
 }
 
 view Time() {

@@ -1,5 +1,6 @@
 // The sea that's on show, and the passing of time in it.
 import ./census
+import ./lens { Lens }
 import ./opening
 import ./sea { Sea, Tide, ticks_a_year }
 import ./space { Across }
@@ -25,6 +26,8 @@ pub var pace = if Window.matches_media("(prefers-reduced-motion: reduce)") {
 } else {
   Pace.gentle
 }
+
+pub var lens = Lens.natural
 
 // The part of a tick that has passed since the last one, by which the picture runs ahead.
 pub var tick_part = 0.0
@@ -62,3 +65,4 @@ pub fn show(take other: Sea) {
 pub fn settle(species: Species, x: Across) { @sea.settle(species, x) }
 pub fn shift_stone(stone: Size, x: Across) { @sea.shift_stone(stone, x) }
 pub fn set_tide(tide: Tide) { @sea.tide = tide }
+pub fn set_lens(chosen: Lens) { @lens = chosen }

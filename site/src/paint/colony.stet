@@ -1,6 +1,7 @@
 // The picture of one colony.
 import browser
 import ../coral { Polyp }
+import ../lens { shade_colors }
 import ../space { Vector }
 import ../species { Species }
 import ./layer { Layer, Pen, add_dot, add_line, fill, stroke }
@@ -24,7 +25,7 @@ fn build_of(species: Species) -> Build {
 }
 
 // A polyp, with the stretch of skeleton that runs through it.
-data Joint { start: Vector, bend: Vector, center: Vector, end: Vector, girth: Int }
+data Joint { polyp: Size, start: Vector, bend: Vector, center: Vector, end: Vector, girth: Int }
 
 // Paints the colony whose foot is given, which has to be among `polyps`.
 pub fn colony_layer(polyps: [Polyp], foot: Size, tint: Tint, scale: F64) -> Layer {
@@ -48,6 +49,17 @@ pub fn colony_layer(polyps: [Polyp], foot: Size, tint: Tint, scale: F64) -> Laye
   layer
 }
 
+// Paints a colony plainly, with each polyp in the shade that's at its place in `shades`.
+pub fn shaded_layer(polyps: [Polyp], foot: Size, shades: [Int], scale: F64) -> Layer {
+  joints = joints_of(polyps, foot)
+  layer = layer_around(joints, scale)
+  for shade, color in shade_colors {
+    paint_skeleton(layer.pen, joints.filter(joint => shades[joint.polyp] == shade), color, 9.0)
+  }
+
+  layer
+}
+
 fn joints_of(polyps: [Polyp], foot: Size) -> List<Joint> {
   var loads = List.filled(polyps.size, 1), joints = List<Joint>()
   for i, polyp in reverse polyps {
@@ -56,7 +68,7 @@ fn joints_of(polyps: [Polyp], foot: Size) -> List<Joint> {
     girth = (F64(loads[i]).log2() * 1.15).to_int_clamped(0, girths - 1)
     parent = polyp.parent else {
       root = center + Vector { y: 10.0 }
-      joints.push(Joint { start: root, bend: root, center, end: center, girth })
+      joints.push(Joint { polyp: i, start: root, bend: root, center, end: center, girth })
       continue
     }
 
@@ -64,7 +76,7 @@ fn joints_of(polyps: [Polyp], foot: Size) -> List<Joint> {
     bend = polyps[parent].spot.vector()
     start = bend.toward(polyps[polyps[parent].parent else parent].spot.vector(), 0.5)
     end = if loads[i] == 1 { center } else { center.toward(bend, 0.5) }
-    joints.push(Joint { start, bend, center, end, girth })
+    joints.push(Joint { polyp: i, start, bend, center, end, girth })
   }
 
   joints

@@ -2,9 +2,11 @@
 import browser
 import math { tau }
 import ../census { Colony }
+import ../sea { Sea }
 import ../seabed { Stone }
+import ../sway
 import ../space { Vector }
-import ./layer { Pen, add_dot, add_line, fill, stroke }
+import ./layer { Pen, add_curve, add_dot, add_line, fill, stroke }
 import ./tint { Tint, tint_of }
 
 // A colony of fewer polyps than this is easy to miss.
@@ -55,4 +57,14 @@ pub fn paint_snag(pen: Pen, stone: Stone) {
   pen.set_line_dash([14.0, 14.0])
   stroke(pen, "rgb(255 170 160 / 0.9)", 4.0)
   pen.set_line_dash(List<F64>())
+}
+
+pub fn paint_branch(pen: Pen, sea: Sea, branch: Size, tick_part: F64) {
+  polyps = sea.reef.coral.polyps
+  fork = polyps[polyps[branch].parent else branch]
+  path = [fork] + polyps.filter(polyp => polyp.branch == branch)
+  pen.begin_path()
+  add_curve(pen, path.map(polyp => sway.position_of(sea, polyp, tick_part)))
+  stroke(pen, "rgb(255 255 255 / 0.25)", 22.0)
+  stroke(pen, "white", 7.0)
 }

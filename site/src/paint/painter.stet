@@ -1,10 +1,11 @@
 // Puts each frame together, and keeps the layers that it's made from.
 import browser
 import ../census { Colony }
+import ../lens { Lens }
 import ../sea { Sea }
 import ../space { Vector }
 import ../sway
-import ./colony { colony_layer }
+import ./colony { colony_layer, shaded_layer }
 import ./flow { paint_flow }
 import ./ground
 import ./layer { Layer, Pen }
@@ -13,8 +14,10 @@ import ./star { paint_star }
 import ./tint { tint_of }
 import ./water { SnowBrush }
 
-// A colony's picture, and how many polyps it had then.
-data Portrait { layer: Layer, polyps: Int, frame: Int }
+// A colony's picture is out of date once any of these has changed.
+data Likeness { polyps: Int, lens: Lens, shading_month: Size? }
+
+data Portrait { layer: Layer, likeness: Likeness, frame: Int }
 
 pub type Painter {
   pub readonly scale: F64,
@@ -58,9 +61,16 @@ fn glided(positions: [Vector], goals: [Vector], pull: F64) -> List<Vector> {
   )
 }
 
-pub fn Painter.paint(edit self, pen: Pen, sea: Sea, colonies: [Colony], tick_part: F64) {
+pub fn Painter.paint(
+  edit self,
+  pen: Pen,
+  sea: Sea,
+  colonies: [Colony],
+  lens: Lens,
+  tick_part: F64,
+) {
   @frame += 1
-  @refresh_portraits(sea, colonies)
+  @refresh_portraits(sea, colonies, lens)
   pen.set_transform(@scale, 0, 0, @scale, 0, 0)
   @backdrop.copy_to(pen)
   if @flow_opacity > 0.0 { paint_flow(pen, sea, tick_part, @flow_opacity) }
@@ -86,21 +96,34 @@ fn Painter.paint_coral(self, pen: Pen, sea: Sea, tick_part: F64) {
   }
 }
 
-// A large colony is slow to paint, so of those that have grown, just the one that has waited
-// longest is painted again in a frame.
-fn Painter.refresh_portraits(edit self, sea: Sea, colonies: [Colony]) {
+// A large colony is slow to paint. So of those that have only grown or fed, just the one that has
+// waited longest is painted again in a frame.
+fn Painter.refresh_portraits(edit self, sea: Sea, colonies: [Colony], lens: Lens) {
   for colony in colonies {
-    if not @portraits.has(colony.foot) { @paint_portrait(sea, colony) }
+    if @portraits.get(colony.foot)?.likeness.lens != lens { @paint_portrait(sea, colony, lens) }
   }
 
-  outdated = colonies.filter(colony => @portraits.get(colony.foot)?.polyps != colony.polyps)
-  if outdated.min_by(colony => @portraits.get(colony.foot)?.frame else 0) is some(colony) {
-    @paint_portrait(sea, colony)
+  outdated = colonies.filter(it => @portraits.get(it.foot)?.likeness != likeness_of(sea, it, lens))
+  if outdated.min_by(it => @portraits.get(it.foot)?.frame else 0) is some(colony) {
+    @paint_portrait(sea, colony, lens)
   }
 }
 
-fn Painter.paint_portrait(edit self, sea: Sea, colony: Colony) {
-  tint = tint_of(colony.species, colony.number)
-  layer = colony_layer(sea.reef.coral.polyps, colony.foot, tint, @scale)
-  @portraits[colony.foot] = Portrait { layer, polyps: colony.polyps, frame: @frame }
+fn likeness_of(sea: Sea, colony: Colony, lens: Lens) -> Likeness {
+  shading_month = if lens is :feeding | :age { some(sea.reef.month()) } else { none }
+  Likeness { polyps: colony.polyps, lens, shading_month }
+}
+
+fn Painter.paint_portrait(edit self, sea: Sea, colony: Colony, lens: Lens) {
+  polyps = sea.reef.coral.polyps
+  layer = match lens.shades(sea.reef) {
+    some(shades) => shaded_layer(polyps, colony.foot, shades, @scale)
+    none => colony_layer(polyps, colony.foot, tint_of(colony.species, colony.number), @scale)
+  }
+
+  @portraits[colony.foot] = Portrait {
+    layer,
+    likeness: likeness_of(sea, colony, lens),
+    frame: @frame,
+  }
 }
