@@ -4,7 +4,7 @@ import ./coral { Coral }
 import ./space { Across, scene_width }
 
 // A star can't swim, and will crawl no further than this over the seabed to the foot of a colony.
-pub const crawling_range = 600
+pub const crawling_range = 1000
 const crawling_step = 12
 
 // A branch of fewer polyps than this won't bear a star.

@@ -32,14 +32,14 @@ test "a star chooses by a whole branch's catch, and not by its best polyp's" {
 }
 
 test "a better branch is passed over if it's too far, too short or another's home" {
-  coral = stems([(100, 6), (300, 5), (600, 6), (701, 6)])
+  coral = stems([(100, 6), (300, 5), (600, 6), (1101, 6)])
   recent = catches(coral, [(0, 1), (6, 900), (11, 50), (17, 900)])
   neighbor = Star { ..walker(0), home: home_on(coral, 11) }
   expect best_branch(coral, recent, [walker(100)], 0) == 11
   expect best_branch(coral, recent, [walker(101)], 0) == 17
   expect best_branch(coral, recent, [walker(100), neighbor], 0) == 0
   expect best_branch(coral, recent, [walker(100), neighbor], 1) == 11
-  expect best_branch(coral, recent, [walker(1302)], 0) is none
+  expect best_branch(coral, recent, [walker(2102)], 0) is none
 }
 
 test "a tie goes to the older branch, and bare seabed has nothing to choose" {
