@@ -15,6 +15,8 @@
   --secondary: #14293d;
   --accent: #19344c;
   --border: #1b3146;
+  --sidebar: var(--abyss);
+  --primary-text: #ffa694;
   --font-heading: "Iowan Old Style", "Palatino Linotype", Palatino, Georgia, serif;
 }
 

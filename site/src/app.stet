@@ -1,6 +1,7 @@
 import widgets/toasts
 import widgets/tooltips
 import ./hint { Hint }
+import ./logbook { Logbook }
 import ./scene { Scene }
 import ./toolbar { Toolbar }
 import ./visit
@@ -13,6 +14,7 @@ view Page() {
       <Hint/>
       <Toolbar/>
     </div>
+    <Logbook/>
     <toasts.ToastList/>
     <tooltips.Tooltips/>
   </main>

@@ -15,6 +15,9 @@ pub data Colony {
   branches: Int = 0,
   // In millimeters, from its foot to its highest polyp.
   height: Int = 0,
+  recent_crumbs: Int = 0,
+  // The brittle stars that have chosen one of its branches.
+  stars: Int = 0,
 }
 
 pub fn Colony.name(self) -> Text { "{@species.title} {@number}" }
@@ -29,6 +32,9 @@ pub fn colonies_of(reef: Reef) -> List<Colony> {
         species: polyp.species,
         number: 1 + colonies.count(colony => colony.species == polyp.species),
         age_in_years: (reef.month() - polyp.birth_month) / 12,
+        stars: reef.stars.count(
+          star => star.home is some(home) and reef.coral.polyps[home.branch].foot == i
+        ),
       })
     }
 
@@ -36,6 +42,7 @@ pub fn colonies_of(reef: Reef) -> List<Colony> {
       else panic("a polyp has no colony")
     edit colony = colonies[at]
     colony.polyps += 1
+    colony.recent_crumbs += reef.recent_catch[i]
     if polyp.branch == i { colony.branches += 1 }
     colony.height = max(colony.height, colony.spot.y - polyp.spot.y)
   }

@@ -12,6 +12,7 @@ pub view Toolbar() {
     <Current/>
     <Lenses/>
     <Time/>
+    <More/>
   </div>
 }
 
@@ -105,4 +106,10 @@ view PaceButton(pace: Pace, label: Str, icon: icons.Drawing) {
   >
     <Icon name={icon}/>
   </button>
+}
+
+view More() {
+  <Group label="Reef">
+    <button class="ghost" on.click={Window.scroll_to("logbook")}><Icon name={icons.book_open}/>"Logbook"</button>
+  </Group>
 }
