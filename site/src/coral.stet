@@ -1,4 +1,5 @@
 // The shape of the coral: where every polyp is, and which one it budded from.
+import json { Json }
 import ./space { Spot }
 import ./species { Depth, Species }
 
@@ -41,6 +42,8 @@ pub type Coral { pub readonly polyps: List<Polyp> }
     }
   }
   claim every i, polyp in @polyps { polyp.foot <= i and polyp.branch <= i }
+
+pub Coral is Json
 
 pub fn Coral.new() -> Coral { Coral { polyps: [] } }
 

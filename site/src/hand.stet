@@ -54,3 +54,9 @@ action offer_undo(take before: Sea) {
     visit.show(before)
   }
 }
+
+task withdraw_undo_from_another_sea {
+  restart on visit.edition
+
+  offer_undo.stop()
+}

@@ -1,4 +1,5 @@
 // The food that each polyp has saved, in crumbs.
+import json { Json }
 import ./coral { Coral }
 
 // Each month a polyp passes on this part of its lead over a neighbor, and lives on this part of its
@@ -15,6 +16,8 @@ pub type Larder {
   // No polyp is ever in debt, and no crumb appears from nowhere or goes missing.
   claim every saved in @savings { saved >= 0 }
   claim @received == @savings.sum() + @spent_on_buds + @spent_on_living
+
+pub Larder is Json
 
 pub fn Larder.new() -> Larder { Larder {} }
 

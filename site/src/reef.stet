@@ -1,5 +1,6 @@
 // The whole scene, and the rules that tie its parts together. The simulation and the visitor only
 // ever propose a change, and the functions here decide whether it happens.
+import json { Json }
 import ./coral { Coral, can_link }
 import ./larder { Larder }
 import ./seabed { Seabed, Stone }
@@ -58,6 +59,8 @@ fn is_clear(coral: Coral, seabed: Seabed) -> Bool {
 fn is_rooted(coral: Coral, seabed: Seabed) -> Bool {
   coral.polyps.all(polyp => polyp.parent is not none or seabed.holds(polyp.spot))
 }
+
+pub Reef is Json
 
 pub fn Reef.new(take seabed: Seabed) -> Reef { Reef { seabed } }
 

@@ -1,4 +1,5 @@
 // The marine snow, and the account of what has become of every flake.
+import json { Json }
 import ./space { Vector }
 
 // Flakes are numbered in the order that they fall. The velocity is in millimeters a tick.
@@ -19,6 +20,8 @@ pub type Snow {
   // No flake is in the water twice, and no new one can have an old one's number.
   claim are_in_order(@drifting)
   claim every flake in @drifting { flake.number < @fallen }
+
+pub Snow is Json
 
 pub fn Snow.new() -> Snow { Snow {} }
 

@@ -110,6 +110,8 @@ view PaceButton(pace: Pace, label: Str, icon: icons.Drawing) {
 
 view More() {
   <Group label="Reef">
-    <button class="ghost" on.click={Window.scroll_to("logbook")}><Icon name={icons.book_open}/>"Logbook"</button>
+    <button class="ghost" on.click={Window.scroll_to("logbook")}>
+      <Icon name={icons.book_open}/>"Logbook"
+    </button>
   </Group>
 }

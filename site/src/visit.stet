@@ -1,7 +1,7 @@
 // The sea that's on show, and the passing of time in it.
 import ./census
+import ./keeping
 import ./lens { Lens }
-import ./opening
 import ./sea { Sea, Tide, ticks_a_year }
 import ./space { Across }
 import ./species { Species }
@@ -14,12 +14,15 @@ pub table Pace | ticks_a_second: F64 {
 
 const skipped_ticks_a_second = 200.0
 
-pub var sea = opening.first_sea()
+pub var sea = keeping.opening_sea()
 pub live colonies = census.colonies_of(@sea.reef)
 pub live year = @sea.reef.ticks / ticks_a_year
 
 // This goes up whenever another sea takes the place of the one on show.
 pub var edition = 0
+
+// This goes up with every change to the sea.
+pub var revision = 0
 
 pub var pace = if Window.matches_media("(prefers-reduced-motion: reduce)") {
   Pace.paused
@@ -46,7 +49,7 @@ pub fn pass_time(seconds: F64) {
     @ticks_to_skip -= ticks
   }
 
-  if ticks > 0 { @sea.advance(ticks) }
+  if ticks > 0 { change(it => it.advance(ticks)) }
 }
 
 pub fn set_pace(chosen: Pace) {
@@ -59,10 +62,16 @@ pub fn skip_decade() { @ticks_to_skip = 10 * ticks_a_year }
 pub fn show(take other: Sea) {
   @sea = other
   @edition += 1
+  @revision += 1
   @ticks_to_skip = 0
 }
 
-pub fn settle(species: Species, x: Across) { @sea.settle(species, x) }
-pub fn shift_stone(stone: Size, x: Across) { @sea.shift_stone(stone, x) }
-pub fn set_tide(tide: Tide) { @sea.tide = tide }
+pub fn settle(species: Species, x: Across) { change(it => it.settle(species, x)) }
+pub fn shift_stone(stone: Size, x: Across) { change(it => it.shift_stone(stone, x)) }
+pub fn set_tide(tide: Tide) { change(it => it.tide = tide) }
 pub fn set_lens(chosen: Lens) { @lens = chosen }
+
+fn change<E>(make_change: fn(edit Sea) fails E) fails E {
+  make_change(edit @sea)
+  @revision += 1
+}

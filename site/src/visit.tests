@@ -1,6 +1,7 @@
 import test_tabs
 import test_tabs { wait }
 import ./helpers { open_page, open_paused, text_of }
+import ./opening
 
 with test_tabs
 

@@ -1,0 +1,56 @@
+// Keeps the reef in this browser from one visit to the next.
+import json { Json }
+import storage
+import widgets/toasts
+import ./opening
+import ./reef { Reef }
+import ./sea { Sea, Tide }
+import ./visit
+
+const saving_interval = 8s
+
+// The current isn't saved, since it follows from the reef. A reef that breaks a rule can't be read.
+data Saved { reef: Reef? = none, tide: Tide = :turning }
+Saved is Json
+
+live slot = storage.slot("marine-snow", Saved {}, on.outside_change: follow_other_tab())
+
+// What `visit.revision` was when the sea was last saved or loaded.
+var saved_revision = 0
+
+pub fn opening_sea() -> Sea { saved_sea() else opening.first_sea() }
+
+fn saved_sea() -> Sea? {
+  Sea(try @slot.value.reef, @slot.value.tide, Random.below(1_000_000))
+}
+
+fn save() {
+  if @saved_revision == visit.revision { return }
+  @saved_revision = visit.revision
+  @slot.set(Saved { reef: visit.sea.reef, tide: visit.sea.tide })
+}
+
+task save_now_and_then {
+  loop {
+    await sleep(saving_interval)
+    save()
+  }
+}
+
+task save_on_leaving {
+  loop {
+    await Window.wait_for(["visibilitychange", "pagehide", "blur"])
+    save()
+  }
+}
+
+// Two tabs that both ran would keep overwriting each other, so the one that saves first carries on.
+// A hidden tab stands still anyway.
+fn follow_other_tab() {
+  visit.show(saved_sea() else return)
+  @saved_revision = visit.revision
+  if Window.is_visible() and visit.pace != :paused {
+    visit.set_pace(:paused)
+    toasts.show("This reef is growing in another window, so it's paused here.")
+  }
+}
