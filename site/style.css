@@ -16,15 +16,17 @@
   --accent: #19344c;
   --border: #1b3146;
   --sidebar: var(--abyss);
+  --selected: #24465f;
+  --destructive: #ffa099;
   --primary-text: #ffa694;
   --font-heading: "Iowan Old Style", "Palatino Linotype", Palatino, Georgia, serif;
 }
 
+/* The scene and its controls fit the window, and take no more of it than the scene can fill. */
 .dive {
   display: grid;
-  grid-template: minmax(19rem, 1fr) auto / minmax(0, 1fr);
-  height: 100svh;
-  min-height: min-content;
+  grid-template: minmax(18rem, calc(max(100vw, 920px) / 1.75)) auto / minmax(0, 1fr);
+  max-height: max(100svh, 28rem);
 }
 
 /* The heading and the hint float over the scene. */
@@ -45,12 +47,20 @@
 }
 
 .masthead p:not(.year) { margin: 0.3rem 0 0; color: var(--muted-foreground) }
-.clock { text-align: end; white-space: nowrap; font-variant-numeric: lining-nums tabular-nums }
+.clock { flex: none; text-align: end; font-variant-numeric: lining-nums tabular-nums }
 
 .caption { align-self: end; padding: 0 1rem 0.6rem; text-align: center; text-wrap: balance }
 .caption p { margin: 0.2rem 0 0 }
 .legend { display: flex; justify-content: center; align-items: center; gap: 0.6rem; font-size: 0.8rem }
 .shades { display: flex; overflow: hidden; border-radius: 1rem }
 .shades i { width: 0.9rem; height: 0.5rem }
+
+/* Only a narrow, upright window has more seabed than it can show. */
+.swipe { display: none; color: var(--muted-foreground) }
+
+@media (width < 920px) and (orientation: portrait) {
+  .swipe { display: block }
+  .masthead p:not(.year), .caption { font-size: 0.8rem }
+}
 
 .toasts { --toasts-inset: 8.5rem 1rem auto auto }

@@ -1,3 +1,4 @@
+import widgets/dialog
 import widgets/toasts
 import widgets/tooltips
 import ./hint { Hint }
@@ -15,6 +16,7 @@ view Page() {
       <Toolbar/>
     </div>
     <Logbook/>
+    <dialog.ConfirmDialog/>
     <toasts.ToastList/>
     <tooltips.Tooltips/>
   </main>
@@ -28,6 +30,7 @@ view Masthead() {
     <div>
       <h1>"Catching the Marine Snow"</h1>
       <p>"Deep-sea coral branches wherever it catches the falling food."</p>
+      <p class="swipe">"Scroll sideways to see the whole seabed."</p>
     </div>
     <div class="clock">
       <p class="year">"Year {visit.year}"</p>

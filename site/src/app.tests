@@ -1,6 +1,6 @@
 import test_tabs
-import test_tabs { wait }
-import ./helpers { color_at, is_gold, is_gray, is_red, is_water, open_page, open_paused }
+import test_tabs { css, wait }
+import ./helpers { color_at, is_gold, is_gray, is_red, is_water, open_page, open_paused, pixels_of }
 import ./opening
 import ./space { Spot }
 import ./sway
@@ -43,4 +43,26 @@ test "the Age view shades the oldest wood blue, and Natural brings its color bac
   tab.click("Natural")
   wait(450ms)
   expect is_red(color_at(tab, trunk)) and not tab.is_visible("year 24")
+}
+
+test "on a phone nothing is cut off, and a tap settles a larva where it lands" {
+  tab = open_paused()
+  tab.resize(360, 740)
+  wait(450ms)
+  expect not tab.overflows_horizontally(css("html"))
+    and not tab.overflows_horizontally(css(".toolbar"))
+  toolbar = tab.bounding_box(css(".toolbar"))
+  expect toolbar.y + toolbar.height <= 740.0
+  tab.scroll_by(css(".stage"), 250.0, 0.0)
+  tab.finger_down(css(".scene"), pixels_of(tab, 1150), pixels_of(tab, 900))
+  tab.finger_up()
+  wait(450ms)
+  foot = opening.bare_sea(3).reef.seabed.surface_at(1150)
+  expect tab.is_visible("6 larvae to settle")
+    and is_red(color_at(tab, Spot { ..foot, y: foot.y - 6 }))
+}
+
+test "clicking about at random breaks nothing" {
+  set_time_limit(120s)
+  open_page().run_random_steps(30)
 }

@@ -1,5 +1,6 @@
 // The loop that moves time on, and paints each frame.
 import browser
+import widgets/toasts
 import ./grip
 import ./hand
 import ./paint/layer { Pen, pen_of }
@@ -63,4 +64,12 @@ fn fit_to_screen(canvas: HTMLCanvasElement) -> F64 {
   }
 
   scale
+}
+
+pub action save_picture() {
+  skip if running
+
+  canvas = document.element("canvas#reef")
+  picture = await canvas.blob("image/png") else return toasts.show("The picture couldn't be made.", kind: :error)
+  Files.download(File([picture], "marine-snow-year-{visit.year}.png"))
 }

@@ -4,7 +4,7 @@
 .scene {
   position: absolute;
   inset: auto 0 0;
-  width: max(min(100cqw, 222cqh), min(175cqh, 860px));
+  width: max(min(100cqw, 222cqh), min(175cqh, 920px));
   aspect-ratio: 2800 / 1600;
   margin-inline: auto;
   user-select: none;
@@ -14,7 +14,8 @@
   content: "";
   position: absolute;
   inset: 0;
-  box-shadow: inset 0 0 2.5rem 0.75rem var(--abyss);
+  background: linear-gradient(to right, var(--abyss), transparent 2.5% 97.5%, var(--abyss));
+  box-shadow: inset 0 0 1.5rem var(--abyss);
   pointer-events: none;
 }
 

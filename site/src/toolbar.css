@@ -2,7 +2,7 @@
   display: flex;
   flex-wrap: wrap;
   justify-content: center;
-  gap: 0.6rem 1.5rem;
+  gap: 0.6rem clamp(0.75rem, 1.3vw, 1.5rem);
   padding: 0.25rem 0.75rem 0.9rem;
 }
 
@@ -34,4 +34,12 @@ legend {
 .thicket { stroke: #f1dfd0 }
 
 .segmented { background: var(--muted) }
-.segmented > [aria-pressed="true"] { background: #24465f }
+.segmented > [aria-pressed="true"] { background: var(--selected) }
+
+/* On a phone the groups fill three even rows. */
+@media (width < 30rem) {
+  .toolbar { justify-content: space-between; column-gap: 0.4rem }
+  .row { --gap: 0.2rem }
+  fieldset:first-child, fieldset:first-child .segmented { width: 100% }
+  .segmented > button:not(.icon) { flex: auto; padding-inline: 0.5rem }
+}

@@ -1,7 +1,10 @@
 // The controls below the scene.
 import icons { Icon }
+import widgets/dialog
+import ./film
 import ./hand
 import ./lens { Lens }
+import ./opening
 import ./sea { Tide }
 import ./species { Species }
 import ./visit { Pace }
@@ -62,14 +65,12 @@ view Current() {
 }
 
 view TideButton(tide: Tide, icon: icons.Drawing) {
-  <button
-    aria-label={tide.title}
-    data-tip={tide.title}
+  <IconButton
+    label={tide.title}
+    icon={icon}
     aria-pressed={visit.sea.tide == tide}
     on.click={visit.set_tide(tide)}
-  >
-    <Icon name={icon}/>
-  </button>
+  />
 }
 
 view Lenses() {
@@ -98,20 +99,36 @@ view Time() {
 }
 
 view PaceButton(pace: Pace, label: Str, icon: icons.Drawing) {
-  <button
-    aria-label={label}
-    data-tip={label}
+  <IconButton
+    label={label}
+    icon={icon}
     aria-pressed={visit.pace == pace}
     on.click={visit.set_pace(pace)}
-  >
-    <Icon name={icon}/>
-  </button>
+  />
 }
 
 view More() {
   <Group label="Reef">
-    <button class="ghost" on.click={Window.scroll_to("logbook")}>
-      <Icon name={icons.book_open}/>"Logbook"
-    </button>
+    <IconButton label="Logbook" icon={icons.book_open} on.click={Window.scroll_to("logbook")}/>
+    <IconButton label="Save a picture" icon={icons.camera} on.click={film.save_picture()}/>
+    <IconButton label="New seabed" icon={icons.rotate_ccw} on.click={start_over()}/>
   </Group>
+}
+
+view IconButton(label: Str, icon: icons.Drawing, ...button) {
+  <button class="ghost icon" aria-label={label} data-tip={label} ...><Icon name={icon}/></button>
+}
+
+action start_over() {
+  skip if running
+
+  is_sure = visit.colonies.is_empty()
+    or await dialog.confirm(
+      "Start on a bare seabed?",
+      detail: "This reef will be gone for good.",
+      accept: "Start over",
+      is_destructive: true,
+    )
+
+  if is_sure { visit.show(opening.bare_sea(Random.below(1_000_000))) }
 }

@@ -1,0 +1,39 @@
+import test_tabs
+import test_tabs { becomes_true, wait }
+import ./helpers { color_at, is_red, open_paused, text_of }
+import ./space { Spot }
+
+with test_tabs
+
+test "starting over asks first, and then clears everything for good" {
+  tab = open_paused()
+  foot = opening.bare_sea(3).reef.seabed.surface_at(640)
+  trunk = Spot { ..foot, y: foot.y - 12 }
+  tab.click("New seabed")
+  tab.click("Cancel")
+  expect tab.is_visible("7 larvae to settle") and is_red(color_at(tab, trunk))
+  tab.click("New seabed")
+  tab.click("Start over")
+  wait(450ms)
+  expect text_of(tab, ".clock p") == "Year 0|0 polyps" and not is_red(color_at(tab, trunk))
+  tab.reload()
+  expect tab.is_visible("9 larvae to settle")
+  expect tab.is_visible("Nothing lives here yet. Settle a larva to begin.")
+}
+
+test "starting over in the middle of a skip leaves the new seabed at year 0" {
+  tab = open_paused()
+  tab.click("+10 years")
+  tab.click("New seabed")
+  tab.click("Start over")
+  wait(2s)
+  expect text_of(tab, ".year") == "Year 0"
+}
+
+test "a picture is saved as a PNG that's named for the year" {
+  tab = open_paused()
+  tab.click("Save a picture")
+  expect becomes_true(5s, () => tab.downloads().size == 1)
+  picture = tab.downloads()[0]
+  expect picture.name == "marine-snow-year-25.png" and picture.body[1..4] == "PNG".bytes
+}
