@@ -3,7 +3,7 @@
 @palette { color: #ff8f7a; gray: cool }
 
 /* It's always dark down here, whatever the device prefers. */
-:root {
+:root:has(.dark) {
   color-scheme: dark;
   --abyss: #040b16;
   --background: var(--abyss);
@@ -15,10 +15,7 @@
   --secondary: #14293d;
   --accent: #19344c;
   --border: #1b3146;
-  --sidebar: var(--abyss);
-  --selected: #24465f;
-  --destructive: #ffa099;
-  --primary-text: #ffa694;
+  --selected: #1f3f57;
   --font-heading: "Iowan Old Style", "Palatino Linotype", Palatino, Georgia, serif;
 }
 

@@ -70,6 +70,7 @@ pub action save_picture() {
   skip if running
 
   canvas = document.element("canvas#reef")
-  picture = await canvas.blob("image/png") else return toasts.show("The picture couldn't be made.", kind: :error)
+  picture = await canvas.blob("image/png")
+    else return toasts.show("The picture couldn't be made.", kind: :error)
   Files.download(File([picture], "marine-snow-year-{visit.year}.png"))
 }

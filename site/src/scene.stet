@@ -14,7 +14,12 @@ const key_step = 40.0
 pub view Scene() {
   <div class="stage">
     <div class="scene">
-      <canvas id="reef" role="img" aria-label="The reef" on.mount={await film.play(element)}></canvas>
+      <canvas
+        id="reef"
+        role="img"
+        aria-label="The reef"
+        on.mount={await film.play(element)}
+      ></canvas>
       <Water/>
       for i, stone in visit.sea.reef.seabed.stones key i { <StoneHandle number={i} stone={stone}/> }
     </div>
