@@ -12,7 +12,7 @@ const stride = 16.5
 const sensing_range = 52.0
 
 // Above this level is open water, which a wide window may not show.
-const ceiling = 380
+const ceiling = 340
 
 data Habit {
   // The chances that a polyp with enough saved tries to bud in a given month.
@@ -88,14 +88,22 @@ pub fn propose_bud(
   is_crowded = neighborhood.within(habit.spacing, position)
     .any(neighbor => { not is_close_kin(polyps, parent, neighbor.polyp) })
 
-  if is_crowded or not is_in_view(position.spot()) { none } else { position.spot() }
+  spot = position.spot()
+  if not is_crowded and is_in_view(spot, polyp.branch, polyps[polyp.foot].spot) { spot } else { none }
 }
 
 fn may_fork(polyp: Polyp, habit: Habit) -> Bool {
   polyp.depth >= 2 and (habit.forks_anywhere or (polyp.branch == polyp.foot and polyp.depth <= 9))
 }
 
-fn is_in_view(spot: Spot) -> Bool { spot.y >= ceiling and 0 < spot.x < scene_width }
+// Each branch stops a different way short of the scene's edges, so old coral doesn't look clipped.
+// A colony that settled nearer a side than that may still grow straight up.
+fn is_in_view(spot: Spot, branch: Size, foot: Spot) -> Bool {
+  margin = 20 + branch * 37 % 130
+  spot.y >= ceiling + margin and from_side(spot) >= min(margin, from_side(foot) - 10)
+}
+
+fn from_side(spot: Spot) -> Int { min(spot.x, scene_width - spot.x) }
 
 fn heading_of(polyps: [Polyp], polyp: Polyp) -> Vector {
   parent = polyp.parent else return Vector.at_angle(0.0)

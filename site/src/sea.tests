@@ -54,3 +54,10 @@ test "a colony in the lee of a grown fan goes hungry" {
   open.advance(15 * ticks_a_year)
   expect size_of(shaded, foot) * 2 < size_of(open, 0)
 }
+
+test "a larva grows even at the very edge of the scene" {
+  var sea = bare_sea(:turning)
+  sea.settle(each(Species.all), each(0, 30, 2800))
+  sea.advance(10 * ticks_a_year)
+  expect size_of(sea, 0) > 10
+}
