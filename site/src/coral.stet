@@ -29,6 +29,7 @@ pub fn can_link(a: Spot, b: Spot) -> Bool { a.distance_squared(b) <= longest_lin
 
 pub type Coral { pub readonly polyps: List<Polyp> }
   // No polyp is ever in another's space.
+  // allow(slow-guard): A full scene has some 5,000 polyps, which are only checked as it's loaded.
   claim every later in 0..@polyps.size {
     every earlier in 0..later { are_apart(@polyps[earlier].spot, @polyps[later].spot) }
   }
@@ -52,7 +53,6 @@ pub fn Coral.has_room_at(self, spot: Spot) -> Bool {
 }
 
 pub fn Coral.colony_count(self) -> Size { @polyps.count(polyp => polyp.parent is none) }
-pub fn Coral.feet(self) -> List<Polyp> { @polyps.filter(polyp => polyp.parent is none) }
 
 pub fn Coral.settle(edit self, species: Species, spot: Spot, month: Size) {
   proved require @has_room_at(spot)

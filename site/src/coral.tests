@@ -9,7 +9,8 @@ test "a first bud carries on its branch, and a second starts another" {
   expect coral.polyps.map(polyp => polyp.branch) == [0, 1, 1, 1, 4, 4]
   expect coral.polyps.map(polyp => polyp.foot) == [0, 1, 1, 1, 1, 1]
   expect coral.polyps.map(polyp => polyp.depth) == [0, 0, 1, 2, 2, 3]
-  expect coral.feet().map(polyp => polyp.species) == [:whip, :fan]
+  expect coral.polyps.map(polyp => polyp.species) == [:whip, :fan, :fan, :fan, :fan, :fan]
+  expect coral.colony_count() == 2
 }
 
 test "there's room 14 mm from a polyp, and no nearer" {

@@ -11,7 +11,7 @@ const usual_sinking = 5.0
 const eddy_speed = 2.2
 
 // A polyp's tentacles reach this far, and have this chance each tick of holding a flake.
-pub const tentacle_reach = 12.0
+const tentacle_reach = 12.0
 const catch_chance = 0.16
 
 // From 0 for the finest flake to 1 for the heaviest. The golden ratio spreads them out evenly.

@@ -46,6 +46,7 @@ pub type Reef {
   claim @larder.spent_on_buds == @coral.polyps.sum(polyp => polyp.price())
   claim every star in @stars { star.fits(@coral.polyps.size) }
   // No two stars ever have the same branch for a home.
+  // allow(slow-guard): There are only ever a dozen stars.
   claim every i, star in @stars {
     every j, other in @stars {
       i == j or star.home is not some(home) or not other.lives_on(home.branch)

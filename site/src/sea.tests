@@ -1,4 +1,5 @@
 import ./seabed { Seabed }
+import ./space { Vector }
 
 fn bare_sea(tide: Tide) -> Sea { Sea(Reef(Seabed.flat(1400)), tide, 7) }
 
@@ -60,4 +61,46 @@ test "a larva grows even at the very edge of the scene" {
   sea.settle(each(Species.all), each(0, 30, 2800))
   sea.advance(10 * ticks_a_year)
   expect size_of(sea, 0) > 10
+}
+
+test "no flake ends twice, and each ends where it should" {
+  var sea = bare_sea(:turning), ended = Set<Size>()
+  sea.settle(:fan, 1400)
+  for tick in 0..15 * ticks_a_year {
+    sea.advance(1)
+    for ending in sea.endings.filter(it => it.tick == tick) {
+      expect not ended.has(ending.flake.number)
+      ended.add(ending.flake.number)
+      position = ending.flake.position
+      expect match ending.fate {
+        :caught(polyp) => (sea.reef.coral.polyps[polyp].spot.vector() - position).length() <= 12.0
+        :settles => position.y >= 1399.5
+        :leaves => position.x < 0.0 or position.x > 2800.0
+        :drifts(_) => false
+      }
+    }
+  }
+
+  expect ended.size == sea.reef.snow.fallen - sea.reef.snow.drifting.size
+}
+
+test "a larva on a pile of stones outgrows one that's tucked in behind them" {
+  var seabed = Seabed.flat(1400)
+  for _ in 0..3 { seabed.drop_stone(100, 1400) }
+
+  var sea = Sea(Reef(seabed), :eastward, 7)
+  sea.settle(:fan, 1400)
+  sea.settle(:fan, 1600)
+  sea.advance(10 * ticks_a_year)
+  expect size_of(sea, 0) > 3 * size_of(sea, 1)
+}
+
+test "moving a stone bends the sea's current at once" {
+  var seabed = Seabed.flat(1400)
+  seabed.drop_stone(120, 400)
+  var sea = Sea(Reef(seabed), :eastward, 7)
+  above = Vector { x: 2000.0, y: 1190.0 }
+  expect sea.current.velocity_at(above).x < 1.1
+  sea.shift_stone(0, 2000)
+  expect sea.current.velocity_at(above).x > 1.4
 }

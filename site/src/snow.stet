@@ -18,6 +18,7 @@ pub type Snow {
   // Every flake that has fallen is counted in exactly one way.
   claim @fallen == @drifting.size + @caught + @settled + @departed
   // No flake is in the water twice, and no new one can have an old one's number.
+  // allow(slow-guard): About 2,000 flakes are in the water, and are only checked as they're loaded.
   claim are_in_order(@drifting)
   claim every flake in @drifting { flake.number < @fallen }
 
