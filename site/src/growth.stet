@@ -89,7 +89,11 @@ pub fn propose_bud(
     .any(neighbor => { not is_close_kin(polyps, parent, neighbor.polyp) })
 
   spot = position.spot()
-  if not is_crowded and is_in_view(spot, polyp.branch, polyps[polyp.foot].spot) { spot } else { none }
+  if not is_crowded and is_in_view(spot, polyp.branch, polyps[polyp.foot].spot) {
+    spot
+  } else {
+    none
+  }
 }
 
 fn may_fork(polyp: Polyp, habit: Habit) -> Bool {

@@ -147,8 +147,14 @@ pub fn Reef.add_flake(edit self, position: Vector) { @snow.add_flake(position) }
 // Moves time on by a tick, in which each drifting flake meets the fate at its place in `fates`.
 pub fn Reef.tick(edit self, fates: [Fate]) {
   require fates.size == @snow.drifting.size
+  claim identical(@coral, old @coral) and identical(@stars, old @stars)
 
-  for fate in fates {
+  // Until the month's sharing, a flake feeds the polyp that caught it and no other.
+  claim @ticks % ticks_a_month == 0 or is_fed(old @larder.savings, @larder.savings, fates)
+
+  for at, fate in fates {
+    invariant is_fed(old @larder.savings, @larder.savings, fates[..at])
+
     if fate is :caught(polyp) {
       if polyp >= @coral.polyps.size { panic("a flake was caught by a polyp that doesn't exist") }
       @larder.feed(polyp, crumbs_a_flake)
@@ -162,6 +168,12 @@ pub fn Reef.tick(edit self, fates: [Fate]) {
     @larder.share(@coral)
     @larder.pay_upkeep()
     for edit crumbs in @recent_catch { crumbs -= crumbs.ceil_div(fading_divisor) }
+  }
+}
+
+spec fn is_fed(before: [Int], after: [Int], fates: [Fate]) -> Bool {
+  before.size == after.size and every i, saved in after {
+    saved == before[i] + crumbs_a_flake * fates.count(fate => fate is :caught(polyp) and polyp == i)
   }
 }
 
