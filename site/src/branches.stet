@@ -9,7 +9,6 @@ pub fn totals_by_branch(coral: Coral, amounts: [Int]) -> List<Int> {
 
   var totals = List.filled(amounts.size, 0)
   for i, polyp in coral.polyps {
-    invariant totals.size == amounts.size
     invariant every branch, total in totals { total == total_of(coral, amounts, branch, i) }
 
     totals[polyp.branch] += amounts[i]

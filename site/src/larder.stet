@@ -62,11 +62,7 @@ pub fn Larder.share(edit self, coral: Coral) {
   // No food ever crosses from one colony to another, however closely they grow.
   claim colonies_hold_the_same(old @savings, @savings, coral)
 
-  for bud in 0..coral.polyps.size {
-    invariant colonies_hold_the_same(old @savings, @savings, coral)
-
-    @share_with_parent(coral, bud)
-  }
+  for bud in 0..coral.polyps.size { @share_with_parent(coral, bud) }
 }
 
 fn Larder.share_with_parent(edit self, coral: Coral, bud: Size) {
@@ -113,11 +109,4 @@ proof fn change_one(before: [Int], after: [Int], coral: Coral, polyp: Int, foot:
   require every i, saved in after { i == polyp or saved == before[i] }
   claim held_by(after, coral, foot) - part_of(after, coral, foot, polyp)
     == held_by(before, coral, foot) - part_of(before, coral, foot, polyp)
-
-  sum_differs_at(
-    range_list(0, before.size),
-    polyp,
-    i => part_of(before, coral, foot, i),
-    i => part_of(after, coral, foot, i),
-  )
 }

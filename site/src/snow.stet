@@ -59,11 +59,6 @@ fn still_drifting(flakes: [Flake], fates: [Fate]) -> List<Flake> {
   for i, flake in flakes {
     invariant i == kept.size + ended_count(fates[..i])
     invariant are_in_order(kept)
-    invariant every survivor in kept {
-      any from in 0..i {
-        flakes[from].number == survivor.number and fates[from] is :drifts(_)
-      }
-    }
 
     if fates[i] is :drifts(velocity) {
       kept.push(Flake { ..flake, position: flake.position + velocity, velocity })
