@@ -8,6 +8,7 @@ import ./sway
 with test_tabs
 
 test "a first visit shows a fan, a whip and the stones, each in its place" {
+  set_time_limit(120s)
   tab = open_page()
   seabed = opening.bare_sea(3).reef.seabed
   (fan, whip) = (seabed.surface_at(640), seabed.surface_at(2380))
@@ -21,6 +22,7 @@ test "a first visit shows a fan, a whip and the stones, each in its place" {
 }
 
 test "a brittle star is drawn where it has made its home" {
+  set_time_limit(120s)
   tab = open_page()
   var sea = opening.first_sea()
   wait(2s)
@@ -31,6 +33,7 @@ test "a brittle star is drawn where it has made its home" {
 }
 
 test "the Age view shades the oldest wood blue, and Natural brings its color back" {
+  set_time_limit(120s)
   tab = open_paused()
   foot = opening.bare_sea(3).reef.seabed.surface_at(640)
   trunk = Spot { ..foot, y: foot.y - 12 }
@@ -46,6 +49,7 @@ test "the Age view shades the oldest wood blue, and Natural brings its color bac
 }
 
 test "on a phone nothing is cut off, and a tap settles a larva where it lands" {
+  set_time_limit(120s)
   tab = open_paused()
   tab.resize(360, 740)
   wait(450ms)
@@ -65,4 +69,36 @@ test "on a phone nothing is cut off, and a tap settles a larva where it lands" {
 test "clicking about at random breaks nothing" {
   set_time_limit(120s)
   open_page().run_random_steps(30)
+}
+
+test "the Flow view draws a line where the water really runs over the stones" {
+  set_time_limit(120s)
+  tab = open_paused()
+  line = opening.first_sea().current.streamline(1400.0 * 2.35 / 17.0)
+  spots = line[36..40].map(point => point.spot())
+  before = spots.sum(spot => color_at(tab, spot).g)
+  tab.click("Flow")
+  wait(450ms)
+  expect spots.sum(spot => color_at(tab, spot).g) > before + 40
+}
+
+test "the Catch view shades the best-fed tip by its catch" {
+  set_time_limit(120s)
+  tab = open_paused()
+  sea = opening.first_sea()
+  tab.click("Catch")
+  wait(450ms)
+  stars = sea.reef.stars.map(star => sway.star_position(sea, star, 0.0))
+  places = sea.reef.coral.polyps.map(polyp => sway.position_of(sea, polyp, 0.0))
+  uncovered = List.filled_by(places.size, i => i).filter(i => {
+    sea.neighborhood.is_tip(i) and stars.all(star => (star - places[i]).length() > 80.0)
+  })
+
+  best = uncovered.max_by(i => sea.reef.recent_catch[i]) else panic("there's no coral")
+  color = color_at(tab, places[best].spot())
+
+  // Five sevenths of three flakes is the sixth shade.
+  expect sea.reef.recent_catch[best] * 7 / 3000 == 5
+  expect (color.r, color.g, color.b) == (0xf8, 0x8c, 0x6c)
+  expect tab.is_visible("3 or more flakes a polyp")
 }

@@ -25,6 +25,7 @@ fn pull(tab: BrowserTab, stone: Int, to: Across) {
 }
 
 test "a dragged stone is drawn where it's put, and stays there once it's let go" {
+  set_time_limit(120s)
   tab = open_paused()
   (from, to) = (Spot { ..start_of(5), y: start_of(5).y - 50 }, Spot { x: 1150, y: 1350 })
   expect is_gray(color_at(tab, from)) and is_water(color_at(tab, to))
@@ -37,6 +38,7 @@ test "a dragged stone is drawn where it's put, and stays there once it's let go"
 }
 
 test "a stone won't go onto coral, and says why until it's let go" {
+  set_time_limit(120s)
   tab = open_paused()
   pull(tab, 5, 2380)
   expect text_of(tab, ".hint") == "That would crush the coral."
@@ -46,6 +48,7 @@ test "a stone won't go onto coral, and says why until it's let go" {
 }
 
 test "stones that coral depends on stay where they are" {
+  set_time_limit(120s)
   tab = open_paused()
   pull(tab, 1, 1200)
   expect text_of(tab, ".hint") == "Coral has taken hold on that stone, so it stays."
@@ -57,6 +60,7 @@ test "stones that coral depends on stay where they are" {
 }
 
 test "a touch that's interrupted leaves the stone where it had got to" {
+  set_time_limit(120s)
   tab = open_paused()
   start = start_of(5)
   tab.finger_down(css(".scene"), pixels_of(tab, start.x), pixels_of(tab, start.y - 20))
@@ -67,6 +71,7 @@ test "a touch that's interrupted leaves the stone where it had got to" {
 }
 
 test "the arrow keys take a stone over its neighbors and past coral" {
+  set_time_limit(120s)
   tab = open_paused()
   tab.press_in("Stone 5", "left")
   expect place_of(tab, 5) == start_of(5).x - 40

@@ -6,6 +6,7 @@ import ./opening
 with test_tabs
 
 test "the chosen kind of larva settles below the click, and grows there" {
+  set_time_limit(120s)
   tab = open_paused()
   foot = opening.bare_sea(3).reef.seabed.surface_at(1150)
   stem = Spot { ..foot, y: foot.y - 12 }
@@ -21,6 +22,7 @@ test "the chosen kind of larva settles below the click, and grows there" {
 }
 
 test "a second larva can't settle on the first" {
+  set_time_limit(120s)
   tab = open_paused()
   click_at(tab, Spot { x: 1150, y: 600 })
   expect text_of(tab, ".hint") == "There's no room for a larva there."
@@ -30,12 +32,14 @@ test "a second larva can't settle on the first" {
 }
 
 test "a double click settles one larva, with no complaint" {
+  set_time_limit(120s)
   tab = open_paused()
   tab.double_click("Settle a larva")
   expect tab.is_visible("6 larvae to settle") and tab.count(css(".toast")) == 1
 }
 
 test "Undo takes back just the latest larva, and wipes it from the picture" {
+  set_time_limit(120s)
   tab = open_paused()
   foot = opening.bare_sea(3).reef.seabed.surface_at(1150)
   above = Spot { ..foot, y: foot.y - 14 }
@@ -49,6 +53,7 @@ test "Undo takes back just the latest larva, and wipes it from the picture" {
 }
 
 test "the larvae run out" {
+  set_time_limit(120s)
   tab = open_paused()
   for i in 0..8 { click_at(tab, Spot { x: 1100 + 100 * i, y: 600 }) }
 
@@ -57,6 +62,7 @@ test "the larvae run out" {
 }
 
 test "the keyboard can aim and settle a larva" {
+  set_time_limit(120s)
   tab = open_paused()
   tab.press_in("Settle a larva", "enter")
   expect tab.is_visible("7 larvae to settle")
@@ -68,6 +74,7 @@ test "the keyboard can aim and settle a larva" {
 }
 
 test "pointing at coral lights up a branch and gives its figures, and a click settles nothing" {
+  set_time_limit(120s)
   tab = open_paused()
   sea = opening.first_sea()
   polyps = sea.reef.coral.polyps

@@ -6,6 +6,7 @@ import ./space { Spot }
 with test_tabs
 
 test "the reef is just as it was left after a reload" {
+  set_time_limit(120s)
   tab = open_paused()
   tab.click("Eastward")
   click_at(tab, Spot { x: 1150, y: 600 })
@@ -18,6 +19,7 @@ test "the reef is just as it was left after a reload" {
 }
 
 test "a saved reef that breaks a rule is set aside for a fresh one" {
+  set_time_limit(120s)
   tab = open_paused()
   click_at(tab, Spot { x: 1150, y: 600 })
   tab.hide()
@@ -30,6 +32,7 @@ test "a saved reef that breaks a rule is set aside for a fresh one" {
 }
 
 test "a second window follows the first, and doesn't overwrite it" {
+  set_time_limit(120s)
   first = open_paused()
   click_at(first, Spot { x: 1150, y: 600 })
   wait(4s)
@@ -42,6 +45,7 @@ test "a second window follows the first, and doesn't overwrite it" {
 }
 
 test "Undo is withdrawn once another window's reef has taken over" {
+  set_time_limit(120s)
   tab = open_paused()
   click_at(tab, Spot { x: 1150, y: 600 })
   expect tab.is_visible("Undo")

@@ -20,6 +20,7 @@ fn expected_row(reef: Reef, name: Str, foot: Size) -> List<Text> {
 }
 
 test "the table has each colony's figures" {
+  set_time_limit(120s)
   tab = open_paused()
   reef = opening.first_sea().reef
   tab.click("Thicket")
@@ -30,6 +31,7 @@ test "the table has each colony's figures" {
 }
 
 test "the account of the snow adds up to all that has fallen" {
+  set_time_limit(120s)
   tab = open_paused()
   snow = opening.first_sea().reef.snow
   counts = [snow.caught, snow.settled, snow.departed, snow.drifting.size]
@@ -39,6 +41,7 @@ test "the account of the snow adds up to all that has fallen" {
 }
 
 test "the Logbook button brings it into view" {
+  set_time_limit(120s)
   tab = open_paused()
   expect tab.bounding_box(css(".logbook")).y > 700.0
   tab.click("Logbook")

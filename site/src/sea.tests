@@ -1,3 +1,4 @@
+import ./branches
 import ./seabed { Seabed }
 import ./space { Vector }
 
@@ -103,4 +104,19 @@ test "moving a stone bends the sea's current at once" {
   expect sea.current.velocity_at(above).x < 1.1
   sea.shift_stone(0, 2000)
   expect sea.current.velocity_at(above).x > 1.4
+}
+
+test "a brittle star moves house once another branch is feeding better" {
+  var sea = bare_sea(:eastward)
+  sea.settle(:fan, 1400)
+  sea.advance(30 * ticks_a_year)
+  before = sea.reef.stars[0].home else panic("the star has no home")
+  sea.tide = :westward
+  for _ in 0..12 * ticks_a_year {
+    if sea.reef.stars[0].lives_on(before.branch) { sea.advance(1) }
+  }
+
+  after = sea.reef.stars[0].home else panic("the star has no home")
+  catches = branches.totals_by_branch(sea.reef.coral, sea.reef.recent_catch)
+  expect catches[after.branch] > catches[before.branch]
 }

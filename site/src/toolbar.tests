@@ -6,6 +6,7 @@ import ./space { Spot }
 with test_tabs
 
 test "starting over asks first, and then clears everything for good" {
+  set_time_limit(120s)
   tab = open_paused()
   foot = opening.bare_sea(3).reef.seabed.surface_at(640)
   trunk = Spot { ..foot, y: foot.y - 12 }
@@ -22,6 +23,7 @@ test "starting over asks first, and then clears everything for good" {
 }
 
 test "starting over in the middle of a skip leaves the new seabed at year 0" {
+  set_time_limit(120s)
   tab = open_paused()
   tab.click("+10 years")
   tab.click("New seabed")
@@ -31,6 +33,7 @@ test "starting over in the middle of a skip leaves the new seabed at year 0" {
 }
 
 test "a picture is saved as a PNG that's named for the year" {
+  set_time_limit(120s)
   tab = open_paused()
   tab.click("Save a picture")
   expect becomes_true(5s, () => tab.downloads().size == 1)

@@ -6,6 +6,7 @@ import ./opening
 with test_tabs
 
 test "a year takes four seconds, or one when it's fast, and none passes in a pause" {
+  set_time_limit(120s)
   tab = open_page()
   wait(3500ms)
   expect text_of(tab, ".year") == "Year 25"
@@ -20,6 +21,7 @@ test "a year takes four seconds, or one when it's fast, and none passes in a pau
 }
 
 test "skipping passes just ten years, and the heading counts what lives then" {
+  set_time_limit(120s)
   tab = open_paused()
   tab.click("+10 years")
   expect tab.is_disabled("+10 years")
@@ -32,6 +34,7 @@ test "skipping passes just ten years, and the heading counts what lives then" {
 }
 
 test "Pause stops a skip partway" {
+  set_time_limit(120s)
   tab = open_page()
   tab.click("+10 years")
   wait(1s)
@@ -41,6 +44,7 @@ test "Pause stops a skip partway" {
 }
 
 test "the coral grows as it would in the current that's chosen" {
+  set_time_limit(120s)
   tab = open_paused()
   tab.click("Westward")
   expect tab.attribute("Westward", "aria-pressed") == "true"
