@@ -79,3 +79,13 @@ test "the arrow keys take a stone over its neighbors and past coral" {
 
   expect place_of(tab, 5) > 2480
 }
+
+test "a stone that's taken by its edge moves as far as the pointer does" {
+  set_time_limit(120s)
+  tab = open_paused()
+  start = start_of(5)
+  hover_at(tab, Spot { x: start.x + 100, y: start.y - 20 })
+  tab.pointer_down()
+  hover_at(tab, Spot { x: start.x + 40, y: start.y - 20 })
+  expect (place_of(tab, 5) - (start.x - 60)).abs() <= 3
+}

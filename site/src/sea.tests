@@ -120,3 +120,10 @@ test "a brittle star moves house once another branch is feeding better" {
   catches = branches.totals_by_branch(sea.reef.coral, sea.reef.recent_catch)
   expect catches[after.branch] > catches[before.branch]
 }
+
+test "a fan slows the water that passes through it as it grows" {
+  var sea = bare_sea(:eastward)
+  sea.settle(:fan, 1400)
+  sea.advance(30 * ticks_a_year)
+  expect sea.current.velocity_at(Vector { x: 1350.0, y: 1250.0 }).x < 0.9
+}
