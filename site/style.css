@@ -20,14 +20,17 @@
 }
 
 /* The scene and its controls fit the window, and take no more of it than the scene can fill. */
-.dive {
+.dive { display: flex; flex-direction: column; max-height: max(100svh, 28rem) }
+
+.porthole {
   display: grid;
-  grid-template: minmax(18rem, calc(max(100vw, 920px) / 1.75)) auto / minmax(0, 1fr);
-  max-height: max(100svh, 28rem);
+  grid-template: minmax(0, 1fr) / minmax(0, 1fr);
+  height: calc(max(100vw, 920px) / 1.75);
+  min-height: 15rem;
 }
 
 /* The heading and the hint float over the scene. */
-.dive > :is(.stage, .masthead, .caption) { grid-area: 1 / 1 }
+.porthole > * { grid-area: 1 / 1 }
 .masthead, .caption { z-index: 1; pointer-events: none; text-shadow: 0 0 0.6rem var(--abyss) }
 
 .masthead {
@@ -58,6 +61,7 @@
 @media (width < 920px) and (orientation: portrait) {
   .swipe { display: block }
   .masthead p:not(.year), .caption { font-size: 0.8rem }
+  .caption { padding: 0.3rem 0.5rem; background: linear-gradient(transparent, var(--abyss) 70%) }
 }
 
 .toasts { --toasts-inset: 8.5rem 1rem auto auto }

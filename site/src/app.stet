@@ -10,9 +10,11 @@ import ./visit
 view Page() {
   <main class="dark">
     <div class="dive">
-      <Masthead/>
-      <Scene/>
-      <Hint/>
+      <div class="porthole">
+        <Masthead/>
+        <Scene/>
+        <Hint/>
+      </div>
       <Toolbar/>
     </div>
     <Logbook/>

@@ -102,3 +102,15 @@ test "the Catch view shades the best-fed tip by its catch" {
   expect (color.r, color.g, color.b) == (0xf8, 0x8c, 0x6c)
   expect tab.is_visible("3 or more flakes a polyp")
 }
+
+test "the controls are in the window and clear of the logbook, whatever its shape" {
+  set_time_limit(120s)
+  tab = open_paused()
+  for (width, height) in [(1440, 800), (1920, 850), (1366, 620), (1024, 1100), (768, 1000)] {
+    tab.resize(width, height)
+    wait(450ms)
+    (toolbar, scene) = (tab.bounding_box(css(".toolbar")), tab.bounding_box(css(".scene")))
+    expect toolbar.y + toolbar.height <= min(F64(height), tab.bounding_box(css(".logbook")).y) + 1.0
+    expect scene.y <= 1.0 and (scene.y + scene.height).is_near(toolbar.y, 20.0)
+  }
+}
