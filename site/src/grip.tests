@@ -89,3 +89,79 @@ test "a stone that's taken by its edge moves as far as the pointer does" {
   hover_at(tab, Spot { x: start.x + 40, y: start.y - 20 })
   expect (place_of(tab, 5) - (start.x - 60)).abs() <= 3
 }
+
+const brings_down = "That would bring down a stone that coral lives on."
+
+// Where each stone's handle is in the window, which shows its height as well as its place.
+fn corners(tab: BrowserTab) -> List<(F64, F64)> {
+  List.filled_by(6, i => {
+    box = tab.bounding_box("Stone {i + 1}")
+    (box.x, box.y)
+  })
+}
+
+// Returns where the pointer is as it takes hold of a stone, and after each of 40 even steps.
+fn slow_path(stone: Int, to: Across) -> List<Spot> {
+  start = start_of(stone)
+  List.filled_by(41, step => Spot { x: start.x + (to - start.x) * step / 40, y: start.y - 20 })
+}
+
+fn pull_slowly(tab: BrowserTab, stone: Int, to: Across, after_each_step: fn()) {
+  path = slow_path(stone, to)
+  hover_at(tab, path[0])
+  tab.pointer_down()
+  for spot in path[1..] {
+    hover_at(tab, spot)
+    after_each_step()
+  }
+
+  tab.pointer_up()
+}
+
+test "a stone can't be dragged slowly from under one that a larva has settled on" {
+  set_time_limit(120s)
+  tab = open_paused()
+  click_at(tab, Spot { x: 1500, y: 600 })
+  before = corners(tab)
+  pull_slowly(tab, 3, 1654, () => {
+    expect corners(tab) == before and text_of(tab, ".hint") == brings_down
+  })
+}
+
+test "a stone can't be dragged slowly from under one that a grown fan lives on" {
+  set_time_limit(120s)
+  tab = open_paused()
+  click_at(tab, Spot { x: 1500, y: 600 })
+  tab.click("+10 years")
+  wait(4s)
+  expect text_of(tab, ".year") == "Year 35"
+  before = corners(tab)
+  pull_slowly(tab, 3, 1334, () => {
+    expect corners(tab) == before and text_of(tab, ".hint") == brings_down
+  })
+}
+
+test "a finger can't slide a stone from under one that coral lives on" {
+  set_time_limit(120s)
+  tab = open_paused()
+  click_at(tab, Spot { x: 1500, y: 600 })
+  (before, path) = (corners(tab), slow_path(3, 1654))
+  tab.finger_down(css(".scene"), pixels_of(tab, path[0].x), pixels_of(tab, path[0].y))
+  for spot in path[1..] {
+    tab.finger_move(css(".scene"), pixels_of(tab, spot.x), pixels_of(tab, spot.y))
+    expect corners(tab) == before
+  }
+
+  expect text_of(tab, ".hint") == brings_down
+}
+
+test "an arrow key can't take a stone from under one that coral lives on" {
+  set_time_limit(120s)
+  tab = open_paused()
+  click_at(tab, Spot { x: 1500, y: 600 })
+  before = corners(tab)
+  for key in ["right", "left"] {
+    tab.press_in("Stone 3", key)
+    expect corners(tab) == before and text_of(tab, ".hint") == brings_down
+  }
+}

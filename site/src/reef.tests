@@ -80,3 +80,15 @@ test "a catch counts as recent only for the polyp that made it, and fades away" 
 
   expect reef.recent_catch == [0, 0]
 }
+
+test "a stone can't take the place of one that coral lives on" {
+  var reef = with_cairn()
+  reef.settle(:fan, 1000)
+  expect reef.shift_stone(0, 1000) fails Refusal.uproots
+}
+
+test "a move that would bring down coral's stone and crush coral too is refused for the first" {
+  var reef = with_cairn()
+  reef.settle(:fan, 1060)
+  expect reef.shift_stone(0, 1020) fails Refusal.uproots
+}
