@@ -52,6 +52,17 @@ pub type Reef {
       i == j or star.home is not some(home) or not other.lives_on(home.branch)
     }
   }
+  // Once coral lives on a stone, it always does, and that stone stays exactly where it is.
+  claim every method { keeps_footholds(old self, self) }
+
+spec fn keeps_footholds(before: Reef, after: Reef) -> Bool {
+  before.seabed.stones.size == after.seabed.stones.size and every i, was in before.seabed.stones {
+    now = after.seabed.stones[i]
+    if before.is_anchored(was) {
+      now.center == was.center and now.radius == was.radius and after.is_anchored(now)
+    }
+  }
+}
 
 fn is_clear(coral: Coral, seabed: Seabed) -> Bool {
   coral.polyps.all(polyp => not seabed.is_solid(polyp.spot))

@@ -1,3 +1,5 @@
+import ./seabed { Radius }
+
 // The floor is at 1400, and one stone stands on another at x = 1000.
 fn with_cairn() -> Reef {
   var seabed = Seabed.flat(1400)
@@ -91,4 +93,43 @@ test "a move that would bring down coral's stone and crush coral too is refused 
   var reef = with_cairn()
   reef.settle(:fan, 1060)
   expect reef.shift_stone(0, 1020) fails Refusal.uproots
+}
+
+// The stones and the larvae are kept close together, so that most of them end up in piles.
+type Middle = Int where 1200 <= it <= 1500
+type StoneNumber = Int where 0 <= it <= 4
+type Slide = Int where -200 <= it <= 200
+type Move = settle(Middle) | slide(StoneNumber, Slide)
+
+// Finds the stone by how a larva sinks, and not by asking the reef what its coral holds on to.
+fn stone_landed_on(seabed: Seabed, x: Across) -> Size? {
+  landing = seabed.surface_at(x)
+  if (Seabed { ..seabed, stones: [] }).surface_at(x) == landing { return none }
+  seabed.stones.find_where(stone => (Seabed { ..seabed, stones: [stone] }).surface_at(x) == landing)
+}
+
+test "a stone that a larva has landed on never moves again, and a refusal changes nothing" (
+  seed: u16,
+  pile: [(Radius, Middle); 5],
+  moves: List<Move>,
+) {
+  var seabed = Seabed.rolling(seed)
+  for (radius, x) in pile { seabed.drop_stone(radius, x) }
+
+  var reef = Reef(seabed), footholds = Map<Size, Spot>()
+  for move in moves {
+    before = copy reef
+    stones = before.seabed.stones
+    _ = match move {
+      :settle(x) => {
+        reef.settle(:fan, x)
+        if stone_landed_on(before.seabed, x) is some(i) { footholds[i] = stones[i].center }
+      }
+      :slide(i, by) => reef.shift_stone(i, (stones[i].center.x + by).clamp(0, scene_width))
+    } catch _ {
+      expect reef == before
+    }
+
+    for i, center in footholds { expect reef.seabed.stones[i].center == center }
+  }
 }

@@ -109,6 +109,8 @@ fn Seabed.downhill(self, radius: Radius, x: Across) -> Across? {
 // rested on it tumble first. Every stone keeps its place in the list.
 pub fn Seabed.with_stone_at(self, moved: Int, x: Across) -> Seabed {
   require 0 <= moved < @stones.size
+  claim result.floor == @floor and result.stones.size == @stones.size
+  claim every i, stone in @stones { result.stones[i].radius == stone.radius }
 
   var order = List.filled_by(@stones.size, i => i)
   order.sort_by(i => (i == moved, @stones[i].turn))
