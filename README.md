@@ -31,9 +31,10 @@ each one, and the proofs are about the reef.
 | A polyp buds only into free space, after saving enough. | The reef accepts a bud just when the parent has the price, and the spot is free and within reach. The parent pays in full. No two polyps are ever too close, and none is ever inside rock, however the stones are moved. | The prices, the sums that measure distance and the shape of rock, and where a polyp tries to bud. |
 | Brittle stars choose the reachable branch with the best recent catch. | When a star chooses, it gets a reachable branch whose polyps' recent catches no other reachable branch's beat, and gets none only if there's none to reach. No two stars share a home. | Keeping each polyp's recent catch, which polyps make up a branch, that a star looks for a better home now and then, and its crawl there. |
 
-It's also proved that no colony is left standing on nothing, and that a refused larva or stone
-changes nothing. The current, the piling of stones, the drawing, the figures, the controls and the
-saving are only tested.
+It's also proved that no colony is left standing on nothing, that the reef never moves a stone once
+coral lives on it, and that a refused larva or stone changes nothing. Which stone a colony lives on,
+that other moves are allowed, and the reason given for a refusal are only tested. So are the current,
+the piling of stones, the drawing, the figures, the controls and the saving.
 
 ## Choices where the brief is silent
 
@@ -45,7 +46,9 @@ saving are only tested.
   again every six years.
 - Buds cost more far from a colony's foot, and polyps live on a part of their savings. A starved
   polyp stops budding, but never dies.
-- A stone can't be moved if coral lives on it, or if that would crush or bring down coral.
+- Coral lives on any stone that lies 1 cm below a colony's foot. A stone can't be moved if coral
+  lives on it, if that would shift by any amount another stone that coral lives on, or if that would
+  crush coral. The hint gives the first of those reasons that applies.
 - Undo is offered briefly after a larva settles, and takes the whole sea back to the moment before.
 - The reef is saved in the browser, and stands still between visits. If it's open in two windows,
   the one that saves first carries on and the other pauses. A saved reef that breaks a rule isn't

@@ -112,7 +112,10 @@ pub fn Reef.shift_stone(edit self, stone: Size, x: Across) {
 
   if @is_anchored(@seabed.stones[stone]) { fail Refusal.anchored }
   shifted = @seabed.with_stone_at(stone, x)
-  if not is_rooted(@coral, shifted) { fail Refusal.uproots }
+  for i, other in @seabed.stones {
+    if shifted.stones[i].center != other.center and @is_anchored(other) { fail Refusal.uproots }
+  }
+
   if not is_clear(@coral, shifted) { fail Refusal.crushes }
   @seabed = shifted
 }
