@@ -165,3 +165,32 @@ test "an arrow key can't take a stone from under one that coral lives on" {
     expect corners(tab) == before and text_of(tab, ".hint") == brings_down
   }
 }
+
+test "with no coral on a pile, its lower stone can be dragged out, and the upper one comes down" {
+  set_time_limit(120s)
+  tab = open_paused()
+  pull_slowly(tab, 3, 1150, () => {})
+  expect (place_of(tab, 3) - 1150).abs() <= 3 and place_of(tab, 4) == 1501
+  expect corners(tab)[3].1 > corners(tab)[2].1
+}
+
+test "coral on a pile doesn't stop a stone that lies apart from it" {
+  set_time_limit(120s)
+  tab = open_paused()
+  click_at(tab, Spot { x: 1500, y: 600 })
+  before = corners(tab)
+  pull_slowly(tab, 5, 1800, () => {})
+  expect (place_of(tab, 5) - 1800).abs() <= 3
+  expect corners(tab)[..4] == before[..4] and corners(tab)[5] == before[5]
+}
+
+test "a stone can be taken off the top of one that coral lives on" {
+  set_time_limit(120s)
+  tab = open_paused()
+  click_at(tab, Spot { x: 1370, y: 600 })
+  expect tab.is_visible("6 larvae to settle")
+  before = corners(tab)
+  pull_slowly(tab, 4, 1800, () => {})
+  expect (place_of(tab, 4) - 1740).abs() <= 10 and corners(tab)[3].1 > before[3].1
+  expect place_of(tab, 3) == 1494 and corners(tab)[2] == before[2]
+}

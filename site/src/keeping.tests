@@ -53,3 +53,40 @@ test "Undo is withdrawn once another window's reef has taken over" {
   wait(450ms)
   expect tab.is_visible("9 larvae to settle") and not tab.is_visible("Undo")
 }
+
+// An earlier version saved this. The fan settled on stone 4, and stone 3 then took that one's
+// place.
+const swapped_reef = """
+  \{"seabed":\{"floor":[
+  1396,1393,1391,1391,1392,1394,1397,1401,1406,1410,1415,1420,1424,1428,1431,1433,1434,1435,
+  1436,1437,1437,1438,1440,1442,1445,1449,1453,1458,1464,1469,1474,1479,1483,1486,1488,1488,
+  1488,1486,1483,1479,1474,1469,1464,1459,1454,1450,1446,1444,1442,1440,1439,1439,1438,1437,
+  1436,1434,1432,1428,1425,1420,1415,1410,1405,1401,1397,1393,1391,1391,1391,1393,1396,1400],
+  "stones":[
+  \{"center":\{"x":644,"y":1377},"radius":115,"turn":0},
+  \{"center":\{"x":903,"y":1411},"radius":60,"turn":1},
+  \{"center":\{"x":1574,"y":1298},"radius":105,"turn":5},
+  \{"center":\{"x":1501,"y":1448},"radius":75,"turn":2},
+  \{"center":\{"x":1958,"y":1396},"radius":90,"turn":3},
+  \{"center":\{"x":2188,"y":1408},"radius":55,"turn":4}]},
+  "coral":\{"polyps":[
+  \{"spot":\{"x":1500,"y":1200},"species":"fan","foot":0,"branch":0,"depth":0,"birth_month":0}]},
+  "larder":\{"savings":[6000],"received":6000,"spent_on_buds":0,"spent_on_living":0},
+  "snow":\{"drifting":[],"fallen":0,"caught":0,"settled":0,"departed":0},
+  "recent_catch":[0],"stars":[],"ticks":0}
+  """
+
+test "a reef whose stones had swapped places opens just as it was saved" {
+  set_time_limit(120s)
+  tab = open_paused()
+  tab.store(:local, "marine-snow", "\{\"reef\":{swapped_reef}}", is_heard: false)
+  tab.reload()
+  expect tab.is_visible("8 larvae to settle")
+    and tab.attribute("Stone 3", "aria-valuenow") == "1574"
+
+  // Changing the current has the page save the reef that it's showing.
+  tab.click("Eastward")
+  tab.hide()
+  saved = tab.stored(:local, "marine-snow") else panic("nothing was saved")
+  expect saved.contains(swapped_reef.replace("\n", "")) and saved.contains("eastward")
+}

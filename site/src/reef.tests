@@ -95,6 +95,14 @@ test "a move that would bring down coral's stone and crush coral too is refused 
   expect reef.shift_stone(0, 1020) fails Refusal.uproots
 }
 
+test "coral on one stone doesn't stop a pile that was laid before it from tumbling" {
+  var reef = with_cairn()
+  reef.settle(:fan, 2000)
+  reef.shift_stone(0, 500)
+  expect reef.seabed.stones.map(stone => stone.center)
+    == [Spot { x: 500, y: 1360 }, Spot { x: 1000, y: 1360 }, Spot { x: 2000, y: 1360 }]
+}
+
 // The stones and the larvae are kept close together, so that most of them end up in piles.
 type Middle = Int where 1200 <= it <= 1500
 type StoneNumber = Int where 0 <= it <= 4

@@ -81,6 +81,8 @@ pub fn Sea.settle(edit self, species: Species, x: Across) {
 }
 
 pub fn Sea.shift_stone(edit self, stone: Size, x: Across) {
+  claim if fails { identical(self, old self) }
+
   @reef.shift_stone(stone, x)
   @current.reshape(@reef.seabed)
   @current.relax(60)
