@@ -4,7 +4,7 @@ import json { Json }
 import ./coral { Coral, can_link }
 import ./larder { Larder }
 import ./seabed { Seabed, Stone }
-import ./snow { Fate, Snow }
+import ./snow { Fate, Flake, Snow, drifts_on, none_returns }
 import ./space { Across, Spot, Vector, scene_width }
 import ./species { Depth, Species, crumbs_a_flake }
 import ./stars { Star, best_branch, home_on, is_best }
@@ -54,6 +54,9 @@ pub type Reef {
   }
   // Once coral lives on a stone, it always does, and that stone stays exactly where it is.
   claim every method { keeps_footholds(old self, self) }
+  // A flake that has ended never comes back, and only a tick moves one or ends it.
+  claim every method { none_returns(old @snow, @snow) }
+  claim every method except [add_flake, tick] { identical(@snow, old @snow) }
 
 spec fn keeps_footholds(before: Reef, after: Reef) -> Bool {
   before.seabed.stones.size == after.seabed.stones.size and every i, was in before.seabed.stones {
@@ -156,12 +159,28 @@ pub fn Reef.bud(edit self, parent: Size, spot: Spot) -> Bool {
   true
 }
 
-pub fn Reef.add_flake(edit self, position: Vector) { @snow.add_flake(position) }
+pub fn Reef.add_flake(edit self, position: Vector) {
+  claim identical(self, Reef { ..old self, snow: @snow })
+  claim @snow.fallen == old @snow.fallen + 1
+  claim identical(
+    @snow.drifting,
+    old @snow.drifting + [Flake { number: old @snow.fallen, position }],
+  )
+
+  @snow.add_flake(position)
+}
 
 // Moves time on by a tick, in which each drifting flake meets the fate at its place in `fates`.
 pub fn Reef.tick(edit self, fates: [Fate]) {
   require fates.size == @snow.drifting.size
   claim identical(@coral, old @coral) and identical(@stars, old @stars)
+  claim @ticks == old @ticks + 1
+
+  // Each flake meets its own fate, and is counted under it.
+  claim drifts_on(old @snow.drifting, @snow.drifting, fates)
+  claim @snow.caught == old @snow.caught + fates.count(fate => fate is :caught(_))
+  claim @snow.settled == old @snow.settled + fates.count(fate => fate is :settles)
+  claim @snow.departed == old @snow.departed + fates.count(fate => fate is :leaves)
 
   // Until the month's sharing, a flake feeds the polyp that caught it and no other.
   claim @ticks % ticks_a_month == 0 or is_fed(old @larder.savings, @larder.savings, fates)

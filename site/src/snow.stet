@@ -21,6 +21,7 @@ pub type Snow {
   // allow(slow-guard): About 2,000 flakes are in the water, and are only checked as they're loaded.
   claim are_in_order(@drifting)
   claim every flake in @drifting { flake.number < @fallen }
+  claim every method { none_returns(old self, self) }
 
 pub Snow is Json
 
@@ -46,10 +47,38 @@ pub fn Snow.advance(edit self, fates: [Fate]) {
     fates[i] is :drifts(_) or every flake in @drifting { flake.number != ended.number }
   }
 
+  claim drifts_on(old @drifting, @drifting, fates)
+
   @drifting = still_drifting(@drifting, fates)
   @caught += fates.count(fate => fate is :caught(_))
   @settled += fates.count(fate => fate is :settles)
   @departed += fates.count(fate => fate is :leaves)
+}
+
+// Each flake that drifts is still in the water, one step further on, and no other flake is.
+pub spec fn drifts_on(before: [Flake], after: [Flake], fates: [Fate]) -> Bool {
+  before.size == fates.size
+    and after.size == fates.count(fate => fate is :drifts(_))
+    and every i, was in before {
+      fates[i] is not :drifts(velocity) or any now in after { is_one_step_on(was, now, velocity) }
+    }
+    and every now in after {
+      any i, was in before {
+        fates[i] is :drifts(velocity) and is_one_step_on(was, now, velocity)
+      }
+    }
+}
+
+spec fn is_one_step_on(was: Flake, now: Flake, velocity: Vector) -> Bool {
+  identical(now, Flake { number: was.number, position: was.position + velocity, velocity })
+}
+
+// A flake that's in the water either was there before or has only just fallen, so one that has
+// ended never comes back, however long ago that was.
+pub spec fn none_returns(before: Snow, after: Snow) -> Bool {
+  before.fallen <= after.fallen and every now in after.drifting {
+    now.number >= before.fallen or any was in before.drifting { was.number == now.number }
+  }
 }
 
 fn still_drifting(flakes: [Flake], fates: [Fate]) -> List<Flake> {
