@@ -7,6 +7,9 @@ import ./species { Depth, Species }
 pub const elbow_room = 14
 pub const longest_link = 19
 
+// A polyp can catch a flake that's no further away than this.
+pub const tentacle_reach = 12.0
+
 // A polyp is known by its place in the list. A colony is known by its `foot`, the polyp that was
 // its larva, and a branch by its first polyp.
 pub data Polyp {

@@ -1,5 +1,6 @@
 // Where the snow comes from, and how it travels. Speeds are in millimeters a tick.
 import random { Rng }
+import ./coral { tentacle_reach }
 import ./current { Current }
 import ./neighborhood { Neighborhood }
 import ./reef { Reef }
@@ -10,8 +11,7 @@ const flakes_a_tick = 6.0
 const usual_sinking = 5.0
 const eddy_speed = 2.2
 
-// A polyp's tentacles reach this far, and have this chance each tick of holding a flake.
-const tentacle_reach = 12.0
+// A polyp has this chance each tick of holding a flake that's within its reach.
 const catch_chance = 0.16
 
 // From 0 for the finest flake to 1 for the heaviest. The golden ratio spreads them out evenly.
@@ -52,10 +52,14 @@ pub fn fate_of(
   neighborhood: Neighborhood,
   edit rng: Rng,
 ) -> Fate {
+  claim reef.is_lawful(flake.position, result)
+
   position = flake.position
   if not (0.0 <= position.x <= F64(scene_width)) { return :leaves }
   if reef.seabed.is_solid(position.spot()) { return :settles }
-  if neighborhood.nearest(tentacle_reach, position) is some(polyp) and rng.chance(catch_chance) {
+  if neighborhood.nearest(tentacle_reach, position) is some(polyp)
+      and rng.chance(catch_chance)
+      and reef.can_catch(polyp, position) {
     return :caught(polyp)
   }
 

@@ -10,7 +10,7 @@ test "polyps are shaded by their own catch, or by when they budded" {
     for _ in 0..120 { reef.tick([]) }
   }
 
-  for _ in 0..5 { reef.add_flake(Vector {}) }
+  for x in [100.0, 100.0, 100.0, 100.0, 200.0] { reef.add_flake(Vector { x, y: 1390.0 }) }
 
   reef.tick([:caught(0), :caught(0), :caught(0), :caught(0), :caught(1)])
   expect Lens.feeding.shades(reef) == [7, 2, 0]

@@ -1,7 +1,7 @@
 // The whole scene, and the rules that tie its parts together. The simulation and the visitor only
 // ever propose a change, and the functions here decide whether it happens.
 import json { Json }
-import ./coral { Coral, can_link }
+import ./coral { Coral, can_link, tentacle_reach }
 import ./larder { Larder }
 import ./seabed { Seabed, Stone }
 import ./snow { Fate, Flake, Snow, drifts_on, none_returns }
@@ -25,6 +25,9 @@ pub table Refusal | reason: Str {
   crushes         | "That would crush the coral."
   uproots         | "That would bring down a stone that coral lives on."
 }
+
+// A flake was to be caught, settle or leave in a place where it can't.
+pub data WrongEnd { flake: Size }
 
 pub type Reef {
   pub readonly seabed: Seabed,
@@ -170,26 +173,70 @@ pub fn Reef.add_flake(edit self, position: Vector) {
   @snow.add_flake(position)
 }
 
+// A flake leaves just when it's past a side, and otherwise settles just when it has met rock or
+// mud. In open water it drifts, unless it's caught by a polyp that can reach it.
+pub spec fn Reef.is_lawful(self, position: Vector, fate: Fate) -> Bool {
+  is_inside = 0.0 <= position.x <= F64(scene_width)
+  is_grounded = @seabed.is_solid(position.spot())
+  match fate {
+    :leaves => not is_inside
+    :settles => is_inside and is_grounded
+    :drifts(_) => is_inside and not is_grounded
+    :caught(polyp) => is_inside
+      and not is_grounded
+      and polyp < @coral.polyps.size
+      and (@coral.polyps[polyp].spot.vector() - position).length() <= tentacle_reach
+  }
+}
+
+pub fn Reef.can_catch(self, polyp: Size, position: Vector) -> Bool {
+  mouth = @coral.polyps.get(polyp)?.spot else return false
+  (mouth.vector() - position).length() <= tentacle_reach
+}
+
+fn Reef.can_end(self, position: Vector, fate: Fate) -> Bool {
+  if not (0.0 <= position.x <= F64(scene_width)) { return fate is :leaves }
+  if @seabed.is_solid(position.spot()) { return fate is :settles }
+  fate is :caught(polyp) and @can_catch(polyp, position)
+}
+
 // Moves time on by a tick, in which each drifting flake meets the fate at its place in `fates`.
 pub fn Reef.tick(edit self, fates: [Fate]) {
   require fates.size == @snow.drifting.size
+
+  // Nearly every flake drifts, so callers prove that those may, which takes no time as it runs.
+  proved require every i, flake in @snow.drifting {
+    fates[i] is not :drifts(_) or @is_lawful(flake.position, fates[i])
+  }
+
+  claim succeeds
+    == every i, flake in old @snow.drifting { (old self).is_lawful(flake.position, fates[i]) }
+  claim if fails { identical(self, old self) } else { @ticks == old @ticks + 1 }
   claim identical(@coral, old @coral) and identical(@stars, old @stars)
-  claim @ticks == old @ticks + 1
 
   // Each flake meets its own fate, and is counted under it.
-  claim drifts_on(old @snow.drifting, @snow.drifting, fates)
-  claim @snow.caught == old @snow.caught + fates.count(fate => fate is :caught(_))
-  claim @snow.settled == old @snow.settled + fates.count(fate => fate is :settles)
-  claim @snow.departed == old @snow.departed + fates.count(fate => fate is :leaves)
+  claim if succeeds {
+    drifts_on(old @snow.drifting, @snow.drifting, fates)
+      and @snow.caught == old @snow.caught + fates.count(fate => fate is :caught(_))
+      and @snow.settled == old @snow.settled + fates.count(fate => fate is :settles)
+      and @snow.departed == old @snow.departed + fates.count(fate => fate is :leaves)
+  }
 
   // Until the month's sharing, a flake feeds the polyp that caught it and no other.
-  claim @ticks % ticks_a_month == 0 or is_fed(old @larder.savings, @larder.savings, fates)
+  claim if succeeds {
+    @ticks % ticks_a_month == 0 or is_fed(old @larder.savings, @larder.savings, fates)
+  }
+
+  for i, flake in @snow.drifting {
+    if fates[i] is not :drifts(_) and not @can_end(flake.position, fates[i]) {
+      fail WrongEnd { flake: flake.number }
+    }
+  }
 
   for at, fate in fates {
     invariant is_fed(old @larder.savings, @larder.savings, fates[..at])
 
     if fate is :caught(polyp) {
-      if polyp >= @coral.polyps.size { panic("a flake was caught by a polyp that doesn't exist") }
       @larder.feed(polyp, crumbs_a_flake)
       @recent_catch[polyp] += crumbs_a_flake
     }

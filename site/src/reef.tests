@@ -83,6 +83,44 @@ test "a catch counts as recent only for the polyp that made it, and fades away" 
   expect reef.recent_catch == [0, 0]
 }
 
+// A fan's foot is at (300, 1399), and a stone's top is at (2000, 1280).
+fn is_accepted(x: F64, y: F64, fate: Fate) -> Bool {
+  var reef = with_cairn()
+  reef.settle(:fan, 300)
+  reef.add_flake(Vector { x, y })
+  reef.tick([fate]) catch _ { return false }
+  true
+}
+
+test is_accepted {
+  300.0, 1387.0, :caught(0) => true
+  300.0, 1386.9, :caught(0) => false
+  308.0, 1391.0, :caught(0) => true
+  309.0, 1390.0, :caught(0) => false
+  300.0, 1390.0, :caught(1) => false
+  300.0, 1400.0, :caught(0) => false
+  300.0, 1400.0, :settles   => true
+  300.0, 1399.0, :settles   => false
+  2000.0, 1281.0, :settles  => true
+  2000.0, 1280.0, :settles  => false
+  -0.1, 1500.0, :settles    => false
+  -0.1, 500.0, :leaves      => true
+  0.0, 500.0, :leaves       => false
+  2800.0, 500.0, :leaves    => false
+  2800.1, 500.0, :leaves    => true
+  1500.0, 1500.0, :leaves   => false
+}
+
+test "one flake that ends in the wrong place has the whole tick refused" {
+  var reef = with_cairn()
+  reef.settle(:fan, 300)
+  for x in [300.0, 600.0] { reef.add_flake(Vector { x, y: 1390.0 }) }
+
+  before = copy reef
+  expect reef.tick([:caught(0), :caught(0)]) fails WrongEnd { flake: 1 }
+  expect reef == before
+}
+
 test "a stone can't take the place of one that coral lives on" {
   var reef = with_cairn()
   reef.settle(:fan, 1000)

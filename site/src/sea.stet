@@ -105,6 +105,15 @@ pub fn Sea.advance(edit self, ticks: Int) {
 fn Sea.move_snow(edit self) {
   for position in drift.new_flakes(@reef, @flow, edit @rng) { @reef.add_flake(position) }
 
+  fates = @choose_fates()
+  @reef.tick(fates) catch _ { never }
+}
+
+fn Sea.choose_fates(edit self) -> List<Fate> {
+  // The simulation only proposes lawful fates, so the reef never refuses a tick of it.
+  claim identical(@reef, old @reef) and result.size == @reef.snow.drifting.size
+  claim every i, flake in @reef.snow.drifting { @reef.is_lawful(flake.position, result[i]) }
+
   tick = @reef.ticks
   @endings.retain(ending => tick - ending.tick < ending_ticks)
   var fates = List<Fate>()
@@ -114,7 +123,7 @@ fn Sea.move_snow(edit self) {
     fates.push(fate)
   }
 
-  @reef.tick(fates)
+  fates
 }
 
 fn Sea.grow(edit self) {
