@@ -46,12 +46,17 @@ pub fn Larder.pay_upkeep(edit self) {
   claim @savings.size == old @savings.size
   claim @received == old @received and @spent_on_buds == old @spent_on_buds
   claim every i, saved in @savings { saved <= (old @savings)[i] }
+  claim @savings == after_upkeep(old @savings)
 
   for i in 0..@savings.size {
     upkeep = @savings[i] / upkeep_divisor
     @savings[i] -= upkeep
     @spent_on_living += upkeep
   }
+}
+
+pub spec fn after_upkeep(savings: [Int]) -> [Int] {
+  savings.map(saved => saved - saved / upkeep_divisor)
 }
 
 // Moves some food along every link between a bud and its parent, toward whichever has less.
@@ -62,13 +67,46 @@ pub fn Larder.share(edit self, coral: Coral) {
   // No food ever crosses from one colony to another, however closely they grow.
   claim colonies_hold_the_same(old @savings, @savings, coral)
 
-  for bud in 0..coral.polyps.size { @share_with_parent(coral, bud) }
+  // Nor does any move within a colony, except over one link at a time.
+  claim @savings == after_sharing(old @savings, coral, coral.polyps.size)
+
+  for bud in 0..coral.polyps.size {
+    invariant @savings == after_sharing(old @savings, coral, bud)
+
+    @share_with_parent(coral, bud)
+  }
+}
+
+// The savings once each of the first `count` polyps in turn has shared with its parent.
+pub spec fn after_sharing(savings: [Int], coral: Coral, count: Int) -> [Int] {
+  require 0 <= count <= savings.size == coral.polyps.size
+  claim result.size == savings.size
+
+  if count == 0 { return savings }
+  after_link(after_sharing(savings, coral, count - 1), coral, count - 1)
+}
+
+// The richer end of the link gives the poorer one a part of its lead, rounded down.
+spec fn after_link(savings: [Int], coral: Coral, bud: Int) -> [Int] {
+  require 0 <= bud < savings.size == coral.polyps.size
+
+  parent = coral.polyps[bud].parent else return savings
+  (richer, poorer) = if savings[bud] > savings[parent] { (bud, parent) } else { (parent, bud) }
+  gift = (savings[richer] - savings[poorer]) / sharing_divisor
+  savings.with_item_at(richer, savings[richer] - gift).with_item_at(poorer, savings[poorer] + gift)
 }
 
 fn Larder.share_with_parent(edit self, coral: Coral, bud: Size) {
   proved require bud < @savings.size == coral.polyps.size
   claim identical(self, Larder { ..old self, savings: @savings })
   claim colonies_hold_the_same(old @savings, @savings, coral)
+
+  claim @savings == after_link(old @savings, coral, bud)
+
+  // Sharing never leaves the giver with less than the one that it gave to.
+  claim if coral.polyps[bud].parent is some(parent) {
+    (@savings[bud] < @savings[parent]) == (old @savings[bud] < old @savings[parent])
+  }
 
   // Only the two ends of the link are touched.
   claim every i, saved in @savings {
@@ -89,7 +127,7 @@ fn Larder.share_with_parent(edit self, coral: Coral, bud: Size) {
   }
 }
 
-spec fn colonies_hold_the_same(before: [Int], after: [Int], coral: Coral) -> Bool {
+pub spec fn colonies_hold_the_same(before: [Int], after: [Int], coral: Coral) -> Bool {
   before.size == after.size
     and every foot: Int { held_by(before, coral, foot) == held_by(after, coral, foot) }
 }

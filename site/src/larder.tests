@@ -24,6 +24,19 @@ test "food spreads both ways along a branch, and never to the colony next door" 
   expect shared([0, 1000, 0, 0]) == [0, 1000, 0, 0]
 }
 
+test "two twigs of one fork share only by way of their parent" {
+  var coral = Coral(), larder = Larder()
+  coral.settle(:fan, Spot { x: 100, y: 1399 }, 0)
+  coral.bud(0, Spot { x: 92, y: 1385 }, 0)
+  coral.bud(0, Spot { x: 108, y: 1385 }, 0)
+  for saved in [0, 0, 1000] { larder.add_larva(saved) }
+
+  larder.share(coral)
+  expect larder.savings == [100, 0, 900]
+  larder.share(coral)
+  expect larder.savings == [171, 10, 819]
+}
+
 test "a polyp lives on a fortieth of its savings, and pays for its own bud" {
   var (_, larder) = neighbors([4000, 0, 39, 80])
   larder.pay_upkeep()

@@ -2,7 +2,7 @@
 // ever propose a change, and the functions here decide whether it happens.
 import json { Json }
 import ./coral { Coral, can_link, tentacle_reach }
-import ./larder { Larder }
+import ./larder { Larder, after_sharing, after_upkeep }
 import ./seabed { Seabed, Stone }
 import ./snow { Fate, Flake, Snow, drifts_on, none_returns }
 import ./space { Across, Spot, Vector, scene_width }
@@ -222,9 +222,22 @@ pub fn Reef.tick(edit self, fates: [Fate]) {
       and @snow.departed == old @snow.departed + fates.count(fate => fate is :leaves)
   }
 
-  // Until the month's sharing, a flake feeds the polyp that caught it and no other.
+  // A flake feeds the polyp that caught it and no other. As a month ends, food is then shared link
+  // by link, and each polyp lives on a part of what it has.
   claim if succeeds {
-    @ticks % ticks_a_month == 0 or is_fed(old @larder.savings, @larder.savings, fates)
+    fed = after_meals(old @larder.savings, fates)
+    @larder.savings
+      == if @ticks % ticks_a_month == 0 {
+        after_upkeep(after_sharing(fed, @coral, fed.size))
+      } else {
+        fed
+      }
+  }
+
+  // A recent catch grows by the polyp's own catches alone, and fades as a month ends.
+  claim if succeeds {
+    caught = after_meals(old @recent_catch, fates)
+    @recent_catch == if @ticks % ticks_a_month == 0 { after_fading(caught) } else { caught }
   }
 
   for i, flake in @snow.drifting {
@@ -235,6 +248,7 @@ pub fn Reef.tick(edit self, fates: [Fate]) {
 
   for at, fate in fates {
     invariant is_fed(old @larder.savings, @larder.savings, fates[..at])
+    invariant is_fed(old @recent_catch, @recent_catch, fates[..at])
 
     if fate is :caught(polyp) {
       @larder.feed(polyp, crumbs_a_flake)
@@ -249,6 +263,19 @@ pub fn Reef.tick(edit self, fates: [Fate]) {
     @larder.pay_upkeep()
     for edit crumbs in @recent_catch { crumbs -= crumbs.ceil_div(fading_divisor) }
   }
+}
+
+spec fn after_meals(crumbs: [Int], fates: [Fate]) -> [Int] {
+  claim is_fed(crumbs, result, fates)
+
+  range_list(0, crumbs.size).map(
+    i => crumbs[i] + crumbs_a_flake * fates.count(fate => fate is :caught(polyp) and polyp == i)
+  )
+}
+
+// What fades is rounded up, so that an old catch comes to nothing in the end.
+spec fn after_fading(recent: [Int]) -> [Int] {
+  recent.map(crumbs => (crumbs * (fading_divisor - 1)).floor_div(fading_divisor))
 }
 
 spec fn is_fed(before: [Int], after: [Int], fates: [Fate]) -> Bool {

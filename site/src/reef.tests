@@ -68,6 +68,19 @@ test "food is shared and upkeep is paid once a month" {
   expect reef.month() == 1 and reef.larder.savings == [4860 - 121, 540 - 13]
 }
 
+test "a flake that's caught as a month ends is shared at once, and only within its colony" {
+  var reef = with_cairn()
+  reef.settle(:fan, 300)
+  reef.settle(:fan, 320)
+  expect reef.bud(0, Spot { x: 306, y: 1383 })
+  for _ in 0..4 { reef.tick([]) }
+
+  reef.add_flake(Vector { x: 310.0, y: 1380.0 })
+  reef.tick([:caught(2)])
+  expect reef.larder.savings == [4960 - 124, 6000 - 150, 1440 - 36]
+  expect reef.recent_catch == [0, 0, 958]
+}
+
 test "a catch counts as recent only for the polyp that made it, and fades away" {
   var reef = with_cairn()
   reef.settle(:fan, 300)
