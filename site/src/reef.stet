@@ -1,7 +1,7 @@
 // The whole scene, and the rules that tie its parts together. The simulation and the visitor only
 // ever propose a change, and the functions here decide whether it happens.
 import json { Json }
-import ./coral { Coral, can_link, tentacle_reach }
+import ./coral { Coral, are_apart, can_link, tentacle_reach }
 import ./larder { Larder, after_sharing, after_upkeep }
 import ./seabed { Seabed, Stone }
 import ./snow { Fate, Flake, Snow, drifts_on, none_returns }
@@ -57,6 +57,13 @@ pub type Reef {
   }
   // Once coral lives on a stone, it always does, and that stone stays exactly where it is.
   claim every method { keeps_footholds(old self, self) }
+  // Only a larva or a bud changes the coral, and only those and a tick change anyone's food.
+  claim every method except [settle, bud] { identical(@coral, old @coral) }
+  claim every method except [settle, bud, tick] {
+    identical(@larder, old @larder) and @recent_catch == old @recent_catch
+  }
+  claim every method except [shift_stone] { identical(@seabed, old @seabed) }
+  claim every method except [tick] { @ticks == old @ticks }
   // A flake that has ended never comes back, and only a tick moves one or ends it.
   claim every method { none_returns(old @snow, @snow) }
   claim every method except [add_flake, tick] { identical(@snow, old @snow) }
@@ -89,6 +96,13 @@ pub fn Reef.is_free(self, spot: Spot) -> Bool {
   not @seabed.is_solid(spot) and @coral.has_room_at(spot)
 }
 
+// A spot is open if it's clear of the mud and of every stone, and in no polyp's space.
+spec fn Reef.is_open(self, spot: Spot) -> Bool {
+  spot.y < @seabed.floor_at(spot.x)
+    and (every stone in @seabed.stones { not stone.covers(spot) })
+    and every polyp in @coral.polyps { are_apart(polyp.spot, spot) }
+}
+
 // Returns none if a larva can settle at `spot`.
 pub fn Reef.why_not_settle(self, spot: Spot) -> Refusal? {
   if @larvae_left() == 0 { return :no_larvae }
@@ -98,7 +112,27 @@ pub fn Reef.why_not_settle(self, spot: Spot) -> Refusal? {
 
 // Settles a larva on whatever lies below `x`.
 pub fn Reef.settle(edit self, species: Species, x: Across) {
+  spec landing = old @seabed.surface_at(x)
+  spec has_larvae = old @coral.colony_count() < most_colonies
+
+  // A larva settles just when there's one left, and it lands in an open spot with rock below it.
+  claim succeeds == (has_larvae and (old self).is_open(landing) and old @seabed.holds(landing))
+  claim (fails Refusal.no_larvae) == not has_larvae
+  claim if fails and has_larvae { fails Refusal.crowded }
   claim if fails { identical(self, old self) }
+
+  // It founds a colony of the chosen species there, with its yolk, and takes nothing from another.
+  claim if succeeds {
+    larva = @coral.polyps[old @coral.polyps.size]
+    @coral.polyps == old @coral.polyps + [larva]
+      and larva.parent is none
+      and larva.species == species
+      and larva.spot == landing
+      and larva.spot.x == x
+      and larva.birth_month == @month()
+      and @larder.savings == old @larder.savings + [yolk]
+      and @recent_catch == old @recent_catch + [0]
+  }
 
   spot = @seabed.surface_at(x)
   if @why_not_settle(spot) is some(refusal) { fail refusal }
@@ -107,7 +141,13 @@ pub fn Reef.settle(edit self, species: Species, x: Across) {
   @recent_catch.push(0)
 }
 
+spec fn Reef.lives_on(self, stone: Stone) -> Bool {
+  any i, polyp in @coral.polyps { polyp.foot == i and stone.holds(polyp.spot) }
+}
+
 pub fn Reef.is_anchored(self, stone: Stone) -> Bool {
+  claim result == @lives_on(stone)
+
   @coral.polyps.any(polyp => polyp.parent is none and stone.holds(polyp.spot))
 }
 
@@ -115,6 +155,23 @@ pub fn Reef.shift_stone(edit self, stone: Size, x: Across) {
   require stone < @seabed.stones.size
   claim if fails { identical(self, old self) }
   claim identical(self, Reef { ..old self, seabed: @seabed })
+
+  // A move is refused for the first of these three reasons that applies, and otherwise it's made.
+  spec wanted = old @seabed.with_stone_at(stone, x)
+  spec is_held = (old self).lives_on(old @seabed.stones[stone])
+  spec uproots = any i, was in old @seabed.stones {
+    (old self).lives_on(was) and wanted.stones[i].center != was.center
+  }
+
+  spec crushes = any polyp in old @coral.polyps {
+    any moved in wanted.stones { moved.covers(polyp.spot) }
+  }
+
+  claim (fails Refusal.anchored) == is_held
+  claim (fails Refusal.uproots) == (not is_held and uproots)
+  claim (fails Refusal.crushes) == (not is_held and not uproots and crushes)
+  claim succeeds == not (is_held or uproots or crushes)
+  claim if succeeds { identical(@seabed, wanted) }
 
   if @is_anchored(@seabed.stones[stone]) { fail Refusal.anchored }
   shifted = @seabed.with_stone_at(stone, x)
@@ -140,14 +197,21 @@ pub fn Reef.bud(edit self, parent: Size, spot: Spot) -> Bool {
   spec mother = old @coral.polyps[parent]
 
   // A polyp buds just when it has saved enough, and the spot is free and within its reach.
-  claim result
-    == (old @can_afford_bud(parent) and old @is_free(spot) and can_link(mother.spot, spot))
+  spec has_saved = Depth.of(mother.depth + 1) is some(depth)
+    and old @larder.savings[parent] >= mother.species.price_at(depth)
+  claim result == (has_saved and (old self).is_open(spot) and can_link(mother.spot, spot))
+
+  // The parent pays in full, the bud starts with nothing, and no other polyp gains or loses.
   claim if result {
     bud = @coral.polyps[old @coral.polyps.size]
     @coral.polyps == old @coral.polyps + [bud]
       and bud.spot == spot
       and bud.parent == parent
-      and @larder.savings[parent] == old @larder.savings[parent] - bud.price()
+      and bud.birth_month == @month()
+      and @larder.savings
+        == (old @larder.savings).with_item_at(parent, old @larder.savings[parent] - bud.price())
+          + [0]
+      and @recent_catch == old @recent_catch + [0]
   } else {
     identical(self, old self)
   }

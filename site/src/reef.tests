@@ -192,3 +192,32 @@ test "a stone that a larva has landed on never moves again, and a refusal change
     for i, center in footholds { expect reef.seabed.stones[i].center == center }
   }
 }
+
+// Where a larva lands and where a stone comes to rest are worked out in floats, which the claims
+// take as they come. These two try them.
+test "a first larva settles wherever it's let go, whatever lies below" (
+  seed: u16,
+  pile: [(Radius, Middle); 5],
+  x: Middle,
+) {
+  var seabed = Seabed.rolling(seed)
+  for (radius, at) in pile { seabed.drop_stone(radius, at) }
+
+  var reef = Reef(seabed)
+  expect reef.settle(:whip, x) succeeds
+}
+
+type OpenFloor = Int where 2400 <= it <= 2800
+
+test "any stone of a bare pile can be moved to open floor, and lands just where it's put" (
+  pile: [(Radius, Middle); 3],
+  x: OpenFloor,
+) {
+  var seabed = Seabed.flat(1400)
+  for (radius, at) in pile { seabed.drop_stone(radius, at) }
+
+  var reef = Reef(seabed)
+  stone = each(0..3)
+  reef.shift_stone(stone, x)
+  expect reef.seabed.stones[stone].center == Spot { x, y: 1400 - pile[stone].0 / 2 }
+}

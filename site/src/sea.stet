@@ -76,6 +76,8 @@ fn Sea.take_note_of(edit self, polyp: Size) {
 }
 
 pub fn Sea.settle(edit self, species: Species, x: Across) {
+  claim if fails { identical(self, old self) }
+
   @reef.settle(species, x)
   @take_note_of(@reef.coral.polyps.size - 1)
 }
