@@ -46,6 +46,35 @@ pub type Coral { pub readonly polyps: List<Polyp> }
     }
   }
   claim every i, polyp in @polyps { polyp.foot <= i and polyp.branch <= i }
+  // A bud is of its parent's species and one step further out, which is what sets its price.
+  claim every polyp in @polyps {
+    match polyp.parent {
+      none => polyp.depth == 0
+      some(parent) =>
+        polyp.species == @polyps[parent].species and polyp.depth == @polyps[parent].depth + 1
+    }
+  }
+  // A branch is a polyp and its line of first buds.
+  // allow(slow-guard): As above, this is only checked as a scene is loaded.
+  claim every i, polyp in @polyps {
+    if polyp.parent is some(parent) and is_first_bud(@polyps, parent, i) {
+      polyp.branch == @polyps[parent].branch
+    } else {
+      polyp.branch == i
+    }
+  }
+  // Polyps are listed in the order that they were born.
+  claim every i in 1..@polyps.size { @polyps[i - 1].birth_month <= @polyps[i].birth_month }
+  // A polyp never dies, moves or changes.
+  claim every method {
+    @polyps.size >= old @polyps.size and @polyps[..old @polyps.size] == old @polyps
+  }
+
+spec fn is_first_bud(polyps: [Polyp], parent: Size, bud: Size) -> Bool {
+  require parent < bud < polyps.size
+
+  every elder in parent + 1..bud { polyps[elder].parent != parent }
+}
 
 pub Coral is Json
 
@@ -55,10 +84,15 @@ pub fn Coral.has_room_at(self, spot: Spot) -> Bool {
   @polyps.all(polyp => are_apart(polyp.spot, spot))
 }
 
+pub spec fn Coral.is_born_by(self, month: Size) -> Bool {
+  every polyp in @polyps { polyp.birth_month <= month }
+}
+
 pub fn Coral.colony_count(self) -> Size { @polyps.count(polyp => polyp.parent is none) }
 
 pub fn Coral.settle(edit self, species: Species, spot: Spot, month: Size) {
   proved require @has_room_at(spot)
+  proved require @is_born_by(month)
 
   foot = @polyps.size
   @polyps.push(Polyp {
@@ -76,6 +110,7 @@ pub fn Coral.settle(edit self, species: Species, spot: Spot, month: Size) {
 pub fn Coral.bud(edit self, parent: Size, spot: Spot, month: Size) {
   proved require parent < @polyps.size and Depth.of(@polyps[parent].depth + 1) is not none
   proved require @has_room_at(spot) and can_link(@polyps[parent].spot, spot)
+  proved require @is_born_by(month)
 
   mother = @polyps[parent]
   is_fork = @polyps.any(polyp => polyp.parent == parent)

@@ -20,3 +20,36 @@ test "there's room 14 mm from a polyp, and no nearer" {
   expect not coral.has_room_at(Spot { x: 113, y: 100 })
   expect not coral.has_room_at(Spot { x: 91, y: 90 })
 }
+
+// This is saved as a Coral is, but has no rules to keep.
+data Forgery { polyps: List<Polyp> }
+Forgery is Json
+
+// A fan whose polyps 0, 1 and 2 are one branch. Polyp 3 is the second bud of polyp 1.
+fn loads_after(forge: fn(edit List<Polyp>)) -> Bool {
+  var coral = Coral()
+  coral.settle(:fan, Spot { x: 100, y: 1399 }, 0)
+  coral.bud(0, Spot { x: 100, y: 1383 }, 1)
+  coral.bud(1, Spot { x: 90, y: 1371 }, 2)
+  coral.bud(1, Spot { x: 110, y: 1371 }, 3)
+  var polyps = copy coral.polyps
+  forge(edit polyps)
+  json.try_decode<Coral>(json.encode(Forgery { polyps })) is not none
+}
+
+test "saved coral isn't loaded if a polyp doesn't follow from its parent" {
+  expect loads_after((edit polyps) => polyps[3].spot.x = 111)
+  expect not loads_after((edit polyps) => polyps[3].depth = 1)
+  expect not loads_after((edit polyps) => for edit polyp in polyps { polyp.depth += 1 })
+  expect not loads_after((edit polyps) => polyps[3].species = :whip)
+  expect not loads_after((edit polyps) => polyps[3].branch = 0)
+  expect not loads_after((edit polyps) => polyps[2].branch = 2)
+  expect not loads_after((edit polyps) => (polyps[2].branch, polyps[3].branch) = (2, 0))
+  expect not loads_after((edit polyps) => polyps[3].birth_month = 0)
+}
+
+test "saved coral isn't loaded if a polyp is crowded, or has come loose" {
+  expect not loads_after((edit polyps) => polyps[3].spot = Spot { x: 100, y: 1368 })
+  expect not loads_after((edit polyps) => polyps[3].spot.x = 120)
+  expect not loads_after((edit polyps) => polyps[3].foot = 3)
+}

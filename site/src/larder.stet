@@ -15,6 +15,7 @@ pub type Larder {
 }
   // No polyp is ever in debt, and no crumb appears from nowhere or goes missing.
   claim every saved in @savings { saved >= 0 }
+  claim @spent_on_living >= 0
   claim @received == @savings.sum() + @spent_on_buds + @spent_on_living
 
 pub Larder is Json

@@ -47,6 +47,8 @@ pub type Reef {
   claim @larder.received == @snow.caught * crumbs_a_flake + @coral.colony_count() * yolk
   // Every bud has been paid for in full.
   claim @larder.spent_on_buds == @coral.polyps.sum(polyp => polyp.price())
+  claim @coral.is_born_by(@ticks / ticks_a_month)
+  claim every crumbs in @recent_catch { crumbs >= 0 }
   claim every star in @stars { star.fits(@coral.polyps.size) }
   // No two stars ever have the same branch for a home.
   // allow(slow-guard): There are only ever a dozen stars.

@@ -221,3 +221,23 @@ test "any stone of a bare pile can be moved to open floor, and lands just where 
   reef.shift_stone(stone, x)
   expect reef.seabed.stones[stone].center == Spot { x, y: 1400 - pile[stone].0 / 2 }
 }
+
+// Whether the reef can still be read once a piece of its saved text has been replaced.
+fn loads_with(reef: Reef, honest: Str, forged: Str) -> Bool {
+  saved = json.encode(reef)
+  if not saved.contains(honest) { panic("{honest} isn't in {saved}") }
+  json.try_decode<Reef>(saved.replace(honest, forged)) is not none
+}
+
+test "a saved reef isn't loaded if it's wrong about its food or its age" {
+  var reef = with_cairn()
+  reef.settle(:fan, 300)
+  expect reef.bud(0, Spot { x: 300, y: 1383 })
+  books = `"savings":[5400,0],"received":6000,"spent_on_buds":600,"spent_on_living":0`
+  expect loads_with(reef, books, books.replace("5400,0", "5000,400"))
+  expect not loads_with(reef, books, books.replace("5400", "5401"))
+  expect not loads_with(reef, books, books.replace("5400", "5401").replace(":600,", ":599,"))
+  expect not loads_with(reef, books, books.replace("5400", "5401").replace(":0", ":-1"))
+  expect not loads_with(reef, `"recent_catch":[0,0]`, `"recent_catch":[0,-1]`)
+  expect not loads_with(reef, `"birth_month":0`, `"birth_month":1`)
+}
