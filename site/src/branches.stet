@@ -18,7 +18,14 @@ pub fn totals_by_branch(coral: Coral, amounts: [Int]) -> List<Int> {
 }
 
 pub fn lengths_by_branch(coral: Coral) -> List<Int> {
+  claim result.size == coral.polyps.size
+  claim every branch, length in result { length == length_of(coral, branch) }
+
   totals_by_branch(coral, List.filled(coral.polyps.size, 1))
+}
+
+pub spec fn length_of(coral: Coral, branch: Int) -> Int {
+  coral.polyps.count(polyp => polyp.branch == branch)
 }
 
 // The total over those of the first `count` polyps that are on the branch.

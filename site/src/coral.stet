@@ -63,6 +63,10 @@ pub type Coral { pub readonly polyps: List<Polyp> }
       polyp.branch == i
     }
   }
+  // A colony's foot was a larva, and no branch runs from one colony to another.
+  claim every polyp in @polyps {
+    @polyps[polyp.foot].parent is none and @polyps[polyp.branch].foot == polyp.foot
+  }
   // Polyps are listed in the order that they were born.
   claim every i in 1..@polyps.size { @polyps[i - 1].birth_month <= @polyps[i].birth_month }
   // A polyp never dies, moves or changes.

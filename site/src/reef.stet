@@ -1,13 +1,14 @@
 // The whole scene, and the rules that tie its parts together. The simulation and the visitor only
 // ever propose a change, and the functions here decide whether it happens.
 import json { Json }
+import ./branches { total_of }
 import ./coral { Coral, are_apart, can_link, tentacle_reach }
 import ./larder { Larder, after_sharing, after_upkeep }
 import ./seabed { Seabed, Stone }
 import ./snow { Fate, Flake, Snow, drifts_on, none_returns }
 import ./space { Across, Spot, Vector, scene_width }
 import ./species { Depth, Species, crumbs_a_flake }
-import ./stars { Star, best_branch, home_on, is_best }
+import ./stars { Star, best_branch, home_on, is_best, is_one_step }
 
 pub const ticks_a_month = 5
 pub const most_colonies = 9
@@ -50,6 +51,8 @@ pub type Reef {
   claim @coral.is_born_by(@ticks / ticks_a_month)
   claim every crumbs in @recent_catch { crumbs >= 0 }
   claim every star in @stars { star.fits(@coral.polyps.size) }
+  // allow(slow-guard): There are only ever a dozen stars.
+  claim every star in @stars { star.home is not some(home) or home.is_sound(@coral) }
   // No two stars ever have the same branch for a home.
   // allow(slow-guard): There are only ever a dozen stars.
   claim every i, star in @stars {
@@ -66,6 +69,14 @@ pub type Reef {
   }
   claim every method except [shift_stone] { identical(@seabed, old @seabed) }
   claim every method except [tick] { @ticks == old @ticks }
+  // No star comes or goes, changes its home or moves, except by the one method for that.
+  claim every method except [add_star] { @stars.size == old @stars.size }
+  claim every method except [choose_home] {
+    every i, was in old @stars { @stars[i].home == was.home }
+  }
+  claim every method except [move_stars] {
+    every i, was in old @stars { @stars[i].place == was.place }
+  }
   // A flake that has ended never comes back, and only a tick moves one or ends it.
   claim every method { none_returns(old @snow, @snow) }
   claim every method except [add_flake, tick] { identical(@snow, old @snow) }
@@ -352,6 +363,13 @@ spec fn is_fed(before: [Int], after: [Int], fates: [Fate]) -> Bool {
 
 // A new star crawls in from one side of the scene.
 pub fn Reef.add_star(edit self, from_west: Bool) {
+  claim {
+    newcomer = @stars[old @stars.size]
+    @stars == old @stars + [newcomer]
+      and newcomer.home is none
+      and newcomer.place == :on_seabed(if from_west { 0 } else { scene_width })
+  }
+
   @stars.push(Star {
     place: :on_seabed(if from_west { 0 } else { scene_width }),
     roams_east: from_west,
@@ -359,6 +377,8 @@ pub fn Reef.add_star(edit self, from_west: Bool) {
 }
 
 pub fn Reef.move_stars(edit self) {
+  claim every i, was in old @stars { is_one_step(@coral, was.place, @stars[i].place) }
+
   for edit star in @stars { star.crawl(@coral) }
 }
 
@@ -369,6 +389,14 @@ pub fn Reef.choose_home(edit self, star: Size) {
   claim identical(self, Reef { ..old self, stars: @stars })
   claim @stars
     == (old @stars).with_item_at(star, Star { ..old @stars[star], home: @stars[star].home })
+
+  // A star that looks about from its perch is never left homeless, or worse fed, for having looked.
+  claim if old @stars[star].is_at_home() and old @stars[star].home is some(was) {
+    count = @coral.polyps.size
+    @stars[star].home is some(now)
+      and total_of(@coral, @recent_catch, now.branch, count)
+        >= total_of(@coral, @recent_catch, was.branch, count)
+  }
 
   branch = best_branch(@coral, @recent_catch, @stars, star)
   @stars[star].home = branch.map(it => home_on(@coral, it))

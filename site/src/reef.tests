@@ -241,3 +241,55 @@ test "a saved reef isn't loaded if it's wrong about its food or its age" {
   expect not loads_with(reef, `"recent_catch":[0,0]`, `"recent_catch":[0,-1]`)
   expect not loads_with(reef, `"birth_month":0`, `"birth_month":1`)
 }
+
+// Drops a flake on each of these polyps, which catches it.
+fn feed(edit reef: Reef, polyps: [Size]) {
+  for polyp in polyps { reef.add_flake(reef.coral.polyps[polyp].spot.vector()) }
+
+  reef.tick(polyps.map(polyp => Fate.caught(polyp)))
+}
+
+// Polyps 0 to 5 are one whip and 6 to 11 another, and 12 is a twig on polyp 7. Each bud was paid
+// for with one flake. A star has just come in.
+fn with_two_whips() -> Reef {
+  var reef = with_cairn()
+  for x in [300, 600] {
+    reef.settle(:whip, x)
+    for i in 1..6 {
+      tip = reef.coral.polyps.size - 1
+      feed(edit reef, [tip])
+      expect reef.bud(tip, Spot { x, y: 1399 - 16 * i })
+    }
+  }
+
+  feed(edit reef, [7])
+  expect reef.bud(7, Spot { x: 616, y: 1383 })
+  reef.add_star(true)
+  reef
+}
+
+test "a star goes by what a branch has caught lately, and a twig's catch isn't its stem's" {
+  var reef = with_two_whips()
+  feed(edit reef, [0, 1, 2, 12, 12, 12, 12, 12, 12])
+  reef.choose_home(0)
+  expect reef.stars[0].home?.branch == 0 and reef.stars[0].home?.perch == 4
+
+  // Eight years on, one fresh flake outweighs the first whip's larger catch in all.
+  for _ in 0..96 * ticks_a_month { reef.tick([]) }
+
+  feed(edit reef, [11])
+  expect reef.stars[0].home?.branch == 0
+  reef.choose_home(0)
+  expect reef.stars[0].home?.branch == 6 and reef.stars[0].home?.perch == 10
+}
+
+test "a saved reef isn't loaded if a star's perch is off its branch, or the branch is too short" {
+  var reef = with_two_whips()
+  reef.choose_home(0)
+  home = `"branch":6,"perch":10`
+  expect loads_with(reef, home, `"branch":0,"perch":5`)
+  expect not loads_with(reef, home, `"branch":6,"perch":4`)
+  expect not loads_with(reef, home, `"branch":6,"perch":12`)
+  expect not loads_with(reef, home, `"branch":7,"perch":10`)
+  expect not loads_with(reef, home, `"branch":12,"perch":12`)
+}

@@ -1,5 +1,5 @@
 // Brittle stars: how one chooses a home, and how it gets there.
-import ./branches { lengths_by_branch, total_of, totals_by_branch }
+import ./branches { length_of, lengths_by_branch, total_of, totals_by_branch }
 import ./coral { Coral }
 import ./space { Across, scene_width }
 
@@ -26,6 +26,13 @@ pub fn Star.fits(self, count: Int) -> Bool {
     and (@home is not some(home) or (home.branch < count and home.perch < count))
 }
 
+// A home is a branch that will bear a star, and its perch is one of that branch's polyps.
+pub spec fn Home.is_sound(self, coral: Coral) -> Bool {
+  @perch < coral.polyps.size
+    and coral.polyps[@perch].branch == @branch
+    and length_of(coral, @branch) >= shortest_home
+}
+
 // Returns where on the seabed a polyp's colony stands.
 fn foot_x(coral: Coral, polyp: Size) -> Across { coral.polyps[coral.polyps[polyp].foot].spot.x }
 
@@ -38,10 +45,15 @@ fn Star.x_on_seabed(self, coral: Coral) -> Across {
 
 // A branch is reachable if it's near enough, will bear a star, and isn't another's home.
 pub spec fn is_reachable(coral: Coral, stars: [Star], chooser: Size, branch: Size) -> Bool {
-  count = coral.polyps.size
-  -crawling_range <= foot_x(coral, branch) - stars[chooser].x_on_seabed(coral) <= crawling_range
-    and total_of(coral, List.filled(count, 1), branch, count) >= shortest_home
-    and every i, other in stars { i == chooser or not other.lives_on(branch) }
+  polyps = coral.polyps
+  from = match stars[chooser].place {
+    :on_seabed(x) => x
+    :on_polyp(polyp) => polyps[polyps[polyp].foot].spot.x
+  }
+
+  -crawling_range <= polyps[polyps[branch].foot].spot.x - from <= crawling_range
+    and length_of(coral, branch) >= shortest_home
+    and every i, other in stars { i == chooser or other.home?.branch != branch }
 }
 
 // Whether `choice` is a reachable branch whose recent catch no other beats, or is none because no
@@ -115,10 +127,15 @@ fn highest_allowed(scores: [Int], is_allowed: [Bool]) -> Size? {
 pub fn home_on(coral: Coral, branch: Size) -> Home {
   claim result.branch == branch
   claim result.perch == branch or result.perch < coral.polyps.size
+  claim if length_of(coral, branch) >= shortest_home { result.is_sound(coral) }
 
   var perch = branch, passed = 0
   length = coral.polyps.count(polyp => polyp.branch == branch)
   for i, polyp in coral.polyps {
+    // Once the walk is two thirds of the way along the branch, it has found the perch.
+    invariant passed == coral.polyps[..i].count(earlier => earlier.branch == branch)
+    invariant if passed > length * 2 / 3 { perch < i and coral.polyps[perch].branch == branch }
+
     if polyp.branch != branch { continue }
     if passed == length * 2 / 3 { perch = i }
     passed += 1
@@ -131,12 +148,25 @@ pub fn home_on(coral: Coral, branch: Size) -> Home {
 pub fn Star.crawl(edit self, coral: Coral) {
   proved require @fits(coral.polyps.size)
   claim @fits(coral.polyps.size) and @home == old @home
+  claim is_one_step(coral, old @place, @place)
 
   match (@place, @home) {
     (:on_seabed(x), none) => @roam(x)
     (:on_seabed(x), some(home)) => @place = step_to_colony(coral, x, home.perch)
     (:on_polyp(polyp), some(home)) => @place = step_along_coral(coral, polyp, home.perch)
     (:on_polyp(_), none) => {}
+  }
+}
+
+// A star can't swim or jump. It crawls a little way over the seabed or along one link, and gets on
+// and off a colony at its foot.
+pub spec fn is_one_step(coral: Coral, from: Place, to: Place) -> Bool {
+  polyps = coral.polyps
+  match (from, to) {
+    (:on_seabed(a), :on_seabed(b)) => -crawling_step <= b - a <= crawling_step
+    (:on_polyp(a), :on_polyp(b)) => a == b or polyps[a].parent == b or polyps[b].parent == a
+    (:on_seabed(x), :on_polyp(polyp)) | (:on_polyp(polyp), :on_seabed(x)) =>
+      polyps[polyp].parent is none and polyps[polyp].spot.x == x
   }
 }
 
