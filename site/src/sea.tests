@@ -1,6 +1,7 @@
 import ./branches
-import ./seabed { Seabed }
+import ./seabed { Radius, Seabed }
 import ./space { Vector }
+import ./stars { best_branch }
 
 fn bare_sea(tide: Tide) -> Sea { Sea(Reef(Seabed.flat(1400)), tide, 7) }
 
@@ -126,4 +127,109 @@ test "a fan slows the water that passes through it as it grows" {
   sea.settle(:fan, 1400)
   sea.advance(30 * ticks_a_year)
   expect sea.current.velocity_at(Vector { x: 1350.0, y: 1250.0 }).x < 0.9
+
+  // The current isn't saved, so a sea that's made from a saved reef has to work that out again.
+  var reloaded = Sea(sea.reef, :eastward, 7)
+  reloaded.advance(2 * ticks_a_year)
+  expect reloaded.current.velocity_at(Vector { x: 1350.0, y: 1250.0 }).x < 0.9
+}
+
+fn crowded_sea() -> Sea {
+  var sea = bare_sea(:turning)
+  for x in [300, 1000, 1700, 2400] { sea.settle(:fan, x) }
+
+  sea.advance(30 * ticks_a_year)
+  sea
+}
+
+test "a housed star looks again every six years, and one with no home takes the first it can" {
+  set_time_limit(120s)
+  var sea = crowded_sea(), last_moved = Map<Int, Int>(), months_passed_over = Map<Int, Int>()
+  var second_moves = 0
+  for _ in 0..40 * 12 {
+    before = copy sea.reef.stars
+    sea.advance(ticks_a_month)
+    reef = sea.reef
+    for i, star in reef.stars {
+      best = best_branch(reef.coral, reef.recent_catch, reef.stars, i)
+      expect star.home is not none or best is none
+
+      // It never sits on its perch for six years while another branch would suit it better.
+      edit waited = months_passed_over.get_or_insert(i, 0)
+      waited = if star.is_at_home() and star.home?.branch != best { waited + 1 } else { 0 }
+      expect waited < 72
+
+      // Nor does it move house any more often than that.
+      if before.get(i)?.home is some(was) and not star.lives_on(was.branch) {
+        if last_moved.get(i) is some(month) {
+          expect (reef.month() - month) % 72 == 0
+          second_moves += 1
+        }
+
+        last_moved[i] = reef.month()
+      }
+    }
+  }
+
+  expect sea.reef.stars.size >= 8 and second_moves >= 5
+}
+
+test "a larva that settles late in a large reef still grows" {
+  set_time_limit(120s)
+  var sea = crowded_sea()
+  sea.advance(30 * ticks_a_year)
+  foot = sea.reef.coral.polyps.size
+  sea.settle(:whip, 2790)
+  sea.advance(5 * ticks_a_year)
+  expect foot > 2000 and size_of(sea, foot) > 5
+}
+
+test "a star that comes in too far from any coral takes a home as soon as one is in reach" {
+  var grown = bare_sea(:turning)
+  grown.settle(:fan, 2400)
+  grown.advance(6 * ticks_a_year)
+  var reef = grown.reef
+  reef.add_star(true)
+
+  // It crawls 30 mm a month, and has 1,400 to go before the fan is within a meter.
+  var sea = Sea(reef, :turning, 7)
+  sea.advance(46 * ticks_a_month)
+  expect sea.reef.stars[0].home is none
+  sea.advance(ticks_a_month)
+  expect sea.reef.stars[0].home is not none
+}
+
+// Whether all of the first year's flakes end. No rule says how soon, so this waits a century.
+fn first_flakes_end(seed: Int, pile: [(Radius, Across)], tide: Tide) -> Bool {
+  var seabed = Seabed.rolling(seed)
+  for (radius, x) in pile { seabed.drop_stone(radius, x) }
+
+  var sea = Sea(Reef(seabed), tide, seed)
+  sea.advance(ticks_a_year)
+  fallen = sea.reef.snow.fallen
+  for _ in 0..100 {
+    sea.advance(ticks_a_year)
+    if sea.reef.snow.drifting.all(flake => flake.number >= fallen) { return fallen > 0 }
+  }
+
+  false
+}
+
+type Middle = Int where 1000 <= it <= 1800
+
+test "no flake drifts for ever, however the stones are piled" (
+  seed: u16,
+  pile: [(Radius, Middle); 6],
+  tide: Tide,
+) {
+  set_time_limit(120s)
+  expect first_flakes_end(seed, pile.map(((radius, x)) => (radius, Across(x))), tide)
+}
+
+// The tide carries one of these up and down the pile for over 20 years.
+test "flakes end even beside a pile that nearly dams the scene" {
+  pile: List<(Radius, Across)> = [
+    (130, 1534), (137, 1501), (137, 1557), (137, 1526), (129, 1553), (137, 1557),
+  ]
+  expect first_flakes_end(12, pile, :turning)
 }
