@@ -207,6 +207,19 @@ test "a first larva settles wherever it's let go, whatever lies below" (
   expect reef.settle(:whip, x) succeeds
 }
 
+test "a larva is refused over a pile that stands out of the top of the scene" {
+  var seabed = Seabed.rolling(1534)
+  for (radius, x) in [
+    (140, 1127), (139, 1070), (140, 1013), (140, 1000), (140, 1000), (140, 1000),
+  ] {
+    seabed.drop_stone(radius, x)
+  }
+
+  var reef = Reef(seabed)
+  expect seabed.is_solid(Spot { x: 957, y: 0 })
+  expect reef.settle(:fan, 957) fails Refusal.crowded
+}
+
 type OpenFloor = Int where 2400 <= it <= 2800
 
 test "any stone of a bare pile can be moved to open floor, and lands just where it's put" (

@@ -45,7 +45,10 @@ test "the surface is in open water, and has rock just below it" (
   x: Across,
 ) {
   seabed = heap(seed, stones)
-  expect not seabed.is_solid(seabed.surface_at(x)) and seabed.holds(seabed.surface_at(x))
+  expect seabed.holds(seabed.surface_at(x))
+
+  // Where a pile stands out of the top of the scene, there's no water for the surface to be in.
+  expect seabed.is_solid(seabed.surface_at(x)) == seabed.is_solid(Spot { x, y: 0 })
 }
 
 test "moving a stone that stands alone disturbs no other" (
