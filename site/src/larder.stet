@@ -72,6 +72,7 @@ pub fn Larder.share(edit self, coral: Coral) {
   claim @savings == after_sharing(old @savings, coral, coral.polyps.size)
 
   for bud in 0..coral.polyps.size {
+    // The links of the polyps that are older than this one have had their turn.
     invariant @savings == after_sharing(old @savings, coral, bud)
 
     @share_with_parent(coral, bud)
@@ -128,7 +129,7 @@ fn Larder.share_with_parent(edit self, coral: Coral, bud: Size) {
   }
 }
 
-pub spec fn colonies_hold_the_same(before: [Int], after: [Int], coral: Coral) -> Bool {
+spec fn colonies_hold_the_same(before: [Int], after: [Int], coral: Coral) -> Bool {
   before.size == after.size
     and every foot: Int { held_by(before, coral, foot) == held_by(after, coral, foot) }
 }

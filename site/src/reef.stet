@@ -48,8 +48,11 @@ pub type Reef {
   claim @larder.received == @snow.caught * crumbs_a_flake + @coral.colony_count() * yolk
   // Every bud has been paid for in full.
   claim @larder.spent_on_buds == @coral.polyps.sum(polyp => polyp.price())
+  // No polyp comes from the future.
   claim @coral.is_born_by(@ticks / ticks_a_month)
+  // No recent catch is negative.
   claim every crumbs in @recent_catch { crumbs >= 0 }
+  // A star is only ever on a polyp that exists, and its perch is on a branch that will bear it.
   claim every star in @stars { star.fits(@coral.polyps.size) }
   // allow(slow-guard): There are only ever a dozen stars.
   claim every star in @stars { star.home is not some(home) or home.is_sound(@coral) }
@@ -67,6 +70,7 @@ pub type Reef {
   claim every method except [settle, bud, tick] {
     identical(@larder, old @larder) and @recent_catch == old @recent_catch
   }
+  // Only a move changes the seabed, and only a tick the time.
   claim every method except [shift_stone] { identical(@seabed, old @seabed) }
   claim every method except [tick] { @ticks == old @ticks }
   // No star comes or goes, changes its home or moves, except by the one method for that.
@@ -154,12 +158,12 @@ pub fn Reef.settle(edit self, species: Species, x: Across) {
   @recent_catch.push(0)
 }
 
-spec fn Reef.lives_on(self, stone: Stone) -> Bool {
+spec fn Reef.has_coral_on(self, stone: Stone) -> Bool {
   any i, polyp in @coral.polyps { polyp.foot == i and stone.holds(polyp.spot) }
 }
 
 pub fn Reef.is_anchored(self, stone: Stone) -> Bool {
-  claim result == @lives_on(stone)
+  claim result == @has_coral_on(stone)
 
   @coral.polyps.any(polyp => polyp.parent is none and stone.holds(polyp.spot))
 }
@@ -171,9 +175,9 @@ pub fn Reef.shift_stone(edit self, stone: Size, x: Across) {
 
   // A move is refused for the first of these three reasons that applies, and otherwise it's made.
   spec wanted = old @seabed.with_stone_at(stone, x)
-  spec is_held = (old self).lives_on(old @seabed.stones[stone])
+  spec is_held = (old self).has_coral_on(old @seabed.stones[stone])
   spec uproots = any i, was in old @seabed.stones {
-    (old self).lives_on(was) and wanted.stones[i].center != was.center
+    (old self).has_coral_on(was) and wanted.stones[i].center != was.center
   }
 
   spec crushes = any polyp in old @coral.polyps {
@@ -193,6 +197,14 @@ pub fn Reef.shift_stone(edit self, stone: Size, x: Across) {
   }
 
   if not is_clear(@coral, shifted) { fail Refusal.crushes }
+
+  // Each stone that held a colony up still does, so none is left standing on nothing.
+  prove every polyp in @coral.polyps {
+    polyp.parent is not none or every i, was in @seabed.stones {
+      not was.holds(polyp.spot) or shifted.stones[i].holds(polyp.spot)
+    }
+  }
+
   @seabed = shifted
 }
 
@@ -382,7 +394,7 @@ pub fn Reef.move_stars(edit self) {
   for edit star in @stars { star.crawl(@coral) }
 }
 
-// This is the only way that a star gets a home.
+// This is the only way that a star gets a home, or changes it.
 pub fn Reef.choose_home(edit self, star: Size) {
   require star < @stars.size
   claim is_best(@stars[star].home?.branch, @coral, @recent_catch, old @stars, star)
