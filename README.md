@@ -26,15 +26,28 @@ each one, and the proofs are about the reef.
 
 | Rule | Proved | Only tested |
 |-|-|-|
-| Each flake is caught once, settles or leaves. | Every flake that has fallen is counted in just one way. One that has ended is out of the water, and no later flake has its number. The coral has had exactly one meal for each catch, and nothing else but its larvae's yolk. | Which end a flake meets: that a polyp only catches within its reach, and that flakes settle on the ground and leave at the sides. |
-| Food is shared only along connected branches. | Each act of sharing touches just a bud and its parent, and a month's sharing leaves every colony's total as it was. Every polyp is joined to its colony's foot. No polyp is in debt, and all food is saved, spent on buds or lived on. | How much is shared, and how much is lived on. |
-| A polyp buds only into free space, after saving enough. | The reef accepts a bud just when the parent has the price, and the spot is free and within reach. The parent pays in full. No two polyps are ever too close, and none is ever inside rock, however the stones are moved. | The prices, the sums that measure distance and the shape of rock, and where a polyp tries to bud. |
-| Brittle stars choose the reachable branch with the best recent catch. | When a star chooses, it gets a reachable branch whose polyps' recent catches no other reachable branch's beat, and gets none only if there's none to reach. No two stars share a home. | Keeping each polyp's recent catch, which polyps make up a branch, that a star looks for a better home now and then, and its crawl there. |
+| Each flake is caught once, settles or leaves. | Every flake that has fallen is counted in just one way. One that drifts stays the same flake, and one that has ended never comes back. A flake leaves just when it's past a side, settles just when it's in rock or mud, and is only caught in open water, by a polyp within reach. The reef refuses any other ending, and the simulation never proposes one. The coral has had exactly one meal for each catch, and nothing else but its larvae's yolk. | The path that a flake takes, that every flake ends sooner or later, and whether a polyp in reach does catch it. |
+| Food is shared only along connected branches. | A flake feeds the polyp that caught it. As each month ends, every link in turn passes a set part of the difference from its richer end to its poorer, and then each polyp lives on a set part of what it has. No other food moves between polyps, and sharing leaves every colony's total as it was. Every polyp is joined to its colony's foot. No polyp is in debt, and all food is saved, spent on buds or lived on. | That those parts are a tenth and a fortieth. |
+| A polyp buds only into free space, after saving enough. | The reef accepts a bud just when the parent has the price and is less than 120 links from its foot, and the spot is free and within reach. The parent pays in full, and no other polyp's savings change. A bud is of its parent's species and one link further out, which sets its price. No two polyps are ever too close, and none is ever inside rock, however the stones are moved. | The prices, and when and where a polyp tries to bud. |
+| Brittle stars choose the reachable branch with the best recent catch. | When a star chooses, it gets a reachable branch whose polyps' recent catches no other reachable branch's beat, and gets none only if there's none to reach. A recent catch grows by the polyp's own catches alone, and fades each month. A branch is a polyp and its line of first buds. Only choosing changes a star's home, its perch is on that branch, and no two stars share one. A star that chooses from its perch is never left homeless or worse fed. A star moves by at most one link, or one short step on the seabed, at a time. | How fast a catch fades, when a star looks for a home, and that it does crawl there. |
 
-It's also proved that no colony is left standing on nothing, that the reef never moves a stone once
-coral lives on it, and that a refused larva or stone changes nothing. Which stone a colony lives on,
-that other moves are allowed, and the reason given for a refusal are only tested. So are the current,
-the piling of stones, the drawing, the figures, the controls and the saving.
+It's also proved that:
+
+- A larva settles just when there's one left, and the spot where it lands is free and has rock below.
+- A stone's move is made unless one of the three reasons below applies, and a refusal gives the first.
+- No colony is left standing on nothing, and the reef never moves a stone once coral lives on it.
+- A refused larva, move, bud or tick changes nothing in the reef.
+
+**Where the proofs stop.** The claims use the code's own constants, its sums for distance and for the
+shape of rock, where it says that a larva lands, and where it says that stones come to rest. So all of
+those are only tested, as are the current, the drawing, the figures, the controls and the saving. The
+proofs cover calls that return, and don't rule out a panic. They're about one reef as it changes, and
+Undo, "New seabed" and loading put another in its place.
+
+**Checked as the page runs.** A saved reef is checked against each rule about how a reef stands: its
+spacing, each polyp's descent, the accounts of flakes and food, and the stars' homes. One that breaks
+any isn't loaded. That can't check its past, such as which polyp made a catch, or whether a star chose
+well.
 
 ## Choices where the brief is silent
 
@@ -43,7 +56,9 @@ the piling of stones, the drawing, the figures, the controls and the saving.
 - A branch is a polyp and its line of first buds. Each later bud starts a new branch.
 - A star can reach a branch of six polyps or more that's no other star's home, if its colony stands
   within a meter along the seabed. A recent catch fades by a 24th each month. A housed star looks
-  again every six years.
+  again every six years, unless it's still on its way there.
+- A polyp can catch a flake within 12 mm. Links share in the order that they grew, so in one month
+  a little food can pass along several.
 - Buds cost more far from a colony's foot, and polyps live on a part of their savings. A starved
   polyp stops budding, but never dies.
 - Coral lives on any stone that lies 1 cm below a colony's foot. A stone can't be moved if coral
@@ -51,8 +66,7 @@ the piling of stones, the drawing, the figures, the controls and the saving.
   crush coral. The hint gives the first of those reasons that applies.
 - Undo is offered briefly after a larva settles, and takes the whole sea back to the moment before.
 - The reef is saved in the browser, and stands still between visits. If it's open in two windows,
-  the one that saves first carries on and the other pauses. A saved reef that breaks a rule isn't
-  loaded.
+  the one that saves first carries on and the other pauses.
 - The page opens paused for someone who has asked for less motion.
 
 ## The code
