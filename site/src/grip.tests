@@ -194,3 +194,12 @@ test "a stone can be taken off the top of one that coral lives on" {
   expect (place_of(tab, 4) - 1740).abs() <= 10 and corners(tab)[3].1 > before[3].1
   expect place_of(tab, 3) == 1494 and corners(tab)[2] == before[2]
 }
+
+test "a stone that's dragged past a larva on its neighbor's shoulder isn't caught there" {
+  set_time_limit(120s)
+  tab = open_paused()
+  click_at(tab, Spot { x: 2090, y: 600 })
+  expect tab.is_visible("6 larvae to settle")
+  pull_slowly(tab, 6, 1150, () => {})
+  expect (place_of(tab, 6) - 1150).abs() <= 3
+}

@@ -154,6 +154,14 @@ test "coral on one stone doesn't stop a pile that was laid before it from tumbli
     == [Spot { x: 500, y: 1360 }, Spot { x: 1000, y: 1360 }, Spot { x: 2000, y: 1360 }]
 }
 
+test "a stone can't be wedged in under a colony's foot, where it would be stuck for good" {
+  var reef = with_cairn()
+  reef.settle(:fan, 2105)
+  expect reef.shift_stone(1, 2150) fails Refusal.crushes
+  reef.shift_stone(1, 2240)
+  reef.shift_stone(1, 2500)
+}
+
 // The stones and the larvae are kept close together, so that most of them end up in piles.
 type Middle = Int where 1200 <= it <= 1500
 type StoneNumber = Int where 0 <= it <= 4
