@@ -65,6 +65,12 @@ pub type Reef {
   }
   // Once coral lives on a stone, it always does, and that stone stays exactly where it is.
   claim every method { keeps_footholds(old self, self) }
+  // Only a larva takes hold of a stone, so nothing else can leave one stuck for good.
+  claim every method except [settle] {
+    every i, was in old @seabed.stones {
+      (old self).is_anchored(was) or not @is_anchored(@seabed.stones[i])
+    }
+  }
   // Only a larva or a bud changes the coral, and only those and a tick change anyone's food.
   claim every method except [settle, bud] { identical(@coral, old @coral) }
   claim every method except [settle, bud, tick] {
