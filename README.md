@@ -36,6 +36,7 @@ It's also proved that:
 - A larva settles just when there's one left, and the spot where it lands is free and has rock below.
 - A stone's move is made unless one of the three reasons below applies, and a refusal gives the first.
 - No colony is left standing on nothing, and the reef never moves a stone once coral lives on it.
+  Coral only comes to live on a stone as its larva settles, and never because a stone was moved.
 - A refused larva, move, bud or tick changes nothing in the reef.
 
 **Where the proofs stop.** The claims use the code's own constants, its sums for distance and for the
@@ -63,7 +64,8 @@ well.
   polyp stops budding, but never dies.
 - Coral lives on any stone that lies 1 cm below a colony's foot. A stone can't be moved if coral
   lives on it, if that would shift by any amount another stone that coral lives on, or if that would
-  crush coral. The hint gives the first of those reasons that applies.
+  crush coral, which includes wedging another stone in under a colony's foot. The hint gives the
+  first of those reasons that applies.
 - Undo is offered briefly after a larva settles, and takes the whole sea back to the moment before.
 - The reef is saved in the browser, and stands still between visits. If it's open in two windows,
   the one that saves first carries on and the other pauses.

@@ -174,6 +174,22 @@ pub fn Reef.is_anchored(self, stone: Stone) -> Bool {
   @coral.polyps.any(polyp => polyp.parent is none and stone.holds(polyp.spot))
 }
 
+// Whether a loose stone would end up just under a colony's foot, and so be stuck there for good.
+spec fn Reef.would_wedge(self, shifted: Seabed) -> Bool {
+  any i, was in @seabed.stones { not @has_coral_on(was) and @has_coral_on(shifted.stones[i]) }
+}
+
+fn Reef.wedges_a_stone(self, shifted: Seabed) -> Bool {
+  require shifted.stones.size == @seabed.stones.size
+  claim result == @would_wedge(shifted)
+
+  for i, stone in @seabed.stones {
+    if @is_anchored(shifted.stones[i]) and not @is_anchored(stone) { return true }
+  }
+
+  false
+}
+
 pub fn Reef.shift_stone(edit self, stone: Size, x: Across) {
   require stone < @seabed.stones.size
   claim if fails { identical(self, old self) }
@@ -186,7 +202,7 @@ pub fn Reef.shift_stone(edit self, stone: Size, x: Across) {
     (old self).has_coral_on(was) and wanted.stones[i].center != was.center
   }
 
-  spec crushes = any polyp in old @coral.polyps {
+  spec crushes = (old self).would_wedge(wanted) or any polyp in old @coral.polyps {
     any moved in wanted.stones { moved.covers(polyp.spot) }
   }
 
@@ -202,7 +218,7 @@ pub fn Reef.shift_stone(edit self, stone: Size, x: Across) {
     if shifted.stones[i].center != other.center and @is_anchored(other) { fail Refusal.uproots }
   }
 
-  if not is_clear(@coral, shifted) { fail Refusal.crushes }
+  if not is_clear(@coral, shifted) or @wedges_a_stone(shifted) { fail Refusal.crushes }
 
   // Each stone that held a colony up still does, so none is left standing on nothing.
   prove every polyp in @coral.polyps {
