@@ -129,8 +129,7 @@ test "a fan slows the water that passes through it as it grows" {
   expect sea.current.velocity_at(Vector { x: 1350.0, y: 1250.0 }).x < 0.9
 
   // The current isn't saved, so a sea that's made from a saved reef has to work that out again.
-  var reloaded = Sea(sea.reef, :eastward, 7)
-  reloaded.advance(2 * ticks_a_year)
+  reloaded = Sea(sea.reef, :eastward, 7)
   expect reloaded.current.velocity_at(Vector { x: 1350.0, y: 1250.0 }).x < 0.9
 }
 
