@@ -21,12 +21,15 @@ const overshoot = 1.85
 
 pub type Current { stream: List<F64>, resistance: List<F64>, is_rock: List<Bool> }
 
-pub fn Current.new(seabed: Seabed) -> Current {
+// Returns the flow once it has settled around the rock, and through the polyps at `polyps`.
+pub fn Current.new(seabed: Seabed, polyps: [Spot] = []) -> Current {
   var current = Current {
     stream: List.filled_by(columns * rows, i => whole_stream - F64(i / columns * spacing)),
     resistance: List.filled(columns * rows, 1.0),
     is_rock: [],
   }
+
+  for spot in polyps { current.add_polyp(spot) }
 
   current.reshape(seabed)
   current.relax(200)

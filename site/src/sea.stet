@@ -49,14 +49,14 @@ pub type Sea {
 pub fn Sea.new(take reef: Reef, tide: Tide, seed: Int) -> Sea {
   var sea = Sea {
     flow: flow_of(tide, reef.ticks),
-    current: Current(reef.seabed),
+    current: Current(reef.seabed, polyps: reef.coral.polyps.map(polyp => polyp.spot)),
     neighborhood: Neighborhood(),
     rng: random.new(seed),
     tide,
     reef,
   }
 
-  for polyp in 0..sea.reef.coral.polyps.size { sea.take_note_of(polyp) }
+  for polyp in sea.reef.coral.polyps { sea.neighborhood.add(polyp) }
 
   sea
 }
