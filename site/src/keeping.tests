@@ -44,6 +44,16 @@ test "a second window follows the first, and doesn't overwrite it" {
   expect second.is_visible("This reef is growing in another window, so it's paused here.")
 }
 
+test "a larva that's settled in one window isn't lost when the other saves" {
+  set_time_limit(120s)
+  first = open_page()
+  wait(3s)
+  second = open_paused()
+  click_at(second, Spot { x: 1150, y: 600 })
+  wait(5s)
+  expect first.is_visible("6 larvae to settle") and second.is_visible("6 larvae to settle")
+}
+
 test "Undo is withdrawn once another window's reef has taken over" {
   set_time_limit(120s)
   tab = open_paused()
