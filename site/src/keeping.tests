@@ -1,6 +1,6 @@
 import test_tabs
-import test_tabs { css, open_tab, wait }
-import ./helpers { click_at, open_page, open_paused, text_of }
+import test_tabs { BrowserTab, css, open_tab, wait }
+import ./helpers { click_at, hover_at, open_page, open_paused, text_of }
 import ./space { Spot }
 
 with test_tabs
@@ -52,6 +52,62 @@ test "a larva that's settled in one window isn't lost when the other saves" {
   click_at(second, Spot { x: 1150, y: 600 })
   wait(5s)
   expect first.is_visible("6 larvae to settle") and second.is_visible("6 larvae to settle")
+}
+
+type Deed = settle | undo | drag | nudge | turn_tide | start_over | play | skip
+
+// No time passes between the last change that this makes and its return.
+fn carry_out(tab: BrowserTab, deed: Deed) {
+  match deed {
+    :settle => tab.click("Settle a larva")
+    :undo => {
+      click_at(tab, Spot { x: 1150, y: 600 })
+      tab.click("Undo")
+    }
+    :drag => {
+      tab.hover("Stone 5")
+      tab.pointer_down()
+      hover_at(tab, Spot { x: 1150, y: 900 })
+    }
+    :nudge => tab.press_in("Stone 5", "left")
+    :turn_tide => tab.click("Eastward")
+    :start_over => {
+      tab.click("New seabed")
+      tab.click("Start over")
+    }
+    :play => tab.click("Play")
+    :skip => tab.click("+10 years")
+  }
+}
+
+// Everything on show that a deed can change.
+fn doings(tab: BrowserTab) -> (Text, Text?, Text?, Text?, Bool) {
+  (
+    text_of(tab, "legend"),
+    tab.attribute("Stone 5", "aria-valuenow"),
+    tab.attribute("Eastward", "aria-pressed"),
+    tab.attribute("Pause", "aria-pressed"),
+    tab.is_disabled("+10 years"),
+  )
+}
+
+// What another window might save. It has eight larvae left, as no reef in these tests has.
+fn other_windows_save() -> Text {
+  var sea = opening.bare_sea(1)
+  sea.settle(:whip, 300) catch _ { panic("the larva was refused") }
+  json.encode(Saved { reef: sea.reef })
+}
+
+test "whatever the visitor has just done outlasts another window's save" {
+  set_time_limit(120s)
+  tab = open_paused()
+  carry_out(tab, each(Deed.all))
+  done = doings(tab)
+  tab.store(:local, "marine-snow", other_windows_save())
+  wait(450ms)
+  expect doings(tab) == done
+  tab.reload()
+  expect doings(tab).0 == done.0 and doings(tab).1 == done.1 and doings(tab).2 == done.2
 }
 
 test "Undo is withdrawn once another window's reef has taken over" {
