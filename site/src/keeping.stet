@@ -9,14 +9,18 @@ import ./visit
 
 const saving_interval = 8s
 
+// A drag is many deeds in a row, so they're saved once they've stopped for this long.
+const lull = 250ms
+
 // The current isn't saved, since it follows from the reef. A reef that breaks a rule can't be read.
 data Saved { reef: Reef? = none, tide: Tide = :turning }
 Saved is Json
 
 live slot = storage.slot("marine-snow", Saved {}, on.outside_change: follow_other_tab())
 
-// What `visit.revision` was when the sea was last saved or loaded.
+// What `visit.revision` and `visit.deeds` were when the sea was last saved or loaded.
 var saved_revision = 0
+var saved_deeds = 0
 
 pub fn opening_sea() -> Sea { saved_sea() else opening.first_sea() }
 
@@ -26,8 +30,19 @@ fn saved_sea() -> Sea? {
 
 fn save() {
   if @saved_revision == visit.revision { return }
-  @saved_revision = visit.revision
+  mark_as_saved()
   @slot.set(Saved { reef: visit.sea.reef, tide: visit.sea.tide })
+}
+
+fn mark_as_saved() {
+  (@saved_revision, @saved_deeds) = (visit.revision, visit.deeds)
+}
+
+task save_each_deed {
+  restart on visit.deeds
+
+  await sleep(lull)
+  if @saved_deeds != visit.deeds { save() }
 }
 
 task save_now_and_then {
@@ -47,10 +62,14 @@ task save_on_leaving {
 // Two tabs that both ran would keep overwriting each other, so the one that saves first carries on.
 // A hidden tab stands still anyway.
 fn follow_other_tab() {
+  // What the visitor has just done here is about to be saved, and the other tab will follow that.
+  if @saved_deeds != visit.deeds { return }
+
   visit.show(saved_sea() else return)
-  @saved_revision = visit.revision
   if Window.is_visible() and visit.pace != :paused {
     visit.set_pace(:paused)
     toasts.show("This reef is growing in another window, so it's paused here.")
   }
+
+  mark_as_saved()
 }

@@ -33,11 +33,10 @@ test "a saved reef that breaks a rule is set aside for a fresh one" {
 
 test "a second window follows the first, and doesn't overwrite it" {
   set_time_limit(120s)
-  first = open_paused()
+  first = open_page()
   click_at(first, Spot { x: 1150, y: 600 })
   wait(4s)
   second = open_page()
-  second.click("Play")
   wait(3s)
   expect second.is_visible("6 larvae to settle")
     and second.attribute("Pause", "aria-pressed") == "true"

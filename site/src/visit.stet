@@ -24,6 +24,9 @@ pub var edition = 0
 // This goes up with every change to the sea.
 pub var revision = 0
 
+// This goes up with everything that's done to the sea, but not as time passes in it.
+pub var deeds = 0
+
 pub var pace = if Window.matches_media("(prefers-reduced-motion: reduce)") {
   Pace.paused
 } else {
@@ -49,21 +52,28 @@ pub fn pass_time(seconds: F64) {
     @ticks_to_skip -= ticks
   }
 
-  if ticks > 0 { change(it => it.advance(ticks)) }
+  if ticks > 0 {
+    @sea.advance(ticks)
+    @revision += 1
+  }
 }
 
 pub fn set_pace(chosen: Pace) {
   @pace = chosen
   @ticks_to_skip = 0
+  note_deed()
 }
 
-pub fn skip_decade() { @ticks_to_skip = 10 * ticks_a_year }
+pub fn skip_decade() {
+  @ticks_to_skip = 10 * ticks_a_year
+  note_deed()
+}
 
 pub fn show(take other: Sea) {
   @sea = other
   @edition += 1
-  @revision += 1
   @ticks_to_skip = 0
+  note_deed()
 }
 
 pub fn settle(species: Species, x: Across) { change(it => it.settle(species, x)) }
@@ -73,5 +83,10 @@ pub fn set_lens(chosen: Lens) { @lens = chosen }
 
 fn change<E>(make_change: fn(edit Sea) fails E) fails E {
   make_change(edit @sea)
+  note_deed()
+}
+
+fn note_deed() {
+  @deeds += 1
   @revision += 1
 }
