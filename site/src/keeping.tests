@@ -109,6 +109,17 @@ test "whatever the visitor has just done outlasts another window's save" {
   expect doings(tab).0 == done.0 and doings(tab).1 == done.1 and doings(tab).2 == done.2
 }
 
+// A tab that's frozen, or that's kept for the Back button, hears nothing of other tabs' saves.
+test "a tab that slept through another's save wakes to the newer reef" {
+  set_time_limit(120s)
+  tab = open_page()
+  tab.hide()
+  tab.store(:local, "marine-snow", other_windows_save(), is_heard: false)
+  tab.show()
+  wait(450ms)
+  expect tab.is_visible("8 larvae to settle")
+}
+
 test "Undo is withdrawn once another window's reef has taken over" {
   set_time_limit(120s)
   tab = open_paused()
