@@ -120,6 +120,26 @@ test "a tab that slept through another's save wakes to the newer reef" {
   expect tab.is_visible("8 larvae to settle")
 }
 
+type Occasion = timer | hiding | leaving
+
+test "mere growth is never saved over a reef that this tab hasn't seen" {
+  set_time_limit(120s)
+  tab = open_page()
+  tab.store(:local, "marine-snow", other_windows_save(), is_heard: false)
+  match each(Occasion.all) {
+    :timer => wait(8s)
+    :hiding => tab.hide()
+    :leaving => tab.reload()
+  }
+
+  expect stored_reef(tab).larvae_left() == 8
+}
+
+fn stored_reef(tab: BrowserTab) -> Reef {
+  saved = tab.stored(:local, "marine-snow") else panic("nothing was saved")
+  json.try_decode<Saved>(saved)?.reef else panic("what was saved has no reef")
+}
+
 test "Undo is withdrawn once another window's reef has taken over" {
   set_time_limit(120s)
   tab = open_paused()
