@@ -29,6 +29,8 @@ fn saved_sea() -> Sea? {
 }
 
 fn save() {
+  // A tab that has been asleep hasn't heard what the others saved meanwhile.
+  @slot.read_again()
   if @saved_revision == visit.revision { return }
   mark_as_saved()
   @slot.set(Saved { reef: visit.sea.reef, tide: visit.sea.tide })

@@ -140,6 +140,18 @@ fn stored_reef(tab: BrowserTab) -> Reef {
   json.try_decode<Saved>(saved)?.reef else panic("what was saved has no reef")
 }
 
+test "a tab doesn't take its own older save for another's, even once saving has failed" {
+  set_time_limit(120s)
+  tab = open_page()
+  tab.set_frame_rate(4)
+  click_at(tab, Spot { x: 1150, y: 600 })
+  tab.set_storage_full(true)
+  click_at(tab, Spot { x: 1750, y: 600 })
+  wait(16s)
+  expect tab.is_visible("5 larvae to settle") and text_of(tab, ".year") == "Year 29"
+  expect tab.attribute("Play", "aria-pressed") == "true" and stored_reef(tab).larvae_left() == 6
+}
+
 test "Undo is withdrawn once another window's reef has taken over" {
   set_time_limit(120s)
   tab = open_paused()
