@@ -152,6 +152,16 @@ test "a tab doesn't take its own older save for another's, even once saving has 
   expect tab.attribute("Play", "aria-pressed") == "true" and stored_reef(tab).larvae_left() == 6
 }
 
+test "a larva that couldn't be saved is saved once there's room" {
+  set_time_limit(120s)
+  tab = open_paused()
+  tab.set_storage_full(true)
+  click_at(tab, Spot { x: 1150, y: 600 })
+  tab.set_storage_full(false)
+  tab.reload()
+  expect tab.is_visible("6 larvae to settle")
+}
+
 test "Undo is withdrawn once another window's reef has taken over" {
   set_time_limit(120s)
   tab = open_paused()
