@@ -122,16 +122,19 @@ test "a tab that slept through another's save wakes to the newer reef" {
 
 type Occasion = timer | hiding | leaving
 
-test "mere growth is never saved over a reef that this tab hasn't seen" {
-  set_time_limit(120s)
-  tab = open_page()
-  tab.store(:local, "marine-snow", other_windows_save(), is_heard: false)
-  match each(Occasion.all) {
+fn bring_about(tab: BrowserTab, occasion: Occasion) {
+  match occasion {
     :timer => wait(8s)
     :hiding => tab.hide()
     :leaving => tab.reload()
   }
+}
 
+test "mere growth is never saved over a reef that this tab hasn't seen" {
+  set_time_limit(120s)
+  tab = open_page()
+  tab.store(:local, "marine-snow", other_windows_save(), is_heard: false)
+  bring_about(tab, each(Occasion.all))
   expect stored_reef(tab).larvae_left() == 8
 }
 
@@ -160,6 +163,22 @@ test "a larva that couldn't be saved is saved once there's room" {
   tab.set_storage_full(false)
   tab.reload()
   expect tab.is_visible("6 larvae to settle")
+}
+
+test "however often saving has failed, the next occasion with room stores the reef that's on show" {
+  set_time_limit(120s)
+  tab = open_paused()
+  tab.set_frame_rate(1)
+  tab.set_storage_full(true)
+  click_at(tab, Spot { x: 1150, y: 600 })
+  bring_about(tab, :timer)
+  bring_about(tab, :hiding)
+  tab.show()
+  tab.set_storage_full(false)
+  bring_about(tab, each(Occasion.all))
+  var shown = opening.first_sea()
+  shown.settle(:fan, stored_reef(tab).coral.polyps.last()?.spot.x else 0)
+  expect stored_reef(tab) == shown.reef
 }
 
 test "Undo is withdrawn once another window's reef has taken over" {
