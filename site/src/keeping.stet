@@ -32,8 +32,8 @@ fn save() {
   // A tab that has been asleep hasn't heard what the others saved meanwhile.
   @slot.read_again()
   if @saved_revision == visit.revision { return }
-  mark_as_saved()
   @slot.set(Saved { reef: visit.sea.reef, tide: visit.sea.tide })
+  if not @slot.has_failed { mark_as_saved() }
 }
 
 fn mark_as_saved() {
