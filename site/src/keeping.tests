@@ -181,6 +181,17 @@ test "however often saving has failed, the next occasion with room stores the re
   expect stored_reef(tab) == shown.reef
 }
 
+test "going from one tab to another doesn't pause the reef" {
+  set_time_limit(120s)
+  first = open_page()
+  first.hide()
+  second = open_page()
+  first.show()
+  second.hide()
+  wait(450ms)
+  expect first.attribute("Play", "aria-pressed") == "true" and first.count(css(".toast")) == 0
+}
+
 test "Undo is withdrawn once another window's reef has taken over" {
   set_time_limit(120s)
   tab = open_paused()
