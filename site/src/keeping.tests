@@ -192,6 +192,35 @@ test "going from one tab to another doesn't pause the reef" {
   expect first.attribute("Play", "aria-pressed") == "true" and first.count(css(".toast")) == 0
 }
 
+table Turn  | goes_on_growing: Bool {
+  speeds_up | true
+  skips     | true
+  pauses    | false
+  hides     | false
+  closes    | false
+}
+
+test "a window pauses for another's save just when the reef goes on growing there" {
+  set_time_limit(120s)
+  (tab, other, turn) = (open_page(), open_page(), each(Turn.all))
+  match turn {
+    :speeds_up => other.click("Fast")
+    :skips => {
+      other.click("Pause")
+      other.click("+10 years")
+    }
+    :pauses => other.click("Pause")
+    :hides => other.hide()
+    :closes => other.close()
+  }
+
+  wait(450ms)
+  expect tab.stored(:local, "marine-snow") is not none
+  expect (tab.attribute("Pause", "aria-pressed") == "true") == turn.goes_on_growing
+  expect tab.is_visible("This reef is growing in another window, so it's paused here.")
+    == turn.goes_on_growing
+}
+
 test "Undo is withdrawn once another window's reef has taken over" {
   set_time_limit(120s)
   tab = open_paused()
