@@ -69,7 +69,7 @@ well.
 - Undo is offered briefly after a larva settles, and takes the whole sea back to the moment before.
 - The reef is saved in the browser, and stands still between visits. What the visitor does is saved
   at once, and growth every eight seconds.
-- If it's open in two windows, the one that saves first carries on and the other pauses. Anything
+- If it's growing in two windows, the one that saves first carries on and the other pauses. Anything
   that's done in the paused one is kept, at the cost of what the other had grown since it last saved.
 - The page opens paused for someone who has asked for less motion.
 

@@ -13,7 +13,8 @@ const saving_interval = 8s
 const lull = 250ms
 
 // The current isn't saved, since it follows from the reef. A reef that breaks a rule can't be read.
-data Saved { reef: Reef? = none, tide: Tide = :turning }
+// `is_growing` is whether time goes on passing in the tab that saved it.
+data Saved { reef: Reef? = none, tide: Tide = :turning, is_growing: Bool = true }
 Saved is Json
 
 live slot = storage.slot("marine-snow", Saved {}, on.outside_change: follow_other_tab())
@@ -32,8 +33,13 @@ fn save() {
   // A tab that has been asleep hasn't heard what the others saved meanwhile.
   @slot.read_again()
   if @saved_revision == visit.revision { return }
-  @slot.set(Saved { reef: visit.sea.reef, tide: visit.sea.tide })
+  @slot.set(Saved { reef: visit.sea.reef, tide: visit.sea.tide, is_growing: is_growing_here() })
   if not @slot.has_failed { mark_as_saved() }
+}
+
+// A hidden tab gets no frames, so it stands still.
+fn is_growing_here() -> Bool {
+  Window.is_visible() and (visit.pace != :paused or visit.is_skipping)
 }
 
 fn mark_as_saved() {
@@ -56,19 +62,18 @@ task save_now_and_then {
 
 task save_on_leaving {
   loop {
-    await Window.wait_for(["visibilitychange", "pagehide", "blur"])
+    await Window.wait_for(["visibilitychange", "pagehide"])
     save()
   }
 }
 
 // Two tabs that both ran would keep overwriting each other, so the one that saves first carries on.
-// A hidden tab stands still anyway.
 fn follow_other_tab() {
   // What the visitor has just done here is about to be saved, and the other tab will follow that.
   if @saved_deeds != visit.deeds { return }
 
   visit.show(saved_sea() else return)
-  if Window.is_visible() and visit.pace != :paused {
+  if @slot.value.is_growing and is_growing_here() {
     visit.set_pace(:paused)
     toasts.show("This reef is growing in another window, so it's paused here.")
   }
