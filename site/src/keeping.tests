@@ -18,6 +18,8 @@ test "the reef is just as it was left after a reload" {
   expect text_of(tab, ".logbook") == logbook and tab.attribute("Stone 5", "aria-valuenow") == stone
 }
 
+const unread_notice = "Your saved reef couldn't be read, so this is a fresh one."
+
 test "a saved reef that breaks a rule is set aside for a fresh one" {
   set_time_limit(120s)
   tab = open_paused()
@@ -29,6 +31,7 @@ test "a saved reef that breaks a rule is set aside for a fresh one" {
   tab.show()
   tab.reload()
   expect tab.is_visible("7 larvae to settle") and text_of(tab, ".year") == "Year 25"
+  expect tab.is_visible(unread_notice)
 }
 
 test "a second window follows the first, and doesn't overwrite it" {
