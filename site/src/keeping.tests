@@ -224,6 +224,26 @@ test "a window pauses for another's save just when the reef goes on growing ther
     == turn.goes_on_growing
 }
 
+test "what was saved is either opened, or else reported and kept aside" {
+  set_time_limit(120s)
+  whole = other_windows_save()
+  saved = each(
+    whole,
+    copy whole.first_bytes(whole.size / 2),
+    whole.replace(`"whip"`, `"sponge"`),
+    whole.replace(`"received":6000`, `"received":6001`),
+  )
+
+  tab = open_paused()
+  tab.store(:local, "marine-snow", saved, is_heard: false)
+  tab.reload()
+  tab.click("Eastward")
+  wait(450ms)
+  is_opened = tab.is_visible("8 larvae to settle")
+  expect is_opened == (saved == whole) and tab.is_visible(unread_notice) == not is_opened
+  expect is_opened or tab.stored(:local, "marine-snow.unread") == saved
+}
+
 test "Undo is withdrawn once another window's reef has taken over" {
   set_time_limit(120s)
   tab = open_paused()
