@@ -47,8 +47,8 @@ Undo, "New seabed" and loading put another in its place.
 
 **Checked as the page runs.** A saved reef is checked against each rule about how a reef stands: its
 spacing, each polyp's descent, the accounts of flakes and food, and the stars' homes. One that breaks
-any isn't loaded. That can't check its past, such as which polyp made a catch, or whether a star chose
-well.
+any isn't loaded, and the page says so and keeps its text under the key `marine-snow.unread`. That
+can't check its past, such as which polyp made a catch, or whether a star chose well.
 
 ## Choices where the brief is silent
 

@@ -29,6 +29,17 @@ fn saved_sea() -> Sea? {
   Sea(try @slot.value.reef, @slot.value.tide, Random.below(1_000_000))
 }
 
+// The slot keeps a copy of what it couldn't read, under another key.
+task report_unreadable_reef {
+  if @slot.is_unreadable {
+    toasts.show(
+      "Your saved reef couldn't be read, so this is a fresh one.",
+      kind: :warning,
+      duration: 0s,
+    )
+  }
+}
+
 fn save() {
   // A tab that has been asleep hasn't heard what the others saved meanwhile.
   @slot.read_again()
