@@ -1,7 +1,7 @@
 import test_tabs
 import test_tabs { BrowserTab, css, wait }
 import ./helpers {
-  click_at, color_at, hover_at, is_gray, is_water, open_paused, pixels_of, text_of,
+  click_at, color_at, hover_at, is_gray, is_water, open_paused, pixels_of, place_of, text_of,
 }
 import ./opening
 import ./space { Spot }
@@ -10,10 +10,6 @@ with test_tabs
 
 // Stone 1 is under the fan, stone 4 stands on stone 3, and stone 5 lies alone.
 fn start_of(stone: Int) -> Spot { opening.bare_sea(3).reef.seabed.stones[stone - 1].center }
-
-fn place_of(tab: BrowserTab, stone: Int) -> Int {
-  tab.attribute("Stone {stone}", "aria-valuenow")?.to_int() else panic("a stone has no place")
-}
 
 // Takes a stone by a point above its center, and drags it without letting go.
 fn pull(tab: BrowserTab, stone: Int, to: Across) {

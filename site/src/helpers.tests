@@ -31,6 +31,10 @@ pub fn click_at(tab: BrowserTab, spot: Spot) {
 
 pub fn text_of(tab: BrowserTab, selector: Str) -> Text { tab.texts(css(selector)).join("|") }
 
+pub fn place_of(tab: BrowserTab, stone: Int) -> Int {
+  tab.attribute("Stone {stone}", "aria-valuenow")?.to_int() else panic("a stone has no place")
+}
+
 // Opens the page with time stopped at the very start, so that it shows `opening.first_sea()`.
 pub fn open_paused() -> BrowserTab {
   tab = open_blank_tab()

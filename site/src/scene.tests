@@ -1,6 +1,6 @@
 import test_tabs
 import test_tabs { BrowserTab, css }
-import ./helpers { open_paused, pixels_of }
+import ./helpers { open_paused, pixels_of, place_of }
 
 with test_tabs
 
@@ -25,4 +25,29 @@ test "a narrow window follows the keyboard's pointer along the seabed" {
   for _ in 0..20 { tab.press("right") }
 
   expect is_in_view(tab, 2000)
+}
+
+test "wherever the keys put the pointer, it's in view" {
+  set_time_limit(120s)
+  tab = open_narrow()
+  tab.press_in("Settle a larva", "enter")
+  var x = 1200
+  expect is_in_view(tab, x)
+  (key, step) = each(("left", -40), ("right", 40))
+  while 0 < x < scene_width {
+    tab.press(key)
+    x += step
+    expect is_in_view(tab, x)
+  }
+}
+
+test "wherever the keys put a stone, it's in view" {
+  set_time_limit(120s)
+  tab = open_narrow()
+  key = each("left", "right")
+  tab.focus("Stone 5")
+  for _ in 0..25 {
+    tab.press(key)
+    expect is_in_view(tab, place_of(tab, 5))
+  }
 }
