@@ -12,7 +12,7 @@ import ./visit
 const key_step = 40.0
 
 pub view Scene() {
-  <div class="stage">
+  <div class="stage" id="stage">
     <div class="scene">
       <canvas
         id="reef"
@@ -38,6 +38,7 @@ view Water() {
       if direction_of(event) is some(direction) {
         event.prevent_default()
         hand.move_pointer(direction * key_step)
+        follow_pointer()
       }
     }
     on.click={
@@ -46,6 +47,7 @@ view Water() {
 
       // The second half of a double click would only land on the first one's larva.
       if event.click_count < 2 { hand.release_larva() }
+      if event.click_count == 0 { follow_pointer() }
     }
   ></button>
 }
@@ -72,15 +74,32 @@ view StoneHandle(number: Size, stone: Stone) {
     on.pointermove={grip.drag(event.id, scene_x(event))}
     on.pointerup={grip.let_go(event.id)}
     on.pointercancel={grip.let_go(event.id)}
-    on.keydown.left.prevent={grip.nudge(number, -1)}
-    on.keydown.right.prevent={grip.nudge(number, 1)}
+    on.keydown.left.prevent={nudge(number, -1)}
+    on.keydown.right.prevent={nudge(number, 1)}
   ></div>
 }
+
+fn nudge(stone: Size, direction: Int) {
+  grip.nudge(stone, direction)
+  center_on(F64(visit.sea.reef.seabed.stones[stone].center.x))
+}
+
+fn follow_pointer() {
+  if hand.pointer is some(pointer) { center_on(pointer.x) }
+}
+
+// A narrow window shows only part of the seabed, so it follows whatever the keys are steering.
+fn center_on(x: F64) {
+  left = x * box_of(".scene").width / F64(scene_width) - box_of(".stage").width / 2.0
+  Window.scroll("stage", left.to_int_clamped(), 0)
+}
+
+fn box_of(selector: Str) -> page.Rect { page.rect(selector) else panic("the scene has gone") }
 
 fn percent(part: Int, whole: Int) -> F64 { F64(part) * 100.0 / F64(whole) }
 
 fn scene_x(event: PointerEvent) -> F64 {
-  box = page.rect(".scene") else panic("the scene has gone")
+  box = box_of(".scene")
   (event.client_x - box.x) * F64(scene_width) / box.width
 }
 
