@@ -1,6 +1,9 @@
 import test_tabs
 import test_tabs { BrowserTab, css }
-import ./helpers { open_paused, pixels_of, place_of }
+import ./census
+import ./helpers { open_paused, pixels_of, place_of, text_of }
+import ./opening
+import ./sway
 
 with test_tabs
 
@@ -50,4 +53,42 @@ test "wherever the keys put a stone, it's in view" {
     tab.press(key)
     expect is_in_view(tab, place_of(tab, 5))
   }
+}
+
+test "with Shift, the keys can point at a twig that whole steps pass over" {
+  set_time_limit(120s)
+  (tab, sea) = (open_paused(), opening.first_sea())
+  polyps = sea.reef.coral.polyps
+  var passed = Set<Size>()
+  for x in 0..=scene_width by 40 {
+    for y in 20..scene_height by 40 {
+      found = sway.polyp_drawn_at(sea, Vector { x: F64(x), y: F64(y) }, 26.0, 0.0) else continue
+      passed.add(polyps[found].branch)
+    }
+  }
+
+  twig = polyps.first_where(polyp => not passed.has(polyp.branch)) else panic("none is passed over")
+  spot = sway.position_of(sea, twig, 0.0).spot()
+  tab.focus("Settle a larva")
+  steer(tab, spot.x - 1200, "left", "right")
+  steer(tab, spot.y - 900, "up", "down")
+  figures = census.branch_of(sea.reef, twig.branch)
+  expect text_of(tab, ".hint").ends_with(
+    "this branch has {figures.polyps.with_noun("polyp", "polyps")}, and a recent catch of {figures.recent_flakes.to_fixed(1)} flakes."
+  )
+}
+
+fn steer(tab: BrowserTab, millimeters: Int, back: Str, forward: Str) {
+  key = if millimeters < 0 { back } else { forward }
+  for _ in 0..millimeters.abs() / 40 { tab.press(key) }
+
+  for _ in 0..(millimeters.abs() % 40 + 2) / 5 { tab.press("shift+{key}") }
+}
+
+test "with Shift, a key moves a stone by half a centimeter" {
+  set_time_limit(120s)
+  tab = open_paused()
+  start = place_of(tab, 5)
+  tab.press_in("Stone 5", "shift+left")
+  expect place_of(tab, 5) == start - 5
 }
