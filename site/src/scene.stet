@@ -35,9 +35,9 @@ view Water() {
     on.pointerleave={hand.point_at(none)}
     on.blur={hand.point_at(none)}
     on.keydown={
-      if direction_of(event) is some(direction) {
+      if step_of(event) is some(step) {
         event.prevent_default()
-        hand.move_pointer(direction * key_step)
+        hand.move_pointer(step)
         follow_pointer()
       }
     }
@@ -107,6 +107,8 @@ fn scene_x(event: PointerEvent) -> F64 {
 fn position_of(event: PointerEvent) -> Vector {
   Vector { x: event.x, y: event.y } * (F64(scene_width) / event.width)
 }
+
+fn step_of(event: KeyEvent) -> Vector? { direction_of(event).map(it => it * key_step) }
 
 fn direction_of(event: KeyEvent) -> Vector? {
   match event.key {

@@ -3,6 +3,8 @@ import test_tabs { BrowserTab, css }
 import ./census
 import ./helpers { open_paused, pixels_of, place_of, text_of }
 import ./opening
+import ./sea { ticks_a_year }
+import ./species { Species }
 import ./sway
 
 with test_tabs
@@ -91,4 +93,18 @@ test "with Shift, a key moves a stone by half a centimeter" {
   start = place_of(tab, 5)
   tab.press_in("Stone 5", "shift+left")
   expect place_of(tab, 5) == start - 5
+}
+
+// Two colonies can sway across each other, so this has just one.
+test "the keys' finest steps can single out every polyp of a colony" (seed: u16, species: Species) {
+  set_time_limit(120s)
+  var sea = opening.bare_sea(seed)
+  sea.settle(species, 1200)
+  sea.advance(8 * ticks_a_year)
+  step = step_of(KeyEvent { key: "ArrowRight", shift: true })?.x else panic("the key does nothing")
+  for i, polyp in sea.reef.coral.polyps {
+    steps = sway.position_of(sea, polyp, 0.0) / step
+    nearest = Vector { x: steps.x.round(), y: steps.y.round() } * step
+    expect sway.polyp_drawn_at(sea, nearest, 26.0, 0.0) == i
+  }
 }
