@@ -10,7 +10,7 @@ shadow. Once there's enough coral, brittle stars crawl in and make their homes o
 - **Let time pass.** A year takes four seconds, and "+10 years" takes three.
 
 From the keyboard, Tab to the water and use the arrows and Enter, or Tab to a stone and use the left
-and right arrows. The logbook below the scene has each colony's figures.
+and right arrows. Hold Shift for finer steps. The logbook below the scene has each colony's figures.
 
     stet run --watch    # serves it at http://127.0.0.1:8080, and needs Node 22.15 or later
     stet test           # the page tests need Chromium

@@ -4,9 +4,6 @@ import ./reef { Refusal }
 import ./space { Across, scene_width }
 import ./visit
 
-// An arrow key moves a stone at least this many millimeters.
-const key_step = 40
-
 // `offset` is how far the pointer was from the stone's center when it took hold.
 data Hold { stone: Size, pointer_id: Int, offset: F64 }
 
@@ -40,14 +37,16 @@ pub fn let_go(pointer_id: Int) {
   if @hold?.pointer_id == pointer_id { (@hold, @snag) = (none, none) }
 }
 
-// Moves a stone to the next place where it can rest. A short step might only roll back off a
-// neighbor or land on coral, so this tries longer and longer ones.
-pub fn nudge(which: Size, direction: Int) {
+// Moves a stone to the next place where it can rest, eastward if `step` is positive. One step might
+// only roll back off a neighbor or land on coral, so this tries more and more of them.
+pub fn nudge(which: Size, step: Int) {
+  require step != 0
+
   start = center_x(which)
-  for steps in 1..=scene_width / key_step {
-    x = Across.of(start + direction * steps * key_step) else return
+  for steps in 1..=scene_width / step.abs() {
+    x = Across.of(start + steps * step) else return
     rest = visit.sea.reef.seabed.with_stone_at(which, x).stones[which].center.x
-    if (rest - start) * direction <= 0 { continue }
+    if (rest - start) * step <= 0 { continue }
     shift(which, x)
     if @snag?.refusal != :crushes { return }
   }

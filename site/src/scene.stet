@@ -8,8 +8,10 @@ import ./seabed { Stone }
 import ./space { Vector, scene_height, scene_width }
 import ./visit
 
-// An arrow key moves the pointer this many millimeters.
+// An arrow key moves the pointer or a stone this many millimeters. With Shift, its steps are fine
+// enough to single out a polyp.
 const key_step = 40.0
+const fine_key_step = 5.0
 
 pub view Scene() {
   <div class="stage" id="stage">
@@ -74,14 +76,14 @@ view StoneHandle(number: Size, stone: Stone) {
     on.pointermove={grip.drag(event.id, scene_x(event))}
     on.pointerup={grip.let_go(event.id)}
     on.pointercancel={grip.let_go(event.id)}
-    on.keydown.left.prevent={nudge(number, -1)}
-    on.keydown.right.prevent={nudge(number, 1)}
+    on.keydown={
+      if step_of(event) is some(step) and step.x != 0.0 {
+        event.prevent_default()
+        grip.nudge(number, step.x.to_int_clamped())
+        center_on(F64(visit.sea.reef.seabed.stones[number].center.x))
+      }
+    }
   ></div>
-}
-
-fn nudge(stone: Size, direction: Int) {
-  grip.nudge(stone, direction)
-  center_on(F64(visit.sea.reef.seabed.stones[stone].center.x))
 }
 
 fn follow_pointer() {
@@ -108,7 +110,10 @@ fn position_of(event: PointerEvent) -> Vector {
   Vector { x: event.x, y: event.y } * (F64(scene_width) / event.width)
 }
 
-fn step_of(event: KeyEvent) -> Vector? { direction_of(event).map(it => it * key_step) }
+fn step_of(event: KeyEvent) -> Vector? {
+  length = if event.shift { fine_key_step } else { key_step }
+  direction_of(event).map(direction => direction * length)
+}
 
 fn direction_of(event: KeyEvent) -> Vector? {
   match event.key {
