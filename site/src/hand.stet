@@ -49,7 +49,7 @@ pub fn release_larva() {
 action offer_undo(take before: Sea) {
   restart if running
 
-  name = visit.colonies.last()?.name() else return
+  name = visit.colonies.last()?.name() else panic("no larva has settled")
   if await toasts.show_with_button("{name} has settled.", "Undo", duration: 6s) {
     visit.show(before)
   }

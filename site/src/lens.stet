@@ -47,5 +47,5 @@ fn birth_months(reef: Reef) -> (Int, Int) {
 
 fn shade_of(amount: Int, most: Int) -> Int {
   last = shade_colors.size - 1
-  if amount >= most { last } else { max(amount, 0) * last / most }
+  if amount >= most { last } else { amount * last / most }
 }
