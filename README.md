@@ -10,7 +10,8 @@ shadow. Once there's enough coral, brittle stars crawl in and make their homes o
 - **Let time pass.** A year takes four seconds, and "+10 years" takes three.
 
 From the keyboard, Tab to the water and use the arrows and Enter, or Tab to a stone and use the left
-and right arrows. Hold Shift for finer steps. The logbook below the scene has each colony's figures.
+and right arrows. Hold Shift for finer steps. The logbook below the scene has each colony's
+figures.
 
     stet run --watch    # serves it at http://127.0.0.1:8080, and needs Node 22.15 or later
     stet test           # the page tests need Chromium
@@ -18,6 +19,19 @@ and right arrows. Hold Shift for finer steps. The logbook below the scene has ea
     stet release        # writes the site to site/dist
 
 It's written in Stet, whose pages are experimental. It has only been tried in Chromium.
+
+## Questions for the owner
+
+The brief doesn't settle these, so they're as they were built.
+
+- **Should Undo take back only the larva?** It takes the whole sea back, so stones that were moved and
+  years that were skipped since are lost too. It could instead be withdrawn once anything else is done.
+- **Should "New seabed" always ask?** It only asks if there's coral, so that it's quick to try another
+  seabed. Stones that were arranged on a bare one are lost without a question.
+- **Should a star stay put unless another branch is much better?** It leaves for any gain, so in a
+  full reef the stars spend about a third of their time crawling between homes.
+- **Should a save outlast a browser that's killed?** That can lose the last minute. Keeping it would
+  mean moving everyone's saved reef to another kind of storage.
 
 ## The rules
 
@@ -66,9 +80,10 @@ can't check its past, such as which polyp made a catch, or whether a star chose 
   lives on it, if that would shift by any amount another stone that coral lives on, or if that would
   crush coral, which includes wedging another stone in under a colony's foot. The hint gives the
   first of those reasons that applies.
-- Undo is offered briefly after a larva settles, and takes the whole sea back to the moment before.
+- Undo is offered for six seconds after a larva settles, or for as long as the pointer rests on it,
+  and takes the whole sea back to the moment before.
 - The reef is saved in the browser, and stands still between visits. What the visitor does is saved
-  at once, and growth every eight seconds.
+  at once, and growth every eight seconds. A save that fails is tried again.
 - If it's growing in two windows, the one that saves first carries on and the other pauses. Anything
   that's done in the paused one is kept, at the cost of what the other had grown since it last saved.
 - The page opens paused for someone who has asked for less motion.
