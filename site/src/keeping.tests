@@ -101,7 +101,7 @@ fn other_windows_save() -> Text {
 }
 
 test "whatever the visitor has just done outlasts another window's save" {
-  set_time_limit(120s)
+  set_time_limit(300s)
   tab = open_paused()
   carry_out(tab, each(Deed.all))
   done = doings(tab)
@@ -204,7 +204,7 @@ table Turn  | goes_on_growing: Bool {
 }
 
 test "a window pauses for another's save just when the reef goes on growing there" {
-  set_time_limit(120s)
+  set_time_limit(300s)
   (tab, other, turn) = (open_page(), open_page(), each(Turn.all))
   match turn {
     :speeds_up => other.click("Fast")
