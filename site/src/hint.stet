@@ -32,7 +32,8 @@ fn stone_advice() -> Text? {
 
 fn branch_report() -> Text? {
   branch = census.branch_of(visit.sea.reef, try hand.branch)
-  colony = visit.colonies.first_where(it => it.foot == branch.foot) else panic("a branch has no colony")
+  colony =
+    visit.colonies.first_where(it => it.foot == branch.foot) else panic("a branch has no colony")
   polyps = branch.polyps.with_noun("polyp", "polyps")
   tenant = if branch.is_a_home { " A brittle star has chosen it." } else { "" }
   "{colony.name()}: this branch has {polyps}, and a recent catch of {branch.recent_flakes.to_fixed(1)} flakes.{tenant}"
