@@ -1,7 +1,8 @@
 import test_tabs
 import test_tabs { wait }
-import ./helpers { open_page, open_paused, text_of }
+import ./helpers { click_at, open_page, open_paused, text_of }
 import ./opening
+import ./space { Spot }
 
 with test_tabs
 
@@ -41,6 +42,17 @@ test "Pause stops a skip partway" {
   tab.click("Pause")
   wait(3s)
   expect text_of(tab, ".year") == "Year 28"
+}
+
+test "undoing a larva that settled during a skip doesn't cut the skip short" {
+  set_time_limit(120s)
+  tab = open_paused()
+  tab.click("+10 years")
+  wait(1s)
+  click_at(tab, Spot { x: 1150, y: 600 })
+  tab.click("Undo")
+  wait(3s)
+  expect text_of(tab, ".year") == "Year 35" and tab.is_visible("7 larvae to settle")
 }
 
 test "the coral grows as it would in the current that's chosen" {
