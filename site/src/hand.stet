@@ -1,6 +1,5 @@
 // What the visitor is pointing at, and what they do with it.
 import widgets/toasts
-import ./sea { Sea }
 import ./space { Spot, Vector }
 import ./species { Species }
 import ./sway
@@ -40,19 +39,16 @@ pub fn move_pointer(step: Vector) {
 pub fn release_larva() {
   position = @pointer else return move_pointer(Vector {})
   if @branch is not none { return }
-  before = visit.sea
   _ = visit.settle(@species, position.spot().x) catch refusal { return toasts.show(refusal.reason) }
-  offer_undo(before)
+  offer_undo()
 }
 
 // Undoing goes back to the very moment before, so the offer is brief.
-action offer_undo(take before: Sea) {
+action offer_undo() {
   restart if running
 
   name = visit.colonies.last()?.name() else panic("no larva has settled")
-  if await toasts.show_with_button("{name} has settled.", "Undo", duration: 6s) {
-    visit.show(before)
-  }
+  if await toasts.show_with_button("{name} has settled.", "Undo", duration: 6s) { visit.undo() }
 }
 
 task withdraw_undo_from_another_sea {

@@ -90,7 +90,11 @@ pub fn Sea.shift_stone(edit self, stone: Size, x: Across) {
   @current.relax(60)
 }
 
-pub fn Sea.advance(edit self, ticks: Int) {
+pub fn Sea.advance(edit self, ticks: Size) {
+  // Just that much time passes, and it moves no stone and doesn't change the choice of current.
+  claim @reef.ticks == old @reef.ticks + ticks
+  claim identical(@reef.seabed, old @reef.seabed) and @tide == old @tide
+
   for _ in 0..ticks {
     @flow += (flow_of(@tide, @reef.ticks) - @flow) * 0.1
     @water_passed += @flow

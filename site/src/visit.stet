@@ -5,6 +5,7 @@ import ./lens { Lens }
 import ./sea { Sea, Tide, ticks_a_year }
 import ./space { Across }
 import ./species { Species }
+import ./timeline { Timeline }
 
 pub table Pace | ticks_a_second: F64 {
   paused       | 0.0
@@ -14,7 +15,8 @@ pub table Pace | ticks_a_second: F64 {
 
 const skipped_ticks_a_second = 200.0
 
-pub var sea = keeping.opening_sea()
+var timeline = Timeline(keeping.opening_sea())
+pub live sea = @timeline.sea
 pub live colonies = census.colonies_of(@sea.reef)
 pub live year = @sea.reef.ticks / ticks_a_year
 
@@ -38,51 +40,45 @@ pub var lens = Lens.natural
 // The part of a tick that has passed since the last one, by which the picture runs ahead.
 pub var tick_part = 0.0
 
-// A skipped decade is played out quickly, and this much of it is left.
-var ticks_to_skip = 0
-pub live is_skipping = @ticks_to_skip > 0
+// A skipped decade is played out quickly.
+pub live is_skipping = @timeline.is_skipping()
 
 pub fn pass_time(seconds: F64) {
   rate = if @is_skipping { skipped_ticks_a_second } else { @pace.ticks_a_second }
   due = @tick_part + seconds * rate
   @tick_part = due - due.floor()
-  var ticks = due.floor().to_int_clamped()
-  if @is_skipping {
-    ticks = min(ticks, @ticks_to_skip)
-    @ticks_to_skip -= ticks
-  }
-
+  ticks = due.floor().to_int_clamped()
   if ticks > 0 {
-    @sea.advance(ticks)
+    @timeline.advance(ticks)
     @revision += 1
   }
 }
 
 pub fn set_pace(chosen: Pace) {
   @pace = chosen
-  @ticks_to_skip = 0
-  note_deed()
+  change(it => it.stop_skip())
 }
 
-pub fn skip_decade() {
-  @ticks_to_skip = 10 * ticks_a_year
-  note_deed()
+pub fn skip_decade() { change(it => it.skip_decade()) }
+
+pub fn undo() {
+  change(it => it.undo())
+  @edition += 1
 }
 
 pub fn show(take other: Sea) {
-  @sea = other
+  @timeline = Timeline(other)
   @edition += 1
-  @ticks_to_skip = 0
   note_deed()
 }
 
 pub fn settle(species: Species, x: Across) { change(it => it.settle(species, x)) }
 pub fn shift_stone(stone: Size, x: Across) { change(it => it.shift_stone(stone, x)) }
-pub fn set_tide(tide: Tide) { change(it => it.tide = tide) }
+pub fn set_tide(tide: Tide) { change(it => it.set_tide(tide)) }
 pub fn set_lens(chosen: Lens) { @lens = chosen }
 
-fn change<E>(make_change: fn(edit Sea) fails E) fails E {
-  make_change(edit @sea)
+fn change<E>(make_change: fn(edit Timeline) fails E) fails E {
+  make_change(edit @timeline)
   note_deed()
 }
 
