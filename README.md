@@ -24,8 +24,6 @@ It's written in Stet, whose pages are experimental. It has only been tried in Ch
 
 The brief doesn't settle these, so they're as they were built.
 
-- **Should Undo take back only the larva?** It takes the whole sea back, so stones that were moved and
-  years that were skipped since are lost too. It could instead be withdrawn once anything else is done.
 - **Should "New seabed" always ask?** It only asks if there's coral, so that it's quick to try another
   seabed. Stones that were arranged on a bare one are lost without a question.
 - **Should a star stay put unless another branch is much better?** It leaves for any gain, so in a
@@ -80,8 +78,14 @@ can't check its past, such as which polyp made a catch, or whether a star chose 
   lives on it, if that would shift by any amount another stone that coral lives on, or if that would
   crush coral, which includes wedging another stone in under a colony's foot. The hint gives the
   first of those reasons that applies.
-- Undo is offered for six seconds after a larva settles, or for as long as the pointer rests on it,
-  and takes the whole sea back to the moment before.
+- Undo takes the whole sea back to the moment before the latest larva. It's offered for six seconds,
+  or for as long as the pointer or the focus rests on it, and another larva replaces it with its own.
+- Wherever the pointer and the focus are, Undo is withdrawn for good once a stone really moves, a
+  different current is chosen, a skip begins, two years have passed in the sea, or another reef takes
+  this one's place. It stays through a refused move or larva, choosing the same current again, and a
+  change of view, species or pace.
+- A larva that settles during a skip can be undone too. The skip then carries on from that moment to
+  the year where it would have ended, or where it was stopped.
 - The reef is saved in the browser, and stands still between visits. What the visitor does is saved
   at once, and growth every eight seconds. A save that fails is tried again.
 - If it's growing in two windows, the one that saves first carries on and the other pauses. Anything
@@ -96,6 +100,7 @@ All of it is in site/src, with each file's tests beside it.
 |-|-|
 | The rules | reef, which joins seabed, coral, larder, snow, stars, branches, species and space |
 | The simulation | sea, with current, drift, growth, neighborhood and opening |
+| Undo and skipping | timeline |
 | What's worked out for show | census, lens and sway |
 | The page's state | visit, hand, grip and keeping |
 | The views | app, scene, toolbar, hint and logbook |

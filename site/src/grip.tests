@@ -199,3 +199,33 @@ test "a stone that's dragged past a larva on its neighbor's shoulder isn't caugh
   pull_slowly(tab, 6, 1150, () => {})
   expect (place_of(tab, 6) - 1150).abs() <= 3
 }
+
+test "a drag withdraws Undo once the stone really moves, and putting it back doesn't restore it" {
+  set_time_limit(120s)
+  tab = open_paused()
+  is_finger = each(false, true)
+  click_at(tab, Spot { x: 1150, y: 600 })
+  start = start_of(5)
+  (x, y) = (pixels_of(tab, start.x), pixels_of(tab, start.y - 20))
+  if is_finger {
+    tab.finger_down(css(".scene"), x, y)
+  } else {
+    tab.point_at(css(".scene"), x, y)
+    tab.pointer_down()
+  }
+
+  // The first pull is straight up, which leaves the stone where it is.
+  for (to, has_moved, is_offered) in [
+    (x, false, true),
+    (x - 50.0, true, false),
+    (x, false, false),
+  ] {
+    if is_finger {
+      tab.finger_move(css(".scene"), to, y - 60.0)
+    } else {
+      tab.point_at(css(".scene"), to, y - 60.0)
+    }
+
+    expect (place_of(tab, 5) != start.x) == has_moved and tab.is_visible("Undo") == is_offered
+  }
+}

@@ -51,8 +51,8 @@ action offer_undo() {
   if await toasts.show_with_button("{name} has settled.", "Undo", duration: 6s) { visit.undo() }
 }
 
-task withdraw_undo_from_another_sea {
-  restart on visit.edition
+task withdraw_undo {
+  run while not visit.can_undo
 
   offer_undo.stop()
 }

@@ -100,6 +100,13 @@ test "two years withdraw Undo, even while the pointer or the focus rests on it" 
   expect tab.is_visible("Undo")
   wait(1s)
   expect not tab.is_visible("Undo") and tab.is_visible("6 larvae to settle")
+
+  // What rested on that offer doesn't hold up the next one.
+  tab.click("Pause")
+  click_at(tab, Spot { x: 1750, y: 600 })
+  expect tab.is_visible("Undo")
+  wait(6s)
+  expect not tab.is_visible("Undo")
 }
 
 test "Undo stays through whatever leaves the sea as it was" {

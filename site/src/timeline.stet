@@ -3,6 +3,8 @@ import ./sea { Sea, Tide, ticks_a_year }
 import ./space { Across }
 import ./species { Species }
 
+const undo_ticks = 2 * ticks_a_year
+
 pub type Timeline {
   pub readonly sea: Sea,
   // The sea just before the latest larva settled, for as long as Undo may go back to it.
@@ -51,13 +53,19 @@ pub fn Timeline.shift_stone(edit self, stone: Size, x: Across) {
   claim if fails { identical(self, old self) }
   claim @can_undo() == (old @can_undo() and no_stone_moved(old @sea, @sea))
 
+  // A move that's allowed may still leave every stone just where it was.
+  were = copy @sea.reef.seabed.stones
   @sea.shift_stone(stone, x)
+  if any i in 0..were.size { @sea.reef.seabed.stones[i].center != were[i].center } {
+    @before_larva = none
+  }
 }
 
 pub fn Timeline.set_tide(edit self, tide: Tide) {
   claim @sea.tide == tide
   claim @can_undo() == (old @can_undo() and tide == old @sea.tide)
 
+  if tide != @sea.tide { @before_larva = none }
   @sea.tide = tide
 }
 
@@ -70,6 +78,9 @@ pub fn Timeline.advance(edit self, ticks: Size) {
   }
 
   @sea.advance(if @is_skipping() { min(ticks, @skip_end - @sea.reef.ticks) } else { ticks })
+  if @before_larva is some(before) and @sea.reef.ticks - before.reef.ticks >= undo_ticks {
+    @before_larva = none
+  }
 }
 
 pub fn Timeline.skip_decade(edit self) {
@@ -77,6 +88,7 @@ pub fn Timeline.skip_decade(edit self) {
   claim @skip_end == @sea.reef.ticks + 10 * ticks_a_year and not @can_undo()
 
   @skip_end = @sea.reef.ticks + 10 * ticks_a_year
+  @before_larva = none
 }
 
 pub fn Timeline.stop_skip(edit self) {
@@ -85,9 +97,9 @@ pub fn Timeline.stop_skip(edit self) {
   @skip_end = min(@skip_end, @sea.reef.ticks)
 }
 
+// If the larva settled during a skip, the skip carries on from there, as far as it was going to.
 pub fn Timeline.undo(edit self) {
   claim identical(@sea, (old @before_larva) else old @sea) and not @can_undo()
 
   @sea = @before_larva.take() else return
-  @skip_end = 0
 }

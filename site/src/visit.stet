@@ -18,6 +18,7 @@ const skipped_ticks_a_second = 200.0
 var timeline = Timeline(keeping.opening_sea())
 pub live sea = @timeline.sea
 pub live colonies = census.colonies_of(@sea.reef)
+pub live can_undo = @timeline.can_undo()
 pub live year = @sea.reef.ticks / ticks_a_year
 
 // This goes up whenever another sea takes the place of the one on show.

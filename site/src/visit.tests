@@ -55,6 +55,20 @@ test "undoing a larva that settled during a skip doesn't cut the skip short" {
   expect text_of(tab, ".year") == "Year 35" and tab.is_visible("7 larvae to settle")
 }
 
+test "Undo leaves a skip that was stopped in the year where it was stopped" {
+  set_time_limit(120s)
+  tab = open_paused()
+  tab.click("+10 years")
+  wait(700ms)
+  click_at(tab, Spot { x: 1150, y: 600 })
+  tab.click("Pause")
+  stopped = text_of(tab, ".year")
+  tab.click("Undo")
+  expect text_of(tab, ".year") != stopped
+  wait(3s)
+  expect text_of(tab, ".year") == stopped and tab.is_visible("7 larvae to settle")
+}
+
 test "the coral grows as it would in the current that's chosen" {
   set_time_limit(120s)
   tab = open_paused()
