@@ -34,6 +34,21 @@ test "skipping passes just ten years, and the heading counts what lives then" {
   expect text_of(tab, ".stars") == "{later.reef.stars.size} brittle stars"
 }
 
+test "the keyboard can skip one decade after another, and a press during a skip adds nothing" {
+  set_time_limit(120s)
+  tab = open_paused()
+  tab.press_in("+10 years", "enter")
+  wait(1s)
+  expect tab.is_focused("+10 years") and tab.is_disabled("+10 years")
+  tab.press("enter")
+  wait(6s)
+  expect text_of(tab, ".year") == "Year 35"
+  expect tab.is_focused("+10 years") and tab.is_enabled("+10 years")
+  tab.press("enter")
+  wait(4s)
+  expect text_of(tab, ".year") == "Year 45"
+}
+
 test "Pause stops a skip partway" {
   set_time_limit(120s)
   tab = open_page()
