@@ -85,7 +85,11 @@ pub fn Timeline.advance(edit self, ticks: Size) {
 
 pub fn Timeline.skip_decade(edit self) {
   claim identical(@sea, old @sea)
-  claim @skip_end == @sea.reef.ticks + 10 * ticks_a_year and not @can_undo()
+  claim if old @is_skipping() {
+    identical(self, old self)
+  } else {
+    @skip_end == @sea.reef.ticks + 10 * ticks_a_year and not @can_undo()
+  }
 
   @skip_end = @sea.reef.ticks + 10 * ticks_a_year
   @before_larva = none

@@ -1,5 +1,5 @@
 import test_tabs
-import test_tabs { becomes_true, wait }
+import test_tabs { becomes_true, css, wait }
 import ./helpers { color_at, is_red, open_paused, text_of }
 import ./space { Spot }
 
@@ -39,4 +39,19 @@ test "a picture is saved as a PNG that's named for the year" {
   expect becomes_true(5s, () => tab.downloads().size == 1)
   picture = tab.downloads()[0]
   expect picture.name == "marine-snow-year-25.png" and picture.body[1..4] == "PNG".bytes
+}
+
+// The buttons are found on the page, so this covers any that's added later.
+test "every button in the toolbar keeps the focus when it's pressed" {
+  set_time_limit(120s)
+  tab = open_paused()
+  tab.focus("Sea fan")
+  for _ in 0..tab.count(css(".toolbar button")) {
+    name = tab.name_of(css(".toolbar button:focus"))
+    tab.press("enter")
+    if tab.is_visible("Cancel") { tab.press("escape") }
+    wait(450ms)
+    expect tab.is_focused(name)
+    tab.press("tab")
+  }
 }
