@@ -84,6 +84,8 @@ can't check its past, such as which polyp made a catch, or whether a star chose 
   different current is chosen, a skip begins, two years have passed in the sea, or another reef takes
   this one's place. It stays through a refused move or larva, choosing the same current again, and a
   change of view, species or pace.
+- During a skip, "+10 years" keeps the focus but is unavailable, and pressing it does nothing. Pause,
+  Play and Fast stop the skip, and so does another reef that takes this one's place.
 - A larva that settles during a skip can be undone too. The skip then carries on from that moment to
   the year where it would have ended, or where it was stopped.
 - The reef is saved in the browser, and stands still between visits. What the visitor does is saved

@@ -83,16 +83,19 @@ pub fn Timeline.advance(edit self, ticks: Size) {
   }
 }
 
-pub fn Timeline.skip_decade(edit self) {
-  claim identical(@sea, old @sea)
+// Returns false if a skip is already under way.
+pub fn Timeline.skip_decade(edit self) -> Bool {
+  claim result == not old @is_skipping() and identical(@sea, old @sea)
   claim if old @is_skipping() {
     identical(self, old self)
   } else {
     @skip_end == @sea.reef.ticks + 10 * ticks_a_year and not @can_undo()
   }
 
+  if @is_skipping() { return false }
   @skip_end = @sea.reef.ticks + 10 * ticks_a_year
   @before_larva = none
+  true
 }
 
 pub fn Timeline.stop_skip(edit self) {

@@ -92,7 +92,8 @@ view Time() {
       <PaceButton pace={:gentle} label="Play" icon={icons.play}/>
       <PaceButton pace={:swift} label="Fast" icon={icons.fast_forward}/>
     </div>
-    <button class="primary" disabled={visit.is_skipping} on.click={visit.skip_decade()}>
+    // A button that was really disabled would lose the focus.
+    <button class="primary" aria-disabled={visit.is_skipping} on.click={visit.skip_decade()}>
       "+10 years"
     </button>
   </Group>

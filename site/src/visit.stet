@@ -60,7 +60,9 @@ pub fn set_pace(chosen: Pace) {
   change(it => it.stop_skip())
 }
 
-pub fn skip_decade() { change(it => it.skip_decade()) }
+pub fn skip_decade() {
+  if @timeline.skip_decade() { note_deed() }
+}
 
 pub fn undo() {
   change(it => it.undo())
