@@ -24,8 +24,6 @@ It's written in Stet, whose pages are experimental. It has only been tried in Ch
 
 The brief doesn't settle these, so they're as they were built.
 
-- **Should "New seabed" always ask?** It only asks if there's coral, so that it's quick to try another
-  seabed. Stones that were arranged on a bare one are lost without a question.
 - **Should a star stay put unless another branch is much better?** It leaves for any gain, so in a
   full reef the stars spend about a third of their time crawling between homes.
 - **Should a save outlast a browser that's killed?** That can lose the last minute. Keeping it would
@@ -64,8 +62,10 @@ can't check its past, such as which polyp made a catch, or whether a star chose 
 
 ## Choices where the brief is silent
 
-- A first visit opens in year 25, with a fan and a whip already growing. "New seabed" starts from
-  nothing. A seabed takes nine colonies.
+- A first visit opens in year 25, with a fan and a whip already growing. A seabed takes nine
+  colonies.
+- "New seabed" starts from nothing. It always asks first, even if there's no coral, and Cancel leaves
+  everything as it was.
 - A branch is a polyp and its line of first buds. Each later bud starts a new branch.
 - A star can reach a branch of six polyps or more that's no other star's home, if its colony stands
   within a meter along the seabed. A recent catch fades by a 24th each month. A housed star looks

@@ -2,10 +2,15 @@ import widgets/dialog
 import widgets/toasts
 import widgets/tooltips
 import ./hint { Hint }
+import ./keeping
 import ./logbook { Logbook }
 import ./scene { Scene }
 import ./toolbar { Toolbar }
 import ./visit
+
+// No seabed is replaced unless the visitor has confirmed it, or another window has saved one.
+claim before visit.clear_seabed() { dialog.confirm returned true }
+claim never uses visit.show except [visit.clear_seabed, keeping.follow_other_tab]
 
 view Page() {
   <main class="dark">

@@ -4,7 +4,6 @@ import widgets/dialog
 import ./film
 import ./hand
 import ./lens { Lens }
-import ./opening
 import ./sea { Tide }
 import ./species { Species }
 import ./visit { Pace }
@@ -123,13 +122,12 @@ view IconButton(label: Str, icon: icons.Drawing, ...button) {
 action start_over() {
   skip if running
 
-  is_sure = visit.colonies.is_empty()
-    or await dialog.confirm(
-      "Start on a bare seabed?",
-      detail: "This reef will be gone for good.",
-      accept: "Start over",
-      is_destructive: true,
-    )
+  is_sure = await dialog.confirm(
+    "Start on a bare seabed?",
+    detail: "This reef will be gone for good.",
+    accept: "Start over",
+    is_destructive: true,
+  )
 
-  if is_sure { visit.show(opening.bare_sea(Random.below(1_000_000))) }
+  if is_sure { visit.clear_seabed() }
 }

@@ -1,7 +1,8 @@
 import test_tabs
 import test_tabs { becomes_true, css, wait }
-import ./helpers { color_at, is_red, open_paused, text_of }
+import ./helpers { click_at, color_at, is_red, open_paused, place_of, text_of }
 import ./space { Spot }
+import ./opening
 
 with test_tabs
 
@@ -20,6 +21,37 @@ test "starting over asks first, and then clears everything for good" {
   tab.reload()
   expect tab.is_visible("9 larvae to settle")
   expect tab.is_visible("Nothing lives here yet. Settle a larva to begin.")
+}
+
+test "starting over asks on a bare seabed too, and Cancel leaves the stones where they were" {
+  set_time_limit(120s)
+  tab = open_paused()
+  tab.click("New seabed")
+  tab.click("Start over")
+  start = place_of(tab, 5)
+  tab.press_in("Stone 5", "left")
+  expect place_of(tab, 5) < start
+  arranged = tab.bounding_boxes(css(".stone"))
+  tab.click("New seabed")
+  expect tab.is_visible("Start on a bare seabed?")
+  tab.click("Cancel")
+  expect arranged.size == 6 and tab.bounding_boxes(css(".stone")) == arranged
+  tab.click("New seabed")
+  tab.click("Start over")
+  expect text_of(tab, ".clock p") == "Year 0|0 polyps"
+  expect tab.bounding_boxes(css(".stone")) != arranged
+}
+
+test "Undo outlasts Cancel, but not starting over" {
+  set_time_limit(120s)
+  tab = open_paused()
+  click_at(tab, Spot { x: 1150, y: 600 })
+  tab.click("New seabed")
+  tab.click("Cancel")
+  expect tab.is_visible("Undo")
+  tab.click("New seabed")
+  tab.click("Start over")
+  expect tab.is_visible("9 larvae to settle") and not tab.is_visible("Undo")
 }
 
 test "starting over in the middle of a skip leaves the new seabed at year 0" {

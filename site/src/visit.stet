@@ -2,6 +2,7 @@
 import ./census
 import ./keeping
 import ./lens { Lens }
+import ./opening
 import ./sea { Sea, Tide, ticks_a_year }
 import ./space { Across }
 import ./species { Species }
@@ -68,6 +69,8 @@ pub fn undo() {
   change(it => it.undo())
   @edition += 1
 }
+
+pub fn clear_seabed() { show(opening.bare_sea(Random.below(1_000_000))) }
 
 pub fn show(take other: Sea) {
   @timeline = Timeline(other)
