@@ -89,7 +89,7 @@ pub fn Timeline.skip_decade(edit self) -> Bool {
   claim if old @is_skipping() {
     identical(self, old self)
   } else {
-    @skip_end == @sea.reef.ticks + 10 * ticks_a_year and not @can_undo()
+    @skip_end == @sea.reef.ticks + 10 * ticks_a_year and @is_skipping() and not @can_undo()
   }
 
   if @is_skipping() { return false }
