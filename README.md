@@ -20,19 +20,10 @@ figures.
 
 It's written in Stet, whose pages are experimental. It has only been tried in Chromium.
 
-## Questions for the owner
-
-The brief doesn't settle these, so they're as they were built.
-
-- **Should a star stay put unless another branch is much better?** It leaves for any gain, so in a
-  full reef the stars spend about a third of their time crawling between homes.
-- **Should a save outlast a browser that's killed?** That can lose the last minute. Keeping it would
-  mean moving everyone's saved reef to another kind of storage.
-
 ## The rules
 
 The simulation and the visitor only propose changes. The reef (site/src/reef.stet) accepts or refuses
-each one, and the proofs are about the reef.
+each one, and these proofs are about the reef.
 
 | Rule | Proved | Only tested |
 |-|-|-|
@@ -49,29 +40,40 @@ It's also proved that:
   Coral only comes to live on a stone as its larva settles, and never because a stone was moved.
 - A refused larva, move, bud or tick changes nothing in the reef.
 
+And of Undo, skipping (site/src/timeline.stet) and "New seabed":
+
+- Undo goes back to the sea just as it was before the latest larva. It never takes back a stone's
+  move, a change of current, or as much as two years. Any of those, or the start of a skip, closes the
+  way back for good, and a refused move or larva, or the same current, leaves it open.
+- A skip's end is set ten years after its press, and no step of the skip goes past it. Only stopping
+  the skip changes that end, and neither Undo nor a press during the skip does.
+- "New seabed" replaces the seabed only once the visitor has said yes in a dialog. That proof rests on
+  Stet's experimental model of a page.
+
 **Where the proofs stop.** The claims use the code's own constants, its sums for distance and for the
 shape of rock, where it says that a larva lands, and where it says that stones come to rest. So all of
 those are only tested, as are the current, the drawing, the figures, the controls and the saving. The
-proofs cover calls that return, and don't rule out a panic. They're about one reef as it changes, and
-Undo, "New seabed" and loading put another in its place.
+controls include when Undo's message comes and goes, that a skip plays out to its end, and the focus.
+The proofs cover calls that return, and don't rule out a panic. Those of the reef are about one reef
+as it changes, and Undo, "New seabed" and loading put another in its place.
 
 **Checked as the page runs.** A saved reef is checked against each rule about how a reef stands: its
 spacing, each polyp's descent, the accounts of flakes and food, and the stars' homes. One that breaks
 any isn't loaded, and the page says so and keeps its text under the key `marine-snow.unread`. That
 can't check its past, such as which polyp made a catch, or whether a star chose well.
 
-## Choices where the brief is silent
+## Choices and limits
 
-- A first visit opens in year 25, with a fan and a whip already growing. A seabed takes nine
-  colonies.
+- A first visit opens in year 25, with a fan and a whip already growing. A seabed takes nine colonies.
 - "New seabed" starts from nothing. It always asks first, even if there's no coral, and Cancel leaves
   everything as it was.
 - A branch is a polyp and its line of first buds. Each later bud starts a new branch.
 - A star can reach a branch of six polyps or more that's no other star's home, if its colony stands
   within a meter along the seabed. A recent catch fades by a 24th each month. A housed star looks
-  again every six years, unless it's still on its way there.
+  again every six years, unless it's still on its way there. It goes to the best branch for any gain,
+  however small, so in a full reef the stars spend about a third of their time crawling.
 - A polyp can catch a flake within 12 mm. Links share in the order that they grew, so in one month
-  a little food can pass along several.
+  a little food can pass along several, though only ever along links.
 - Buds cost more far from a colony's foot, and polyps live on a part of their savings. A starved
   polyp stops budding, but never dies.
 - Coral lives on any stone that lies 1 cm below a colony's foot. A stone can't be moved if coral
@@ -89,9 +91,11 @@ can't check its past, such as which polyp made a catch, or whether a star chose 
 - A larva that settles during a skip can be undone too. The skip then carries on from that moment to
   the year where it would have ended, or where it was stopped.
 - The reef is saved in the browser, and stands still between visits. What the visitor does is saved
-  at once, and growth every eight seconds. A save that fails is tried again.
+  at once, and growth every eight seconds. A save that fails is tried again. A browser that's killed
+  may lose the last minute.
 - If it's growing in two windows, the one that saves first carries on and the other pauses. Anything
   that's done in the paused one is kept, at the cost of what the other had grown since it last saved.
+  Two windows that save in the same instant may lose one change.
 - The page opens paused for someone who has asked for less motion.
 
 ## The code
