@@ -7,6 +7,7 @@ shadow. Once there's enough coral, brittle stars crawl in and make their homes o
 - **Click the water** to settle a larva below: a sea fan, a sea whip or a thicket.
 - **Drag a stone** to bend the current, or pile stones up and settle a larva on top.
 - **Point at a branch** for its recent catch. The Flow, Catch and Age views show the whole reef's story.
+- **Prune** to cut coral back, and see the snow reach what was starving.
 - **Let time pass.** A year takes four seconds, and "+10 years" takes three.
 
 From the keyboard, Tab to the water and use the arrows and Enter, or Tab to a stone and use the left
@@ -64,10 +65,12 @@ can't check its past, such as which polyp made a catch, or whether a star chose 
 
 ## Choices and limits
 
-- A first visit opens in year 25, with a fan and a whip already growing. A seabed takes nine colonies.
+- A first visit opens in year 25, with a fan and a whip already growing. A seabed takes nine colonies
+  at a time.
 - "New seabed" starts from nothing. It always asks first, even if there's no coral, and Cancel leaves
   everything as it was.
-- A branch is a polyp and its line of first buds. Each later bud starts a new branch.
+- A bud carries on its parent's branch if the parent is at the end of it, and otherwise starts a new
+  one. No polyp ever changes branch, so a side stem stays one when the stem above it is cut away.
 - A star can reach a branch of six polyps or more that's no other star's home, if its colony stands
   within a meter along the seabed. A recent catch fades by a 24th each month. A housed star looks
   again every six years, unless it's still on its way there. It goes to the best branch for any gain,
@@ -75,20 +78,22 @@ can't check its past, such as which polyp made a catch, or whether a star chose 
 - A polyp can catch a flake within 12 mm. Links share in the order that they grew, so in one month
   a little food can pass along several, though only ever along links.
 - Buds cost more far from a colony's foot, and polyps live on a part of their savings. A starved
-  polyp stops budding, but never dies.
+  polyp stops budding, but only a cut ends it.
 - Coral lives on any stone that lies 1 cm below a colony's foot. A stone can't be moved if coral
   lives on it, if that would shift by any amount another stone that coral lives on, or if that would
   crush coral, which includes wedging another stone in under a colony's foot. The hint gives the
   first of those reasons that applies.
-- Undo takes the whole sea back to the moment before the latest larva. It's offered for six seconds,
-  or for as long as the pointer or the focus rests on it, and another larva replaces it with its own.
+- Just after a larva settles, the hint doesn't say that there's no room until the pointer moves.
+- Undo takes the whole sea back to the moment before the latest larva or cut. It's offered for six
+  seconds, or for as long as the pointer or the focus rests on it, and another larva or cut replaces
+  it with its own.
 - Wherever the pointer and the focus are, Undo is withdrawn for good once a stone really moves, a
   different current is chosen, a skip begins, two years have passed in the sea, or another reef takes
   this one's place. It stays through a refused move or larva, choosing the same current again, and a
-  change of view, species or pace.
+  change of view, tool or pace.
 - During a skip, "+10 years" keeps the focus but is unavailable, and pressing it does nothing. Pause,
   Play and Fast stop the skip, and so does another reef that takes this one's place.
-- A larva that settles during a skip can be undone too. The skip then carries on from that moment to
+- A larva or a cut during a skip can be undone too. The skip then carries on from that moment to
   the year where it would have ended, or where it was stopped.
 - The reef is saved in the browser, and stands still between visits. What the visitor does is saved
   at once, and growth every eight seconds. A save that fails is tried again. A browser that's killed
@@ -97,6 +102,29 @@ can't check its past, such as which polyp made a catch, or whether a star chose 
   that's done in the paused one is kept, at the cost of what the other had grown since it last saved.
   Two windows that save in the same instant may lose one change.
 - The page opens paused for someone who has asked for less motion.
+
+### Pruning
+
+A cut is the one way that a polyp ends, a stone comes free or a star jumps. For everything else,
+those promises are as strong as they were before there was pruning.
+
+- While Prune is chosen, nothing settles a larva. Choosing a species puts it down, even with no
+  larvae left. Stones can still be dragged, but coral comes first where they overlap.
+- Pointing at a polyp marks a piece, which is that polyp and all that grew from it. The mark stays on
+  that polyp as it sways, until the pointer moves. A click or Enter cuts just the marked piece, and a
+  double click or a held key makes one cut. Open water cuts nothing.
+- With a finger, a tap marks, and a second within 26 mm of the first cuts what the first marked.
+- The piece is seen to sink and fade, but it's gone at once. Its savings go with it, and the flakes
+  that it caught stay counted. Every other polyp keeps its place, branch, savings and recent catch.
+  One that's left at the end of its branch grows as any tip does.
+- Cutting a foot removes the colony, gives back a larva, and frees its stone unless other coral holds
+  it. Other colonies keep their names and colors, and no name is used twice on one seabed, though
+  Undo takes back a larva's name along with the larva.
+- A star on the piece drops straight down to the seabed. A star loses its home just when its perch is
+  cut away or its branch is left with fewer than six polyps, and chooses again within a month. For as
+  long as it has no home, it climbs down and roams.
+- Only a few totals are kept of what's been cut, so a reef runs as fast and saves as small as any
+  other of its size. Saves from before pruning still load, with the same names.
 
 ## The code
 
