@@ -13,6 +13,9 @@ pub var species = Species.fan
 // Where the pointer is in the scene. The arrow keys move it too.
 pub var pointer: Vector? = none
 
+// Whether the pointer is still where it was when its larva settled.
+pub var has_just_settled = false
+
 // The branch that the pointer is on. Pointing at coral is for looking, and settles no larva.
 pub live branch: Size? = branch_at(try @pointer)
 
@@ -30,16 +33,21 @@ fn landing_below(position: Vector) -> Spot? {
 }
 
 pub fn choose(chosen: Species) { @species = chosen }
-pub fn point_at(position: Vector?) { @pointer = position }
+
+pub fn point_at(position: Vector?) {
+  if position != @pointer { @has_just_settled = false }
+  @pointer = position
+}
 
 pub fn move_pointer(step: Vector) {
-  @pointer = ((@pointer else keyboard_start) + step).spot().vector()
+  point_at(((@pointer else keyboard_start) + step).spot().vector())
 }
 
 pub fn release_larva() {
   position = @pointer else return move_pointer(Vector {})
   if @branch is not none { return }
   _ = visit.settle(@species, position.spot().x) catch refusal { return toasts.show(refusal.reason) }
+  @has_just_settled = true
   offer_undo()
 }
 

@@ -25,10 +25,28 @@ test "a second larva can't settle on the first" {
   set_time_limit(120s)
   tab = open_paused()
   click_at(tab, Spot { x: 1150, y: 600 })
+  hover_at(tab, Spot { x: 1150, y: 610 })
   expect text_of(tab, ".hint") == "There's no room for a larva there."
   click_at(tab, Spot { x: 1157, y: 800 })
   expect tab.has_text(css(".toasts"), "There's no room for a larva there.")
   expect tab.is_visible("6 larvae to settle")
+}
+
+test "the hint doesn't refuse a larva that has just settled, until the pointer moves" {
+  set_time_limit(120s)
+  tab = open_paused()
+  match each("click", "double click", "tap", "enter") {
+    "click" => click_at(tab, Spot { x: 1150, y: 600 })
+    "double click" => tab.double_click("Settle a larva")
+    "tap" => tab.tap("Settle a larva")
+    else => for _ in 0..2 { tab.press_in("Settle a larva", "enter") }
+  }
+
+  wait(450ms)
+  expect tab.is_visible("6 larvae to settle")
+  expect text_of(tab, ".hint") == "Your larva has settled. Pick another spot for the next."
+  tab.press("up")
+  expect text_of(tab, ".hint") == "There's no room for a larva there."
 }
 
 test "a double click settles one larva, with no complaint" {

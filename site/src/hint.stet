@@ -48,6 +48,10 @@ fn larva_advice() -> Text {
     return "Pick a spot in the water to settle a larva below it, or drag a stone to bend the current."
   }
 
-  if hand.landing is none { return Refusal.crowded.reason }
+  if hand.landing is none {
+    if hand.has_just_settled { return "Your larva has settled. Pick another spot for the next." }
+    return Refusal.crowded.reason
+  }
+
   "Settle a {hand.species.title.lower_ascii()} here. {hand.species.habit}"
 }
