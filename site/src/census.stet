@@ -1,5 +1,6 @@
 // The figures that the page shows about each colony and branch.
 import ./branches { lengths_by_branch, totals_by_branch }
+import ./coral { number_of }
 import ./reef { Reef }
 import ./space { Spot }
 import ./species { Species, crumbs_a_flake }
@@ -8,7 +9,6 @@ pub data Colony {
   foot: Size,
   spot: Spot,
   species: Species,
-  // Colonies of one species are numbered from 1, in the order that they settled.
   number: Size,
   age_in_years: Int,
   polyps: Int = 0,
@@ -30,7 +30,7 @@ pub fn colonies_of(reef: Reef) -> List<Colony> {
         foot: i,
         spot: polyp.spot,
         species: polyp.species,
-        number: 1 + colonies.count(colony => colony.species == polyp.species),
+        number: number_of(reef.coral.polyps, i),
         age_in_years: (reef.month() - polyp.birth_month) / 12,
         stars: reef.stars.count(
           star => star.home is some(home) and reef.coral.polyps[home.branch].foot == i

@@ -20,12 +20,18 @@ pub data Polyp {
   branch: Size,
   depth: Depth,
   birth_month: Size,
+  // Only a foot has a number, and only a branch's first polyp a seed. Older saves have neither, so
+  // read them by `number_of` and `seed_of`.
+  number: Size? = none,
+  seed: Size? = none,
 }
 
 // A larva's own body is free, and every bud is paid for.
 pub fn Polyp.price(self) -> Int {
   if @parent is none { 0 } else { @species.price_at(@depth) }
 }
+
+fn Polyp.is_foot_of(self, species: Species) -> Bool { @parent is none and @species == species }
 
 pub fn are_apart(a: Spot, b: Spot) -> Bool { a.distance_squared(b) >= elbow_room * elbow_room }
 pub fn can_link(a: Spot, b: Spot) -> Bool { a.distance_squared(b) <= longest_link * longest_link }
@@ -69,6 +75,16 @@ pub type Coral { pub readonly polyps: List<Polyp> }
   }
   // Polyps are listed in the order that they were born.
   claim every i in 1..@polyps.size { @polyps[i - 1].birth_month <= @polyps[i].birth_month }
+  // No two colonies have the same name, and none has a name that's still to be given.
+  // allow(slow-guard): As above, this is only checked as a scene is loaded.
+  claim every i, polyp in @polyps {
+    if polyp.parent is none {
+      1 <= number_of(@polyps, i) <= colonies_among(@polyps, polyp.species) and every elder in 0..i {
+        not @polyps[elder].is_foot_of(polyp.species)
+          or number_of(@polyps, elder) < number_of(@polyps, i)
+      }
+    }
+  }
   // A polyp never dies, moves or changes.
   claim every method {
     @polyps.size >= old @polyps.size and @polyps[..old @polyps.size] == old @polyps
@@ -94,6 +110,22 @@ pub spec fn Coral.is_born_by(self, month: Size) -> Bool {
 
 pub fn Coral.colony_count(self) -> Size { @polyps.count(polyp => polyp.parent is none) }
 
+fn colonies_among(polyps: [Polyp], species: Species) -> Size {
+  polyps.count(polyp => polyp.is_foot_of(species))
+}
+
+pub fn Coral.larvae_settled(self, species: Species) -> Int { colonies_among(@polyps, species) }
+
+// Colonies of one species are numbered from 1, in the order that they settled.
+pub fn number_of(polyps: [Polyp], foot: Size) -> Size {
+  require foot < polyps.size
+
+  polyps[foot].number else (1 + colonies_among(polyps[..foot], polyps[foot].species))
+}
+
+// A branch's seed sets its quirks, such as how it sways. It's the place that it had when it began.
+pub fn seed_of(polyps: [Polyp], branch: Size) -> Size { polyps[branch].seed else branch }
+
 pub fn Coral.settle(edit self, species: Species, spot: Spot, month: Size) {
   proved require @has_room_at(spot)
   proved require @is_born_by(month)
@@ -107,6 +139,8 @@ pub fn Coral.settle(edit self, species: Species, spot: Spot, month: Size) {
     branch: foot,
     depth: 0,
     birth_month: month,
+    number: @larvae_settled(species) + 1,
+    seed: foot,
   })
 }
 
@@ -119,6 +153,16 @@ pub fn Coral.bud(edit self, parent: Size, spot: Spot, month: Size) {
   mother = @polyps[parent]
   is_fork = @polyps.any(polyp => polyp.parent == parent)
   branch = if is_fork { @polyps.size } else { mother.branch }
-  bud = Polyp { ..mother, spot, parent, branch, depth: mother.depth + 1, birth_month: month }
+  bud = Polyp {
+    ..mother,
+    spot,
+    parent,
+    branch,
+    depth: mother.depth + 1,
+    birth_month: month,
+    number: none,
+    seed: if is_fork { branch } else { none },
+  }
+
   @polyps.push(bud)
 }

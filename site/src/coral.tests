@@ -53,3 +53,28 @@ test "saved coral isn't loaded if a polyp is crowded, or has come loose" {
   expect not loads_after((edit polyps) => polyps[3].spot.x = 120)
   expect not loads_after((edit polyps) => polyps[3].foot = 3)
 }
+
+// Whether a fan, a whip and a fan load with these numbers, and if so, which they then go by.
+fn numbers_after_loading(saved: [Size?]) -> List<Size>? {
+  var coral = Coral()
+  for i, species in [Species.fan, :whip, :fan] {
+    coral.settle(species, Spot { x: i * 50, y: 9 }, 0)
+  }
+
+  polyps = List.filled_by(3, i => Polyp { ..coral.polyps[i], number: saved[i], seed: none })
+  loaded = try json.try_decode<Coral>(json.encode(Forgery { polyps }))
+  List.filled_by(3, foot => number_of(loaded.polyps, foot))
+}
+
+test "colonies that were saved without numbers have the ones that they always had" {
+  expect numbers_after_loading([none, none, none]) == [1, 1, 2]
+  expect numbers_after_loading([none, none, 2]) == [1, 1, 2]
+}
+
+test "saved coral isn't loaded if a name is used twice, or is still to be given" {
+  expect numbers_after_loading([1, 1, 2]) == [1, 1, 2]
+  expect numbers_after_loading([1, 1, 1]) is none
+  expect numbers_after_loading([2, 1, none]) is none
+  expect numbers_after_loading([1, 2, 2]) is none
+  expect numbers_after_loading([0, 1, 2]) is none
+}

@@ -49,7 +49,7 @@ fn paint_marks(pen: Pen) {
   if hand.branch is some(branch) { marks.paint_branch(pen, visit.sea, branch, visit.tick_part) }
   marks.paint_pointer(pen, pointer)
   if hand.landing is some(landing) {
-    number = 1 + visit.colonies.count(colony => colony.species == hand.species)
+    number = visit.sea.reef.coral.larvae_settled(hand.species) + 1
     marks.paint_landing(pen, pointer, landing.vector(), tint_of(hand.species, number))
   }
 }

@@ -1,7 +1,7 @@
 // Where a polyp would like to put its next bud. This is all that makes a fan look like a fan, and
 // the reef still has the last word.
 import random { Rng }
-import ./coral { Polyp }
+import ./coral { Polyp, seed_of }
 import ./neighborhood { Neighborhood }
 import ./space { Spot, Vector, scene_width }
 import ./species { Species }
@@ -89,7 +89,7 @@ pub fn propose_bud(
     .any(neighbor => { not is_close_kin(polyps, parent, neighbor.polyp) })
 
   spot = position.spot()
-  if not is_crowded and is_in_view(spot, polyp.branch, polyps[polyp.foot].spot) {
+  if not is_crowded and is_in_view(spot, seed_of(polyps, polyp.branch), polyps[polyp.foot].spot) {
     spot
   } else {
     none
@@ -102,8 +102,8 @@ fn may_fork(polyp: Polyp, habit: Habit) -> Bool {
 
 // Each branch stops a different way short of the scene's edges, so old coral doesn't look clipped.
 // A colony that settled nearer a side than that may still grow straight up.
-fn is_in_view(spot: Spot, branch: Size, foot: Spot) -> Bool {
-  margin = 20 + branch * 37 % 130
+fn is_in_view(spot: Spot, seed: Size, foot: Spot) -> Bool {
+  margin = 20 + seed * 37 % 130
   spot.y >= ceiling + margin and from_side(spot) >= min(margin, from_side(foot) - 10)
 }
 

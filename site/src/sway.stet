@@ -1,5 +1,5 @@
 // Coral leans a little with the water. That's only for show, and the rules know nothing of it.
-import ./coral { Polyp }
+import ./coral { Polyp, seed_of }
 import ./sea { Sea }
 import ./space { Vector }
 import ./stars { Star }
@@ -15,7 +15,8 @@ pub fn lean_of(sea: Sea, foot: Size, tick_part: F64) -> F64 {
   }
 
   time = F64(sea.reef.ticks) + tick_part
-  give * (sea.flow * 0.0025 + 0.007 * (time * 0.08 + F64(foot)).sin())
+  phase = F64(seed_of(sea.reef.coral.polyps, foot))
+  give * (sea.flow * 0.0025 + 0.007 * (time * 0.08 + phase).sin())
 }
 
 // Returns where a polyp is drawn.
