@@ -1,5 +1,6 @@
 // The shape of the coral: where every polyp is, and which one it budded from.
 import json { Json }
+import ./piece { Piece }
 import ./space { Spot }
 import ./species { Depth, Species }
 
@@ -36,7 +37,24 @@ fn Polyp.is_foot_of(self, species: Species) -> Bool { @parent is none and @speci
 pub fn are_apart(a: Spot, b: Spot) -> Bool { a.distance_squared(b) >= elbow_room * elbow_room }
 pub fn can_link(a: Spot, b: Spot) -> Bool { a.distance_squared(b) <= longest_link * longest_link }
 
-pub type Coral { pub readonly polyps: List<Polyp> }
+// These totals are all that's kept of what has been cut away. `price` is what its buds had cost.
+pub data Offcuts {
+  polyps: Size = 0,
+  price: Size = 0,
+  fans: Size = 0,
+  whips: Size = 0,
+  thickets: Size = 0,
+}
+
+pub fn Offcuts.colonies(self, species: Species) -> Size {
+  match species {
+    :fan => @fans
+    :whip => @whips
+    :thicket => @thickets
+  }
+}
+
+pub type Coral { pub readonly polyps: List<Polyp>, pub readonly cut_away: Offcuts = Offcuts {} }
   // No polyp is ever in another's space.
   // allow(slow-guard): A full scene has some 5,000 polyps, which are only checked as it's loaded.
   claim every later in 0..@polyps.size {
@@ -60,13 +78,19 @@ pub type Coral { pub readonly polyps: List<Polyp> }
         polyp.species == @polyps[parent].species and polyp.depth == @polyps[parent].depth + 1
     }
   }
-  // A branch is a polyp and its line of first buds.
+  // A branch is one unbroken line, which at most one bud of each polyp carries on.
+  claim every i, polyp in @polyps {
+    polyp.branch == i or (polyp.parent is some(parent) and @polyps[parent].branch == polyp.branch)
+  }
   // allow(slow-guard): As above, this is only checked as a scene is loaded.
   claim every i, polyp in @polyps {
-    if polyp.parent is some(parent) and is_first_bud(@polyps, parent, i) {
-      polyp.branch == @polyps[parent].branch
-    } else {
-      polyp.branch == i
+    if polyp.parent is some(parent) and polyp.branch != i { ends_branch_before(@polyps, parent, i) }
+  }
+  // Until something is cut, that's always the first bud.
+  // allow(slow-guard): As above, this is only checked as a scene is loaded.
+  claim @cut_away.polyps > 0 or every i, polyp in @polyps {
+    if polyp.parent is some(parent) and polyp.branch == i {
+      not ends_branch_before(@polyps, parent, i)
     }
   }
   // A colony's foot was a larva, and no branch runs from one colony to another.
@@ -79,21 +103,27 @@ pub type Coral { pub readonly polyps: List<Polyp> }
   // allow(slow-guard): As above, this is only checked as a scene is loaded.
   claim every i, polyp in @polyps {
     if polyp.parent is none {
-      1 <= number_of(@polyps, i) <= colonies_among(@polyps, polyp.species) and every elder in 0..i {
+      settled = colonies_among(@polyps, polyp.species) + @cut_away.colonies(polyp.species)
+      1 <= number_of(@polyps, i) <= settled and every elder in 0..i {
         not @polyps[elder].is_foot_of(polyp.species)
           or number_of(@polyps, elder) < number_of(@polyps, i)
       }
     }
   }
-  // A polyp never dies, moves or changes.
-  claim every method {
-    @polyps.size >= old @polyps.size and @polyps[..old @polyps.size] == old @polyps
+  // Unless it's cut away, a polyp never ends, moves or changes.
+  claim every method except [cut] {
+    @polyps.size >= old @polyps.size
+      and @polyps[..old @polyps.size] == old @polyps
+      and @cut_away == old @cut_away
   }
 
-spec fn is_first_bud(polyps: [Polyp], parent: Size, bud: Size) -> Bool {
-  require parent < bud < polyps.size
+// Whether no polyp that's older than `bud` carries on the branch from `parent`.
+spec fn ends_branch_before(polyps: [Polyp], parent: Size, bud: Size) -> Bool {
+  require parent < bud <= polyps.size
 
-  every elder in parent + 1..bud { polyps[elder].parent != parent }
+  every elder in parent + 1..bud {
+    polyps[elder].parent != parent or polyps[elder].branch != polyps[parent].branch
+  }
 }
 
 pub Coral is Json
@@ -114,7 +144,9 @@ fn colonies_among(polyps: [Polyp], species: Species) -> Size {
   polyps.count(polyp => polyp.is_foot_of(species))
 }
 
-pub fn Coral.larvae_settled(self, species: Species) -> Int { colonies_among(@polyps, species) }
+pub fn Coral.larvae_settled(self, species: Species) -> Int {
+  colonies_among(@polyps, species) + @cut_away.colonies(species)
+}
 
 // Colonies of one species are numbered from 1, in the order that they settled.
 pub fn number_of(polyps: [Polyp], foot: Size) -> Size {
@@ -144,14 +176,14 @@ pub fn Coral.settle(edit self, species: Species, spot: Spot, month: Size) {
   })
 }
 
-// A polyp's first bud carries on its branch, and each later one starts a new branch.
+// A bud carries on its parent's branch if that ended there, and otherwise starts a new branch.
 pub fn Coral.bud(edit self, parent: Size, spot: Spot, month: Size) {
   proved require parent < @polyps.size and Depth.of(@polyps[parent].depth + 1) is not none
   proved require @has_room_at(spot) and can_link(@polyps[parent].spot, spot)
   proved require @is_born_by(month)
 
   mother = @polyps[parent]
-  is_fork = @polyps.any(polyp => polyp.parent == parent)
+  is_fork = @polyps.any(polyp => polyp.parent == parent and polyp.branch == mother.branch)
   branch = if is_fork { @polyps.size } else { mother.branch }
   bud = Polyp {
     ..mother,
@@ -165,4 +197,32 @@ pub fn Coral.bud(edit self, parent: Size, spot: Spot, month: Size) {
   }
 
   @polyps.push(bud)
+}
+
+// Takes a piece away. The other polyps close up in the list, and are otherwise as they were.
+pub fn Coral.cut(edit self, piece: Piece) {
+  left = piece.rest.map(polyp => renumbered(@polyps, polyp, piece))
+  root = @polyps[piece.root]
+  @cut_away = Offcuts {
+    polyps: @cut_away.polyps + piece.size(),
+    price: @cut_away.price + @polyps.sum(polyp => polyp.price()) - left.sum(polyp => polyp.price()),
+    fans: @cut_away.fans + Int(root.is_foot_of(:fan)),
+    whips: @cut_away.whips + Int(root.is_foot_of(:whip)),
+    thickets: @cut_away.thickets + Int(root.is_foot_of(:thicket)),
+  }
+
+  @polyps = left
+}
+
+// A number or a seed that went by the polyp's place is written down before that place changes.
+fn renumbered(polyps: [Polyp], place: Size, piece: Piece) -> Polyp {
+  polyp = polyps[place]
+  Polyp {
+    ..polyp,
+    parent: polyp.parent.map(parent => piece.place_after(parent)),
+    foot: piece.place_after(polyp.foot),
+    branch: piece.place_after(polyp.branch),
+    number: if polyp.parent is none { number_of(polyps, place) } else { none },
+    seed: if polyp.branch == place { seed_of(polyps, place) } else { none },
+  }
 }

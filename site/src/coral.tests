@@ -78,3 +78,60 @@ test "saved coral isn't loaded if a name is used twice, or is still to be given"
   expect numbers_after_loading([1, 2, 2]) is none
   expect numbers_after_loading([0, 1, 2]) is none
 }
+
+// Polyp 0 is a fan by itself. Polyps 1, 2 and 3 are another fan's stem, and 4 and 5 fork from 2.
+fn forked() -> Coral {
+  var coral = Coral()
+  coral.settle(:fan, Spot { x: 500, y: 1399 }, 0)
+  coral.settle(:fan, Spot { x: 100, y: 1399 }, 0)
+  coral.bud(1, Spot { x: 100, y: 1383 }, 1)
+  coral.bud(2, Spot { x: 90, y: 1371 }, 2)
+  coral.bud(2, Spot { x: 110, y: 1371 }, 3)
+  coral.bud(4, Spot { x: 120, y: 1359 }, 4)
+  coral
+}
+
+test "a side stem stays one when the stem is cut, and the stump's next bud carries the stem on" {
+  var coral = forked()
+  coral.cut(Piece(coral.polyps, 3))
+  expect coral.polyps.map(polyp => polyp.branch) == [0, 1, 1, 3, 3]
+  expect coral.has_room_at(Spot { x: 90, y: 1371 })
+  coral.bud(2, Spot { x: 90, y: 1371 }, 5)
+  coral.bud(2, Spot { x: 85, y: 1388 }, 5)
+  expect coral.polyps.map(polyp => polyp.branch) == [0, 1, 1, 3, 3, 1, 6]
+  expect json.try_decode<Coral>(json.encode(coral)) == coral
+}
+
+test "a cut takes all that grew from its polyp, and only totals are kept of it" {
+  var coral = forked()
+  coral.cut(Piece(coral.polyps, 2))
+  expect coral.polyps == forked().polyps[..2]
+  expect coral.cut_away == Offcuts { polyps: 4, price: 2400 }
+}
+
+test "a colony keeps its number and its seeds when an older one is cut, even in an older save" {
+  var coral = forked()
+  if each(false, true) {
+    polyps = coral.polyps.map(polyp => Polyp { ..polyp, number: none, seed: none })
+    coral = json.decode<Coral>(json.encode(Forgery { polyps }))
+  }
+
+  coral.cut(Piece(coral.polyps, 0))
+  expect number_of(coral.polyps, 0) == 2
+  expect seed_of(coral.polyps, 0) == 1 and seed_of(coral.polyps, 3) == 4
+
+  // Nor is the latest number given again.
+  coral.cut(Piece(coral.polyps, 0))
+  coral.settle(:fan, Spot { x: 100, y: 1399 }, 9)
+  expect coral.polyps.size == 1 and number_of(coral.polyps, 0) == 3
+}
+
+test "coral that has been cut still isn't loaded if a branch forks or is broken" {
+  var coral = forked()
+  coral.cut(Piece(coral.polyps, 0))
+  saved = json.encode(coral)
+  expect json.try_decode<Coral>(saved) == coral
+  expect json.try_decode<Coral>(saved.replace(`"branch":3`, `"branch":0`)) is none
+  expect json.try_decode<Coral>(saved.replace(`"branch":3,"depth":3`, `"branch":0,"depth":3`))
+    is none
+}

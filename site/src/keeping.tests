@@ -288,5 +288,7 @@ test "a reef whose stones had swapped places opens just as it was saved" {
   tab.click("Eastward")
   tab.hide()
   saved = tab.stored(:local, "marine-snow") else panic("nothing was saved")
-  expect saved.contains(swapped_reef.replace("\n", "")) and saved.contains("eastward")
+  nothing_cut = `,"cut_away":{"polyps":0,"price":0,"fans":0,"whips":0,"thickets":0}`
+  expect saved.replace(nothing_cut, "").contains(swapped_reef.replace("\n", ""))
+  expect saved.contains("eastward")
 }

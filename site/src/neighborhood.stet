@@ -8,7 +8,7 @@ const rows = scene_height / cell_size + 1
 
 pub data Neighbor { polyp: Size, position: Vector }
 
-pub type Neighborhood { cells: List<List<Neighbor>>, has_budded: List<Bool> = [] }
+pub type Neighborhood { cells: List<List<Neighbor>>, ends_branch: List<Bool> = [] }
 
 pub fn Neighborhood.new() -> Neighborhood {
   Neighborhood { cells: List.filled(columns * rows, List<Neighbor>()) }
@@ -18,12 +18,13 @@ pub fn Neighborhood.new() -> Neighborhood {
 pub fn Neighborhood.add(edit self, polyp: Polyp) {
   position = polyp.spot.vector()
   cell = row_of(position.y) * columns + column_of(position.x)
-  @cells[cell].push(Neighbor { polyp: @has_budded.size, position })
-  @has_budded.push(false)
-  if polyp.parent is some(parent) { @has_budded[parent] = true }
+  place = @ends_branch.size
+  @cells[cell].push(Neighbor { polyp: place, position })
+  @ends_branch.push(true)
+  if polyp.parent is some(parent) and polyp.branch != place { @ends_branch[parent] = false }
 }
 
-pub fn Neighborhood.is_tip(self, polyp: Size) -> Bool { not @has_budded[polyp] }
+pub fn Neighborhood.is_tip(self, polyp: Size) -> Bool { @ends_branch[polyp] }
 
 pub fn Neighborhood.within(self, radius: F64, center: Vector) -> List<Neighbor> {
   var found = List<Neighbor>()
