@@ -289,6 +289,7 @@ test "a reef whose stones had swapped places opens just as it was saved" {
   tab.hide()
   saved = tab.stored(:local, "marine-snow") else panic("nothing was saved")
   nothing_cut = `,"cut_away":{"polyps":0,"price":0,"fans":0,"whips":0,"thickets":0}`
-  expect saved.replace(nothing_cut, "").contains(swapped_reef.replace("\n", ""))
+  as_it_was = saved.replace(nothing_cut, "").replace(`,"cut_away":0`, "")
+  expect as_it_was.contains(swapped_reef.replace("\n", ""))
   expect saved.contains("eastward")
 }

@@ -1,6 +1,7 @@
 // The food that each polyp has saved, in crumbs.
 import json { Json }
 import ./coral { Coral }
+import ./piece { Piece }
 
 // Each month a polyp passes on this part of its lead over a neighbor, and lives on this part of its
 // savings.
@@ -12,11 +13,13 @@ pub type Larder {
   pub readonly received: Int = 0,
   pub readonly spent_on_buds: Int = 0,
   pub readonly spent_on_living: Int = 0,
+  // The savings of polyps that have been cut away.
+  pub readonly cut_away: Int = 0,
 }
   // No polyp is ever in debt, and no crumb appears from nowhere or goes missing.
   claim every saved in @savings { saved >= 0 }
-  claim @spent_on_living >= 0
-  claim @received == @savings.sum() + @spent_on_buds + @spent_on_living
+  claim @spent_on_living >= 0 and @cut_away >= 0
+  claim @received == @savings.sum() + @spent_on_buds + @spent_on_living + @cut_away
 
 pub Larder is Json
 
@@ -41,6 +44,12 @@ pub fn Larder.add_bud(edit self, parent: Size, price: Int) {
   @savings[parent] -= price
   @spent_on_buds += price
   @savings.push(0)
+}
+
+pub fn Larder.cut(edit self, piece: Piece) {
+  left = piece.rest_of(@savings)
+  @cut_away += @savings.sum() - left.sum()
+  @savings = left
 }
 
 pub fn Larder.pay_upkeep(edit self) {

@@ -4,6 +4,7 @@ import json { Json }
 import ./branches { total_of }
 import ./coral { Coral, are_apart, can_link, tentacle_reach }
 import ./larder { Larder, after_sharing, after_upkeep }
+import ./piece { Piece }
 import ./seabed { Seabed, Stone }
 import ./snow { Fate, Flake, Snow, drifts_on, none_returns }
 import ./space { Across, Spot, Vector, scene_width }
@@ -45,9 +46,14 @@ pub type Reef {
   // No polyp is ever inside rock, and no colony is ever left standing on nothing.
   claim is_clear(@coral, @seabed) and is_rooted(@coral, @seabed)
   // The coral has had just one meal from each flake that it caught, and nothing else but yolk.
-  claim @larder.received == @snow.caught * crumbs_a_flake + @coral.colony_count() * yolk
+  claim @larder.received
+    == @snow.caught * crumbs_a_flake
+      + (
+        @coral.colony_count() + @coral.cut_away.fans + @coral.cut_away.whips
+          + @coral.cut_away.thickets
+      ) * yolk
   // Every bud has been paid for in full.
-  claim @larder.spent_on_buds == @coral.polyps.sum(polyp => polyp.price())
+  claim @larder.spent_on_buds == @coral.polyps.sum(polyp => polyp.price()) + @coral.cut_away.price
   // No polyp comes from the future.
   claim @coral.is_born_by(@ticks / ticks_a_month)
   // No recent catch is negative.
@@ -63,28 +69,28 @@ pub type Reef {
       i == j or star.home is not some(home) or not other.lives_on(home.branch)
     }
   }
-  // Once coral lives on a stone, it always does, and that stone stays exactly where it is.
-  claim every method { keeps_footholds(old self, self) }
+  // Once coral lives on a stone, it does until it's cut, and that stone stays exactly where it is.
+  claim every method except [cut] { keeps_footholds(old self, self) }
   // Only a larva takes hold of a stone, so nothing else can leave one stuck for good.
   claim every method except [settle] {
     every i, was in old @seabed.stones {
       (old self).is_anchored(was) or not @is_anchored(@seabed.stones[i])
     }
   }
-  // Only a larva or a bud changes the coral, and only those and a tick change anyone's food.
-  claim every method except [settle, bud] { identical(@coral, old @coral) }
-  claim every method except [settle, bud, tick] {
+  // Only a larva, a bud or a cut changes the coral, and only those and a tick change anyone's food.
+  claim every method except [settle, bud, cut] { identical(@coral, old @coral) }
+  claim every method except [settle, bud, cut, tick] {
     identical(@larder, old @larder) and @recent_catch == old @recent_catch
   }
   // Only a move changes the seabed, and only a tick the time.
   claim every method except [shift_stone] { identical(@seabed, old @seabed) }
   claim every method except [tick] { @ticks == old @ticks }
-  // No star comes or goes, changes its home or moves, except by the one method for that.
+  // No star comes or goes, changes its home or moves, except by the one method for that or a cut.
   claim every method except [add_star] { @stars.size == old @stars.size }
-  claim every method except [choose_home] {
+  claim every method except [choose_home, cut] {
     every i, was in old @stars { @stars[i].home == was.home }
   }
-  claim every method except [move_stars] {
+  claim every method except [move_stars, cut] {
     every i, was in old @stars { @stars[i].place == was.place }
   }
   // A flake that has ended never comes back, and only a tick moves one or ends it.
@@ -271,6 +277,17 @@ pub fn Reef.bud(edit self, parent: Size, spot: Spot) -> Bool {
   @larder.add_bud(parent, price)
   @recent_catch.push(0)
   true
+}
+
+// Cuts away a polyp, and everything that grew from it.
+pub fn Reef.cut(edit self, root: Size) {
+  require root < @coral.polyps.size
+
+  piece = Piece(@coral.polyps, root)
+  @stars = @stars.map(star => star.after_cut(@coral, piece))
+  @recent_catch = piece.rest_of(@recent_catch)
+  @larder.cut(piece)
+  @coral.cut(piece)
 }
 
 pub fn Reef.add_flake(edit self, position: Vector) {

@@ -314,3 +314,66 @@ test "a saved reef isn't loaded if a star's perch is off its branch, or the bran
   expect not loads_with(reef, home, `"branch":7,"perch":10`)
   expect not loads_with(reef, home, `"branch":12,"perch":12`)
 }
+
+test "a piece's savings go with it, and what it caught stays counted" {
+  var reef = with_two_whips()
+  before = copy reef
+  reef.cut(3)
+  expect reef.larder.savings == before.larder.savings[..3] + before.larder.savings[6..]
+  expect reef.recent_catch == before.recent_catch[..3] + before.recent_catch[6..]
+  expect reef.larder.cut_away == before.larder.savings[3..6].sum() > 0
+  expect reef.snow == before.snow and reef.larder.spent_on_buds == before.larder.spent_on_buds
+}
+
+test "cutting a foot gives back a larva, and frees its stone unless other coral holds it" {
+  var reef = with_cairn()
+  for x in [1980, 2020] { reef.settle(:fan, x) }
+
+  reef.cut(0)
+  expect reef.larvae_left() == 8
+  expect reef.shift_stone(2, 500) fails Refusal.anchored
+  reef.cut(0)
+  expect reef.larvae_left() == 9
+  expect reef.shift_stone(2, 500) succeeds
+}
+
+// The star is on its perch, polyp 10, on the second whip.
+fn star_after_cutting(root: Size) -> (Star, Int) {
+  var reef = with_two_whips()
+  reef.choose_home(0)
+  while not reef.stars[0].is_at_home() { reef.move_stars() }
+
+  reef.cut(root)
+  (reef.stars[0], reef.stars.size)
+}
+
+test "a star drops if it's on the piece, and loses a home that's cut away or left too short" {
+  at_home = star_after_cutting(12).0
+  expect at_home.is_at_home() and at_home.home?.branch == 6 and at_home.home?.perch == 10
+  expect star_after_cutting(11) == (Star { place: :on_polyp(10), roams_east: true }, 1)
+  expect star_after_cutting(10) == (Star { place: :on_seabed(600), roams_east: true }, 1)
+  moved_up = star_after_cutting(0).0
+  expect moved_up.is_at_home() and moved_up.home?.branch == 0 and moved_up.home?.perch == 4
+}
+
+test "a star that drops on its way to a home elsewhere keeps that home" {
+  var reef = with_two_whips()
+  reef.choose_home(0)
+  while not reef.stars[0].is_at_home() { reef.move_stars() }
+
+  feed(edit reef, [0, 0, 0, 1, 1, 1])
+  reef.choose_home(0)
+  reef.cut(9)
+  expect reef.stars[0].place == :on_seabed(600) and reef.stars[0].home?.perch == 4
+}
+
+test "a saved reef isn't loaded if it's wrong about what was cut away" {
+  var reef = with_two_whips()
+  reef.cut(0)
+  food = `"cut_away":` + "{reef.larder.cut_away}"
+  expect loads_with(reef, food, food)
+  expect not loads_with(reef, food, `"cut_away":0`)
+  expect not loads_with(reef, `"price":`, `"price":1`)
+  expect not loads_with(reef, `"whips":1`, `"whips":2`)
+  expect not loads_with(reef, `"fans":0,"whips":1`, `"fans":1,"whips":0`)
+}

@@ -1,6 +1,7 @@
 // Brittle stars: how one chooses a home, and how it gets there.
 import ./branches { length_of, lengths_by_branch, total_of, totals_by_branch }
 import ./coral { Coral }
+import ./piece { Piece }
 import ./space { Across, scene_width }
 
 // A star can't swim, and will crawl no further than this over the seabed to the foot of a colony.
@@ -144,7 +145,30 @@ pub fn home_on(coral: Coral, branch: Size) -> Home {
   Home { branch, perch }
 }
 
-// Takes one step toward home, or along the seabed if it has none.
+pub fn Star.loses_home(self, coral: Coral, piece: Piece) -> Bool {
+  home = @home else return false
+  piece.takes[home.perch]
+    or piece.rest.count(polyp => coral.polyps[polyp].branch == home.branch) < shortest_home
+}
+
+// Returns the star as it will be once the piece has been cut from `coral`.
+pub fn Star.after_cut(self, coral: Coral, piece: Piece) -> Star {
+  place: Place = match @place {
+    :on_seabed(_) => @place
+    :on_polyp(polyp) if piece.takes[polyp] => :on_seabed(coral.polyps[polyp].spot.x)
+    :on_polyp(polyp) => :on_polyp(piece.place_after(polyp))
+  }
+
+  home = if @home is some(was) and not @loses_home(coral, piece) {
+    some(Home { branch: piece.place_after(was.branch), perch: piece.place_after(was.perch) })
+  } else {
+    none
+  }
+
+  Star { ..self, place, home }
+}
+
+// Takes one step toward home. If it has none, it climbs down and roams the seabed.
 pub fn Star.crawl(edit self, coral: Coral) {
   proved require @fits(coral.polyps.size)
   claim @fits(coral.polyps.size) and @home == old @home
@@ -154,7 +178,7 @@ pub fn Star.crawl(edit self, coral: Coral) {
     (:on_seabed(x), none) => @roam(x)
     (:on_seabed(x), some(home)) => @place = step_to_colony(coral, x, home.perch)
     (:on_polyp(polyp), some(home)) => @place = step_along_coral(coral, polyp, home.perch)
-    (:on_polyp(_), none) => {}
+    (:on_polyp(polyp), none) => @place = step_down(coral, polyp)
   }
 }
 
@@ -194,6 +218,10 @@ fn step_along_coral(coral: Coral, here: Size, goal: Size) -> Place {
     outer = inner
   }
 
+  step_down(coral, here)
+}
+
+fn step_down(coral: Coral, here: Size) -> Place {
   if coral.polyps[here].parent is some(inner) {
     :on_polyp(inner)
   } else {

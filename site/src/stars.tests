@@ -69,3 +69,14 @@ test "a star with no home turns back at the edge of the scene" {
 
   expect star.place == :on_seabed(scene_width - 24)
 }
+
+test "a star with no home climbs down, and roams" {
+  coral = stems([(100, 3)])
+  var star = Star { ..walker(0), place: :on_polyp(2) }, path = List<Place>()
+  for _ in 0..4 {
+    star.crawl(coral)
+    path.push(star.place)
+  }
+
+  expect path == [:on_polyp(1), :on_polyp(0), :on_seabed(100), :on_seabed(112)]
+}
