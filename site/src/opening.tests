@@ -5,12 +5,21 @@ import ./species { Species }
 
 type StoneNumber = Int where 0 <= it <= 5
 type Months = Int where 0 <= it <= 6
-type Step = settle(Species, Across) | shift(StoneNumber, Across) | turn(Tide) | wait(Months)
+
+type Step =
+  | settle(Species, Across)
+  | cut(u16)
+  | shift(StoneNumber, Across)
+  | turn(Tide)
+  | wait(Months)
 
 fn take_steps(edit sea: Sea, steps: [Step]) {
   for step in steps[..min(steps.size, 12)] {
     _ = match step {
       :settle(species, x) => sea.settle(species, x)
+      :cut(pick) => if not sea.reef.coral.polyps.is_empty() {
+        sea.cut(pick % sea.reef.coral.polyps.size)
+      }
       :shift(stone, x) => sea.shift_stone(stone, x)
       :turn(tide) => sea.tide = tide
       :wait(months) => sea.advance(months * 5)

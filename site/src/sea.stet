@@ -5,6 +5,7 @@ import ./current { Current }
 import ./drift
 import ./growth
 import ./neighborhood { Neighborhood }
+import ./piece { Piece }
 import ./reef { Reef, ticks_a_month }
 import ./snow { Fate, Flake }
 import ./space { Across }
@@ -47,18 +48,25 @@ pub type Sea {
 }
 
 pub fn Sea.new(take reef: Reef, tide: Tide, seed: Int) -> Sea {
-  var sea = Sea {
+  Sea {
     flow: flow_of(tide, reef.ticks),
-    current: Current(reef.seabed, polyps: reef.coral.polyps.map(polyp => polyp.spot)),
-    neighborhood: Neighborhood(),
+    current: current_in(reef),
+    neighborhood: neighborhood_of(reef),
     rng: random.new(seed),
     tide,
     reef,
   }
+}
 
-  for polyp in sea.reef.coral.polyps { sea.neighborhood.add(polyp) }
+fn current_in(reef: Reef) -> Current {
+  Current(reef.seabed, polyps: reef.coral.polyps.map(polyp => polyp.spot))
+}
 
-  sea
+fn neighborhood_of(reef: Reef) -> Neighborhood {
+  var neighborhood = Neighborhood()
+  for polyp in reef.coral.polyps { neighborhood.add(polyp) }
+
+  neighborhood
 }
 
 fn flow_of(tide: Tide, ticks: Size) -> F64 {
@@ -80,6 +88,21 @@ pub fn Sea.settle(edit self, species: Species, x: Across) {
 
   @reef.settle(species, x)
   @take_note_of(@reef.coral.polyps.size - 1)
+}
+
+// From now on, the piece catches nothing and slows no water.
+pub fn Sea.cut(edit self, root: Size) {
+  piece = Piece(@reef.coral.polyps, root)
+  @reef.cut(root)
+  @current = current_in(@reef)
+  @neighborhood = neighborhood_of(@reef)
+  @endings = @endings.filter_map(ending => ending.after_cut(piece))
+}
+
+fn Ending.after_cut(self, piece: Piece) -> Ending? {
+  :caught(polyp) = @fate else return self
+  if piece.takes[polyp] { return none }
+  Ending { ..self, fate: :caught(piece.place_after(polyp)) }
 }
 
 pub fn Sea.shift_stone(edit self, stone: Size, x: Across) {

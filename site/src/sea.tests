@@ -232,3 +232,40 @@ test "flakes end even beside a pile that nearly dams the scene" {
   ]
   expect first_flakes_end(12, pile, :turning)
 }
+
+test "a piece that's been cut catches nothing and slows no water, from that moment" {
+  var sea = bare_sea(:eastward)
+  sea.settle(:fan, 1400)
+  sea.advance(30 * ticks_a_year)
+  expect sea.current.velocity_at(Vector { x: 1350.0, y: 1250.0 }).x < 0.9
+  caught = sea.reef.snow.caught
+  sea.cut(0)
+  expect sea.current.velocity_at(Vector { x: 1350.0, y: 1250.0 }).x > 0.99
+  sea.advance(ticks_a_year)
+  expect sea.reef.snow.caught == caught
+}
+
+test "after a cut, each catch that's still on show is at the polyp that made it" {
+  var sea = crowded_sea()
+  sea.cut(0)
+  var catches = 0
+  for ending in sea.endings {
+    :caught(polyp) = ending.fate else continue
+    expect sea.reef.can_catch(polyp, ending.flake.position)
+    catches += 1
+  }
+
+  expect catches > 10
+}
+
+test "coral grows back into the gap that a cut leaves" {
+  var sea = bare_sea(:turning)
+  sea.settle(each(Species.all), 1400)
+  sea.advance(20 * ticks_a_year)
+  were = sea.reef.coral.polyps.map(polyp => polyp.spot)
+  sea.cut(3)
+  stump = sea.reef.coral.polyps.size
+  sea.advance(30 * ticks_a_year)
+  regrown = sea.reef.coral.polyps[stump..]
+  expect regrown.count(polyp => were.any(was => was.distance_squared(polyp.spot) < 14 * 14)) > 10
+}

@@ -7,16 +7,16 @@ const undo_ticks = 2 * ticks_a_year
 
 pub type Timeline {
   pub readonly sea: Sea,
-  // The sea just before the latest larva settled, for as long as Undo may go back to it.
-  before_larva: Sea? = none,
+  // The sea just before the latest larva or cut, for as long as Undo may go back to it.
+  way_back: Sea? = none,
   // The tick at which the latest skip ends, or ended.
   skip_end: Size = 0,
 }
   // Undo never takes back a stone's move, a change of current, or as much as two years of growth.
-  claim @before_larva is not some(before) or only_grew_briefly(before, @sea)
-  // Only a larva makes an offer, so one that has been withdrawn never comes back.
-  claim every method except [settle] {
-    @before_larva is none or identical(@before_larva, old @before_larva)
+  claim @way_back is not some(before) or only_grew_briefly(before, @sea)
+  // Only a larva or a cut makes an offer, so one that has been withdrawn never comes back.
+  claim every method except [settle, cut] {
+    @way_back is none or identical(@way_back, old @way_back)
   }
   // A skip ends where it was meant to unless it's stopped, so Undo never takes one back.
   claim every method except [skip_decade, stop_skip] { @skip_end == old @skip_end }
@@ -38,15 +38,23 @@ pub fn Timeline.new(take sea: Sea) -> Timeline {
   Timeline { sea }
 }
 
-pub fn Timeline.can_undo(self) -> Bool { @before_larva is not none }
+pub fn Timeline.can_undo(self) -> Bool { @way_back is not none }
 pub fn Timeline.is_skipping(self) -> Bool { @sea.reef.ticks < @skip_end }
 
 pub fn Timeline.settle(edit self, species: Species, x: Across) {
-  claim if fails { identical(self, old self) } else { identical(@before_larva, some(old @sea)) }
+  claim if fails { identical(self, old self) } else { identical(@way_back, some(old @sea)) }
 
   before = copy @sea
   @sea.settle(species, x)
-  @before_larva = before
+  @way_back = before
+}
+
+pub fn Timeline.cut(edit self, root: Size) {
+  claim identical(@way_back, some(old @sea))
+
+  before = copy @sea
+  @sea.cut(root)
+  @way_back = before
 }
 
 pub fn Timeline.shift_stone(edit self, stone: Size, x: Across) {
@@ -57,7 +65,7 @@ pub fn Timeline.shift_stone(edit self, stone: Size, x: Across) {
   were = copy @sea.reef.seabed.stones
   @sea.shift_stone(stone, x)
   if any i in 0..were.size { @sea.reef.seabed.stones[i].center != were[i].center } {
-    @before_larva = none
+    @way_back = none
   }
 }
 
@@ -65,7 +73,7 @@ pub fn Timeline.set_tide(edit self, tide: Tide) {
   claim @sea.tide == tide
   claim @can_undo() == (old @can_undo() and tide == old @sea.tide)
 
-  if tide != @sea.tide { @before_larva = none }
+  if tide != @sea.tide { @way_back = none }
   @sea.tide = tide
 }
 
@@ -73,13 +81,13 @@ pub fn Timeline.set_tide(edit self, tide: Tide) {
 pub fn Timeline.advance(edit self, ticks: Size) {
   spec due = old @sea.reef.ticks + ticks
   claim @sea.reef.ticks == if old @is_skipping() { min(due, @skip_end) } else { due }
-  claim if old @before_larva is some(before) {
+  claim if old @way_back is some(before) {
     @can_undo() == (@sea.reef.ticks - before.reef.ticks < 2 * ticks_a_year)
   }
 
   @sea.advance(if @is_skipping() { min(ticks, @skip_end - @sea.reef.ticks) } else { ticks })
-  if @before_larva is some(before) and @sea.reef.ticks - before.reef.ticks >= undo_ticks {
-    @before_larva = none
+  if @way_back is some(before) and @sea.reef.ticks - before.reef.ticks >= undo_ticks {
+    @way_back = none
   }
 }
 
@@ -94,7 +102,7 @@ pub fn Timeline.skip_decade(edit self) -> Bool {
 
   if @is_skipping() { return false }
   @skip_end = @sea.reef.ticks + 10 * ticks_a_year
-  @before_larva = none
+  @way_back = none
   true
 }
 
@@ -104,9 +112,9 @@ pub fn Timeline.stop_skip(edit self) {
   @skip_end = min(@skip_end, @sea.reef.ticks)
 }
 
-// If the larva settled during a skip, the skip carries on from there, as far as it was going to.
+// If that goes back into a skip, the skip carries on from there, as far as it was going to.
 pub fn Timeline.undo(edit self) {
-  claim identical(@sea, (old @before_larva) else old @sea) and not @can_undo()
+  claim identical(@sea, (old @way_back) else old @sea) and not @can_undo()
 
-  @sea = @before_larva.take() else return
+  @sea = @way_back.take() else return
 }

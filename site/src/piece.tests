@@ -1,0 +1,139 @@
+import json
+import random
+import ./census
+import ./coral { seed_of }
+import ./opening
+import ./reef { Reef }
+import ./sea { Sea, ticks_a_year }
+import ./space { Across, Spot }
+import ./species { Species }
+import ./stars { Star }
+
+// A slow model of a cut, from the ticket's words. It knows each polyp by its spot, which never
+// changes, and knows nothing of places in a list.
+data PlainPolyp {
+  spot: Spot,
+  parent: Spot?,
+  foot: Spot,
+  branch: Spot,
+  colony: Text,
+  seed: Size,
+  birth_month: Size,
+  savings: Int,
+  recent_catch: Int,
+}
+
+type PlainPlace = on_seabed(Across) | on_polyp(Spot)
+data PlainStar { place: PlainPlace, branch: Spot?, perch: Spot? }
+data PlainReef { polyps: List<PlainPolyp>, stars: List<PlainStar>, polyps_cut: Int, food_cut: Int }
+
+fn plain(reef: Reef) -> PlainReef {
+  (polyps, colonies) = (reef.coral.polyps, census.colonies_of(reef))
+  PlainReef {
+    polyps: List.filled_by(polyps.size, i => PlainPolyp {
+      spot: polyps[i].spot,
+      parent: polyps[i].parent.map(parent => polyps[parent].spot),
+      foot: polyps[polyps[i].foot].spot,
+      branch: polyps[polyps[i].branch].spot,
+      colony: colonies.first_where(it => it.foot == polyps[i].foot)?.name() else "none",
+      seed: seed_of(polyps, polyps[i].branch),
+      birth_month: polyps[i].birth_month,
+      savings: reef.larder.savings[i],
+      recent_catch: reef.recent_catch[i],
+    }),
+    stars: reef.stars.map(star => plain_star(star, polyps)),
+    polyps_cut: reef.coral.cut_away.polyps,
+    food_cut: reef.larder.cut_away,
+  }
+}
+
+fn plain_star(star: Star, polyps: [Polyp]) -> PlainStar {
+  PlainStar {
+    place: match star.place {
+      :on_seabed(x) => :on_seabed(x)
+      :on_polyp(polyp) => :on_polyp(polyps[polyp].spot)
+    },
+    branch: star.home.map(home => polyps[home.branch].spot),
+    perch: star.home.map(home => polyps[home.perch].spot),
+  }
+}
+
+fn PlainReef.cut(edit self, at: Spot) {
+  var gone = Set<Spot>(), falling: List<Spot> = [at]
+  while falling.pop() is some(spot) {
+    gone.add(spot)
+    falling.append(@polyps.filter(polyp => polyp.parent == spot).map(polyp => polyp.spot))
+  }
+
+  @polyps_cut += gone.size
+  @food_cut += @polyps.filter(polyp => gone.has(polyp.spot)).sum(polyp => polyp.savings)
+  @polyps.retain(polyp => not gone.has(polyp.spot))
+  for edit star in @stars {
+    if star.place is :on_polyp(spot) and gone.has(spot) { star.place = :on_seabed(spot.x) }
+    perch = star.perch else continue
+    if gone.has(perch) or @polyps.count(polyp => polyp.branch == star.branch) < 6 {
+      (star.branch, star.perch) = (none, none)
+    }
+  }
+}
+
+fn agrees_with_model(before: Reef, root: Size, after: Reef) -> Bool {
+  var model = plain(before)
+  model.cut(before.coral.polyps[root].spot)
+  plain(after) == model and after.snow == before.snow and after.seabed == before.seabed
+}
+
+test "each cut that a first visit could make does what the slow model does" {
+  set_time_limit(120s)
+  first = opening.first_sea().reef
+  for root in 0..first.coral.polyps.size {
+    var reef = copy first
+    reef.cut(root)
+    expect agrees_with_model(first, root, reef)
+  }
+}
+
+// Half of the cuts are near a star's perch, and those of every tenth year take a whole colony.
+fn pick_cut(reef: Reef, edit rng: random.Rng) -> Size {
+  polyps = reef.coral.polyps
+  anywhere = rng.below(polyps.size)
+  if reef.month() / 12 % 10 == 0 { return polyps[anywhere].foot }
+  home = reef.stars.get(rng.below(2 * reef.stars.size + 1))?.home else return anywhere
+  branch = List.filled_by(polyps.size, i => i).filter(i => polyps[i].branch == home.branch)
+  branch[rng.below(branch.size)]
+}
+
+test "a reef that's gardened for 150 years keeps to the model, and saves as small as any other" {
+  set_time_limit(300s)
+  var sea = opening.first_sea(), rng = random.new(each(1, 2))
+  var names = Set.of(census.colonies_of(sea.reef).map(colony => colony.name()))
+  for _ in 0..150 {
+    while sea.reef.coral.colony_count() < 4 {
+      _ = sea.settle(Species.all[rng.below(3)], rng.below(2801)) catch _ { continue }
+      name = census.colonies_of(sea.reef).last()?.name() else panic("no larva has settled")
+      expect not names.has(name)
+      names.add(name)
+    }
+
+    // It's cut back to about the size that it started at.
+    sea.advance(ticks_a_year)
+    while sea.reef.coral.polyps.size > 600 {
+      (before, root) = (copy sea.reef, pick_cut(sea.reef, edit rng))
+      sea.cut(root)
+      expect agrees_with_model(before, root, sea.reef)
+      sea.advance(3)
+    }
+  }
+
+  reef = sea.reef
+  expect names.size > 8 and reef.coral.cut_away.polyps > 3 * reef.coral.polyps.size > 600
+  expect json.try_decode<Reef>(json.encode(reef)) == reef
+
+  // The larger reef's numbers are a digit longer here and there.
+  expect bytes_a_polyp(reef) < bytes_a_polyp(opening.first_sea().reef) * 1.05
+}
+
+fn bytes_a_polyp(reef: Reef) -> F64 {
+  bytes = json.encode(reef).size - json.encode(reef.snow).size - json.encode(Reef(reef.seabed)).size
+  F64(bytes) / F64(reef.coral.polyps.size)
+}
