@@ -1,6 +1,7 @@
 // The figures that the page shows about each colony and branch.
 import ./branches { lengths_by_branch, totals_by_branch }
 import ./coral { number_of }
+import ./piece { Piece }
 import ./reef { Reef }
 import ./space { Spot }
 import ./species { Species, crumbs_a_flake }
@@ -20,7 +21,9 @@ pub data Colony {
   stars: Int = 0,
 }
 
-pub fn Colony.name(self) -> Text { "{@species.title} {@number}" }
+pub fn Colony.name(self) -> Text { name_of(@species, @number) }
+
+fn name_of(species: Species, number: Size) -> Text { "{species.title} {number}" }
 
 pub fn colonies_of(reef: Reef) -> List<Colony> {
   var colonies = List<Colony>()
@@ -60,5 +63,19 @@ pub fn branch_of(reef: Reef, branch: Size) -> Branch {
     recent_flakes: F64(totals_by_branch(reef.coral, reef.recent_catch)[branch])
       / F64(crumbs_a_flake),
     is_a_home: reef.stars.any(star => star.lives_on(branch)),
+  }
+}
+
+pub data Cutting { root: Size, colony: Text, polyps: Int, is_whole_colony: Bool, homes_lost: Int }
+
+// What cutting the piece would do.
+pub fn cutting_of(reef: Reef, piece: Piece) -> Cutting {
+  polyp = reef.coral.polyps[piece.root]
+  Cutting {
+    root: piece.root,
+    colony: name_of(polyp.species, number_of(reef.coral.polyps, polyp.foot)),
+    polyps: piece.size(),
+    is_whole_colony: polyp.parent is none,
+    homes_lost: reef.stars.count(star => star.loses_home(reef.coral, piece)),
   }
 }

@@ -47,6 +47,7 @@ fn paint_marks(pen: Pen) {
 
   pointer = hand.pointer else return
   if hand.branch is some(branch) { marks.paint_branch(pen, visit.sea, branch, visit.tick_part) }
+  if hand.piece is some(piece) { marks.paint_piece(pen, visit.sea, piece, visit.tick_part) }
   marks.paint_pointer(pen, pointer)
   if hand.landing is some(landing) {
     number = visit.sea.reef.coral.larvae_settled(hand.species) + 1

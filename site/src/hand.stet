@@ -1,5 +1,7 @@
 // What the visitor is pointing at, and what they do with it.
 import widgets/toasts
+import ./census
+import ./piece { Piece }
 import ./space { Spot, Vector }
 import ./species { Species }
 import ./sway
@@ -9,6 +11,7 @@ const pointing_reach = 26.0
 const keyboard_start = Vector { x: 1200.0, y: 900.0 }
 
 pub var species = Species.fan
+pub var is_pruning = false
 
 // Where the pointer is in the scene. The arrow keys move it too.
 pub var pointer: Vector? = none
@@ -16,15 +19,44 @@ pub var pointer: Vector? = none
 // Whether the pointer is still where it was when its larva settled.
 pub var has_just_settled = false
 
+// The polyp that the pointer was on when it last moved, and the edition of the sea that it's in.
+// The mark stays on that polyp as it sways, so the piece doesn't change just as it's about to be
+// cut.
+data Mark { polyp: Size, edition: Int }
+
+var mark: Mark? = none
+
+live marked: Size? = if @mark is some(mark) and mark.edition == visit.edition {
+  mark.polyp
+} else {
+  polyp_at(try @pointer)
+}
+
+// What a cut would take now.
+pub live piece: Piece? = if @is_pruning {
+  Piece(visit.sea.reef.coral.polyps, try @marked)
+} else {
+  none
+}
+
+pub live cutting: census.Cutting? = census.cutting_of(visit.sea.reef, try @piece)
+
 // The branch that the pointer is on. Pointing at coral is for looking, and settles no larva.
-pub live branch: Size? = branch_at(try @pointer)
+pub live branch: Size? = if @is_pruning { none } else { branch_at(try @pointer) }
 
 // Where a larva would settle if it were let go now.
-pub live landing: Spot? = if @branch is none { landing_below(try @pointer) } else { none }
+pub live landing: Spot? = if @branch is none and not @is_pruning {
+  landing_below(try @pointer)
+} else {
+  none
+}
+
+fn polyp_at(position: Vector) -> Size? {
+  sway.polyp_drawn_at(visit.sea, position, pointing_reach, visit.tick_part)
+}
 
 fn branch_at(position: Vector) -> Size? {
-  polyp = try sway.polyp_drawn_at(visit.sea, position, pointing_reach, visit.tick_part)
-  visit.sea.reef.coral.polyps[polyp].branch
+  visit.sea.reef.coral.polyps[try polyp_at(position)].branch
 }
 
 fn landing_below(position: Vector) -> Spot? {
@@ -32,31 +64,71 @@ fn landing_below(position: Vector) -> Spot? {
   if visit.sea.reef.why_not_settle(spot) is none { spot } else { none }
 }
 
-pub fn choose(chosen: Species) { @species = chosen }
+pub fn choose(chosen: Species) { (@species, @is_pruning) = (chosen, false) }
+
+pub fn choose_pruning() {
+  @is_pruning = true
+  point_at(@pointer)
+}
 
 pub fn point_at(position: Vector?) {
   if position != @pointer { @has_just_settled = false }
   @pointer = position
+  @mark = if @is_pruning and position is some(at) and polyp_at(at) is some(polyp) {
+    Mark { polyp, edition: visit.edition }
+  } else {
+    none
+  }
 }
 
 pub fn move_pointer(step: Vector) {
   point_at(((@pointer else keyboard_start) + step).spot().vector())
 }
 
-pub fn release_larva() {
+// `count` is how many clicks there have been in a row. The second half of a double click would only
+// land on the first one's larva, or cut its stump.
+pub fn click(position: Vector, count: Int) {
+  // A click's position is rounded, so it mustn't move the mark to a neighbor of the marked polyp.
+  is_aimed = @is_pruning and is_near_pointer(position)
+  if not is_aimed { point_at(position) }
+  if count == 1 and (is_aimed or not @is_pruning) { use_tool() }
+}
+
+fn is_near_pointer(position: Vector) -> Bool {
+  @pointer is some(pointer) and (position - pointer).length() <= pointing_reach
+}
+
+pub fn use_tool() {
   position = @pointer else return move_pointer(Vector {})
+  if @is_pruning { cut_piece() } else { release_larva(position) }
+}
+
+fn cut_piece() {
+  taken = @cutting else return
+  visit.cut(taken.root)
+  point_at(@pointer)
+  offer_undo(
+    if taken.is_whole_colony {
+      "{taken.colony} has been cut away."
+    } else {
+      "Cut {taken.polyps.with_noun("polyp", "polyps")} from {taken.colony}."
+    }
+  )
+}
+
+fn release_larva(position: Vector) {
   if @branch is not none { return }
   _ = visit.settle(@species, position.spot().x) catch refusal { return toasts.show(refusal.reason) }
   @has_just_settled = true
-  offer_undo()
+  name = visit.colonies.last()?.name() else panic("no larva has settled")
+  offer_undo("{name} has settled.")
 }
 
 // Undoing goes back to the very moment before, so the offer is brief.
-action offer_undo() {
+action offer_undo(news: Text) {
   restart if running
 
-  name = visit.colonies.last()?.name() else panic("no larva has settled")
-  if await toasts.show_with_button("{name} has settled.", "Undo", duration: 6s) { visit.undo() }
+  if await toasts.show_with_button(news, "Undo", duration: 6s) { visit.undo() }
 }
 
 task withdraw_undo {

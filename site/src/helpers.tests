@@ -29,6 +29,13 @@ pub fn click_at(tab: BrowserTab, spot: Spot) {
   wait(450ms)
 }
 
+pub fn steer(tab: BrowserTab, millimeters: Int, back: Str, forward: Str) {
+  key = if millimeters < 0 { back } else { forward }
+  for _ in 0..millimeters.abs() / 40 { tab.press(key) }
+
+  for _ in 0..(millimeters.abs() % 40 + 2) / 5 { tab.press("shift+{key}") }
+}
+
 pub fn text_of(tab: BrowserTab, selector: Str) -> Text { tab.texts(css(selector)).join("|") }
 
 pub fn place_of(tab: BrowserTab, stone: Int) -> Int {

@@ -6,7 +6,7 @@ import ./lens { shade_colors }
 import ./reef { Refusal }
 import ./visit
 
-live words = stone_advice() else (branch_report() else larva_advice())
+live words = piece_report() else (stone_advice() else (branch_report() else tool_advice()))
 
 pub view Hint() {
   <div class="caption">
@@ -21,6 +21,19 @@ pub view Hint() {
     }
     <p class="hint" id="hint">{@words}</p>
   </div>
+}
+
+fn piece_report() -> Text? {
+  cutting = try hand.cutting
+  polyps = cutting.polyps.with_noun("polyp", "polyps")
+  extent = if cutting.is_whole_colony { "this is the whole colony, of" } else { "this piece has" }
+  homes = match cutting.homes_lost {
+    0 => "No star would lose its home."
+    1 => "1 star would lose its home."
+    else => "{cutting.homes_lost} stars would lose their homes."
+  }
+
+  "{cutting.colony}: {extent} {polyps}. {homes}"
 }
 
 fn stone_advice() -> Text? {
@@ -39,6 +52,15 @@ fn branch_report() -> Text? {
   "{colony.name()}: this branch has {polyps}, and a recent catch of {branch.recent_flakes.to_fixed(1)} flakes.{tenant}"
 }
 
+fn tool_advice() -> Text {
+  if not hand.is_pruning { return larva_advice() }
+  if visit.colonies.is_empty() {
+    return "There's no coral to prune. Choose a larva to settle."
+  }
+
+  "Point at a polyp to mark it and all that grew from it, and then cut that piece away."
+}
+
 fn larva_advice() -> Text {
   if visit.sea.reef.larvae_left() == 0 {
     return "All your larvae have settled. Point at a branch to see how it's feeding."
@@ -49,7 +71,10 @@ fn larva_advice() -> Text {
   }
 
   if hand.landing is none {
-    if hand.has_just_settled { return "Your larva has settled. Pick another spot for the next." }
+    if hand.has_just_settled {
+      return "Your larva has settled. Pick another spot for the next."
+    }
+
     return Refusal.crowded.reason
   }
 

@@ -10,6 +10,8 @@
 
 h2 { margin: 0 0 0.8rem; font: 400 1.45rem / 1.2 var(--font-heading) }
 
+.pruned { margin: 0.8rem 0 0; color: var(--muted-foreground) }
+
 .fates { display: flex; gap: 2px; height: 0.7rem; overflow: hidden; border-radius: 1rem }
 .fates i { background: var(--fate) }
 
@@ -23,5 +25,5 @@ dd { margin: 0; font-size: 1.25rem }
 :is(.fates, dl) > :nth-child(3) { --fate: #3f7fa6 }
 :is(.fates, dl) > :nth-child(4) { --fate: #e3eef4 }
 
-.guide { display: grid; grid-template-columns: repeat(auto-fit, minmax(15rem, 1fr)); gap: 2rem }
+.guide { display: grid; grid-template-columns: repeat(auto-fit, minmax(min(20rem, 100%), 1fr)); gap: 2rem }
 .guide p { margin: 0; color: var(--muted-foreground); font-size: 0.95rem; line-height: 1.6 }

@@ -40,6 +40,7 @@ view Colonies() {
     data_table.column("stars", "Brittle stars", numeric: true),
   ]
   live table = data_table.table(visit.colonies.map(row_of), row => row.name, @columns)
+  live polyps_cut = visit.sea.reef.coral.cut_away.polyps
 
   <section>
     <h2>"The colonies"</h2>
@@ -48,6 +49,7 @@ view Colonies() {
       label="Colonies"
       empty="Nothing lives here yet. Settle a larva to begin."
     />
+    <p class="pruned">"{@polyps_cut.with_noun("polyp", "polyps")} cut away on this seabed."</p>
   </section>
 }
 
@@ -97,6 +99,15 @@ view FieldGuide() {
         "They come once there's enough coral. Every few years, each looks over the free branches of "
         "{shortest_home} polyps or more, on colonies within {crawling_range / 10} cm. It chooses the "
         "one with the best recent catch, which is about the last two years' flakes."
+      </p>
+    </article>
+    <article>
+      <h2>"Pruning"</h2>
+      <p>
+        "A cut takes one polyp and all that grew from it, with their savings. Snow then reaches what "
+        "was in their shadow, and the rest grows into the gap. Cutting a colony's foot gives back a "
+        "larva. A star on the piece drops to the seabed, and one whose perch has gone, or whose "
+        "branch is left too short, chooses again."
       </p>
     </article>
   </section>

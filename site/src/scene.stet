@@ -31,7 +31,7 @@ pub view Scene() {
 view Water() {
   <button
     class="water"
-    aria-label="Settle a larva"
+    aria-label={if hand.is_pruning { "Cut the marked piece" } else { "Settle a larva" }}
     aria-describedby="hint"
     on.pointermove={hand.point_at(position_of(event))}
     on.pointerleave={hand.point_at(none)}
@@ -42,14 +42,18 @@ view Water() {
         hand.move_pointer(step)
         follow_pointer()
       }
+
+      // A key that's held down would go on to cut the stump.
+      if hand.is_pruning and event.repeat and event.key == "Enter" { event.prevent_default() }
     }
     on.click={
       // A click that comes from the keyboard has no position of its own.
-      if event.click_count > 0 { hand.point_at(position_of(event)) }
-
-      // The second half of a double click would only land on the first one's larva.
-      if event.click_count < 2 { hand.release_larva() }
-      if event.click_count == 0 { follow_pointer() }
+      if event.click_count == 0 {
+        hand.use_tool()
+        follow_pointer()
+      } else {
+        hand.click(position_of(event), event.click_count)
+      }
     }
   ></button>
 }

@@ -1,7 +1,7 @@
 import test_tabs
 import test_tabs { BrowserTab, css }
 import ./census
-import ./helpers { open_paused, pixels_of, place_of, text_of }
+import ./helpers { open_paused, pixels_of, place_of, steer, text_of }
 import ./opening
 import ./sea { ticks_a_year }
 import ./species { Species }
@@ -78,13 +78,6 @@ test "with Shift, the keys can point at a twig that whole steps pass over" {
   expect text_of(tab, ".hint").ends_with(
     "this branch has {figures.polyps.with_noun("polyp", "polyps")}, and a recent catch of {figures.recent_flakes.to_fixed(1)} flakes."
   )
-}
-
-fn steer(tab: BrowserTab, millimeters: Int, back: Str, forward: Str) {
-  key = if millimeters < 0 { back } else { forward }
-  for _ in 0..millimeters.abs() / 40 { tab.press(key) }
-
-  for _ in 0..(millimeters.abs() % 40 + 2) / 5 { tab.press("shift+{key}") }
 }
 
 test "with Shift, a key moves a stone by half a centimeter" {

@@ -42,4 +42,9 @@ legend {
   .row { --gap: 0.2rem }
   fieldset:first-child, fieldset:first-child .segmented { width: 100% }
   .segmented > button:not(.icon) { flex: auto; padding-inline: 0.5rem }
+  fieldset:first-child .segmented > button { gap: 0.2rem; padding-inline: 0.3rem }
+}
+
+@media (width < 22rem) {
+  .glyph { display: none }
 }

@@ -28,14 +28,17 @@ view Group(label: Str, children: view()) {
 view Larvae() {
   live left = visit.sea.reef.larvae_left()
 
+  // Choosing a species is how Prune is put down, so that works even with no larvae left.
+  live is_unavailable = @left == 0 and not hand.is_pruning
+
   <Group label="{@left.with_noun("larva", "larvae")} to settle">
     <div class="segmented">
       for species in Species.all {
         <button
-          aria-pressed={hand.species == species}
-          disabled={@left == 0}
+          aria-pressed={hand.species == species and not hand.is_pruning}
+          aria-disabled={@is_unavailable}
           data-tip={species.habit}
-          on.click={hand.choose(species)}
+          on.click={if not @is_unavailable { hand.choose(species) }}
         >
           <svg class="glyph {species.name}" viewBox="0 0 24 24" aria-hidden="true">
             <path d={glyph_of(species)}/>
@@ -43,6 +46,14 @@ view Larvae() {
           {species.title}
         </button>
       }
+      <button
+        aria-pressed={hand.is_pruning}
+        data-tip="Cut coral back, and let it grow again."
+        on.click={hand.choose_pruning()}
+      >
+        <Icon name={icons.scissors}/>
+        "Prune"
+      </button>
     </div>
   </Group>
 }

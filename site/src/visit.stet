@@ -79,6 +79,7 @@ pub fn show(take other: Sea) {
 }
 
 pub fn settle(species: Species, x: Across) { change(it => it.settle(species, x)) }
+pub fn cut(root: Size) { change(it => it.cut(root)) }
 pub fn shift_stone(stone: Size, x: Across) { change(it => it.shift_stone(stone, x)) }
 pub fn set_tide(tide: Tide) { change(it => it.set_tide(tide)) }
 pub fn set_lens(chosen: Lens) { @lens = chosen }

@@ -2,6 +2,7 @@
 import browser
 import math { tau }
 import ../census { Colony }
+import ../piece { Piece }
 import ../sea { Sea }
 import ../seabed { Stone }
 import ../sway
@@ -66,5 +67,20 @@ pub fn paint_branch(pen: Pen, sea: Sea, branch: Size, tick_part: F64) {
   pen.begin_path()
   add_curve(pen, path.map(polyp => sway.position_of(sea, polyp, tick_part)))
   stroke(pen, "rgb(255 255 255 / 0.25)", 22.0)
+  stroke(pen, "white", 7.0)
+}
+
+// No coral is green in any view, so the piece stands out in all of them.
+pub fn paint_piece(pen: Pen, sea: Sea, piece: Piece, tick_part: F64) {
+  polyps = sea.reef.coral.polyps
+  pen.begin_path()
+  for i, polyp in polyps {
+    if not piece.takes[i] { continue }
+    here = sway.position_of(sea, polyp, tick_part)
+    inner = sway.position_of(sea, polyps[polyp.parent else i], tick_part)
+    add_line(pen, if i == piece.root { here.toward(inner, 0.3) } else { inner }, here)
+  }
+
+  stroke(pen, "rgb(70 255 150 / 0.5)", 22.0)
   stroke(pen, "white", 7.0)
 }

@@ -26,6 +26,8 @@ pub type Painter {
   stones: List<Layer>,
   snow: SnowBrush,
   portraits: Map<Size, Portrait> = Map(),
+  // How many polyps had been cut away when the portraits were painted.
+  polyps_cut: Size = 0,
   // Stones and stars move in jumps, and are drawn gliding after where they really are.
   stone_positions: List<Vector> = [],
   star_positions: List<Vector> = [],
@@ -99,6 +101,10 @@ fn Painter.paint_coral(self, pen: Pen, sea: Sea, tick_part: F64) {
 // A large colony is slow to paint. So of those that have only grown or fed, just the one that has
 // waited longest is painted again in a frame.
 fn Painter.refresh_portraits(edit self, sea: Sea, colonies: [Colony], lens: Lens) {
+  // A cut has to show at once, and may have moved any colony's foot in the list.
+  polyps_cut = sea.reef.coral.cut_away.polyps
+  if polyps_cut != @polyps_cut { (@portraits, @polyps_cut) = (Map(), polyps_cut) }
+
   for colony in colonies {
     if @portraits.get(colony.foot)?.likeness.lens != lens { @paint_portrait(sea, colony, lens) }
   }

@@ -1,0 +1,221 @@
+// The Prune tool on the page.
+import json { Json }
+import test_tabs
+import test_tabs { BrowserTab, TestColor, css, wait }
+import ./helpers { click_at, color_at, hover_at, is_water, open_paused, steer, text_of }
+import ./opening
+import ./reef { Reef }
+import ./space { Spot }
+import ./stars { Star }
+import ./sway
+import ./census
+import ./branches
+
+with test_tabs
+
+fn open_pruning() -> BrowserTab {
+  tab = open_paused()
+  tab.click("Prune")
+  tab
+}
+
+fn polyp_at(reef: Reef, x: Int, y: Int) -> Size {
+  reef.coral.polyps.find_where(polyp => polyp.spot.x == x and polyp.spot.y == y)
+    else panic("there's no polyp at ({x}, {y})")
+}
+
+// Returns where a first visit draws a polyp, which is a little to one side of where it is.
+fn drawn(x: Int, y: Int) -> Spot {
+  sea = opening.first_sea()
+  sway.position_of(sea, sea.reef.coral.polyps[polyp_at(sea.reef, x, y)], 0.0).spot()
+}
+
+data Stored { reef: Reef }
+Stored is Json
+
+fn saved_reef(tab: BrowserTab) -> Reef {
+  wait(450ms)
+  saved = tab.stored(:local, "marine-snow") else panic("nothing was saved")
+  json.try_decode<Stored>(saved)?.reef else panic("what was saved can't be read")
+}
+
+// Returns how many polyps are on the same branch as this one.
+fn branch_length(reef: Reef, x: Int, y: Int) -> Int {
+  branch = reef.coral.polyps[polyp_at(reef, x, y)].branch
+  reef.coral.polyps.count(polyp => polyp.branch == branch)
+}
+
+fn is_home_of(star: Star, reef: Reef, x: Int, y: Int) -> Bool {
+  star.lives_on(reef.coral.polyps[polyp_at(reef, x, y)].branch)
+}
+
+fn names(tab: BrowserTab) -> Text { text_of(tab, "tbody tr > :first-child") }
+fn is_white(color: TestColor) -> Bool { color.r > 240 and color.g > 240 and color.b > 240 }
+
+test "a double click cuts the marked tip once, a star below it stays, and open water cuts nothing" {
+  set_time_limit(120s)
+  tab = open_pruning()
+  hover_at(tab, drawn(2423, 1081))
+  expect text_of(tab, ".hint")
+    == "Sea whip 1: this piece has 8 polyps. No star would lose its home."
+  expect tab.is_visible("0 polyps cut away on this seabed.")
+  tab.double_click(css(".scene"))
+  expect text_of(tab, ".polyps") == "593 polyps" and tab.is_visible("Cut 8 polyps from Sea whip 1.")
+  reef = saved_reef(tab)
+  expect branch_length(reef, 2422, 1129) == 21
+  expect reef.stars[1].is_at_home() and reef.stars[1].home?.perch == polyp_at(reef, 2422, 1129)
+  expect tab.is_visible("8 polyps cut away on this seabed.") and tab.texts(css("dd"))[0] == "1,981"
+  expect tab.has_text(css(".guide"), "A cut takes one polyp and all that grew from it")
+  click_at(tab, Spot { x: 1150, y: 600 })
+  expect saved_reef(tab) == reef and tab.is_visible("7 larvae to settle")
+  expect text_of(tab, ".hint").starts_with("Point at a polyp to mark it")
+}
+
+fn steer_to(tab: BrowserTab, spot: Spot) {
+  tab.focus("Cut the marked piece")
+  steer(tab, spot.x - 1200, "left", "right")
+  steer(tab, spot.y - 900, "up", "down")
+}
+
+test "the keyboard cuts below a star, which drops and chooses again within a month" {
+  set_time_limit(120s)
+  tab = open_paused()
+  tab.press_in("Prune", "enter")
+  steer_to(tab, drawn(2406, 1209))
+  expect text_of(tab, ".hint")
+    == "Sea whip 1: this piece has 16 polyps. 1 star would lose its home."
+  tab.press("enter")
+  expect text_of(tab, ".polyps") == "585 polyps"
+  reef = saved_reef(tab)
+  expect reef.stars[1].place == :on_seabed(2422) and reef.stars[1].home is none
+  stem = census.branch_of(reef, reef.coral.polyps[polyp_at(reef, 2291, 988)].branch)
+  expect stem.polyps == 22 and stem.recent_flakes.round() == 19.0
+
+  // A month takes a third of a second.
+  tab.press_in("Play", "enter")
+  wait(450ms)
+  tab.press_in("Pause", "enter")
+  later = saved_reef(tab)
+  expect later.month() == reef.month() + 1 and is_home_of(later.stars[1], later, 2291, 988)
+}
+
+test "a held key makes one cut, and the next press makes another" {
+  set_time_limit(120s)
+  (tab, key) = (open_pruning(), each("enter", "space"))
+  steer_to(tab, drawn(2423, 1081))
+  tab.key_down(key)
+  for _ in 0..3 { tab.key_repeat(key) }
+
+  tab.key_up(key)
+  expect text_of(tab, ".polyps") == "593 polyps"
+  expect text_of(tab, ".hint").starts_with("Sea whip 1: this piece has 1 polyp.")
+  tab.press(key)
+  expect text_of(tab, ".polyps") == "592 polyps"
+}
+
+test "a side stem is still its own branch once the main stem is cut, and after a reload" {
+  set_time_limit(120s)
+  tab = open_pruning()
+  click_at(tab, drawn(2379, 1353))
+  expect tab.is_visible("104 polyps cut away on this seabed.")
+  (reef, logbook) = (saved_reef(tab), text_of(tab, ".logbook"))
+  lengths = branches.lengths_by_branch(reef.coral)
+  whip = List.filled_by(lengths.size, i => i).filter(i => reef.coral.polyps[i].species == :whip)
+  expect whip.map(i => lengths[i]).filter(length => length > 0) == [4, 20, 8]
+  expect lengths[polyp_at(reef, 2364, 1361)] == 8
+  tab.reload()
+  expect text_of(tab, ".logbook") == logbook
+  hover_at(tab, Spot { x: 2364, y: 1361 })
+  expect text_of(tab, ".hint").starts_with("Sea whip 1: this branch has 8 polyps")
+  tab.click("+10 years")
+  wait(4s)
+  tab.hide()
+  later = saved_reef(tab)
+  stump = polyp_at(later, 2379, 1369)
+  bud = later.coral.polyps[reef.coral.polyps.size..].first_where(polyp => polyp.parent == stump)
+    else panic("the stump hasn't budded")
+  expect bud.branch == bud.foot and bud.depth == 4
+}
+
+test "a colony that's cut gives its larva back, and no name or color is passed on" {
+  set_time_limit(120s)
+  tab = open_paused()
+  seabed = opening.bare_sea(3).reef.seabed
+  feet = [1150, 200, 400, 1250, 1750, 2600, 2700].map(x => seabed.surface_at(x))
+  for foot in feet { click_at(tab, Spot { ..foot, y: 600 }) }
+
+  expect tab.is_visible("0 larvae to settle") and tab.is_disabled("Sea fan")
+  colors = feet[1..].map(foot => color_at(tab, Spot { ..foot, y: foot.y - 4 }))
+  tab.click("Prune")
+  click_at(tab, feet[0])
+  expect tab.is_visible("1 larva to settle") and tab.is_visible("Sea fan 2 has been cut away.")
+  kept = "Sea fan 1|Sea whip 1|Sea fan 3|Sea fan 4|Sea fan 5|Sea fan 6|Sea fan 7|Sea fan 8"
+  expect names(tab) == kept
+  expect feet[1..].map(foot => color_at(tab, Spot { ..foot, y: foot.y - 4 })) == colors
+  tab.click("Sea fan")
+  click_at(tab, Spot { x: 1150, y: 600 })
+  expect names(tab) == "{kept}|Sea fan 9" and tab.is_visible("0 larvae to settle")
+
+  // Prune can still be put down, and the button that does it keeps the focus.
+  tab.click("Prune")
+  expect tab.attribute("Sea fan", "aria-pressed") == "false"
+  tab.press_in("Thicket", "enter")
+  expect tab.attribute("Prune", "aria-pressed") == "false" and tab.is_focused("Thicket")
+}
+
+test "the marked piece stands out in every view, and nothing else does" {
+  set_time_limit(120s)
+  tab = open_pruning()
+  (inside, below) = (drawn(2422, 1129), drawn(2379, 1353))
+  for view in ["Natural", "Flow", "Catch", "Age"] {
+    tab.click(view)
+    wait(450ms)
+    expect not is_white(color_at(tab, inside))
+    hover_at(tab, drawn(2406, 1209))
+    wait(450ms)
+    expect is_white(color_at(tab, inside)) and not is_white(color_at(tab, below))
+  }
+}
+
+test "the mark stays on its polyp as the coral sways under a resting pointer" {
+  set_time_limit(120s)
+  tab = open_pruning()
+  hover_at(tab, drawn(703, 882))
+  tab.press_in("Play", "enter")
+  wait(6s)
+  tab.pointer_down()
+  tab.pointer_up()
+  first = opening.first_sea().reef
+  left = saved_reef(tab).coral.polyps.map(polyp => polyp.spot)
+  expect first.coral.polyps.count(polyp => not left.has(polyp.spot)) == 15
+  expect not left.has(Spot { x: 703, y: 882 })
+}
+
+test "a mark doesn't carry over to another window's reef" {
+  set_time_limit(120s)
+  tab = open_pruning()
+  hover_at(tab, drawn(703, 882))
+  tab.store(:local, "marine-snow", json.encode(Stored { reef: opening.bare_sea(1).reef }))
+  wait(450ms)
+  tab.pointer_down()
+  tab.pointer_up()
+  expect text_of(tab, ".hint") == "There's no coral to prune. Choose a larva to settle."
+  expect tab.is_visible("9 larvae to settle")
+}
+
+test "only the latest cut or larva can be undone" {
+  set_time_limit(120s)
+  tab = open_paused()
+  click_at(tab, Spot { x: 1150, y: 600 })
+  tab.click("Prune")
+  click_at(tab, drawn(2423, 1081))
+  click_at(tab, drawn(703, 882))
+  expect text_of(tab, ".polyps") == "579 polyps" and tab.count("Undo") == 1
+  tab.click("Undo")
+  expect text_of(tab, ".polyps") == "594 polyps" and not tab.is_visible("Undo")
+  click_at(tab, drawn(703, 882))
+  tab.click("Sea whip")
+  click_at(tab, Spot { x: 1750, y: 600 })
+  tab.click("Undo")
+  expect text_of(tab, ".polyps") == "579 polyps" and not tab.is_visible("Undo")
+}
