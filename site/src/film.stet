@@ -30,7 +30,7 @@ pub fn play(canvas: HTMLCanvasElement) {
     }
 
     pen = pen_of(canvas)
-    shows_flow = visit.lens == :flow or grip.stone is not none
+    shows_flow = visit.lens == :flow or (grip.stone is not none and hand.piece is none)
     painter.glide(visit.sea, visit.tick_part, seconds, shows_flow)
     painter.paint(pen, visit.sea, visit.colonies, visit.lens, visit.tick_part)
     paint_marks(pen)

@@ -18,6 +18,8 @@ var touched: Size? = none
 
 pub live stone: Size? = if @hold is some(hold) { hold.stone } else { @touched }
 
+pub live is_holding = @hold is not none
+
 pub fn touch(which: Size?) {
   @touched = which
   if @hold is none { @snag = none }
@@ -34,8 +36,10 @@ pub fn drag(pointer_id: Int, x: F64) {
 }
 
 pub fn let_go(pointer_id: Int) {
-  if @hold?.pointer_id == pointer_id { (@hold, @snag) = (none, none) }
+  if @hold?.pointer_id == pointer_id { drop() }
 }
+
+pub fn drop() { (@hold, @snag) = (none, none) }
 
 // Moves a stone to the next place where it can rest, eastward if `step` is positive. One step might
 // only roll back off a neighbor or land on coral, so this tries more and more of them.

@@ -94,8 +94,19 @@ pub fn click(position: Vector, count: Int) {
   if count == 1 and (is_aimed or not @is_pruning) { use_tool() }
 }
 
-fn is_near_pointer(position: Vector) -> Bool {
-  @pointer is some(pointer) and (position - pointer).length() <= pointing_reach
+fn is_near_pointer(position: Vector) -> Bool { is_same_place(@pointer, position) }
+
+pub fn is_same_place(earlier: Vector?, position: Vector) -> Bool {
+  earlier is some(place) and (position - place).length() <= pointing_reach
+}
+
+// Whether a press here is for Prune, even if it's on a stone.
+pub fn would_prune(position: Vector) -> Bool {
+  @is_pruning and ((@piece is not none and is_near_pointer(position)) or polyp_at(position) is not none)
+}
+
+pub fn unmark() {
+  if @is_pruning { point_at(none) }
 }
 
 pub fn use_tool() {

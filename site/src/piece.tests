@@ -137,3 +137,12 @@ fn bytes_a_polyp(reef: Reef) -> F64 {
   bytes = json.encode(reef).size - json.encode(reef.snow).size - json.encode(Reef(reef.seabed)).size
   F64(bytes) / F64(reef.coral.polyps.size)
 }
+
+test "the star of a fan that's cut back to its foot can reach no branch, and roams" {
+  var sea = opening.first_sea()
+  root = sea.reef.coral.polyps.find_where(polyp => polyp.spot == Spot { x: 639, y: 1245 })
+  sea.cut(root else panic("the fan has no stem"))
+  sea.advance(10)
+  expect sea.reef.stars[0].home is none
+  expect sea.reef.stars[0].place is :on_seabed(x) and (x - 692).abs() == 60
+}

@@ -2,7 +2,9 @@
 import json { Json }
 import test_tabs
 import test_tabs { BrowserTab, TestColor, css, wait }
-import ./helpers { click_at, color_at, hover_at, is_water, open_paused, steer, text_of }
+import ./helpers {
+  click_at, color_at, hover_at, is_gold, is_water, open_paused, pixels_of, place_of, steer, text_of,
+}
 import ./opening
 import ./reef { Reef }
 import ./space { Spot }
@@ -218,4 +220,95 @@ test "only the latest cut or larva can be undone" {
   click_at(tab, Spot { x: 1750, y: 600 })
   tab.click("Undo")
   expect text_of(tab, ".polyps") == "579 polyps" and not tab.is_visible("Undo")
+}
+
+// This is just inside stone 1, which the fan stands on.
+const fan_foot = Spot { x: 640, y: 1268 }
+const stone_stays = "Coral has taken hold on that stone, so it stays."
+
+test "a foot on a stone can be cut, and Undo brings back the colony, its stars and its hold" {
+  set_time_limit(120s)
+  tab = open_pruning()
+  if each(false, true) { tab.focus("Cut the marked piece") }
+  hover_at(tab, each(Spot { x: 640, y: 1261 }, fan_foot))
+  expect text_of(tab, ".hint")
+    == "Sea fan 1: this is the whole colony, of 465 polyps. 1 star would lose its home."
+  tab.pointer_down()
+  tab.pointer_up()
+  expect text_of(tab, ".clock p") == "Year 25|136 polyps|2 brittle stars"
+  expect tab.is_visible("8 larvae to settle")
+  tab.click("Undo")
+  expect text_of(tab, ".polyps") == "601 polyps" and tab.is_visible("7 larvae to settle")
+  expect saved_reef(tab) == opening.first_sea().reef
+  expect tab.is_visible("0 polyps cut away on this seabed.")
+  tab.press_in("Stone 1", "left")
+  expect place_of(tab, 1) == 644 and text_of(tab, ".hint") == stone_stays
+}
+
+test "a stone comes free with its colony, and the next fan has a new name, after a reload too" {
+  set_time_limit(120s)
+  tab = open_pruning()
+  click_at(tab, fan_foot)
+  expect place_of(tab, 1) == 644 and tab.is_visible("Undo")
+  tab.press_in("Stone 1", "left")
+  expect place_of(tab, 1) == 604 and not tab.is_visible("Undo")
+  tab.click("Sea fan")
+  click_at(tab, Spot { x: 1150, y: 600 })
+  expect tab.is_visible("Sea fan 2 has settled.") and not tab.has_text(css(".hint"), "no room")
+  hover_at(tab, Spot { x: 1750, y: 600 })
+  wait(450ms)
+  larva = opening.bare_sea(3).reef.seabed.surface_at(1150)
+  spots = [Spot { ..larva, y: larva.y - 4 }, drawn(2379, 1369)]
+  colors = spots.map(spot => color_at(tab, spot))
+
+  // The second fan is orange where the first was red, and the first whip is gold.
+  expect colors[0].g > colors[0].b + 20 and is_gold(colors[1])
+  tab.reload()
+  wait(450ms)
+  expect names(tab) == "Sea whip 1|Sea fan 2" and spots.map(spot => color_at(tab, spot)) == colors
+}
+
+test "a fan that's cut back to its foot still holds its stone, and grows again" {
+  set_time_limit(300s)
+  tab = open_pruning()
+  click_at(tab, drawn(639, 1245))
+  expect text_of(tab, ".polyps") == "137 polyps" and tab.is_visible("7 larvae to settle")
+  tab.press_in("Stone 1", "left")
+  expect place_of(tab, 1) == 644 and text_of(tab, ".hint") == stone_stays
+  expect saved_reef(tab).stars[0] is Star { place: :on_seabed(692), home: none, .. }
+  for _ in 0..3 {
+    tab.click("+10 years")
+    wait(4s)
+  }
+
+  expect text_of(tab, ".year") == "Year 55"
+  fan = tab.texts(css("tbody tr:first-child > *"))
+  expect fan[0] == "Sea fan 1" and (fan[3].to_int() else 0) > 100
+}
+
+test "a stone can be dragged while Prune is chosen, and letting go over coral cuts nothing" {
+  set_time_limit(120s)
+  tab = open_pruning()
+  hover_at(tab, Spot { x: 1958, y: 1370 })
+  tab.pointer_down()
+  hover_at(tab, Spot { x: 1150, y: 900 })
+  expect (place_of(tab, 5) - 1150).abs() <= 3
+  hover_at(tab, drawn(703, 882))
+  tab.pointer_up()
+
+  // Nor does a drag that begins on the coral.
+  hover_at(tab, fan_foot)
+  tab.pointer_down()
+  hover_at(tab, drawn(703, 882))
+  tab.pointer_up()
+  expect text_of(tab, ".polyps") == "601 polyps"
+}
+
+test "a double click on a foot makes one cut, which can be undone" {
+  set_time_limit(120s)
+  tab = open_pruning()
+  hover_at(tab, fan_foot)
+  tab.double_click(css(".scene"))
+  expect text_of(tab, ".polyps") == "136 polyps" and place_of(tab, 1) == 644
+  expect tab.is_visible("Undo")
 }

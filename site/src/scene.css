@@ -43,3 +43,4 @@ canvas, .water { position: absolute; inset: 0; width: 100%; height: 100% }
 
 .stone:active { cursor: grabbing }
 .stone.anchored { cursor: not-allowed }
+.stone.behind-coral { cursor: crosshair }

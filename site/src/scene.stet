@@ -58,10 +58,23 @@ view Water() {
   ></button>
 }
 
+// While Prune is chosen, coral comes first where it overlaps a stone, so every foot can be reached.
 view StoneHandle(number: Size, stone: Stone) {
+  var press_on_coral: Vector? = none
+
+  fn press(event: PointerEvent) {
+    position = scene_position(event)
+    @press_on_coral = if hand.would_prune(position) { position } else { none }
+    if @press_on_coral is none {
+      hand.unmark()
+      grip.take_hold(number, event.id, position.x)
+    }
+  }
+
   <div
     class="stone"
     class.anchored={visit.sea.reef.is_anchored(stone)}
+    class.behind-coral={hand.piece is not none}
     role="slider"
     tabindex="0"
     aria-label="Stone {number + 1}"
@@ -73,16 +86,35 @@ view StoneHandle(number: Size, stone: Stone) {
     style.top="{percent(stone.center.y, scene_height)}%"
     style.width="{percent(stone.half_width() * 2, scene_width)}%"
     on.pointerenter={grip.touch(number)}
-    on.pointerleave={grip.touch(none)}
+    on.pointerleave={
+      grip.touch(none)
+      hand.unmark()
+    }
     on.focus={grip.touch(number)}
     on.blur={grip.touch(none)}
-    on.pointerdown={if event.button == 0 { grip.take_hold(number, event.id, scene_x(event)) }}
-    on.pointermove={grip.drag(event.id, scene_x(event))}
+    on.pointerdown={if event.button == 0 { press(event) }}
+    on.mousedown={
+      // If the stone took the focus from the water, that would lose the mark.
+      if @press_on_coral is not none { event.prevent_default() }
+
+      // The second half of a double click on a foot mustn't move the stone that the first freed.
+      if hand.is_pruning and event.click_count > 1 { grip.drop() }
+    }
+    on.pointermove={
+      position = scene_position(event)
+      grip.drag(event.id, position.x)
+      if hand.is_pruning and not grip.is_holding { hand.point_at(position) }
+    }
+    on.click={
+      position = scene_position(event)
+      if hand.is_same_place(@press_on_coral, position) { hand.click(position, event.click_count) }
+    }
     on.pointerup={grip.let_go(event.id)}
     on.pointercancel={grip.let_go(event.id)}
     on.keydown={
       if step_of(event) is some(step) and step.x != 0.0 {
         event.prevent_default()
+        hand.unmark()
         grip.nudge(number, step.x.to_int_clamped())
         center_on(F64(visit.sea.reef.seabed.stones[number].center.x))
       }
@@ -104,9 +136,9 @@ fn box_of(selector: Str) -> page.Rect { page.rect(selector) else panic("the scen
 
 fn percent(part: Int, whole: Int) -> F64 { F64(part) * 100.0 / F64(whole) }
 
-fn scene_x(event: PointerEvent) -> F64 {
+fn scene_position(event: PointerEvent) -> Vector {
   box = box_of(".scene")
-  (event.client_x - box.x) * F64(scene_width) / box.width
+  Vector { x: event.client_x - box.x, y: event.client_y - box.y } * F64(scene_width) / box.width
 }
 
 // The event has to be from a handler on an element that's as large as the scene.
