@@ -22,7 +22,7 @@ pub var has_just_settled = false
 // The polyp that the pointer was on when it last moved, and the edition of the sea that it's in.
 // The mark stays on that polyp as it sways, so the piece doesn't change just as it's about to be
 // cut.
-data Mark { polyp: Size, edition: Int }
+data Mark { polyp: Size, edition: Int, is_tapped: Bool = false }
 
 var mark: Mark? = none
 
@@ -31,6 +31,9 @@ live marked: Size? = if @mark is some(mark) and mark.edition == visit.edition {
 } else {
   polyp_at(try @pointer)
 }
+
+// A finger's mark outlasts its touch, and waits for a second tap.
+pub live awaits_tap = @mark is some(mark) and mark.is_tapped and mark.edition == visit.edition
 
 // What a cut would take now.
 pub live piece: Piece? = if @is_pruning {
@@ -64,7 +67,10 @@ fn landing_below(position: Vector) -> Spot? {
   if visit.sea.reef.why_not_settle(spot) is none { spot } else { none }
 }
 
-pub fn choose(chosen: Species) { (@species, @is_pruning) = (chosen, false) }
+pub fn choose(chosen: Species) {
+  (@species, @is_pruning) = (chosen, false)
+  point_at(if @awaits_tap { none } else { @pointer })
+}
 
 pub fn choose_pruning() {
   @is_pruning = true
@@ -81,17 +87,38 @@ pub fn point_at(position: Vector?) {
   }
 }
 
+// A finger only marks by tapping, so that a second tap which slides a little keeps the first's mark.
+pub fn hover(position: Vector, is_finger: Bool) {
+  if not (is_finger and @is_pruning) { point_at(position) }
+}
+
+pub fn look_away() {
+  if not @awaits_tap { point_at(none) }
+}
+
 pub fn move_pointer(step: Vector) {
   point_at(((@pointer else keyboard_start) + step).spot().vector())
 }
 
 // `count` is how many clicks there have been in a row. The second half of a double click would only
 // land on the first one's larva, or cut its stump.
-pub fn click(position: Vector, count: Int) {
+pub fn click(position: Vector, count: Int, is_finger: Bool) {
+  if is_finger and @is_pruning { return tap(position) }
+
   // A click's position is rounded, so it mustn't move the mark to a neighbor of the marked polyp.
   is_aimed = @is_pruning and is_near_pointer(position)
   if not is_aimed { point_at(position) }
   if count == 1 and (is_aimed or not @is_pruning) { use_tool() }
+}
+
+fn tap(position: Vector) {
+  if @awaits_tap and is_near_pointer(position) {
+    cut_piece()
+    point_at(none)
+  } else {
+    point_at(position)
+    if edit @mark is some(mark) { mark.is_tapped = true }
+  }
 }
 
 fn is_near_pointer(position: Vector) -> Bool { is_same_place(@pointer, position) }

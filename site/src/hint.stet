@@ -33,7 +33,8 @@ fn piece_report() -> Text? {
     else => "{cutting.homes_lost} stars would lose their homes."
   }
 
-  "{cutting.colony}: {extent} {polyps}. {homes}"
+  next = if hand.awaits_tap { " Tap there again to cut it." } else { "" }
+  "{cutting.colony}: {extent} {polyps}. {homes}{next}"
 }
 
 fn stone_advice() -> Text? {

@@ -312,3 +312,54 @@ test "a double click on a foot makes one cut, which can be undone" {
   expect text_of(tab, ".polyps") == "136 polyps" and place_of(tab, 1) == 644
   expect tab.is_visible("Undo")
 }
+
+fn tap_at(tab: BrowserTab, spot: Spot) {
+  tab.finger_down(css(".scene"), pixels_of(tab, spot.x), pixels_of(tab, spot.y))
+  tab.finger_up()
+}
+
+test "a finger's first tap marks, and a second in the same place cuts what the first marked" {
+  set_time_limit(120s)
+  tab = open_pruning()
+  spot = drawn(703, 882)
+  tap_at(tab, spot)
+  expect text_of(tab, ".hint")
+    == "Sea fan 1: this piece has 15 polyps. 1 star would lose its home. Tap there again to cut it."
+  expect text_of(tab, ".polyps") == "601 polyps"
+
+  // The second may follow at once, or land nearer to the next polyp down.
+  (pause, slip) = each((0ms, 0), (2s, 0), (2s, 14))
+  wait(pause)
+  tap_at(tab, Spot { ..spot, y: spot.y + slip })
+  expect text_of(tab, ".polyps") == "586 polyps"
+  reef = saved_reef(tab)
+  expect reef.stars[0].place == :on_polyp(polyp_at(reef, 692, 962)) and reef.stars[0].home is none
+
+  // A third only marks the stump.
+  tap_at(tab, spot)
+  expect text_of(tab, ".polyps") == "586 polyps" and tab.has_text(css(".hint"), "Tap there again")
+}
+
+test "a tap somewhere else moves the mark or clears it, and cuts nothing" {
+  set_time_limit(120s)
+  tab = open_pruning()
+  for elsewhere in [drawn(2423, 1081), Spot { x: 1150, y: 600 }, Spot { x: 1958, y: 1370 }] {
+    tap_at(tab, drawn(703, 882))
+    expect tab.has_text(css(".hint"), "15 polyps")
+    tap_at(tab, elsewhere)
+    expect not tab.has_text(css(".hint"), "15 polyps") and text_of(tab, ".polyps") == "601 polyps"
+  }
+}
+
+test "on a phone, two taps cut a foot on a stone, even with a change of view between them" {
+  set_time_limit(120s)
+  tab = open_paused()
+  tab.resize(each(320, 360), 740)
+  tab.tap("Prune")
+  expect not tab.overflows_horizontally(css("html"))
+  tap_at(tab, fan_foot)
+  tab.tap("Catch")
+  expect tab.has_text(css(".hint"), "the whole colony") and text_of(tab, ".polyps") == "601 polyps"
+  tap_at(tab, fan_foot)
+  expect text_of(tab, ".polyps") == "136 polyps" and place_of(tab, 1) == 644
+}

@@ -29,6 +29,7 @@ canvas, .water { position: absolute; inset: 0; width: 100%; height: 100% }
   box-shadow: none;
   outline-offset: -4px;
   cursor: crosshair;
+  touch-action: manipulation;
   -webkit-tap-highlight-color: transparent;
 }
 

@@ -33,9 +33,9 @@ view Water() {
     class="water"
     aria-label={if hand.is_pruning { "Cut the marked piece" } else { "Settle a larva" }}
     aria-describedby="hint"
-    on.pointermove={hand.point_at(position_of(event))}
-    on.pointerleave={hand.point_at(none)}
-    on.blur={hand.point_at(none)}
+    on.pointermove={hand.hover(position_of(event), event.touch)}
+    on.pointerleave={hand.look_away()}
+    on.blur={hand.look_away()}
     on.keydown={
       if step_of(event) is some(step) {
         event.prevent_default()
@@ -52,7 +52,7 @@ view Water() {
         hand.use_tool()
         follow_pointer()
       } else {
-        hand.click(position_of(event), event.click_count)
+        hand.click(position_of(event), event.click_count, event.touch)
       }
     }
   ></button>
@@ -88,7 +88,7 @@ view StoneHandle(number: Size, stone: Stone) {
     on.pointerenter={grip.touch(number)}
     on.pointerleave={
       grip.touch(none)
-      hand.unmark()
+      if hand.is_pruning { hand.look_away() }
     }
     on.focus={grip.touch(number)}
     on.blur={grip.touch(none)}
@@ -103,11 +103,11 @@ view StoneHandle(number: Size, stone: Stone) {
     on.pointermove={
       position = scene_position(event)
       grip.drag(event.id, position.x)
-      if hand.is_pruning and not grip.is_holding { hand.point_at(position) }
+      if hand.is_pruning and not grip.is_holding { hand.hover(position, event.touch) }
     }
     on.click={
       position = scene_position(event)
-      if hand.is_same_place(@press_on_coral, position) { hand.click(position, event.click_count) }
+      if hand.is_same_place(@press_on_coral, position) { hand.click(position, event.click_count, event.touch) }
     }
     on.pointerup={grip.let_go(event.id)}
     on.pointercancel={grip.let_go(event.id)}
