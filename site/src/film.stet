@@ -24,6 +24,10 @@ pub fn play(canvas: HTMLCanvasElement) {
     last_frame = now
     visit.pass_time(seconds)
 
+    for offcut in visit.take_offcuts() {
+      painter.let_sink(offcut.before, offcut.root, visit.lens, visit.tick_part)
+    }
+
     scale = fit_to_screen(canvas)
     if painter.scale != scale or edition != visit.edition {
       (painter, edition) = (Painter(visit.sea, scale), visit.edition)

@@ -363,3 +363,36 @@ test "on a phone, two taps cut a foot on a stone, even with a change of view bet
   tap_at(tab, fan_foot)
   expect text_of(tab, ".polyps") == "136 polyps" and place_of(tab, 1) == 644
 }
+
+// Returns how much red there is at each step down from `top`.
+fn reds_below(tab: BrowserTab, top: Spot) -> List<Int> {
+  List
+    .filled_by(16, i => color_at(tab, Spot { ..top, y: top.y + i * 6 }))
+    .map(it => max(it.r - it.b, 0))
+}
+
+test "a piece is seen to sink and fade, in a pause too, and Undo puts it straight back" {
+  set_time_limit(120s)
+  tab = open_pruning()
+
+  // There's only water below the westmost of the fan's low twigs.
+  low = opening.first_sea().reef.coral.polyps.filter(polyp => polyp.spot.y > 1190)
+  westmost = low.min_by(polyp => polyp.spot.x) else panic("there's no coral")
+  tip = drawn(westmost.spot.x, westmost.spot.y)
+  whole = reds_below(tab, tip)
+  expect whole[0] > 0 and whole[4..].sum() == 0
+  click_at(tab, fan_foot)
+  early = reds_below(tab, tip)
+  wait(400ms)
+  later = reds_below(tab, tip)
+  expect early[0] == 0 and 0 < later.sum() < early.sum()
+  expect (later.find_where(red => red > 0) else 0) > (early.find_where(red => red > 0) else 0)
+  if each(false, true) {
+    tab.click("Undo")
+    wait(250ms)
+    expect reds_below(tab, tip) == whole
+  } else {
+    wait(2s)
+    expect reds_below(tab, tip).sum() == 0 and is_water(color_at(tab, drawn(639, 1245)))
+  }
+}

@@ -39,6 +39,12 @@ pub var pace = if Window.matches_media("(prefers-reduced-motion: reduce)") {
 
 pub var lens = Lens.natural
 
+// A piece that has been cut, and the sea that it was part of.
+pub data Offcut { before: Sea, root: Size }
+
+// These are only kept until the next frame, which starts to show them sinking.
+var offcuts: List<Offcut> = []
+
 // The part of a tick that has passed since the last one, by which the picture runs ahead.
 pub var tick_part = 0.0
 
@@ -79,10 +85,16 @@ pub fn show(take other: Sea) {
 }
 
 pub fn settle(species: Species, x: Across) { change(it => it.settle(species, x)) }
-pub fn cut(root: Size) { change(it => it.cut(root)) }
 pub fn shift_stone(stone: Size, x: Across) { change(it => it.shift_stone(stone, x)) }
 pub fn set_tide(tide: Tide) { change(it => it.set_tide(tide)) }
 pub fn set_lens(chosen: Lens) { @lens = chosen }
+
+pub fn cut(root: Size) {
+  @offcuts.push(Offcut { before: @sea, root })
+  change(it => it.cut(root))
+}
+
+pub fn take_offcuts() -> List<Offcut> { replace(edit @offcuts, []) }
 
 fn change<E>(make_change: fn(edit Timeline) fails E) fails E {
   make_change(edit @timeline)

@@ -1,7 +1,8 @@
-// The picture of one colony.
+// The picture of one colony, or of a piece of one.
 import browser
 import ../coral { Polyp }
 import ../lens { shade_colors }
+import ../piece { Piece }
 import ../space { Vector }
 import ../species { Species }
 import ./layer { Layer, Pen, add_dot, add_line, fill, stroke }
@@ -27,10 +28,10 @@ fn build_of(species: Species) -> Build {
 // A polyp, with the stretch of skeleton that runs through it.
 data Joint { polyp: Size, start: Vector, bend: Vector, center: Vector, end: Vector, girth: Int }
 
-// Paints the colony whose foot is given, which has to be among `polyps`.
-pub fn colony_layer(polyps: [Polyp], foot: Size, tint: Tint, scale: F64) -> Layer {
-  joints = joints_of(polyps, foot)
-  build = build_of(polyps[foot].species)
+// Paints the polyp at `root`, and all that grew from it.
+pub fn colony_layer(polyps: [Polyp], root: Size, tint: Tint, scale: F64) -> Layer {
+  joints = joints_of(polyps, root)
+  build = build_of(polyps[root].species)
   layer = layer_around(joints, scale)
   batches = List.filled_by(girths, girth => joints.filter(joint => joint.girth == girth))
   paint_skeleton(layer.pen, joints, tint.css(opacity: 0.07), 34.0)
@@ -49,9 +50,9 @@ pub fn colony_layer(polyps: [Polyp], foot: Size, tint: Tint, scale: F64) -> Laye
   layer
 }
 
-// Paints a colony plainly, with each polyp in the shade that's at its place in `shades`.
-pub fn shaded_layer(polyps: [Polyp], foot: Size, shades: [Int], scale: F64) -> Layer {
-  joints = joints_of(polyps, foot)
+// Paints the same plainly, with each polyp in the shade that's at its place in `shades`.
+pub fn shaded_layer(polyps: [Polyp], root: Size, shades: [Int], scale: F64) -> Layer {
+  joints = joints_of(polyps, root)
   layer = layer_around(joints, scale)
   for shade, color in shade_colors {
     paint_skeleton(layer.pen, joints.filter(joint => shades[joint.polyp] == shade), color, 9.0)
@@ -60,15 +61,16 @@ pub fn shaded_layer(polyps: [Polyp], foot: Size, shades: [Int], scale: F64) -> L
   layer
 }
 
-fn joints_of(polyps: [Polyp], foot: Size) -> List<Joint> {
+fn joints_of(polyps: [Polyp], root: Size) -> List<Joint> {
+  piece = Piece(polyps, root)
   var loads = List.filled(polyps.size, 1), joints = List<Joint>()
   for i, polyp in reverse polyps {
-    if polyp.foot != foot { continue }
+    if not piece.takes[i] { continue }
     center = polyp.spot.vector()
     girth = (F64(loads[i]).log2() * 1.15).to_int_clamped(0, girths - 1)
     parent = polyp.parent else {
-      root = center + Vector { y: 10.0 }
-      joints.push(Joint { polyp: i, start: root, bend: root, center, end: center, girth })
+      base = center + Vector { y: 10.0 }
+      joints.push(Joint { polyp: i, start: base, bend: base, center, end: center, girth })
       continue
     }
 

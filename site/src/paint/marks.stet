@@ -70,7 +70,7 @@ pub fn paint_branch(pen: Pen, sea: Sea, branch: Size, tick_part: F64) {
   stroke(pen, "white", 7.0)
 }
 
-// No coral is green in any view, so the piece stands out in all of them.
+// No coral is this bright a green in any view, so the piece stands out in all of them.
 pub fn paint_piece(pen: Pen, sea: Sea, piece: Piece, tick_part: F64) {
   polyps = sea.reef.coral.polyps
   pen.begin_path()

@@ -1,6 +1,7 @@
 // Puts each frame together, and keeps the layers that it's made from.
 import browser
 import ../census { Colony }
+import ../coral { number_of }
 import ../lens { Lens }
 import ../sea { Sea }
 import ../space { Vector }
@@ -19,6 +20,13 @@ data Likeness { polyps: Int, lens: Lens, shading_month: Size? }
 
 data Portrait { layer: Layer, likeness: Likeness, frame: Int }
 
+// A piece that has been cut sinks this many millimeters as it fades, even in a pause.
+const sinking_depth = 170.0
+const sinking_seconds = 2.0
+
+// It keeps the lean that it had as it was cut. `progress` runs from 0 to 1.
+data Sinking { layer: Layer, lean: F64, foot_y: F64, progress: F64 = 0.0 }
+
 pub type Painter {
   pub readonly scale: F64,
   backdrop: Layer,
@@ -28,6 +36,7 @@ pub type Painter {
   portraits: Map<Size, Portrait> = Map(),
   // How many polyps had been cut away when the portraits were painted.
   polyps_cut: Size = 0,
+  sinking: List<Sinking> = [],
   // Stones and stars move in jumps, and are drawn gliding after where they really are.
   stone_positions: List<Vector> = [],
   star_positions: List<Vector> = [],
@@ -47,6 +56,16 @@ pub fn Painter.new(sea: Sea, scale: F64) -> Painter {
   }
 }
 
+// `before` is the sea just before the piece at `root` was cut.
+pub fn Painter.let_sink(edit self, before: Sea, root: Size, lens: Lens, tick_part: F64) {
+  foot = before.reef.coral.polyps[root].foot
+  @sinking.push(Sinking {
+    layer: picture_of(before, root, lens, @scale),
+    lean: sway.lean_of(before, foot, tick_part),
+    foot_y: F64(before.reef.coral.polyps[foot].spot.y),
+  })
+}
+
 // Moves what's drawn on by `seconds`.
 pub fn Painter.glide(edit self, sea: Sea, tick_part: F64, seconds: F64, shows_flow: Bool) {
   @flow_opacity = (@flow_opacity + seconds * if shows_flow { 5.0 } else { -1.5 }).clamp(0.0, 1.0)
@@ -54,6 +73,9 @@ pub fn Painter.glide(edit self, sea: Sea, tick_part: F64, seconds: F64, shows_fl
   stars = sea.reef.stars.map(star => sway.star_position(sea, star, tick_part))
   @stone_positions = glided(@stone_positions, stones, seconds * 22.0)
   @star_positions = glided(@star_positions, stars, seconds * 7.0)
+  for edit piece in @sinking { piece.progress += seconds / sinking_seconds }
+
+  @sinking.retain(piece => piece.progress < 1.0)
 }
 
 fn glided(positions: [Vector], goals: [Vector], pull: F64) -> List<Vector> {
@@ -91,11 +113,23 @@ pub fn Painter.paint(
 fn Painter.paint_coral(self, pen: Pen, sea: Sea, tick_part: F64) {
   for foot, portrait in @portraits {
     lean = sway.lean_of(sea, foot, tick_part)
+    paint_leaning(pen, portrait.layer, lean, F64(sea.reef.coral.polyps[foot].spot.y))
+  }
+
+  for piece in @sinking {
     pen.save()
-    pen.transform(1, 0, -lean, 1, lean * F64(sea.reef.coral.polyps[foot].spot.y), 0)
-    portrait.layer.copy_to(pen)
+    pen.global_alpha = 1.0 - piece.progress
+    pen.translate(0, sinking_depth * piece.progress * (0.5 + 0.5 * piece.progress))
+    paint_leaning(pen, piece.layer, piece.lean, piece.foot_y)
     pen.restore()
   }
+}
+
+fn paint_leaning(pen: Pen, layer: Layer, lean: F64, foot_y: F64) {
+  pen.save()
+  pen.transform(1, 0, -lean, 1, lean * foot_y, 0)
+  layer.copy_to(pen)
+  pen.restore()
 }
 
 // A large colony is slow to paint. So of those that have only grown or fed, just the one that has
@@ -121,15 +155,18 @@ fn likeness_of(sea: Sea, colony: Colony, lens: Lens) -> Likeness {
 }
 
 fn Painter.paint_portrait(edit self, sea: Sea, colony: Colony, lens: Lens) {
-  polyps = sea.reef.coral.polyps
-  layer = match lens.shades(sea.reef) {
-    some(shades) => shaded_layer(polyps, colony.foot, shades, @scale)
-    none => colony_layer(polyps, colony.foot, tint_of(colony.species, colony.number), @scale)
-  }
-
   @portraits[colony.foot] = Portrait {
-    layer,
+    layer: picture_of(sea, colony.foot, lens, @scale),
     likeness: likeness_of(sea, colony, lens),
     frame: @frame,
+  }
+}
+
+fn picture_of(sea: Sea, root: Size, lens: Lens, scale: F64) -> Layer {
+  polyps = sea.reef.coral.polyps
+  tint = tint_of(polyps[root].species, number_of(polyps, polyps[root].foot))
+  match lens.shades(sea.reef) {
+    some(shades) => shaded_layer(polyps, root, shades, scale)
+    none => colony_layer(polyps, root, tint, scale)
   }
 }
