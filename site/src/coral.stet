@@ -1,6 +1,6 @@
 // The shape of the coral: where every polyp is, and which one it budded from.
 import json { Json }
-import ./piece { Piece }
+import ./piece { Piece, grew_from }
 import ./space { Spot }
 import ./species { Depth, Species }
 
@@ -116,6 +116,12 @@ pub type Coral { pub readonly polyps: List<Polyp>, pub readonly cut_away: Offcut
       and @polyps[..old @polyps.size] == old @polyps
       and @cut_away == old @cut_away
   }
+  // Only a larva uses up a number, so one that has been given is never given again.
+  claim every method except [settle] {
+    every species: Species {
+      @larvae_settled(species) == (old self).larvae_settled(species)
+    }
+  }
 
 // Whether no polyp that's older than `bud` carries on the branch from `parent`.
 spec fn ends_branch_before(polyps: [Polyp], parent: Size, bud: Size) -> Bool {
@@ -136,6 +142,12 @@ pub fn Coral.has_room_at(self, spot: Spot) -> Bool {
 
 pub spec fn Coral.is_born_by(self, month: Size) -> Bool {
   every polyp in @polyps { polyp.birth_month <= month }
+}
+
+pub spec fn Coral.total_price(self) -> Int { @polyps.sum(polyp => polyp.price()) + @cut_away.price }
+
+pub spec fn Coral.colonies_ever(self) -> Int {
+  @colony_count() + @cut_away.fans + @cut_away.whips + @cut_away.thickets
 }
 
 pub fn Coral.colony_count(self) -> Size { @polyps.count(polyp => polyp.parent is none) }
@@ -161,6 +173,12 @@ pub fn seed_of(polyps: [Polyp], branch: Size) -> Size { polyps[branch].seed else
 pub fn Coral.settle(edit self, species: Species, spot: Spot, month: Size) {
   proved require @has_room_at(spot)
   proved require @is_born_by(month)
+
+  // The colony gets the next number of its species.
+  claim number_of(@polyps, old @polyps.size) == (old self).larvae_settled(species) + 1
+  claim every kind: Species {
+    @larvae_settled(kind) == (old self).larvae_settled(kind) + Int(kind == species)
+  }
 
   foot = @polyps.size
   @polyps.push(Polyp {
@@ -201,8 +219,32 @@ pub fn Coral.bud(edit self, parent: Size, spot: Spot, month: Size) {
 
 // Takes a piece away. The other polyps close up in the list, and are otherwise as they were.
 pub fn Coral.cut(edit self, piece: Piece) {
+  proved require piece.is_of(@polyps)
+  claim is_rest_of(old @polyps, @polyps, piece.rest)
+  claim @cut_away.polyps == old @cut_away.polyps + old @polyps.size - @polyps.size
+  claim @total_price() == (old self).total_price()
+  claim @colony_count() == (old self).colony_count() - Int(old @polyps[piece.root].parent is none)
+  claim @colonies_ever() == (old self).colonies_ever()
+  claim every branch, was in piece.rest {
+    @polyps.count(polyp => polyp.branch == branch)
+      == piece.rest.count(polyp => (old @polyps)[polyp].branch == was)
+  }
+
   left = piece.rest.map(polyp => renumbered(@polyps, polyp, piece))
   root = @polyps[piece.root]
+  prove every species: Species {
+    colonies_among(left, species)
+      == colonies_among(@polyps, species) - Int(root.is_foot_of(species))
+  } by {
+    only_the_root_is_a_foot(@polyps, left, piece, species)
+  }
+
+  prove every i in 1..left.size { left[i - 1].birth_month <= left[i].birth_month } by {
+    elder_is_no_younger(@polyps, piece.rest[i - 1], piece.rest[i])
+  }
+
+  proof colonies_add_up(@polyps)
+  proof colonies_add_up(left)
   @cut_away = Offcuts {
     polyps: @cut_away.polyps + piece.size(),
     price: @cut_away.price + @polyps.sum(polyp => polyp.price()) - left.sum(polyp => polyp.price()),
@@ -212,6 +254,78 @@ pub fn Coral.cut(edit self, piece: Piece) {
   }
 
   @polyps = left
+}
+
+// A cut takes one colony if it's made at a foot, and otherwise none.
+proof fn only_the_root_is_a_foot(before: [Polyp], after: [Polyp], piece: Piece, species: Species) {
+  require piece.is_of(before) and after.size == piece.rest.size
+  require every i, now in after {
+    now.is_foot_of(species) == before[piece.rest[i]].is_foot_of(species)
+  }
+
+  claim colonies_among(after, species)
+    == colonies_among(before, species) - Int(before[piece.root].is_foot_of(species))
+
+  all = range_list(0, before.size)
+  prove colonies_among(after, species) == piece.rest.count(i => before[i].is_foot_of(species))
+  prove piece.rest.count(i => before[i].is_foot_of(species))
+    == all.count(i => not piece.takes[i] and before[i].is_foot_of(species))
+  prove colonies_among(before, species) == all.count(i => before[i].is_foot_of(species))
+  count_differs_at(
+    all,
+    piece.root,
+    i => not piece.takes[i] and before[i].is_foot_of(species),
+    i => before[i].is_foot_of(species),
+  )
+}
+
+proof fn elder_is_no_younger(polyps: [Polyp], elder: Int, later: Int) {
+  require 0 <= elder <= later < polyps.size
+  require every i in 1..polyps.size { polyps[i - 1].birth_month <= polyps[i].birth_month }
+  claim polyps[elder].birth_month <= polyps[later].birth_month
+  decreases later
+
+  if elder < later { elder_is_no_younger(polyps, elder, later - 1) }
+}
+
+// A piece never has a polyp of another colony, and has all of its own just when it starts at the
+// foot.
+pub proof fn piece_is_of_one_colony(coral: Coral, root: Int, polyp: Int) {
+  require 0 <= root < coral.polyps.size and 0 <= polyp < coral.polyps.size
+
+  spec polyps = coral.polyps
+  claim if grew_from(polyps, polyp, root) { polyps[polyp].foot == polyps[root].foot }
+  claim grew_from(polyps, polyp, polyps[polyp].foot)
+  claim grew_from(polyps, polyps[root].foot, root) == (polyps[root].parent is none)
+
+  decreases polyp
+
+  if polyps[polyp].parent is some(parent) { piece_is_of_one_colony(coral, root, parent) }
+}
+
+proof fn colonies_add_up(polyps: [Polyp]) {
+  claim polyps.count(polyp => polyp.parent is none)
+    == colonies_among(polyps, :fan)
+      + colonies_among(polyps, :whip)
+      + colonies_among(polyps, :thicket)
+}
+
+// Whether `after` has just the polyps of `before` that are at the places in `rest`, each in the
+// same spot, with the same parent, on the same branch of the same colony, which has the same name.
+pub spec fn is_rest_of(before: [Polyp], after: [Polyp], rest: [Int]) -> Bool {
+  after.size == rest.size and every i, now in after {
+    was = before[rest[i]]
+    now.spot == was.spot
+      and now.species == was.species
+      and now.depth == was.depth
+      and now.birth_month == was.birth_month
+      and (now.parent is none) == (was.parent is none)
+      and (now.parent is not some(parent) or was.parent == rest[parent])
+      and rest[now.foot] == was.foot
+      and rest[now.branch] == was.branch
+      and (now.parent is not none or number_of(after, i) == number_of(before, rest[i]))
+      and (now.branch != i or seed_of(after, i) == seed_of(before, rest[i]))
+  }
 }
 
 // A number or a seed that went by the polyp's place is written down before that place changes.

@@ -87,7 +87,8 @@ pub fn point_at(position: Vector?) {
   }
 }
 
-// A finger only marks by tapping, so that a second tap which slides a little keeps the first's mark.
+// A finger only marks by tapping, so that a second tap which slides a little keeps the first's
+// mark.
 pub fn hover(position: Vector, is_finger: Bool) {
   if not (is_finger and @is_pruning) { point_at(position) }
 }
@@ -129,7 +130,8 @@ pub fn is_same_place(earlier: Vector?, position: Vector) -> Bool {
 
 // Whether a press here is for Prune, even if it's on a stone.
 pub fn would_prune(position: Vector) -> Bool {
-  @is_pruning and ((@piece is not none and is_near_pointer(position)) or polyp_at(position) is not none)
+  @is_pruning
+    and ((@piece is not none and is_near_pointer(position)) or polyp_at(position) is not none)
 }
 
 pub fn unmark() {

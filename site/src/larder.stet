@@ -47,6 +47,10 @@ pub fn Larder.add_bud(edit self, parent: Size, price: Int) {
 }
 
 pub fn Larder.cut(edit self, piece: Piece) {
+  proved require piece.takes.size == @savings.size
+  claim @savings == piece.rest.map(polyp => (old @savings)[polyp])
+  claim identical(self, Larder { ..old self, savings: @savings, cut_away: @cut_away })
+
   left = piece.rest_of(@savings)
   @cut_away += @savings.sum() - left.sum()
   @savings = left

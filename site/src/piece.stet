@@ -11,9 +11,33 @@ pub type Piece {
   // Where each of those is in `rest`.
   places: List<Size>,
 }
+  claim @root < @takes.size == @places.size and @takes[@root] and @rest.size < @takes.size
+  claim @rest == range_list(0, @takes.size).filter(polyp => not @takes[polyp])
+  claim are_inverse(@takes, @rest, @places)
+
+spec fn are_inverse(takes: [Bool], rest: [Size], places: [Size]) -> Bool {
+  takes.size == places.size
+    and (every place, polyp in rest {
+      polyp < takes.size and not takes[polyp] and places[polyp] == place
+    })
+    and (every polyp, place in places {
+      takes[polyp] or (place < rest.size and rest[place] == polyp)
+    })
+    and every later in 0..rest.size {
+      every earlier in 0..later { rest[earlier] < rest[later] }
+    }
+}
+
+// Whether this is a piece of these very polyps.
+pub spec fn Piece.is_of(self, polyps: [Polyp]) -> Bool {
+  @takes.size == polyps.size and every i, polyp in polyps {
+    @takes[i] == (i == @root or (polyp.parent is some(parent) and parent < i and @takes[parent]))
+  }
+}
 
 pub spec fn grew_from(polyps: [Polyp], polyp: Int, root: Int) -> Bool {
   require 0 <= polyp < polyps.size
+  decreases polyp
 
   polyp == root
     or (polyps[polyp].parent is some(parent) and parent < polyp and grew_from(polyps, parent, root))
@@ -21,9 +45,16 @@ pub spec fn grew_from(polyps: [Polyp], polyp: Int, root: Int) -> Bool {
 
 pub fn Piece.new(polyps: [Polyp], root: Size) -> Piece {
   require root < polyps.size
+  claim result.root == root and result.is_of(polyps)
+  claim result.rest == range_list(0, polyps.size).filter(i => not grew_from(polyps, i, root))
+  claim every i, is_taken in result.takes { is_taken == grew_from(polyps, i, root) }
 
   var takes = List<Bool>(), rest = List<Size>(), places = List<Size>()
   for i, polyp in polyps {
+    invariant takes.size == i and are_inverse(takes, rest, places)
+    invariant every j, was in takes { was == grew_from(polyps, j, root) }
+    invariant rest == range_list(0, i).filter(j => not grew_from(polyps, j, root))
+
     is_taken = i == root or (polyp.parent is some(parent) and takes[parent])
     takes.push(is_taken)
     places.push(rest.size)

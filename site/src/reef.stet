@@ -2,14 +2,14 @@
 // ever propose a change, and the functions here decide whether it happens.
 import json { Json }
 import ./branches { total_of }
-import ./coral { Coral, are_apart, can_link, tentacle_reach }
+import ./coral { Coral, are_apart, can_link, is_rest_of, tentacle_reach }
 import ./larder { Larder, after_sharing, after_upkeep }
-import ./piece { Piece }
+import ./piece { Piece, grew_from }
 import ./seabed { Seabed, Stone }
 import ./snow { Fate, Flake, Snow, drifts_on, none_returns }
 import ./space { Across, Spot, Vector, scene_width }
 import ./species { Depth, Species, crumbs_a_flake }
-import ./stars { Star, best_branch, home_on, is_best, is_one_step }
+import ./stars { Star, best_branch, home_on, is_best, is_one_step, shortest_home }
 
 pub const ticks_a_month = 5
 pub const most_colonies = 9
@@ -46,14 +46,9 @@ pub type Reef {
   // No polyp is ever inside rock, and no colony is ever left standing on nothing.
   claim is_clear(@coral, @seabed) and is_rooted(@coral, @seabed)
   // The coral has had just one meal from each flake that it caught, and nothing else but yolk.
-  claim @larder.received
-    == @snow.caught * crumbs_a_flake
-      + (
-        @coral.colony_count() + @coral.cut_away.fans + @coral.cut_away.whips
-          + @coral.cut_away.thickets
-      ) * yolk
+  claim @larder.received == @snow.caught * crumbs_a_flake + @coral.colonies_ever() * yolk
   // Every bud has been paid for in full.
-  claim @larder.spent_on_buds == @coral.polyps.sum(polyp => polyp.price()) + @coral.cut_away.price
+  claim @larder.spent_on_buds == @coral.total_price()
   // No polyp comes from the future.
   claim @coral.is_born_by(@ticks / ticks_a_month)
   // No recent catch is negative.
@@ -269,6 +264,16 @@ pub fn Reef.bud(edit self, parent: Size, spot: Spot) -> Bool {
     identical(self, old self)
   }
 
+  // The bud carries on its parent's branch just when that ended at the parent.
+  spec is_fork = any polyp in old @coral.polyps {
+    polyp.parent == parent and polyp.branch == mother.branch
+  }
+
+  claim if result {
+    @coral.polyps[old @coral.polyps.size].branch
+      == if is_fork { old @coral.polyps.size } else { mother.branch }
+  }
+
   if not @can_afford_bud(parent) { return false }
   polyp = @coral.polyps[parent]
   if not can_link(polyp.spot, spot) or not @is_free(spot) { return false }
@@ -282,12 +287,67 @@ pub fn Reef.bud(edit self, parent: Size, spot: Spot) -> Bool {
 // Cuts away a polyp, and everything that grew from it.
 pub fn Reef.cut(edit self, root: Size) {
   require root < @coral.polyps.size
+  spec were = old @coral.polyps
+  spec rest = range_list(0, were.size).filter(polyp => not grew_from(were, polyp, root))
+
+  // Just that piece goes. Every other polyp keeps its spot, parent, branch, savings and recent
+  // catch.
+  claim is_rest_of(were, @coral.polyps, rest)
+  claim @larder.savings == rest.map(polyp => (old @larder.savings)[polyp])
+  claim @recent_catch == rest.map(polyp => (old @recent_catch)[polyp])
+  claim @coral.cut_away.polyps == old @coral.cut_away.polyps + were.size - rest.size
+
+  // Its savings are counted as cut away, and no other account changes.
+  claim @larder.cut_away == old @larder.cut_away + old @larder.savings.sum() - @larder.savings.sum()
+  claim @larder.received == old @larder.received
+    and @larder.spent_on_buds == old @larder.spent_on_buds
+    and @larder.spent_on_living == old @larder.spent_on_living
+
+  // Cutting a foot gives back a larva, and a stone is then held just if a foot that's left holds
+  // it.
+  claim @larvae_left() == (old self).larvae_left() + Int(were[root].parent is none)
+  claim every stone in @seabed.stones {
+    @has_coral_on(stone) == any i, polyp in were {
+      i != root and polyp.parent is none and stone.holds(polyp.spot)
+    }
+  }
+
+  // A star drops straight down just if it's on the piece.
+  claim every i, was in old @stars {
+    match was.place {
+      :on_seabed(_) => @stars[i].place == was.place
+      :on_polyp(polyp) => if grew_from(were, polyp, root) {
+        @stars[i].place == :on_seabed(were[polyp].spot.x)
+      } else {
+        @stars[i].place is :on_polyp(now) and rest[now] == polyp
+      }
+    }
+  }
+
+  // It keeps its home and its perch, unless the perch goes or the branch is left too short.
+  claim every i, was in old @stars {
+    if was.home is some(home)
+        and not grew_from(were, home.perch, root)
+        and rest.count(polyp => were[polyp].branch == home.branch) >= shortest_home {
+      @stars[i].home is some(now)
+        and rest[now.branch] == home.branch
+        and rest[now.perch] == home.perch
+    } else {
+      @stars[i].home is none
+    }
+  }
 
   piece = Piece(@coral.polyps, root)
   @stars = @stars.map(star => star.after_cut(@coral, piece))
   @recent_catch = piece.rest_of(@recent_catch)
   @larder.cut(piece)
   @coral.cut(piece)
+  prove every i, polyp in were {
+    i == root
+      or polyp.parent is not none
+      or (@coral.polyps[piece.place_after(i)].spot == polyp.spot
+        and @coral.polyps[piece.place_after(i)].foot == piece.place_after(i))
+  }
 }
 
 pub fn Reef.add_flake(edit self, position: Vector) {

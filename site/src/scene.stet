@@ -107,7 +107,9 @@ view StoneHandle(number: Size, stone: Stone) {
     }
     on.click={
       position = scene_position(event)
-      if hand.is_same_place(@press_on_coral, position) { hand.click(position, event.click_count, event.touch) }
+      if hand.is_same_place(@press_on_coral, position) {
+        hand.click(position, event.click_count, event.touch)
+      }
     }
     on.pointerup={grip.let_go(event.id)}
     on.pointercancel={grip.let_go(event.id)}
