@@ -270,7 +270,6 @@ proof fn only_the_root_is_a_foot(before: [Polyp], after: [Polyp], piece: Piece, 
   prove colonies_among(after, species) == piece.rest.count(i => before[i].is_foot_of(species))
   prove piece.rest.count(i => before[i].is_foot_of(species))
     == all.count(i => not piece.takes[i] and before[i].is_foot_of(species))
-  prove colonies_among(before, species) == all.count(i => before[i].is_foot_of(species))
   count_differs_at(
     all,
     piece.root,
