@@ -104,12 +104,12 @@ pub fn move_pointer(step: Vector) {
 // `count` is how many clicks there have been in a row. The second half of a double click would only
 // land on the first one's larva, or cut its stump.
 pub fn click(position: Vector, count: Int, is_finger: Bool) {
-  if is_finger and @is_pruning { return tap(position) }
+  // A click that wasn't aimed first has marked nothing yet, just as a finger's hasn't.
+  if @is_pruning and (is_finger or not is_near_pointer(position)) { return tap(position) }
 
   // A click's position is rounded, so it mustn't move the mark to a neighbor of the marked polyp.
-  is_aimed = @is_pruning and is_near_pointer(position)
-  if not is_aimed { point_at(position) }
-  if count == 1 and (is_aimed or not @is_pruning) { use_tool() }
+  if not @is_pruning { point_at(position) }
+  if count == 1 { use_tool() }
 }
 
 fn tap(position: Vector) {

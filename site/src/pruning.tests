@@ -205,6 +205,21 @@ test "a mark doesn't carry over to another window's reef" {
   expect tab.is_visible("9 larvae to settle")
 }
 
+test "a click cuts nothing that the keys have marked somewhere else, and marks its own piece" {
+  set_time_limit(120s)
+  tab = open_pruning()
+  hover_at(tab, drawn(703, 882))
+  tab.focus("Cut the marked piece")
+  for _ in 0..5 { tab.press("down") }
+
+  expect tab.has_text(css(".hint"), "this piece has") and not tab.has_text(css(".hint"), " 15 ")
+  for polyps in ["601 polyps", "586 polyps"] {
+    tab.pointer_down()
+    tab.pointer_up()
+    expect text_of(tab, ".polyps") == polyps
+  }
+}
+
 test "only the latest cut or larva can be undone" {
   set_time_limit(120s)
   tab = open_paused()

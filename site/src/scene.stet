@@ -33,7 +33,7 @@ view Water() {
     class="water"
     aria-label={if hand.is_pruning { "Cut the marked piece" } else { "Settle a larva" }}
     aria-describedby="hint"
-    on.pointermove={hand.hover(position_of(event), event.touch)}
+    on.pointermove={hand.hover(position_of(event), is_finger(event))}
     on.pointerleave={hand.look_away()}
     on.blur={hand.look_away()}
     on.keydown={
@@ -52,7 +52,7 @@ view Water() {
         hand.use_tool()
         follow_pointer()
       } else {
-        hand.click(position_of(event), event.click_count, event.touch)
+        hand.click(position_of(event), event.click_count, is_finger(event))
       }
     }
   ></button>
@@ -103,12 +103,12 @@ view StoneHandle(number: Size, stone: Stone) {
     on.pointermove={
       position = scene_position(event)
       grip.drag(event.id, position.x)
-      if hand.is_pruning and not grip.is_holding { hand.hover(position, event.touch) }
+      if hand.is_pruning and not grip.is_holding { hand.hover(position, is_finger(event)) }
     }
     on.click={
       position = scene_position(event)
       if hand.is_same_place(@press_on_coral, position) {
-        hand.click(position, event.click_count, event.touch)
+        hand.click(position, event.click_count, is_finger(event))
       }
     }
     on.pointerup={grip.let_go(event.id)}
@@ -135,6 +135,9 @@ fn center_on(x: F64) {
 }
 
 fn box_of(selector: Str) -> page.Rect { page.rect(selector) else panic("the scene has gone") }
+
+// Not every pen can hover, so one taps as a finger does.
+fn is_finger(event: PointerEvent) -> Bool { event.touch or event.pen }
 
 fn percent(part: Int, whole: Int) -> F64 { F64(part) * 100.0 / F64(whole) }
 
