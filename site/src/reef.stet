@@ -77,6 +77,7 @@ pub type Reef {
   claim every method except [settle, bud, cut, tick] {
     identical(@larder, old @larder) and @recent_catch == old @recent_catch
   }
+  claim every method except [cut] { @larder.cut_away == old @larder.cut_away }
   // Only a move changes the seabed, and only a tick the time.
   claim every method except [shift_stone] { identical(@seabed, old @seabed) }
   claim every method except [tick] { @ticks == old @ticks }
