@@ -10,9 +10,9 @@ shadow. Once there's enough coral, brittle stars crawl in and make their homes o
 - **Prune** to cut coral back, and see the snow reach what was starving.
 - **Let time pass.** A year takes four seconds, and "+10 years" takes three.
 
-From the keyboard, Tab to the water and use the arrows and Enter, or Tab to a stone and use the left
-and right arrows. Hold Shift for finer steps. The logbook below the scene has each colony's
-figures.
+From the keyboard, Tab to the water and use the arrows and Enter to settle or to prune, or Tab to a
+stone and use the left and right arrows. Hold Shift for finer steps. The logbook below the scene has
+each colony's figures.
 
     stet run --watch    # serves it at http://127.0.0.1:8080, and needs Node 22.15 or later
     stet test           # the page tests need Chromium
@@ -29,23 +29,27 @@ each one, and these proofs are about the reef.
 | Rule | Proved | Only tested |
 |-|-|-|
 | Each flake is caught once, settles or leaves. | Every flake that has fallen is counted in just one way. One that drifts stays the same flake, and one that has ended never comes back. A flake leaves just when it's past a side, settles just when it's in rock or mud, and is only caught in open water, by a polyp within reach. The reef refuses any other ending, and the simulation never proposes one. The coral has had exactly one meal for each catch, and nothing else but its larvae's yolk. | The path that a flake takes, that every flake ends sooner or later, and whether a polyp in reach does catch it. |
-| Food is shared only along connected branches. | A flake feeds the polyp that caught it. As each month ends, every link in turn passes a set part of the difference from its richer end to its poorer, and then each polyp lives on a set part of what it has. No other food moves between polyps, and sharing leaves every colony's total as it was. Every polyp is joined to its colony's foot. No polyp is in debt, and all food is saved, spent on buds or lived on. | That those parts are a tenth and a fortieth. |
+| Food is shared only along connected branches. | A flake feeds the polyp that caught it. As each month ends, every link in turn passes a set part of the difference from its richer end to its poorer, and then each polyp lives on a set part of what it has. No other food moves between polyps, and sharing leaves every colony's total as it was. Every polyp is joined to its colony's foot. No polyp is in debt, and all food is saved, spent on buds, lived on or cut away. | That those parts are a tenth and a fortieth. |
 | A polyp buds only into free space, after saving enough. | The reef accepts a bud just when the parent has the price and is less than 120 links from its foot, and the spot is free and within reach. The parent pays in full, and no other polyp's savings change. A bud is of its parent's species and one link further out, which sets its price. No two polyps are ever too close, and none is ever inside rock, however the stones are moved. | The prices, and when and where a polyp tries to bud. |
-| Brittle stars choose the reachable branch with the best recent catch. | When a star chooses, it gets a reachable branch whose polyps' recent catches no other reachable branch's beat, and gets none only if there's none to reach. A recent catch grows by the polyp's own catches alone, and fades each month. A branch is a polyp and its line of first buds. Only choosing changes a star's home, its perch is on that branch, and no two stars share one. A star that chooses from its perch is never left homeless or worse fed. A star moves by at most one link, or one short step on the seabed, at a time. | How fast a catch fades, when a star looks for a home, and that it does crawl there. |
+| Brittle stars choose the reachable branch with the best recent catch. | When a star chooses, it gets a reachable branch whose polyps' recent catches no other reachable branch's beat, and gets none only if there's none to reach. A recent catch grows by the polyp's own catches alone, and fades each month. A branch is one unbroken line, which a bud carries on just when it ended at that bud's parent. Only choosing or a cut changes a star's home, its perch is on that branch, and no two stars share one. A star that chooses from its perch is never left homeless or worse fed. Unless a cut drops it, a star moves by at most one link, or one short step on the seabed, at a time. | How fast a catch fades, when a star looks for a home, and that it does crawl there, or climb down if it has none. |
+| A cut takes just its piece. | A cut takes a polyp and all that grew from it, which is a whole colony just when that's a foot, and never part of another. Every other polyp keeps its place, parent, branch, savings and recent catch, and is still joined to its foot. The piece's polyps and savings are counted as cut away, and no other account of food or flakes changes. Cutting a foot gives back a larva, and a stone is then held just if a foot that's left holds it. No cut removes a star, or leaves one on coral or with a home that's gone. A star drops straight down just if it's on the piece, and loses its home just if its perch goes or its branch is left with fewer than six polyps. | That the piece which is cut is the one that was marked, and the hint's figures. That the piece stops slowing the water, that the rest grows back, and that a save stays small. |
 
 It's also proved that:
 
 - A larva settles just when there's one left, and the spot where it lands is free and has rock below.
 - A stone's move is made unless one of the three reasons below applies, and a refusal gives the first.
-- No colony is left standing on nothing, and the reef never moves a stone once coral lives on it.
+- No colony is left standing on nothing, and the reef never moves a stone while coral lives on it.
   Coral only comes to live on a stone as its larva settles, and never because a stone was moved.
+- A cut is the one way that a polyp ends, a stone comes free or a star jumps.
+- A colony keeps its number, and each larva gets one that its species hasn't had on this reef. The
+  names and colors that follow from those numbers are only tested.
 - A refused larva, move, bud or tick changes nothing in the reef.
 
 And of Undo, skipping (site/src/timeline.stet) and "New seabed":
 
-- Undo goes back to the sea just as it was before the latest larva. It never takes back a stone's
-  move, a change of current, or as much as two years. Any of those, or the start of a skip, closes the
-  way back for good, and a refused move or larva, or the same current, leaves it open.
+- Undo goes back to the sea just as it was before the latest larva or cut. It never takes back a
+  stone's move, a change of current, or as much as two years. Any of those, or the start of a skip,
+  closes the way back for good, and a refused move or larva, or the same current, leaves it open.
 - A skip's end is set ten years after its press, and no step of the skip goes past it. Only stopping
   the skip changes that end, and neither Undo nor a press during the skip does.
 - "New seabed" replaces the seabed only once the visitor has said yes in a dialog. That proof rests on
@@ -59,9 +63,10 @@ The proofs cover calls that return, and don't rule out a panic. Those of the ree
 as it changes, and Undo, "New seabed" and loading put another in its place.
 
 **Checked as the page runs.** A saved reef is checked against each rule about how a reef stands: its
-spacing, each polyp's descent, the accounts of flakes and food, and the stars' homes. One that breaks
-any isn't loaded, and the page says so and keeps its text under the key `marine-snow.unread`. That
-can't check its past, such as which polyp made a catch, or whether a star chose well.
+spacing, each polyp's descent, the colonies' numbers, the accounts of flakes and food, and the stars'
+homes. One that breaks any isn't loaded, and the page says so and keeps its text under the key
+`marine-snow.unread`. That can't check its past, such as which polyp made a catch, what a cut took,
+or whether a star chose well.
 
 ## Choices and limits
 
@@ -113,7 +118,8 @@ those promises are as strong as they were before there was pruning.
 - Pointing at a polyp marks a piece, which is that polyp and all that grew from it. The mark stays on
   that polyp as it sways, until the pointer moves. A click or Enter cuts just the marked piece, and a
   double click or a held key makes one cut. Open water cuts nothing.
-- With a finger, a tap marks, and a second within 26 mm of the first cuts what the first marked.
+- With a finger or a pen, a tap marks, and a second within 26 mm of the first cuts what the first
+  marked. A tap anywhere else moves the mark.
 - The piece is seen to sink and fade, but it's gone at once. Its savings go with it, and the flakes
   that it caught stay counted. Every other polyp keeps its place, branch, savings and recent catch.
   One that's left at the end of its branch grows as any tip does.
@@ -128,11 +134,12 @@ those promises are as strong as they were before there was pruning.
 
 ## The code
 
-All of it is in site/src, with each file's tests beside it.
+All of it is in site/src, with each file's tests beside it. piece.tests has a slow model of a cut, and
+pruning.tests tries the tool on the page.
 
 | Part | Files |
 |-|-|
-| The rules | reef, which joins seabed, coral, larder, snow, stars, branches, species and space |
+| The rules | reef, which joins seabed, coral, piece, larder, snow, stars, branches, species and space |
 | The simulation | sea, with current, drift, growth, neighborhood and opening |
 | Undo and skipping | timeline |
 | What's worked out for show | census, lens and sway |
@@ -141,6 +148,6 @@ All of it is in site/src, with each file's tests beside it.
 | The drawing | film, and paint/ |
 
 The page uses Stet's look, icons, data table, dialog, toasts and tooltips. It leaves out
-extra/zoomable, since a drag and a click in the scene already move a stone and settle a larva, so a
-narrow window scrolls instead. It leaves out widgets/shortcuts, since its only keys belong to the
-control that has the focus.
+extra/zoomable, since a drag and a click in the scene already move a stone, settle a larva or cut,
+so a narrow window scrolls instead. It leaves out widgets/shortcuts, since its only keys belong to
+the control that has the focus.
