@@ -21,6 +21,12 @@ each colony's figures.
 
 It's written in Stet, whose pages are experimental. It has only been tried in Chromium.
 
+## An open question
+
+Should a cut feed another colony that grows within 5 cm of it? The ticket on passing food on says
+"polyps that are left around the cut", but SPEC.md shares food only along connected branches. So for
+now only the piece's own colony gets any, and a colony that's cut at its foot passes nothing on.
+
 ## The rules
 
 The simulation and the visitor only propose changes. The reef (site/src/reef.stet) accepts or refuses
@@ -120,9 +126,16 @@ those promises are as strong as they were before there was pruning.
   double click or a held key makes one cut. Open water cuts nothing.
 - With a finger or a pen, a tap marks, and a second within 26 mm of the first cuts what the first
   marked. A tap anywhere else moves the mark.
-- The piece is seen to sink and fade, but it's gone at once. Its savings go with it, and the flakes
-  that it caught stay counted. Every other polyp keeps its place, branch, savings and recent catch.
-  One that's left at the end of its branch grows as any tip does.
+- The piece is seen to sink and fade, but it's gone at once, and the flakes that it caught stay
+  counted. Every other polyp keeps its place, branch and recent catch. One that's left at the end of
+  its branch grows as any tip does.
+- The piece's savings are split equally among the polyps of its colony that are left no more than
+  5 cm from the one that was pointed at, in a straight line and before any sway. They may be on any of
+  its branches. Each share is rounded down to whole crumbs, which are thousandths of a flake, and the
+  rest is counted as cut away. The food arrives at once, even in a pause, and is then ordinary savings.
+- While a piece is marked, the hint says how many flakes' worth would be passed on, to the nearest
+  tenth, with halves rounded up. It says that no food would be only if not one crumb would, so under
+  50 crumbs shows as 0.0.
 - Cutting a foot removes the colony, gives back a larva, and frees its stone unless other coral holds
   it. Other colonies keep their names and colors, and no name is used twice on one seabed, though
   Undo takes back a larva's name along with the larva.
