@@ -1,6 +1,6 @@
 // The food that each polyp has saved, in crumbs.
 import json { Json }
-import ./coral { Coral }
+import ./coral { Coral, Polyp }
 import ./piece { Piece }
 
 // Each month a polyp passes on this part of its lead over a neighbor, and lives on this part of its
@@ -8,12 +8,15 @@ import ./piece { Piece }
 const sharing_divisor = 10
 const upkeep_divisor = 40
 
+// A cut piece's savings are passed on no further than this many millimeters from its root.
+pub const bequest_reach = 50
+
 pub type Larder {
   pub readonly savings: List<Int> = [],
   pub readonly received: Int = 0,
   pub readonly spent_on_buds: Int = 0,
   pub readonly spent_on_living: Int = 0,
-  // The savings of polyps that have been cut away.
+  // What cut pieces had saved, and didn't pass on.
   pub readonly cut_away: Int = 0,
 }
   // No polyp is ever in debt, and no crumb appears from nowhere or goes missing.
@@ -46,14 +49,33 @@ pub fn Larder.add_bud(edit self, parent: Size, price: Int) {
   @savings.push(0)
 }
 
-pub fn Larder.cut(edit self, piece: Piece) {
-  proved require piece.takes.size == @savings.size
-  claim @savings == piece.rest.map(polyp => (old @savings)[polyp])
+// What a piece has saved, how many polyps a cut would split that among, and what each would get.
+pub data Bequest { saved: Int, heirs: Size, share: Int }
+
+pub fn Bequest.passed_on(self) -> Int { @heirs * @share }
+
+// Food only moves along connected branches, so another colony gets none, however near it is.
+fn is_heir(polyp: Polyp, root: Polyp) -> Bool {
+  polyp.foot == root.foot
+    and polyp.spot.distance_squared(root.spot) <= bequest_reach * bequest_reach
+}
+
+pub fn Larder.bequest_of(self, coral: Coral, piece: Piece) -> Bequest {
+  saved = @savings.sum() - piece.rest_of(@savings).sum()
+  heirs = piece.rest.count(polyp => is_heir(coral.polyps[polyp], coral.polyps[piece.root]))
+  Bequest { saved, heirs, share: if heirs == 0 { 0 } else { saved / heirs } }
+}
+
+// `coral` still has the piece.
+pub fn Larder.cut(edit self, coral: Coral, piece: Piece) {
+  proved require piece.takes.size == @savings.size == coral.polyps.size
   claim identical(self, Larder { ..old self, savings: @savings, cut_away: @cut_away })
 
-  left = piece.rest_of(@savings)
-  @cut_away += @savings.sum() - left.sum()
-  @savings = left
+  (bequest, root) = (@bequest_of(coral, piece), coral.polyps[piece.root])
+  @savings = piece.rest.map(
+    polyp => @savings[polyp] + if is_heir(coral.polyps[polyp], root) { bequest.share } else { 0 }
+  )
+  @cut_away += bequest.saved - bequest.passed_on()
 }
 
 pub fn Larder.pay_upkeep(edit self) {

@@ -44,3 +44,29 @@ test "a polyp lives on a fortieth of its savings, and pays for its own bud" {
   expect larder.savings == [3200, 0, 39, 78, 0]
   expect (larder.received, larder.spent_on_living, larder.spent_on_buds) == (4119, 102, 700)
 }
+
+// A stem bends from its foot at (100, 1399) to `tip`, which has saved `saved` and is then cut.
+// Returns what the others have, and what was cut away.
+fn after_cutting(tip: Spot, saved: Size) -> (List<Int>, Int) {
+  var coral = Coral(), larder = Larder()
+  coral.settle(:fan, Spot { x: 100, y: 1399 }, 0)
+  coral.bud(0, Spot { x: 107, y: 1385 }, 0)
+  coral.bud(1, Spot { x: 119, y: 1372 }, 0)
+  coral.bud(2, tip, 0)
+  for crumbs in [10, 20, 30, saved] { larder.add_larva(crumbs) }
+
+  larder.cut(coral, Piece(coral.polyps, 3))
+  (larder.savings, larder.cut_away)
+}
+
+test "a polyp that's just 5 cm from a cut in a straight line gets a share, and none further does" {
+  expect after_cutting(Spot { x: 130, y: 1359 }, 600) == ([210, 220, 230], 0)
+  expect after_cutting(Spot { x: 131, y: 1359 }, 600) == ([10, 320, 330], 0)
+}
+
+test "a share is rounded down, even to nothing, and the odd crumbs are cut away" {
+  tip = Spot { x: 130, y: 1359 }
+  expect after_cutting(tip, 602) == ([210, 220, 230], 2)
+  expect after_cutting(tip, 2) == ([10, 20, 30], 2)
+  expect after_cutting(tip, 0) == ([10, 20, 30], 0)
+}

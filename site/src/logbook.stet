@@ -2,6 +2,7 @@
 import fields
 import extra/data_table
 import ./census { Colony }
+import ./larder { bequest_reach }
 import ./species { crumbs_a_flake }
 import ./stars { crawling_range, shortest_home }
 import ./visit
@@ -104,10 +105,11 @@ view FieldGuide() {
     <article>
       <h2>"Pruning"</h2>
       <p>
-        "A cut takes one polyp and all that grew from it, with their savings. Snow then reaches what "
-        "was in their shadow, and the rest grows into the gap. Cutting a colony's foot gives back a "
-        "larva. A star on the piece drops to the seabed, and one whose perch has gone, or whose "
-        "branch is left too short, chooses again."
+        "A cut takes one polyp and all that grew from it. Their savings are split equally among that "
+        "colony's polyps within {bequest_reach / 10} cm of the cut, so a hard prune brings a flush of "
+        "shoots. Snow then reaches what was in their shadow, and the rest grows into the gap. "
+        "Cutting a colony's foot passes no food on, but gives back a larva. A star on the piece drops "
+        "to the seabed, and one whose perch has gone, or whose branch is left too short, chooses again."
       </p>
     </article>
   </section>

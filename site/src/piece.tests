@@ -9,7 +9,7 @@ import ./space { Across, Spot }
 import ./species { Species }
 import ./stars { Star }
 
-// A slow model of a cut, from the ticket's words. It knows each polyp by its spot, which never
+// A slow model of a cut, from the tickets' words. It knows each polyp by its spot, which never
 // changes, and knows nothing of places in a list.
 data PlainPolyp {
   spot: Spot,
@@ -65,9 +65,21 @@ fn PlainReef.cut(edit self, at: Spot) {
     falling.append(@polyps.filter(polyp => polyp.parent == spot).map(polyp => polyp.spot))
   }
 
+  foot = @polyps.first_where(polyp => polyp.spot == at)?.foot
+  saved = @polyps.filter(polyp => gone.has(polyp.spot)).sum(polyp => polyp.savings)
   @polyps_cut += gone.size
-  @food_cut += @polyps.filter(polyp => gone.has(polyp.spot)).sum(polyp => polyp.savings)
+  @food_cut += saved
   @polyps.retain(polyp => not gone.has(polyp.spot))
+  around = @polyps
+    .filter(polyp => polyp.foot == foot and (polyp.spot.vector() - at.vector()).length() <= 50.0)
+    .map(polyp => polyp.spot)
+  for edit polyp in @polyps {
+    if around.has(polyp.spot) {
+      polyp.savings += saved / around.size
+      @food_cut -= saved / around.size
+    }
+  }
+
   for edit star in @stars {
     if star.place is :on_polyp(spot) and gone.has(spot) { star.place = :on_seabed(spot.x) }
     perch = star.perch else continue
@@ -93,11 +105,11 @@ test "each cut that a first visit could make does what the slow model does" {
   }
 }
 
-// Half of the cuts are near a star's perch, and those of every tenth year take a whole colony.
-fn pick_cut(reef: Reef, edit rng: random.Rng) -> Size {
+// Half of the cuts are near a star's perch, and every tenth takes a whole colony.
+fn pick_cut(reef: Reef, cuts_made: Int, edit rng: random.Rng) -> Size {
   polyps = reef.coral.polyps
   anywhere = rng.below(polyps.size)
-  if reef.month() / 12 % 10 == 0 { return polyps[anywhere].foot }
+  if cuts_made % 10 == 0 { return polyps[anywhere].foot }
   home = reef.stars.get(rng.below(2 * reef.stars.size + 1))?.home else return anywhere
   branch = List.filled_by(polyps.size, i => i).filter(i => polyps[i].branch == home.branch)
   branch[rng.below(branch.size)]
@@ -105,7 +117,7 @@ fn pick_cut(reef: Reef, edit rng: random.Rng) -> Size {
 
 test "a reef that's gardened for 150 years keeps to the model, and saves as small as any other" {
   set_time_limit(300s)
-  var sea = opening.first_sea(), rng = random.new(each(1, 2))
+  var sea = opening.first_sea(), rng = random.new(each(1, 2)), cuts_made = 0
   var names = Set.of(census.colonies_of(sea.reef).map(colony => colony.name()))
   for _ in 0..150 {
     while sea.reef.coral.colony_count() < 4 {
@@ -118,8 +130,9 @@ test "a reef that's gardened for 150 years keeps to the model, and saves as smal
     // It's cut back to about the size that it started at.
     sea.advance(ticks_a_year)
     while sea.reef.coral.polyps.size > 600 {
-      (before, root) = (copy sea.reef, pick_cut(sea.reef, edit rng))
+      (before, root) = (copy sea.reef, pick_cut(sea.reef, cuts_made, edit rng))
       sea.cut(root)
+      cuts_made += 1
       expect agrees_with_model(before, root, sea.reef)
       sea.advance(3)
     }
@@ -136,6 +149,26 @@ test "a reef that's gardened for 150 years keeps to the model, and saves as smal
 fn bytes_a_polyp(reef: Reef) -> F64 {
   bytes = json.encode(reef).size - json.encode(reef.snow).size - json.encode(Reef(reef.seabed)).size
   F64(bytes) / F64(reef.coral.polyps.size)
+}
+
+test "two colonies that have grown into each other keep to the model, wherever they're cut" {
+  set_time_limit(120s)
+  var sea = opening.bare_sea(3)
+  sea.settle(:fan, 1150)
+  sea.settle(:thicket, 1180)
+  sea.advance(12 * ticks_a_year)
+  polyps = sea.reef.coral.polyps
+  var near_a_stranger = 0
+  for root, polyp in polyps {
+    var reef = copy sea.reef
+    reef.cut(root)
+    expect agrees_with_model(sea.reef, root, reef)
+    if polyps.any(it => it.foot != polyp.foot and it.spot.distance_squared(polyp.spot) < 50 * 50) {
+      near_a_stranger += 1
+    }
+  }
+
+  expect near_a_stranger > 20
 }
 
 test "the star of a fan that's cut back to its foot can reach no branch, and roams" {

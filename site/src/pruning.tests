@@ -51,6 +51,18 @@ fn is_home_of(star: Star, reef: Reef, x: Int, y: Int) -> Bool {
   star.lives_on(reef.coral.polyps[polyp_at(reef, x, y)].branch)
 }
 
+// Returns the savings of the polyps at these places.
+fn savings_at(reef: Reef, places: [(Int, Int)]) -> List<Int> {
+  places.map(((x, y)) => reef.larder.savings[polyp_at(reef, x, y)])
+}
+
+// Returns what each polyp has gained since a first visit began, leaving out those that are as then.
+fn gains(reef: Reef) -> List<Int> {
+  first = opening.first_sea().reef
+  had = reef.coral.polyps.map(it => first.larder.savings[polyp_at(first, it.spot.x, it.spot.y)])
+  List.filled_by(had.size, i => reef.larder.savings[i] - had[i]).filter(gain => gain != 0)
+}
+
 fn names(tab: BrowserTab) -> Text { text_of(tab, "tbody tr > :first-child") }
 fn is_white(color: TestColor) -> Bool { color.r > 240 and color.g > 240 and color.b > 240 }
 
@@ -71,6 +83,49 @@ test "a double click cuts the marked tip once, a star below it stays, and open w
   click_at(tab, Spot { x: 1150, y: 600 })
   expect saved_reef(tab) == reef and tab.is_visible("7 larvae to settle")
   expect text_of(tab, ".hint").starts_with("Point at a polyp to mark it")
+}
+
+const whip_stem: List<(Int, Int)> = [(2423, 1097), (2424, 1113), (2422, 1129), (2420, 1145)]
+
+test "a cut tip's savings go at once to the three polyps below it, and Undo takes them back" {
+  set_time_limit(120s)
+  (tab, first) = (open_pruning(), opening.first_sea().reef)
+  click_at(tab, drawn(2423, 1081))
+  reef = saved_reef(tab)
+  expect savings_at(reef, whip_stem) == [6307, 6475, 6189, 1936]
+  expect gains(reef) == [4132, 4132, 4132] and reef.larder.cut_away == 1
+  expect reef.recent_catch
+    == reef.coral.polyps.map(it => first.recent_catch[polyp_at(first, it.spot.x, it.spot.y)])
+  expect reef.snow == first.snow and tab.texts(css("dd"))[0] == "1,981"
+  expect tab.has_text(css(".guide"), "split equally among that colony's polyps within 5 cm")
+  tab.click("Undo")
+  undone = saved_reef(tab)
+  expect undone == first and undone.larder.savings.size == 601 and undone.larder.cut_away == 0
+  expect savings_at(undone, [(2423, 1097)]) == [2175]
+}
+
+test "food that a stump was given is passed on again when the stump is cut" {
+  set_time_limit(120s)
+  tab = open_pruning()
+  click_at(tab, drawn(2423, 1081))
+  click_at(tab, drawn(2423, 1097))
+  reef = saved_reef(tab)
+  expect savings_at(reef, whip_stem[1..]) == [8577, 8291, 4038] and reef.larder.cut_away == 2
+}
+
+test "a cut feeds the side stems around it too, and that's kept after a reload" {
+  set_time_limit(120s)
+  tab = open_pruning()
+  click_at(tab, drawn(2379, 1353))
+  reef = saved_reef(tab)
+  expect gains(reef) == List.filled(9, 13_319) and reef.larder.cut_away == 4
+  expect savings_at(reef, [(2379, 1369), (2332, 1354), (2380, 1417)]) == [13_694, 13_892, 222]
+  tab.reload()
+
+  // Changing the current has the page save the reef that it's showing.
+  tab.click("Eastward")
+  expect saved_reef(tab) == reef
+  expect tab.stored(:local, "marine-snow")?.contains("eastward") == true
 }
 
 fn steer_to(tab: BrowserTab, spot: Spot) {
@@ -252,6 +307,8 @@ test "a foot on a stone can be cut, and Undo brings back the colony, its stars a
   tab.pointer_up()
   expect text_of(tab, ".clock p") == "Year 25|136 polyps|2 brittle stars"
   expect tab.is_visible("8 larvae to settle")
+  cut = saved_reef(tab)
+  expect cut.larder.cut_away == 190_040 and gains(cut).is_empty()
   tab.click("Undo")
   expect text_of(tab, ".polyps") == "601 polyps" and tab.is_visible("7 larvae to settle")
   expect saved_reef(tab) == opening.first_sea().reef
@@ -291,9 +348,11 @@ test "a fan that's cut back to its foot still holds its stone, and grows again" 
   tab.press_in("Stone 1", "left")
   expect place_of(tab, 1) == 644 and text_of(tab, ".hint") == stone_stays
   expect saved_reef(tab).stars[0] is Star { place: :on_seabed(692), home: none, .. }
+  expect savings_at(saved_reef(tab), [(640, 1261)]) == [190_040]
   for _ in 0..3 {
     tab.click("+10 years")
     wait(4s)
+    expect (tab.texts(css("tbody tr:first-child > *"))[3].to_int() else 0) > 90
   }
 
   expect text_of(tab, ".year") == "Year 55"
@@ -349,6 +408,7 @@ test "a finger's first tap marks, and a second in the same place cuts what the f
   expect text_of(tab, ".polyps") == "586 polyps"
   reef = saved_reef(tab)
   expect reef.stars[0].place == :on_polyp(polyp_at(reef, 692, 962)) and reef.stars[0].home is none
+  expect gains(reef) == List.filled(17, 598) and reef.larder.cut_away == 16
 
   // A third only marks the stump.
   tap_at(tab, spot)

@@ -2,7 +2,7 @@
 // ever propose a change, and the functions here decide whether it happens.
 import json { Json }
 import ./branches { total_of }
-import ./coral { Coral, are_apart, can_link, is_rest_of, tentacle_reach }
+import ./coral { Coral, Polyp, are_apart, can_link, is_rest_of, tentacle_reach }
 import ./larder { Larder, after_sharing, after_upkeep }
 import ./piece { Piece, grew_from }
 import ./seabed { Seabed, Stone }
@@ -291,14 +291,22 @@ pub fn Reef.cut(edit self, root: Size) {
   spec were = old @coral.polyps
   spec rest = range_list(0, were.size).filter(polyp => not grew_from(were, polyp, root))
 
-  // Just that piece goes. Every other polyp keeps its spot, parent, branch, savings and recent
-  // catch.
+  // Just that piece goes. Every other polyp keeps its spot, parent, branch and recent catch.
   claim is_rest_of(were, @coral.polyps, rest)
-  claim @larder.savings == rest.map(polyp => (old @larder.savings)[polyp])
   claim @recent_catch == rest.map(polyp => (old @recent_catch)[polyp])
   claim @coral.cut_away.polyps == old @coral.cut_away.polyps + were.size - rest.size
 
-  // Its savings are counted as cut away, and no other account changes.
+  // Its savings are split equally, in whole crumbs, among those of its colony that are left within
+  // 5 cm.
+  spec had = old @larder.savings
+  spec saved =
+    range_list(0, were.size).filter(polyp => grew_from(were, polyp, root)).sum(polyp => had[polyp])
+  spec heirs = rest.count(polyp => is_around(were[polyp], were[root]))
+  claim @larder.savings == rest.map(
+    polyp => had[polyp] + if is_around(were[polyp], were[root]) { saved / heirs } else { 0 }
+  )
+
+  // Whatever isn't passed on is counted as cut away, and no other account changes.
   claim @larder.cut_away == old @larder.cut_away + old @larder.savings.sum() - @larder.savings.sum()
   claim @larder.received == old @larder.received
     and @larder.spent_on_buds == old @larder.spent_on_buds
@@ -341,7 +349,7 @@ pub fn Reef.cut(edit self, root: Size) {
   piece = Piece(@coral.polyps, root)
   @stars = @stars.map(star => star.after_cut(@coral, piece))
   @recent_catch = piece.rest_of(@recent_catch)
-  @larder.cut(piece)
+  @larder.cut(@coral, piece)
   @coral.cut(piece)
   prove every i, polyp in were {
     i == root
@@ -349,6 +357,11 @@ pub fn Reef.cut(edit self, root: Size) {
       or (@coral.polyps[piece.place_after(i)].spot == polyp.spot
         and @coral.polyps[piece.place_after(i)].foot == piece.place_after(i))
   }
+}
+
+spec fn is_around(polyp: Polyp, root: Polyp) -> Bool {
+  (across, down) = (polyp.spot.x - root.spot.x, polyp.spot.y - root.spot.y)
+  polyp.foot == root.foot and across * across + down * down <= 50 * 50
 }
 
 pub fn Reef.add_flake(edit self, position: Vector) {

@@ -315,14 +315,27 @@ test "a saved reef isn't loaded if a star's perch is off its branch, or the bran
   expect not loads_with(reef, home, `"branch":12,"perch":12`)
 }
 
-test "a piece's savings go with it, and what it caught stays counted" {
+test "a piece's savings are passed on, and what it caught stays counted" {
   var reef = with_two_whips()
   before = copy reef
+  (had, saved) = (before.larder.savings, before.larder.savings[3..6].sum())
   reef.cut(3)
-  expect reef.larder.savings == before.larder.savings[..3] + before.larder.savings[6..]
+  expect reef.larder.savings == had[..3].map(crumbs => crumbs + saved / 3) + had[6..]
   expect reef.recent_catch == before.recent_catch[..3] + before.recent_catch[6..]
-  expect reef.larder.cut_away == before.larder.savings[3..6].sum() > 0
+  expect reef.larder.cut_away == saved % 3 and saved > 3
   expect reef.snow == before.snow and reef.larder.spent_on_buds == before.larder.spent_on_buds
+}
+
+test "a cut feeds no other colony, even when that's all there is around it" {
+  var reef = with_cairn()
+  for x in [300, 320] { reef.settle(:fan, x) }
+
+  expect reef.bud(0, Spot { x: 306, y: 1383 })
+  feed(edit reef, [2])
+  reef.cut(2)
+  expect reef.larder.savings == [6400, 6000] and reef.larder.cut_away == 0
+  reef.cut(0)
+  expect reef.larder.savings == [6000] and reef.larder.cut_away == 6400
 }
 
 test "cutting a foot gives back a larva, and frees its stone unless other coral holds it" {
