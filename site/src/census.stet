@@ -66,7 +66,14 @@ pub fn branch_of(reef: Reef, branch: Size) -> Branch {
   }
 }
 
-pub data Cutting { root: Size, colony: Text, polyps: Int, is_whole_colony: Bool, homes_lost: Int }
+pub data Cutting {
+  root: Size,
+  colony: Text,
+  polyps: Int,
+  is_whole_colony: Bool,
+  crumbs_passed_on: Int,
+  homes_lost: Int,
+}
 
 // What cutting the piece would do.
 pub fn cutting_of(reef: Reef, piece: Piece) -> Cutting {
@@ -76,6 +83,7 @@ pub fn cutting_of(reef: Reef, piece: Piece) -> Cutting {
     colony: name_of(polyp.species, number_of(reef.coral.polyps, polyp.foot)),
     polyps: piece.size(),
     is_whole_colony: polyp.parent is none,
+    crumbs_passed_on: reef.larder.bequest_of(reef.coral, piece).passed_on(),
     homes_lost: reef.stars.count(star => star.loses_home(reef.coral, piece)),
   }
 }

@@ -4,6 +4,7 @@ import ./grip
 import ./hand
 import ./lens { shade_colors }
 import ./reef { Refusal }
+import ./species { crumbs_a_flake }
 import ./visit
 
 live words = piece_report() else (stone_advice() else (branch_report() else tool_advice()))
@@ -34,7 +35,20 @@ fn piece_report() -> Text? {
   }
 
   next = if hand.awaits_tap { " Tap there again to cut it." } else { "" }
-  "{cutting.colony}: {extent} {polyps}. {homes}{next}"
+  "{cutting.colony}: {extent} {polyps}. {food_report(cutting.crumbs_passed_on)} {homes}{next}"
+}
+
+fn food_report(crumbs: Int) -> Text {
+  if crumbs == 0 { return "No food would be passed on." }
+  tenths = (crumbs * 10 + crumbs_a_flake / 2) / crumbs_a_flake
+  "It would pass on {(tenths / 10).with_commas()}.{tenths % 10} flakes' worth of food."
+}
+
+test food_report {
+  0         => "No food would be passed on."
+  49        => "It would pass on 0.0 flakes' worth of food."
+  1150      => "It would pass on 1.2 flakes' worth of food."
+  1_999_950 => "It would pass on 2,000.0 flakes' worth of food."
 }
 
 fn stone_advice() -> Text? {

@@ -92,7 +92,12 @@ fn PlainReef.cut(edit self, at: Spot) {
 fn agrees_with_model(before: Reef, root: Size, after: Reef) -> Bool {
   var model = plain(before)
   model.cut(before.coral.polyps[root].spot)
-  plain(after) == model and after.snow == before.snow and after.seabed == before.seabed
+  piece = Piece(before.coral.polyps, root)
+  gained = model.polyps.sum(polyp => polyp.savings) - piece.rest_of(before.larder.savings).sum()
+  plain(after) == model
+    and after.snow == before.snow
+    and after.seabed == before.seabed
+    and census.cutting_of(before, piece).crumbs_passed_on == gained
 }
 
 test "each cut that a first visit could make does what the slow model does" {

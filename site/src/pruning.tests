@@ -71,7 +71,8 @@ test "a double click cuts the marked tip once, a star below it stays, and open w
   tab = open_pruning()
   hover_at(tab, drawn(2423, 1081))
   expect text_of(tab, ".hint")
-    == "Sea whip 1: this piece has 8 polyps. No star would lose its home."
+    == "Sea whip 1: this piece has 8 polyps. It would pass on 12.4 flakes' worth of food. "
+      + "No star would lose its home."
   expect tab.is_visible("0 polyps cut away on this seabed.")
   tab.double_click(css(".scene"))
   expect text_of(tab, ".polyps") == "593 polyps" and tab.is_visible("Cut 8 polyps from Sea whip 1.")
@@ -108,6 +109,8 @@ test "food that a stump was given is passed on again when the stump is cut" {
   set_time_limit(120s)
   tab = open_pruning()
   click_at(tab, drawn(2423, 1081))
+  hover_at(tab, drawn(2423, 1097))
+  expect tab.has_text(css(".hint"), "has 1 polyp. It would pass on 6.3 flakes' worth of food.")
   click_at(tab, drawn(2423, 1097))
   reef = saved_reef(tab)
   expect savings_at(reef, whip_stem[1..]) == [8577, 8291, 4038] and reef.larder.cut_away == 2
@@ -140,7 +143,8 @@ test "the keyboard cuts below a star, which drops and chooses again within a mon
   tab.press_in("Prune", "enter")
   steer_to(tab, drawn(2406, 1209))
   expect text_of(tab, ".hint")
-    == "Sea whip 1: this piece has 16 polyps. 1 star would lose its home."
+    == "Sea whip 1: this piece has 16 polyps. It would pass on 29.1 flakes' worth of food. "
+      + "1 star would lose its home."
   tab.press("enter")
   expect text_of(tab, ".polyps") == "585 polyps"
   reef = saved_reef(tab)
@@ -302,7 +306,8 @@ test "a foot on a stone can be cut, and Undo brings back the colony, its stars a
   if each(false, true) { tab.focus("Cut the marked piece") }
   hover_at(tab, each(Spot { x: 640, y: 1261 }, fan_foot))
   expect text_of(tab, ".hint")
-    == "Sea fan 1: this is the whole colony, of 465 polyps. 1 star would lose its home."
+    == "Sea fan 1: this is the whole colony, of 465 polyps. No food would be passed on. "
+      + "1 star would lose its home."
   tab.pointer_down()
   tab.pointer_up()
   expect text_of(tab, ".clock p") == "Year 25|136 polyps|2 brittle stars"
@@ -398,7 +403,8 @@ test "a finger's first tap marks, and a second in the same place cuts what the f
   spot = drawn(703, 882)
   tap_at(tab, spot)
   expect text_of(tab, ".hint")
-    == "Sea fan 1: this piece has 15 polyps. 1 star would lose its home. Tap there again to cut it."
+    == "Sea fan 1: this piece has 15 polyps. It would pass on 10.2 flakes' worth of food. "
+      + "1 star would lose its home. Tap there again to cut it."
   expect text_of(tab, ".polyps") == "601 polyps"
 
   // The second may follow at once, or land nearer to the next polyp down.
@@ -437,6 +443,45 @@ test "on a phone, two taps cut a foot on a stone, even with a change of view bet
   expect tab.has_text(css(".hint"), "the whole colony") and text_of(tab, ".polyps") == "601 polyps"
   tap_at(tab, fan_foot)
   expect text_of(tab, ".polyps") == "136 polyps" and place_of(tab, 1) == 644
+}
+
+test "on a phone, all of the hint shows, and the food only moves at the second tap" {
+  set_time_limit(120s)
+  tab = open_paused()
+  tab.resize(360, 740)
+  tab.tap("Prune")
+  tap_at(tab, drawn(703, 882))
+  expect tab.has_text(css(".hint"), "has 15 polyps. It would pass on 10.2 flakes' worth of food.")
+  (hint, scene) = (tab.bounding_box(css(".hint")), tab.bounding_box(css(".porthole")))
+  expect hint.x >= 0.0 and hint.x + hint.width <= 360.0
+  expect not tab.overflows_horizontally(css(".hint"))
+  expect hint.y + hint.height <= scene.y + scene.height <= 740.0
+
+  // It lies below the fan's foot, so it hides none of that coral.
+  expect hint.y > tab.bounding_box(css(".scene")).y + pixels_of(tab, fan_foot.y)
+
+  // Changing the current has the page save the reef that it's showing.
+  tab.tap("Eastward")
+  expect saved_reef(tab) == opening.first_sea().reef
+  tap_at(tab, drawn(703, 882))
+  reef = saved_reef(tab)
+  expect gains(reef) == List.filled(17, 598) and reef.larder.cut_away == 16
+}
+
+test "the hint's figure follows the piece's savings as time passes, and is what a cut passes on" {
+  set_time_limit(120s)
+  tab = open_pruning()
+  hover_at(tab, drawn(703, 882))
+  tab.press_in("Play", "enter")
+  wait(3s)
+  tab.press_in("Pause", "enter")
+  (before, hint) = (saved_reef(tab), text_of(tab, ".hint"))
+  tab.pointer_down()
+  tab.pointer_up()
+  after = saved_reef(tab)
+  had = after.coral.polyps.sum(it => before.larder.savings[polyp_at(before, it.spot.x, it.spot.y)])
+  flakes = (F64(after.larder.savings.sum() - had) / 1000.0).to_fixed(1)
+  expect hint.contains("pass on {flakes} flakes") and flakes != "10.2"
 }
 
 // Returns how much red there is at each step down from `top`.
