@@ -1,6 +1,7 @@
 // The figures that the page shows about each colony and branch.
 import ./branches { lengths_by_branch, totals_by_branch }
 import ./coral { number_of }
+import ./larder { passed_on_by }
 import ./piece { Piece }
 import ./reef { Reef }
 import ./space { Spot }
@@ -77,6 +78,9 @@ pub data Cutting {
 
 // What cutting the piece would do.
 pub fn cutting_of(reef: Reef, piece: Piece) -> Cutting {
+  proved require piece.is_of(reef.coral.polyps)
+  claim result.crumbs_passed_on == passed_on_by(reef.coral.polyps, reef.larder.savings, result.root)
+
   polyp = reef.coral.polyps[piece.root]
   Cutting {
     root: piece.root,

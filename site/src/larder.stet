@@ -1,7 +1,7 @@
 // The food that each polyp has saved, in crumbs.
 import json { Json }
 import ./coral { Coral, Polyp }
-import ./piece { Piece }
+import ./piece { Piece, grew_from, takes_what_grew }
 
 // Each month a polyp passes on this part of its lead over a neighbor, and lives on this part of its
 // savings.
@@ -61,14 +61,45 @@ fn is_heir(polyp: Polyp, root: Polyp) -> Bool {
 }
 
 pub fn Larder.bequest_of(self, coral: Coral, piece: Piece) -> Bequest {
+  proved require piece.is_of(coral.polyps) and @savings.size == coral.polyps.size
+  claim result.saved == saved_by(coral.polyps, @savings, piece.root)
+  claim result.share == share_of(coral.polyps, @savings, piece.root)
+  claim result.passed_on() == passed_on_by(coral.polyps, @savings, piece.root)
+  claim result.share >= 0 and result.passed_on() <= result.saved
+
   saved = @savings.sum() - piece.rest_of(@savings).sum()
   heirs = piece.rest.count(polyp => is_heir(coral.polyps[polyp], coral.polyps[piece.root]))
+  spec all = range_list(0, @savings.size)
+  prove every i in 0..@savings.size {
+    piece.takes[i] == grew_from(coral.polyps, i, piece.root)
+  } by {
+    takes_what_grew(piece, coral.polyps, i)
+  }
+
+  prove piece.rest == all.filter(i => not grew_from(coral.polyps, i, piece.root))
+  prove heirs == heirs_of(coral.polyps, piece.root)
+  prove @savings.sum() == all.sum(i => @savings[i])
+  proof filter_sum(all, i => grew_from(coral.polyps, i, piece.root), i => @savings[i])
+  prove saved == saved_by(coral.polyps, @savings, piece.root)
+  proof sum_le(all.filter(i => grew_from(coral.polyps, i, piece.root)), _ => 0, i => @savings[i])
+  prove saved >= 0
   Bequest { saved, heirs, share: if heirs == 0 { 0 } else { saved / heirs } }
 }
 
 // `coral` still has the piece.
 pub fn Larder.cut(edit self, coral: Coral, piece: Piece) {
-  proved require piece.takes.size == @savings.size == coral.polyps.size
+  proved require piece.is_of(coral.polyps) and @savings.size == coral.polyps.size
+  spec were = coral.polyps
+  spec had = old @savings
+  claim @savings == piece.rest.map(
+    polyp => had[polyp]
+      + if is_around(were, polyp, piece.root) { share_of(were, had, piece.root) } else { 0 }
+  )
+  claim share_of(were, had, piece.root) >= 0
+  claim @savings.sum() == piece.rest.sum(polyp => had[polyp]) + passed_on_by(were, had, piece.root)
+  claim @cut_away
+    == old @cut_away + saved_by(were, had, piece.root) - passed_on_by(were, had, piece.root)
+    >= old @cut_away
   claim identical(self, Larder { ..old self, savings: @savings, cut_away: @cut_away })
 
   (bequest, root) = (@bequest_of(coral, piece), coral.polyps[piece.root])
@@ -76,6 +107,65 @@ pub fn Larder.cut(edit self, coral: Coral, piece: Piece) {
     polyp => @savings[polyp] + if is_heir(coral.polyps[polyp], root) { bequest.share } else { 0 }
   )
   @cut_away += bequest.saved - bequest.passed_on()
+  proof shares_add_up(were, had, root, piece.rest, bequest.share)
+  prove bequest.heirs == piece.rest.count(polyp => is_heir(were[polyp], root))
+  prove @savings == piece.rest.map(
+    polyp => had[polyp] + if is_heir(were[polyp], root) { bequest.share } else { 0 }
+  )
+  prove @savings.sum() == piece.rest.sum(polyp => had[polyp]) + bequest.passed_on()
+  prove bequest.passed_on() == passed_on_by(were, had, piece.root)
+}
+
+proof fn shares_add_up(polyps: [Polyp], had: [Int], root: Polyp, rest: [Size], share: Int) {
+  require every polyp in rest { polyp < had.size == polyps.size }
+  claim rest.map(polyp => had[polyp] + if is_heir(polyps[polyp], root) { share } else { 0 }).sum()
+    == rest.sum(polyp => had[polyp]) + rest.count(polyp => is_heir(polyps[polyp], root)) * share
+
+  if rest.size > 0 {
+    shares_add_up(polyps, had, root, rest[..rest.size - 1], share)
+  }
+}
+
+// Whether a polyp is of the same colony as a cut's root, and no more than 5 cm from it.
+pub spec fn is_around(polyps: [Polyp], polyp: Int, root: Int) -> Bool {
+  require 0 <= polyp < polyps.size and 0 <= root < polyps.size
+
+  (here, cut) = (polyps[polyp].spot, polyps[root].spot)
+  polyps[polyp].foot == polyps[root].foot
+    and (here.x - cut.x) * (here.x - cut.x) + (here.y - cut.y) * (here.y - cut.y) <= 50 * 50
+}
+
+spec fn heirs_of(polyps: [Polyp], root: Int) -> Int {
+  require 0 <= root < polyps.size
+
+  range_list(0, polyps.size)
+    .filter(polyp => not grew_from(polyps, polyp, root))
+    .count(polyp => is_around(polyps, polyp, root))
+}
+
+pub spec fn saved_by(polyps: [Polyp], savings: [Int], root: Int) -> Int {
+  opaque
+
+  require 0 <= root < polyps.size == savings.size
+
+  range_list(0, polyps.size).filter(i => grew_from(polyps, i, root)).sum(i => savings[i])
+}
+
+pub spec fn share_of(polyps: [Polyp], savings: [Int], root: Int) -> Int {
+  opaque
+
+  require 0 <= root < polyps.size == savings.size
+
+  heirs = heirs_of(polyps, root)
+  if heirs == 0 { 0 } else { saved_by(polyps, savings, root) / heirs }
+}
+
+pub spec fn passed_on_by(polyps: [Polyp], savings: [Int], root: Int) -> Int {
+  opaque
+
+  require 0 <= root < polyps.size == savings.size
+
+  heirs_of(polyps, root) * share_of(polyps, savings, root)
 }
 
 pub fn Larder.pay_upkeep(edit self) {

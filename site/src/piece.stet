@@ -43,6 +43,16 @@ pub spec fn grew_from(polyps: [Polyp], polyp: Int, root: Int) -> Bool {
     or (polyps[polyp].parent is some(parent) and parent < polyp and grew_from(polyps, parent, root))
 }
 
+pub proof fn takes_what_grew(piece: Piece, polyps: [Polyp], polyp: Int) {
+  require piece.is_of(polyps) and 0 <= polyp < polyps.size
+  claim piece.takes[polyp] == grew_from(polyps, polyp, piece.root)
+  decreases polyp
+
+  if polyps[polyp].parent is some(parent) and parent < polyp {
+    takes_what_grew(piece, polyps, parent)
+  }
+}
+
 pub fn Piece.new(polyps: [Polyp], root: Size) -> Piece {
   require root < polyps.size
   claim result.root == root and result.is_of(polyps)

@@ -2,8 +2,8 @@
 // ever propose a change, and the functions here decide whether it happens.
 import json { Json }
 import ./branches { total_of }
-import ./coral { Coral, Polyp, are_apart, can_link, is_rest_of, tentacle_reach }
-import ./larder { Larder, after_sharing, after_upkeep }
+import ./coral { Coral, are_apart, can_link, is_rest_of, tentacle_reach }
+import ./larder { Larder, after_sharing, after_upkeep, is_around, passed_on_by, saved_by, share_of }
 import ./piece { Piece, grew_from }
 import ./seabed { Seabed, Stone }
 import ./snow { Fate, Flake, Snow, drifts_on, none_returns }
@@ -299,12 +299,22 @@ pub fn Reef.cut(edit self, root: Size) {
   // Its savings are split equally, in whole crumbs, among those of its colony that are left within
   // 5 cm.
   spec had = old @larder.savings
-  spec saved =
-    range_list(0, were.size).filter(polyp => grew_from(were, polyp, root)).sum(polyp => had[polyp])
-  spec heirs = rest.count(polyp => is_around(were[polyp], were[root]))
   claim @larder.savings == rest.map(
-    polyp => had[polyp] + if is_around(were[polyp], were[root]) { saved / heirs } else { 0 }
+    polyp => had[polyp] + if is_around(were, polyp, root) { share_of(were, had, root) } else { 0 }
   )
+
+  // No polyp that's left is the poorer, and no food crosses to another colony.
+  claim every i, polyp in rest { @larder.savings[i] >= had[polyp] }
+  claim every i, polyp in rest {
+    were[polyp].foot == were[root].foot or @larder.savings[i] == had[polyp]
+  }
+
+  // A cut makes no food and loses none, and passes on just what it was said to.
+  spec kept = rest.sum(polyp => had[polyp])
+  claim (@larder.savings.sum() - kept) + (@larder.cut_away - old @larder.cut_away)
+    == saved_by(were, had, root)
+  claim @larder.cut_away >= old @larder.cut_away
+  claim @larder.savings.sum() - kept == passed_on_by(were, had, root)
 
   // Whatever isn't passed on is counted as cut away, and no other account changes.
   claim @larder.cut_away == old @larder.cut_away + old @larder.savings.sum() - @larder.savings.sum()
@@ -357,11 +367,6 @@ pub fn Reef.cut(edit self, root: Size) {
       or (@coral.polyps[piece.place_after(i)].spot == polyp.spot
         and @coral.polyps[piece.place_after(i)].foot == piece.place_after(i))
   }
-}
-
-spec fn is_around(polyp: Polyp, root: Polyp) -> Bool {
-  (across, down) = (polyp.spot.x - root.spot.x, polyp.spot.y - root.spot.y)
-  polyp.foot == root.foot and across * across + down * down <= 50 * 50
 }
 
 pub fn Reef.add_flake(edit self, position: Vector) {
