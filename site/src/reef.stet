@@ -1,7 +1,7 @@
 // The whole scene, and the rules that tie its parts together. The simulation and the visitor only
 // ever propose a change, and the functions here decide whether it happens.
 import json { Json }
-import ./branches { total_of }
+import ./branches { length_of, total_of }
 import ./coral { Coral, are_apart, can_link, is_rest_of, tentacle_reach }
 import ./larder { Larder, after_sharing, after_upkeep, is_around, passed_on_by, saved_by, share_of }
 import ./piece { Piece, grew_from }
@@ -309,7 +309,7 @@ pub fn Reef.cut(edit self, root: Size) {
     were[polyp].foot == were[root].foot or @larder.savings[i] == had[polyp]
   }
 
-  // A cut makes no food and loses none, and passes on just what it was said to.
+  // A cut makes no food and loses none, and passes on the figure that census.stet gives.
   spec kept = rest.sum(polyp => had[polyp])
   claim (@larder.savings.sum() - kept) + (@larder.cut_away - old @larder.cut_away)
     == saved_by(were, had, root)
@@ -361,6 +361,19 @@ pub fn Reef.cut(edit self, root: Size) {
   @recent_catch = piece.rest_of(@recent_catch)
   @larder.cut(@coral, piece)
   @coral.cut(piece)
+  prove every i, star in @stars {
+    if star.home is some(now) {
+      (old @stars)[i].home is some(home)
+        and now.branch < piece.rest.size
+        and piece.rest[now.branch] == home.branch
+        and piece.rest.count(polyp => were[polyp].branch == home.branch) >= shortest_home
+    }
+  }
+
+  prove every star in @stars {
+    star.home is not some(now) or length_of(@coral, now.branch) >= shortest_home
+  }
+
   prove every i, polyp in were {
     i == root
       or polyp.parent is not none
