@@ -35,10 +35,11 @@ each one, and these proofs are about the reef.
 | Rule | Proved | Only tested |
 |-|-|-|
 | Each flake is caught once, settles or leaves. | Every flake that has fallen is counted in just one way. One that drifts stays the same flake, and one that has ended never comes back. A flake leaves just when it's past a side, settles just when it's in rock or mud, and is only caught in open water, by a polyp within reach. The reef refuses any other ending, and the simulation never proposes one. The coral has had exactly one meal for each catch, and nothing else but its larvae's yolk. | The path that a flake takes, that every flake ends sooner or later, and whether a polyp in reach does catch it. |
-| Food is shared only along connected branches. | A flake feeds the polyp that caught it. As each month ends, every link in turn passes a set part of the difference from its richer end to its poorer, and then each polyp lives on a set part of what it has. No other food moves between polyps, and sharing leaves every colony's total as it was. Every polyp is joined to its colony's foot. No polyp is in debt, and all food is saved, spent on buds, lived on or cut away. | That those parts are a tenth and a fortieth. |
+| Food is shared only along connected branches. | A flake feeds the polyp that caught it. As each month ends, every link in turn passes a set part of the difference from its richer end to its poorer, and then each polyp lives on a set part of what it has. Sharing leaves every colony's total as it was. No other food moves between polyps, except what a cut passes on, which stays in its colony. Every polyp is joined to its colony's foot. No polyp is in debt, and all food is saved, spent on buds, lived on or cut away. | That those parts are a tenth and a fortieth. |
 | A polyp buds only into free space, after saving enough. | The reef accepts a bud just when the parent has the price and is less than 120 links from its foot, and the spot is free and within reach. The parent pays in full, and no other polyp's savings change. A bud is of its parent's species and one link further out, which sets its price. No two polyps are ever too close, and none is ever inside rock, however the stones are moved. | The prices, and when and where a polyp tries to bud. |
 | Brittle stars choose the reachable branch with the best recent catch. | When a star chooses, it gets a reachable branch whose polyps' recent catches no other reachable branch's beat, and gets none only if there's none to reach. A recent catch grows by the polyp's own catches alone, and fades each month. A branch is one unbroken line, which a bud carries on just when it ended at that bud's parent. Only choosing or a cut changes a star's home, its perch is on that branch, and no two stars share one. A star that chooses from its perch is never left homeless or worse fed. Unless a cut drops it, a star moves by at most one link, or one short step on the seabed, at a time. | How fast a catch fades, when a star looks for a home, and that it does crawl there, or climb down if it has none. |
-| A cut takes just its piece. | A cut takes a polyp and all that grew from it, which is a whole colony just when that's a foot, and never part of another. Every other polyp keeps its place, parent, branch, savings and recent catch, and is still joined to its foot. The piece's polyps and savings are counted as cut away, and no other account of food or flakes changes. Cutting a foot gives back a larva, and a stone is then held just if a foot that's left holds it. No cut removes a star, or leaves one on coral or with a home that's gone. A star drops straight down just if it's on the piece, and loses its home just if its perch goes or its branch is left with fewer than six polyps. | That the piece which is cut is the one that was marked, and the hint's figures. That the piece stops slowing the water, that the rest grows back, and that a save stays small. |
+| A cut takes just its piece. | A cut takes a polyp and all that grew from it, which is a whole colony just when that's a foot, and never part of another. Every other polyp keeps its place, parent, branch and recent catch, and is still joined to its foot. The piece's polyps are counted as cut away. Cutting a foot gives back a larva, and a stone is then held just if a foot that's left holds it. No cut removes a star, or leaves one on coral or with a home that's gone. A star drops straight down just if it's on the piece, and loses its home just if its perch goes or its branch is left with fewer than six polyps. | That the piece which is cut is the one that was marked, and the hint's counts of polyps and homes. That the piece stops slowing the water, that the rest grows back, and that a save stays small. |
+| A cut makes no food and loses none. | Each polyp of the piece's colony that's left within 5 cm gets an equal share of the piece's savings, rounded down, and no other polyp's savings change. None has less than before. What's passed on and what's counted as cut away add up to just what the piece had saved, and no other account of food or flakes changes. The number of crumbs that's worked out for the hint is what cutting that piece from that reef passes on. | That the hint shows that number, rounded to tenths of a flake, and keeps up as time passes. That it fits a phone, and that the food brings a flush of shoots. |
 
 It's also proved that:
 
