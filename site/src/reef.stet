@@ -361,17 +361,17 @@ pub fn Reef.cut(edit self, root: Size) {
   @recent_catch = piece.rest_of(@recent_catch)
   @larder.cut(@coral, piece)
   @coral.cut(piece)
-  prove every i, star in @stars {
-    if star.home is some(now) {
-      (old @stars)[i].home is some(home)
-        and now.branch < piece.rest.size
-        and piece.rest[now.branch] == home.branch
-        and piece.rest.count(polyp => were[polyp].branch == home.branch) >= shortest_home
+  prove every i, was in old @stars {
+    was.home is none or @stars[i].home is not some(now) or now.is_sound(@coral)
+  } by {
+    if @stars[i].home is some(now) and was.home is some(home) {
+      prove home.is_sound(old @coral) and not was.loses_home(old @coral, piece)
+      prove not piece.takes[home.branch]
+      prove now.branch < piece.rest.size and piece.rest[now.branch] == home.branch
+      prove now.perch < piece.rest.size and piece.rest[now.perch] == home.perch
+      prove @coral.polyps[now.perch].branch == now.branch
+      prove length_of(@coral, now.branch) >= shortest_home
     }
-  }
-
-  prove every star in @stars {
-    star.home is not some(now) or length_of(@coral, now.branch) >= shortest_home
   }
 
   prove every i, polyp in were {
