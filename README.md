@@ -30,46 +30,115 @@ now only the piece's own colony gets any, and a colony that's cut at its foot pa
 ## The rules
 
 The simulation and the visitor only propose changes. The reef (site/src/reef.stet) accepts or refuses
-each one, and these proofs are about the reef.
+each one, and most of these proofs are about the reef. A colony's *foot* is the polyp that was its
+larva, a *link* joins a bud to its parent, and a star's *perch* is the polyp of its home that it sits on.
 
-| Rule | Proved | Only tested |
-|-|-|-|
-| Each flake is caught once, settles or leaves. | Every flake that has fallen is counted in just one way. One that drifts stays the same flake, and one that has ended never comes back. A flake leaves just when it's past a side, settles just when it's in rock or mud, and is only caught in open water, by a polyp within reach. The reef refuses any other ending, and the simulation never proposes one. The coral has had exactly one meal for each catch, and nothing else but its larvae's yolk. | The path that a flake takes, that every flake ends sooner or later, and whether a polyp in reach does catch it. |
-| Food is shared only along connected branches. | A flake feeds the polyp that caught it. As each month ends, every link in turn passes a set part of the difference from its richer end to its poorer, and then each polyp lives on a set part of what it has. Sharing leaves every colony's total as it was. No other food moves between polyps, except what a cut passes on, which stays in its colony. Every polyp is joined to its colony's foot. No polyp is in debt, and all food is saved, spent on buds, lived on or cut away. | That those parts are a tenth and a fortieth. |
-| A polyp buds only into free space, after saving enough. | The reef accepts a bud just when the parent has the price and is less than 120 links from its foot, and the spot is free and within reach. The parent pays in full, and no other polyp's savings change. A bud is of its parent's species and one link further out, which sets its price. No two polyps are ever too close, and none is ever inside rock, however the stones are moved. | The prices, and when and where a polyp tries to bud. |
-| Brittle stars choose the reachable branch with the best recent catch. | When a star chooses, it gets a reachable branch whose polyps' recent catches no other reachable branch's beat, and gets none only if there's none to reach. A recent catch grows by the polyp's own catches alone, and fades each month. A branch is one unbroken line, which a bud carries on just when it ended at that bud's parent. Only choosing or a cut changes a star's home, its perch is on that branch, and no two stars share one. A star that chooses from its perch is never left homeless or worse fed. Unless a cut drops it, a star moves by at most one link, or one short step on the seabed, at a time. | How fast a catch fades, when a star looks for a home, and that it does crawl there, or climb down if it has none. |
-| A cut takes just its piece. | A cut takes a polyp and all that grew from it, which is a whole colony just when that's a foot, and never part of another. Every other polyp keeps its place, parent, branch and recent catch, and is still joined to its foot. The piece's polyps are counted as cut away. Cutting a foot gives back a larva, and a stone is then held just if a foot that's left holds it. No cut removes a star, or leaves one on coral or with a home that's gone. A star drops straight down just if it's on the piece, and loses its home just if its perch goes or its branch is left with fewer than six polyps. | That the piece which is cut is the one that was marked, and the hint's counts of polyps and homes. That the piece stops slowing the water, that the rest grows back, and that a save stays small. |
-| A cut makes no food and loses none. | Each polyp of the piece's colony that's left within 5 cm gets an equal share of the piece's savings, rounded down, and no other polyp's savings change. None has less than before. What's passed on and what's counted as cut away add up to just what the piece had saved, and no other account of food or flakes changes. The number of crumbs that's worked out for the hint is what cutting that piece from that reef passes on. | That the hint shows that number, rounded to tenths of a flake, and keeps up as time passes. That it fits a phone, and that the food brings a flush of shoots. |
+**Each flake is caught once, settles or leaves.** It's proved that:
 
-It's also proved that:
+- Every flake that has fallen is counted in just one way. One that drifts stays the same flake, and one
+  that has ended never comes back.
+- A flake leaves just when it's past a side, and settles just when it's in stone or mud. It's only
+  caught in open water, by a polyp within reach. The reef refuses any other ending, and the simulation
+  never proposes one.
+- The coral gets one meal for each catch, and no other food but what its larvae bring.
 
-- A larva settles just when there's one left, and the spot where it lands is free and has rock below.
-- A stone's move is made unless one of the three reasons below applies, and a refusal gives the first.
-- No colony is left standing on nothing, and the reef never moves a stone while coral lives on it.
-  Coral only comes to live on a stone as its larva settles, and never because a stone was moved.
-- A cut is the one way that a polyp ends, a stone comes free or a star jumps.
+Only tested: a flake's path, that it ends sooner or later, and whether a polyp in reach does catch it.
+
+**Food is shared only along connected branches.** It's proved that:
+
+- A flake feeds the polyp that caught it, and every polyp is joined to its colony's foot.
+- As each month ends, every link in turn passes a set part of the difference from its richer end to its
+  poorer. That leaves each colony's total as it was. Then each polyp lives on a set part of what it has.
+- No other food moves between polyps, except what a cut passes on, which stays in its colony.
+- No polyp is in debt, and all food is saved, spent on buds, lived on or cut away.
+
+Only tested: that the part shared is a tenth, and the part lived on a fortieth.
+
+**A polyp buds only into free space, after saving enough.** It's proved that:
+
+- The reef accepts a bud just when its spot is free and within reach, and its parent has saved the price
+  and is less than 120 links from the foot.
+- The parent pays in full, and no other polyp's savings change. The price goes by the parent's species,
+  which the bud shares, and by how many links the bud is from the foot.
+- No two polyps are ever too close, and none is ever inside stone or mud, however the stones are moved.
+
+Only tested: the prices, and when and where a polyp tries to bud.
+
+**Brittle stars choose the reachable branch with the best recent catch.** It's proved that:
+
+- When a star chooses, no branch that it can reach has a better recent catch than the one that it gets.
+  It gets none only if it can reach none.
+- A branch's recent catch is the sum of its polyps'. Each grows only by that polyp's own catches, and
+  fades each month.
+- A branch is one unbroken line. A bud carries it on just when it ended at that bud's parent.
+- Only choosing or a cut changes a star's home. Its perch is on that branch, and no two stars share a
+  branch. A star that chooses from its perch is never left homeless or worse fed.
+- Except in a cut, a star moves at most one link at a time, or one short step east or west.
+
+Only tested: how fast a catch fades, when a star looks for a home, and that it does crawl there, or
+climb down if it has none.
+
+**A cut takes just its piece.** It's proved that:
+
+- A cut takes one polyp and all that grew from it, and counts them as cut away. That's a whole colony
+  just when the polyp is a foot, and it's never part of another colony.
+- Every other polyp keeps its place, parent, branch and recent catch, and is still joined to its foot.
+- Cutting a foot gives back a larva, and frees its stone unless another colony lives on it.
+- A star on the piece is put on the seabed, no further east or west, and no other star moves or goes.
+- A star loses its home just when its perch is cut away, or its branch is left with fewer than six
+  polyps. None is left on coral that's gone.
+
+Only tested: that the piece which is cut is the one that was marked, and the hint's counts of polyps and
+homes. So is what follows: the piece stops slowing the water, the rest grows back, and a save stays small.
+
+**A cut makes no food and loses none.** It's proved that:
+
+- The piece's savings are split equally, rounding down, among its colony's polyps that are left within
+  5 cm. No other polyp's savings change, and none has less than before.
+- What's passed on and what's counted as cut away add up to just what the piece had saved. No other
+  account of food or flakes changes.
+- The amount that's worked out for the hint is what cutting that piece at that moment passes on.
+
+Only tested: that the hint shows that amount to a tenth of a flake, keeps up as time passes and fits a
+phone, and that the food brings a flush of shoots.
+
+**Larvae and stones.** It's proved that:
+
+- A larva settles just when there's one left, and it lands in a free spot with stone or mud below.
 - A colony keeps its number, and each larva gets one that its species hasn't had on this reef. The
   names and colors that follow from those numbers are only tested.
-- A refused larva, move, bud or tick changes nothing in the reef.
+- A stone's move is made unless one of the three reasons under "Choices and limits" applies, and a
+  refusal gives the first.
+- No colony is left standing on nothing, and a stone never moves while coral lives on it. Coral only
+  comes to live on a stone as its larva settles, and never because a stone was moved.
+- Only a cut ends a polyp or frees a stone.
+- Whatever the reef refuses, be it a larva, a move, a bud or a flake's ending, changes nothing in it.
 
-And of Undo, skipping (site/src/timeline.stet) and "New seabed":
+**Undo, skipping (site/src/timeline.stet) and "New seabed".** It's proved that:
 
-- Undo goes back to the sea just as it was before the latest larva or cut. It never takes back a
-  stone's move, a change of current, or as much as two years. Any of those, or the start of a skip,
-  closes the way back for good, and a refused move or larva, or the same current, leaves it open.
+- Undo goes back to the sea just as it was before the latest larva or cut.
+- It's withdrawn for good once a stone moves, the current is changed, a skip starts or two years pass,
+  so it never takes back any of those. It stays through a refused move or larva, or choosing the same
+  current again.
 - A skip's end is set ten years after its press, and no step of the skip goes past it. Only stopping
   the skip changes that end, and neither Undo nor a press during the skip does.
 - "New seabed" replaces the seabed only once the visitor has said yes in a dialog. That proof rests on
   Stet's experimental model of a page.
 
-**Where the proofs stop.** The claims use the code's own constants, its sums for distance and for the
-shape of rock, where it says that a larva lands, and where it says that stones come to rest. So all of
-those are only tested, as are the current, the drawing, the figures, the controls and the saving. The
-controls include when Undo's message comes and goes, that a skip plays out to its end, and the focus.
-The proofs cover calls that return, and don't rule out a panic. Those of the reef are about one reef
-as it changes, and Undo, "New seabed" and loading put another in its place.
+**Where the proofs stop.**
 
-**Checked as the page runs.** A saved reef is checked against each rule about how a reef stands: its
+- They know how far east or west a star on the seabed is, but not how high. So it isn't proved that a
+  cut drops a star downward, or that a star never jumps up or down. Beside an overhanging stone, neither
+  holds today (see REVIEWS.md).
+- They take some things from the code on trust: its constants, its sums for distance and for the shape
+  of stones and mud, where a larva lands, and where stones come to rest. Those are only tested.
+- So are the current, the drawing and its sway, the figures, the saving and the controls. That includes
+  when Undo's message comes and goes, that a skip plays out to its end, and the focus.
+- The reef's proofs follow one reef as it changes. Undo, "New seabed" and loading put another in its
+  place.
+- No proof rules out a panic, or a call that never ends.
+
+**Checked on loading.** A saved reef is checked against each rule about how a reef stands: its
 spacing, each polyp's descent, the colonies' numbers, the accounts of flakes and food, and the stars'
 homes. One that breaks any isn't loaded, and the page says so and keeps its text under the key
 `marine-snow.unread`. That can't check its past, such as which polyp made a catch, what a cut took,
