@@ -64,3 +64,74 @@ On the built page in Chromium, with a mouse, keys and emulated touch:
 - Some 880 random steps, with reloads, which gave no panic and no unreadable save.
 
 Not tried: a real phone, a pen, a screen reader, or any other browser.
+
+## 2027-01-09, a second review, of c9a26c1
+
+This one looked where the first didn't: the drawing, the stones, the logbook, the stars' choices, long
+runs and the browser's own upsets. It found two more bugs, both in what's shown, and nothing wrong with
+the food or the save. The code hasn't changed, so the two above still stand. Cases start as above.
+
+### Bugs
+
+**1. After the browser's graphics restart, the snow, stones and seabed don't come back.**
+
+- Input: with the page open, have Chromium's graphics process restart, as it does when a driver resets.
+  I sent `Browser.crashGpuProcess` over the DevTools protocol, with the canvas accelerated by
+  `--enable-gpu --ignore-gpu-blocklist --enable-gpu-rasterization --use-gl=angle --use-angle=swiftshader
+  --enable-unsafe-swiftshader`.
+- Right answer: the same scene as before, once the browser has restored the canvas, which it did.
+- Seen: in a pause, two stars on black and nothing else, under a heading that says "601 polyps". In
+  play, the coral comes back, but it and the stars smear into solid shapes. The water, snow, mud and
+  stones were still missing 30 s later, and nothing says why. That happened in all three tries, one of
+  them with the tab hidden. A reload or a change of the window's width cures it, and the reef is unharmed.
+
+**2. In a pause, a new larva makes the Age view give other coral the wrong age.**
+
+- Input: cut both colonies at their feet. Drag stones 3, 1, 5, 4, 2 and 6 to x = 1300, in that order,
+  and settle a whip on top, where it soon stops growing. Press "+10 years" six times, and choose Age.
+  My legend ran from year 25 to year 49. Still paused, settle a larva at x = 2200.
+- Right answer: the legend now ends at year 85, so the whip's newest tip, from year 49, is purple.
+  That's how it's drawn after choosing Natural and then Age again.
+- Seen: the legend changes, but the whip keeps its colors. That tip is yellow, which the legend gives
+  as year 85. It's only noticeable when nothing has budded for some years.
+
+### For the owner to decide
+
+- **On a touch screen 393 px wide or less, the controls take five rows.** toolbar.css means them to
+  take three, as they do with a mouse or at 412 px. At 390 x 664 they have 381 px and the scene 283.
+  The hint then covers most of every stone on the mud, and in the Catch view a ten-year-old fan there
+  can hardly be seen. That's also why the first review found the scene so small.
+- **A click that slips by one pixel turns a pile over.** Press the lower stone of the first visit's
+  pile, move 1 px down and let go. It jumps on top of the other, and a larva's Undo is withdrawn. A
+  finger that starts there to scroll the page does the same to the pile, and a stone's move has no Undo.
+- **Space can settle a larva out of sight.** After a click on the water, scroll down to the logbook and
+  press Space twice to read on. The page doesn't move, and a fan settles at x = 1200, with only Undo's
+  message to show for it. While the water has the focus, it also takes Alt+Left, the browser's Back.
+- **A cut low on a fan may never grow back,** though the logbook says that "the rest grows into the
+  gap". Cutting 40 polyps at (670, 1227) passed on 12.4 flakes, and 30 years later there wasn't one new
+  polyp within 10 cm. Cutting 92 at (655, 1221) gave seven.
+- **A larva right beside a stone may never get going.** At x = 1820 or 1823, by stone 5, 21 of 180 had
+  five polyps or fewer after 40 years. At x = 1800 or 1150, none of 180 did.
+
+Also noticed: "Save a picture" includes a finger's green pruning mark, and with forced colors the
+legend's shades are one blank bar.
+
+### Tried, and found right
+
+On the release build in Chromium:
+
+- Nine colonies for 600 years, in the Catch view. The heap stayed near 8 MB and the save under 0.6 MB,
+  a skip still took 3.2 s, and a reload gave the same logbook. With the processor slowed six times,
+  that reef skipped a decade in 6 s.
+- That reef month by month for 20 more years, against sums written for this review. All 39 of the stars'
+  choices were the best in reach, and the accounts of flakes and food balanced every month. At the end,
+  no polyp was crowded or in a stone, and every figure in the colonies' table matched.
+- Sorting the table while time passes, and names past "Sea fan 9". Pruning, settling and dragging with
+  the page or the scene scrolled. A right click in a drag, Undo by F8, and Undo after six refused larvae.
+- Going Back to the page after another window had changed the reef. Blocked storage, which is reported,
+  and two unreadable saves in turn, which are both kept.
+
+In tests of the simulation that weren't committed: each species at 22 places, 141 large cuts, and 2,400
+moves of stones on 60 seabeds. None panicked, and no pile left a place where a larva was refused.
+
+Not tried: a real phone or graphics card, a screen reader, or any other browser.
