@@ -22,6 +22,11 @@ pub fn hover_at(tab: BrowserTab, spot: Spot) {
   tab.point_at(css(".scene"), pixels_of(tab, spot.x), pixels_of(tab, spot.y))
 }
 
+// `east` and `down` are in pixels.
+pub fn hover_beside(tab: BrowserTab, spot: Spot, east: F64, down: F64) {
+  tab.point_at(css(".scene"), pixels_of(tab, spot.x) + east, pixels_of(tab, spot.y) + down)
+}
+
 pub fn click_at(tab: BrowserTab, spot: Spot) {
   hover_at(tab, spot)
   tab.pointer_down()
@@ -48,6 +53,14 @@ pub fn open_paused() -> BrowserTab {
   tab.set_frame_rate(5)
   tab.set_reduced_motion(true)
   tab.visit("/")
+  wait(450ms)
+  tab
+}
+
+// The same, in a laptop's window.
+pub fn open_wide() -> BrowserTab {
+  tab = open_paused()
+  tab.resize(1440, 860)
   wait(450ms)
   tab
 }

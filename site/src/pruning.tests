@@ -3,7 +3,8 @@ import json { Json }
 import test_tabs
 import test_tabs { BrowserTab, TestColor, css, wait }
 import ./helpers {
-  click_at, color_at, hover_at, is_gold, is_water, open_paused, pixels_of, place_of, steer, text_of,
+  click_at, color_at, hover_at, hover_beside, is_gold, is_water, open_paused, open_wide, pixels_of,
+  place_of, steer, text_of,
 }
 import ./opening
 import ./reef { Reef }
@@ -515,4 +516,40 @@ test "a piece is seen to sink and fade, in a pause too, and Undo puts it straigh
     wait(2s)
     expect reds_below(tab, tip).sum() == 0 and is_water(color_at(tab, drawn(639, 1245)))
   }
+}
+
+const trunk = Spot { x: 640, y: 1230 }
+
+fn open_wide_pruning() -> BrowserTab {
+  tab = open_wide()
+  tab.click("Prune")
+  tab
+}
+
+test "a press that slides away to the trunk cuts nothing, from a twig or from open water" {
+  set_time_limit(120s)
+  (tab, twig) = (open_wide_pruning(), drawn(703, 882))
+  for start in [twig, Spot { x: 1150, y: 600 }] {
+    hover_at(tab, start)
+    expect tab.has_text(css(".hint"), "has 15 polyps") == (start == twig)
+    tab.pointer_down()
+    hover_at(tab, trunk)
+    tab.pointer_up()
+    expect text_of(tab, ".polyps") == "601 polyps" and not tab.is_visible("Undo")
+  }
+
+  click_at(tab, twig)
+  expect text_of(tab, ".polyps") == "586 polyps" and tab.is_visible("Undo")
+}
+
+test "a press that slips onto the next polyp keeps its mark, and cuts just that piece" {
+  set_time_limit(120s)
+  tab = open_wide_pruning()
+  hover_at(tab, trunk)
+  expect tab.has_text(css(".hint"), "has 463 polyps")
+  tab.pointer_down()
+  hover_beside(tab, trunk, 0.0, 5.0)
+  expect tab.has_text(css(".hint"), "has 463 polyps")
+  tab.pointer_up()
+  expect text_of(tab, ".polyps") == "138 polyps"
 }
