@@ -56,6 +56,18 @@ test "a double click settles one larva, with no complaint" {
   expect tab.is_visible("6 larvae to settle") and tab.count(css(".toast")) == 1
 }
 
+test "a press on the water that's let go on a stone or a control settles no larva" {
+  set_time_limit(120s)
+  tab = open_paused()
+  for end in ["Stone 5", "Flow"] {
+    hover_at(tab, Spot { x: 1150, y: 600 })
+    tab.pointer_down()
+    tab.point_at(end, 25.0, 25.0)
+    tab.pointer_up()
+    expect tab.is_visible("7 larvae to settle")
+  }
+}
+
 test "Undo takes back just the latest larva, and wipes it from the picture" {
   set_time_limit(120s)
   tab = open_paused()

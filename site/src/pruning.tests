@@ -1,5 +1,7 @@
 // The Prune tool on the page.
 import json { Json }
+import math { tau }
+import random
 import test_tabs
 import test_tabs { BrowserTab, TestColor, css, wait }
 import ./helpers {
@@ -8,7 +10,7 @@ import ./helpers {
 }
 import ./opening
 import ./reef { Reef }
-import ./space { Spot }
+import ./space { Spot, Vector }
 import ./stars { Star }
 import ./sway
 import ./census
@@ -552,4 +554,62 @@ test "a press that slips onto the next polyp keeps its mark, and cuts just that 
   expect tab.has_text(css(".hint"), "has 463 polyps")
   tab.pointer_up()
   expect text_of(tab, ".polyps") == "138 polyps"
+}
+
+// Returns the number that comes before "polyp" in an element's text, or 0 if there's none.
+fn polyps_in(tab: BrowserTab, selector: Str) -> Int {
+  text_of(tab, selector).cut_text(" polyp").0.words().list().last()?.to_int() else 0
+}
+
+fn away_from(spot: Spot, distance: Int, edit rng: random.Rng) -> Spot {
+  (spot.vector() + Vector.at_angle(rng.float() * tau) * F64(distance)).spot()
+}
+
+// The presses around the fan's foot cross between the water and a stone, both ways.
+test "wherever a press goes, its mark stays, and it cuts that piece just if it never strayed" {
+  set_time_limit(300s)
+  (tab, sea) = (open_pruning(), opening.first_sea())
+  places = sea.reef.coral.polyps.map(polyp => sway.position_of(sea, polyp, 0.0).spot())
+  var rng = random.new(1), cuts = 0
+  for press in 0..60 {
+    aim = if press % 3 == 0 { fan_foot } else { places[rng.below(places.size)] }
+    start = away_from(aim, rng.below(45), edit rng)
+    hover_at(tab, start)
+    marked = polyps_in(tab, ".hint")
+    tab.pointer_down()
+    var has_strayed = false
+    for _ in 0..rng.below(4) {
+      distance = [0, 8, 16, 25, 27, 300][rng.below(6)]
+      hover_at(tab, away_from(start, distance, edit rng))
+      if distance > 26 { has_strayed = true }
+      expect polyps_in(tab, ".hint") == marked
+    }
+
+    tab.pointer_up()
+    lost = 601 - polyps_in(tab, ".polyps")
+    expect lost == if has_strayed { 0 } else { marked }
+    if lost > 0 {
+      cuts += 1
+      tab.click("Undo")
+    }
+  }
+
+  expect 15 <= cuts <= 45
+}
+
+test "a press cuts no other piece if its own goes, or the keys aim elsewhere, before it's let go" {
+  set_time_limit(120s)
+  tab = open_pruning()
+  hover_at(tab, drawn(703, 882))
+  tab.pointer_down()
+  (upset, left) = each(("enter", 586), ("down", 601), ("another window", 601))
+  if upset == "another window" {
+    tab.store(:local, "marine-snow", json.encode(Stored { reef: opening.first_sea().reef }))
+    wait(450ms)
+  } else {
+    tab.press(upset)
+  }
+
+  tab.pointer_up()
+  expect polyps_in(tab, ".polyps") == left
 }
