@@ -194,6 +194,9 @@ those promises are as strong as they were before there was pruning.
 - Pointing at a polyp marks a piece, which is that polyp and all that grew from it. The mark stays on
   that polyp as it sways, until the pointer moves. A click or Enter cuts just the marked piece, and a
   double click or a held key makes one cut. Open water cuts nothing.
+- A click cuts the piece that was marked as the button went down, and the mark stays there until the
+  button is let go. A press cuts nothing if nothing was marked, or once the pointer has strayed more
+  than 26 mm, even if it comes back. Nor does it if the keys had marked a piece somewhere else.
 - With a finger or a pen, a tap marks, and a second within 26 mm of the first cuts what the first
   marked. A tap anywhere else moves the mark.
 - The piece is seen to sink and fade, but it's gone at once, and the flakes that it caught stay

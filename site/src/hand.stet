@@ -26,8 +26,19 @@ data Mark { polyp: Size, edition: Int, is_tapped: Bool = false }
 
 var mark: Mark? = none
 
+// A press of the mouse's button with Prune. It's kept until its click, which comes once the button
+// is up.
+data Press { start: Vector, may_cut: Bool, is_down: Bool = true }
+
+var press: Press? = none
+
+// Nothing else can be marked while the button is down.
+live is_pressing = @press?.is_down == true
+
 live marked: Size? = if @mark is some(mark) and mark.edition == visit.edition {
   mark.polyp
+} else if @is_pressing {
+  none
 } else {
   polyp_at(try @pointer)
 }
@@ -80,6 +91,11 @@ pub fn choose_pruning() {
 pub fn point_at(position: Vector?) {
   if position != @pointer { @has_just_settled = false }
   @pointer = position
+  if edit @press is some(press) and press.is_down {
+    if not is_same_place(position, press.start) { press.may_cut = false }
+    return
+  }
+
   @mark = if @is_pruning and position is some(at) and polyp_at(at) is some(polyp) {
     Mark { polyp, edition: visit.edition }
   } else {
@@ -101,15 +117,34 @@ pub fn move_pointer(step: Vector) {
   point_at(((@pointer else keyboard_start) + step).spot().vector())
 }
 
+pub fn press_at(position: Vector) {
+  @mark = @marked.map(polyp => Mark { polyp, edition: visit.edition })
+
+  // The keys or a finger may have marked a piece that's somewhere else.
+  @press = Press { start: position, may_cut: is_near_pointer(position) }
+  point_at(position)
+}
+
+pub fn let_go() {
+  held = @press else return
+  may_cut = held.may_cut and @marked is not none
+  @press = Press { ..held, may_cut, is_down: false }
+  if not may_cut { point_at(@pointer) }
+}
+
 // `count` is how many clicks there have been in a row. The second half of a double click would only
 // land on the first one's larva, or cut its stump.
 pub fn click(position: Vector, count: Int, is_finger: Bool) {
-  // A click that wasn't aimed first has marked nothing yet, just as a finger's hasn't.
-  if @is_pruning and (is_finger or not is_near_pointer(position)) { return tap(position) }
-
-  // A click's position is rounded, so it mustn't move the mark to a neighbor of the marked polyp.
-  if not @is_pruning { point_at(position) }
-  if count == 1 { use_tool() }
+  if not @is_pruning {
+    point_at(position)
+    if count == 1 { release_larva(position) }
+  } else if not is_finger and @press is some(press) {
+    if press.may_cut and count == 1 { cut_piece() }
+    @press = none
+    point_at(@pointer)
+  } else {
+    tap(position)
+  }
 }
 
 fn tap(position: Vector) {
@@ -146,6 +181,7 @@ pub fn use_tool() {
 fn cut_piece() {
   taken = @cutting else return
   visit.cut(taken.root)
+  @mark = none
   point_at(@pointer)
   offer_undo(
     if taken.is_whole_colony {

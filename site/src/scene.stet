@@ -15,7 +15,11 @@ const fine_key_step = 5.0
 
 pub view Scene() {
   <div class="stage" id="stage">
-    <div class="scene">
+    <div
+      class="scene"
+      on.pointerdown={if event.button == 0 and not is_finger(event) { press_to_cut(event) }}
+      on.lostpointercapture={if not is_finger(event) { hand.let_go() }}
+    >
       <canvas
         id="reef"
         role="img"
@@ -26,6 +30,14 @@ pub view Scene() {
       for i, stone in visit.sea.reef.seabed.stones key i { <StoneHandle number={i} stone={stone}/> }
     </div>
   </div>
+}
+
+// What was pressed captures the pointer, so a slip from the water onto a stone is still a click.
+fn press_to_cut(event: PointerEvent) {
+  if not hand.is_pruning or grip.is_holding { return }
+  pressed = browser.event_of(event.handle)?.target?.as<HTMLElement>() else return
+  pressed.set_pointer_capture(event.id)
+  hand.press_at(scene_position(event))
 }
 
 view Water() {
@@ -107,7 +119,8 @@ view StoneHandle(number: Size, stone: Stone) {
     }
     on.click={
       position = scene_position(event)
-      if hand.is_same_place(@press_on_coral, position) {
+      is_swipe = is_finger(event) and not hand.is_same_place(@press_on_coral, position)
+      if @press_on_coral is not none and not is_swipe {
         hand.click(position, event.click_count, is_finger(event))
       }
     }
