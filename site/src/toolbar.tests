@@ -1,5 +1,5 @@
 import test_tabs
-import test_tabs { becomes_true, css, wait }
+import test_tabs { BrowserTab, becomes_true, css, open_blank_tab, wait }
 import ./helpers { click_at, color_at, is_red, open_paused, place_of, text_of }
 import ./space { Spot }
 import ./opening
@@ -85,5 +85,33 @@ test "every button in the toolbar keeps the focus when it's pressed" {
     wait(450ms)
     expect tab.is_focused(name)
     tab.press("tab")
+  }
+}
+
+fn open_on_touch_screen() -> BrowserTab {
+  tab = open_blank_tab()
+  tab.add_touch_screen()
+  tab.set_frame_rate(1)
+  tab.visit("/")
+  tab
+}
+
+// A new row starts at each button that's wholly below the one before it.
+fn rows_of(tab: BrowserTab) -> Int {
+  boxes = tab.bounding_boxes(css(".toolbar button")).sorted_by(box => box.y.to_int_clamped())
+  var rows = 1
+  for i in 1..boxes.size {
+    if boxes[i].y >= boxes[i - 1].y + boxes[i - 1].height { rows += 1 }
+  }
+
+  rows
+}
+
+test "on a phone, the controls take three rows and leave the rest to the scene" {
+  set_time_limit(120s)
+  tab = open_on_touch_screen()
+  for (width, height, least) in [(390, 664, 420.0), (360, 640, 400.0)] {
+    tab.resize(width, height)
+    expect rows_of(tab) == 3 and tab.bounding_box(css(".scene")).height >= least
   }
 }
