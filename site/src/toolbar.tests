@@ -115,3 +115,24 @@ test "on a phone, the controls take three rows and leave the rest to the scene" 
     expect rows_of(tab) == 3 and tab.bounding_box(css(".scene")).height >= least
   }
 }
+
+// Most of these widths are phones', where there's the least room to spare.
+test "on any upright touch screen, every control is whole and in view, in three rows at most" {
+  set_time_limit(300s)
+  tab = open_on_touch_screen()
+  for width in List.filled_by(41, i => 360 + 3 * i) + List.filled_by(28, i => 500 + 20 * i) {
+    height = max(640, width + 1)
+    tab.resize(width, height)
+    boxes = tab.bounding_boxes(css(".toolbar button"))
+    expect boxes.size == 18 and rows_of(tab) <= 3
+    for i, box in boxes {
+      expect box.width >= 32.0 and box.height >= 32.0
+      expect box.x >= 0.0 and box.x + box.width <= F64(width) and box.y + box.height <= F64(height)
+      expect not boxes[..i].any(other => other.overlaps(box))
+    }
+
+    expect not tab.overflows_horizontally(css("html, .toolbar, .toolbar :is(button, legend)"))
+    expect tab.texts(css(".toolbar button")).filter(label => label != "").join("|")
+      == "Sea fan|Sea whip|Thicket|Prune|Natural|Flow|Catch|Age|+10 years"
+  }
+}
