@@ -182,6 +182,8 @@ or whether a star chose well.
 - If it's growing in two windows, the one that saves first carries on and the other pauses. Anything
   that's done in the paused one is kept, at the cost of what the other had grown since it last saved.
   Two windows that save in the same instant may lose one change.
+- On an upright touch screen from 360 pixels wide, the controls take no more than three rows. Every
+  one is in view with its name, and is at least 32 pixels each way.
 - The page opens paused for someone who has asked for less motion.
 
 ### Pruning

@@ -45,6 +45,18 @@ legend {
   fieldset:first-child .segmented > button { gap: 0.2rem; padding-inline: 0.3rem }
 }
 
+/* A touch screen has larger buttons, which have to give way for those rows to fit. The last row is
+   the fullest, so its six icons share what the rest of it leaves. */
+@media (width < 30rem) and (pointer: coarse) {
+  .toolbar .icon { width: clamp(2rem, (100vw - 9rem) / 6, 2.75rem); min-width: 0 }
+  .primary { padding-inline: 0.5rem }
+}
+
+@media (width < 25.75rem) and (pointer: coarse) {
+  .toolbar button { font-size: 0.875rem }
+  .segmented > button:not(.icon) { padding-inline: 0.4rem }
+}
+
 @media (width < 22rem) {
   .glyph { display: none }
 }
