@@ -1,7 +1,8 @@
 import test_tabs
 import test_tabs { BrowserTab, css, wait }
 import ./helpers {
-  click_at, color_at, hover_at, is_gray, is_water, open_paused, pixels_of, place_of, text_of,
+  click_at, color_at, hover_at, hover_beside, is_gray, is_water, open_paused, open_wide, pixels_of,
+  place_of, text_of,
 }
 import ./opening
 import ./space { Spot }
@@ -227,5 +228,42 @@ test "a drag withdraws Undo once the stone really moves, and putting it back doe
     }
 
     expect (place_of(tab, 5) != start.x) == has_moved and tab.is_visible("Undo") == is_offered
+  }
+}
+
+test "a press that slips leaves a pile as it was, and Undo on offer" {
+  set_time_limit(120s)
+  (tab, lower) = (open_wide(), start_of(3))
+  expect lower == Spot { x: 1494, y: 1433 } and start_of(4) == Spot { x: 1501, y: 1276 }
+  click_at(tab, Spot { x: 1150, y: 600 })
+  before = corners(tab)
+  for (stone, east, down) in [(3, 0.0, 1.0), (5, 5.0, 0.0)] {
+    hover_at(tab, start_of(stone))
+    tab.pointer_down()
+    hover_beside(tab, start_of(stone), east, down)
+    tab.pointer_up()
+    expect corners(tab) == before and place_of(tab, 5) == 1958 and tab.is_visible("Undo")
+  }
+
+  (x, y) = (pixels_of(tab, lower.x), pixels_of(tab, lower.y))
+  tab.finger_down(css(".scene"), x, y)
+  tab.finger_move(css(".scene"), x, y - 60.0)
+  tab.finger_up()
+  expect corners(tab) == before and tab.is_visible("Undo")
+}
+
+test "once a press has become a drag, the stone follows the pointer all the way back" {
+  set_time_limit(120s)
+  (tab, end) = (open_wide(), Spot { ..start_of(5), x: 1900 })
+  click_at(tab, Spot { x: 1150, y: 600 })
+  hover_at(tab, start_of(5))
+  tab.pointer_down()
+  hover_at(tab, end)
+  tab.pointer_up()
+  expect place_of(tab, 5) == 1900 and not tab.is_visible("Undo")
+  tab.pointer_down()
+  for (east, place) in [(20.0, 1939), (3.0, 1906), (0.0, 1900)] {
+    hover_beside(tab, end, east, 0.0)
+    expect place_of(tab, 5) == place
   }
 }
