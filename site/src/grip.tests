@@ -1,3 +1,4 @@
+import random
 import test_tabs
 import test_tabs { BrowserTab, css, wait }
 import ./helpers {
@@ -265,5 +266,46 @@ test "once a press has become a drag, the stone follows the pointer all the way 
   for (east, place) in [(20.0, 1939), (3.0, 1906), (0.0, 1900)] {
     hover_beside(tab, end, east, 0.0)
     expect place_of(tab, 5) == place
+  }
+}
+
+fn slide_to(tab: BrowserTab, x: F64, y: F64, is_finger: Bool) {
+  if is_finger { tab.finger_move(css(".scene"), x, y) } else { tab.point_at(css(".scene"), x, y) }
+}
+
+fn press_at(tab: BrowserTab, x: F64, y: F64, is_finger: Bool) {
+  if is_finger { return tab.finger_down(css(".scene"), x, y) }
+  tab.point_at(css(".scene"), x, y)
+  tab.pointer_down()
+}
+
+test "no press moves a stone or withdraws Undo until it has gone more than 5 pixels sideways" {
+  set_time_limit(300s)
+  (tab, (is_finger, width)) = (open_paused(), each((false, 1440), (true, 920)))
+  tab.resize(width, 860)
+  click_at(tab, Spot { x: 1150, y: 600 })
+  before = tab.bounding_boxes(css(".stone"))
+  var rng = random.new(width)
+  for tool in ["Prune", "Sea fan"] {
+    tab.click(tool)
+    for box in before {
+      (x, y) = (box.x + box.width * (0.2 + 0.6 * rng.float()), box.y + box.height / 2.0)
+      press_at(tab, x, y, is_finger)
+      for east in [rng.between(-4, 4), 5, -5] {
+        slide_to(tab, x + F64(east), y + F64(rng.between(-200, 20)), is_finger)
+      }
+
+      if is_finger { tab.finger_up() } else { tab.pointer_up() }
+      expect tab.bounding_boxes(css(".stone")) == before and tab.is_visible("Undo")
+    }
+  }
+
+  for east in [6.0, -6.0] {
+    was = tab.bounding_box("Stone 5")
+    (x, y) = (was.x + was.width / 2.0, was.y + was.height / 2.0)
+    press_at(tab, x, y, is_finger)
+    slide_to(tab, x + east, y, is_finger)
+    if is_finger { tab.finger_up() } else { tab.pointer_up() }
+    expect tab.bounding_box("Stone 5").x.is_near(was.x + east, 0.5)
   }
 }
