@@ -164,6 +164,8 @@ or whether a star chose well.
   lives on it, if that would shift by any amount another stone that coral lives on, or if that would
   crush coral, which includes wedging another stone in under a colony's foot. The hint gives the
   first of those reasons that applies.
+- A press on a stone moves nothing until the pointer has gone more than 5 pixels sideways from where
+  it went down. From then on it's a drag, even back at that place.
 - Just after a larva settles, the hint doesn't say that there's no room until the pointer moves.
 - Undo takes the whole sea back to the moment before the latest larva or cut. It's offered for six
   seconds, or for as long as the pointer or the focus rests on it, and another larva or cut replaces

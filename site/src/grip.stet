@@ -4,8 +4,13 @@ import ./reef { Refusal }
 import ./space { Across, scene_width }
 import ./visit
 
-// `offset` is how far the pointer was from the stone's center when it took hold.
-data Hold { stone: Size, pointer_id: Int, offset: F64 }
+// A press may slip this many pixels sideways before it's a drag. Even a move of nothing would pull
+// a stone out of its pile, and put it on top.
+const longest_slip = 5.0
+
+// `offset` is how far the pointer was from the stone's center when it took hold, and `window_x` is
+// where it was then, in the window's pixels.
+data Hold { stone: Size, pointer_id: Int, offset: F64, window_x: F64, is_drag: Bool = false }
 
 // A move that the reef wouldn't allow.
 pub data Snag { stone: Size, x: Across, refusal: Refusal }
@@ -25,14 +30,16 @@ pub fn touch(which: Size?) {
   if @hold is none { @snag = none }
 }
 
-pub fn take_hold(which: Size, pointer_id: Int, x: F64) {
-  @hold = Hold { stone: which, pointer_id, offset: x - F64(center_x(which)) }
+pub fn take_hold(which: Size, pointer_id: Int, x: F64, window_x: F64) {
+  @hold = Hold { stone: which, pointer_id, offset: x - F64(center_x(which)), window_x }
 }
 
-pub fn drag(pointer_id: Int, x: F64) {
-  if @hold is some(hold) and hold.pointer_id == pointer_id {
-    shift(hold.stone, (x - hold.offset).round().to_int_clamped(0, scene_width))
-  }
+pub fn drag(pointer_id: Int, x: F64, window_x: F64) {
+  held = @hold else return
+  if held.pointer_id != pointer_id { return }
+  if not held.is_drag and (window_x - held.window_x).abs() <= longest_slip { return }
+  @hold = Hold { ..held, is_drag: true }
+  shift(held.stone, (x - held.offset).round().to_int_clamped(0, scene_width))
 }
 
 pub fn let_go(pointer_id: Int) {

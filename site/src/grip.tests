@@ -98,10 +98,12 @@ fn corners(tab: BrowserTab) -> List<(F64, F64)> {
   })
 }
 
-// Returns where the pointer is as it takes hold of a stone, and after each of 40 even steps.
+// Returns where the pointer is as it takes hold of a stone, after a tug that makes that a drag, and
+// after each of 40 even steps from where it took hold.
 fn slow_path(stone: Int, to: Across) -> List<Spot> {
   start = start_of(stone)
-  List.filled_by(41, step => Spot { x: start.x + (to - start.x) * step / 40, y: start.y - 20 })
+  steps = [0, 5] + List.filled_by(40, i => i + 1)
+  steps.map(step => Spot { x: start.x + (to - start.x) * step / 40, y: start.y - 20 })
 }
 
 fn pull_slowly(tab: BrowserTab, stone: Int, to: Across, after_each_step: fn()) {

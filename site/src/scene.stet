@@ -79,7 +79,7 @@ view StoneHandle(number: Size, stone: Stone) {
     @press_on_coral = if hand.would_prune(position) { position } else { none }
     if @press_on_coral is none {
       hand.unmark()
-      grip.take_hold(number, event.id, position.x)
+      grip.take_hold(number, event.id, position.x, event.client_x)
     }
   }
 
@@ -114,7 +114,7 @@ view StoneHandle(number: Size, stone: Stone) {
     }
     on.pointermove={
       position = scene_position(event)
-      grip.drag(event.id, position.x)
+      grip.drag(event.id, position.x, event.client_x)
       if hand.is_pruning and not grip.is_holding { hand.hover(position, is_finger(event)) }
     }
     on.click={
