@@ -1,5 +1,8 @@
 import test_tabs { BrowserTab, TestColor, css, open_blank_tab, wait }
+import ./opening
+import ./reef { Reef }
 import ./space { Spot, scene_width }
+import ./sway
 
 // Frames come slowly, so that a test doesn't wait for ones that it won't look at.
 pub fn open_page() -> BrowserTab {
@@ -8,6 +11,17 @@ pub fn open_page() -> BrowserTab {
   tab.visit("/")
   wait(450ms)
   tab
+}
+
+pub fn polyp_at(reef: Reef, x: Int, y: Int) -> Size {
+  reef.coral.polyps.find_where(polyp => polyp.spot.x == x and polyp.spot.y == y)
+    else panic("there's no polyp at ({x}, {y})")
+}
+
+// Returns where a first visit draws a polyp, which is a little to one side of where it is.
+pub fn drawn(x: Int, y: Int) -> Spot {
+  sea = opening.first_sea()
+  sway.position_of(sea, sea.reef.coral.polyps[polyp_at(sea.reef, x, y)], 0.0).spot()
 }
 
 pub fn pixels_of(tab: BrowserTab, millimeters: Int) -> F64 {

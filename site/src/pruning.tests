@@ -5,7 +5,7 @@ import random
 import test_tabs
 import test_tabs { BrowserTab, TestColor, css, wait }
 import ./helpers {
-  click_at, color_at, hover_at, hover_beside, is_gold, is_water, open_paused, open_wide, pixels_of,
+  click_at, color_at, drawn, polyp_at, hover_at, hover_beside, is_gold, is_water, open_paused, open_wide, pixels_of,
   place_of, steer, text_of,
 }
 import ./opening
@@ -22,17 +22,6 @@ fn open_pruning() -> BrowserTab {
   tab = open_paused()
   tab.click("Prune")
   tab
-}
-
-fn polyp_at(reef: Reef, x: Int, y: Int) -> Size {
-  reef.coral.polyps.find_where(polyp => polyp.spot.x == x and polyp.spot.y == y)
-    else panic("there's no polyp at ({x}, {y})")
-}
-
-// Returns where a first visit draws a polyp, which is a little to one side of where it is.
-fn drawn(x: Int, y: Int) -> Spot {
-  sea = opening.first_sea()
-  sway.position_of(sea, sea.reef.coral.polyps[polyp_at(sea.reef, x, y)], 0.0).spot()
 }
 
 data Stored { reef: Reef }

@@ -1,0 +1,63 @@
+import test_tabs
+import test_tabs { BrowserTab, wait }
+import ./helpers { color_at, drawn, hover_at, open_wide, place_of, text_of }
+import ./opening
+import ./space { Spot }
+
+with test_tabs
+
+const stone_stays = "Coral has taken hold on that stone, so it stays."
+
+const stone_moves =
+  "Drag the stone to bend the current. Piled up, stones lift a larva into faster water."
+
+const fan_branch = "Sea fan 1: this branch has 21 polyps, and a recent catch of 11.9 flakes."
+const whip_branch = "Sea whip 1: this branch has 29 polyps, and a recent catch of 26.4 flakes."
+
+fn hint_of(tab: BrowserTab) -> Text { text_of(tab, ".hint") }
+
+// Returns how bright a stretch of one flow line is, once it has had time to show or to fade.
+fn flow_light(tab: BrowserTab) -> Int {
+  wait(1200ms)
+  line = opening.first_sea().current.streamline(1400.0 * 2.35 / 17.0)
+  line[36..40].sum(point => color_at(tab, point.spot()).g)
+}
+
+// The browser tells the focused control that it has lost the focus, and then that it has it again.
+fn leave_and_come_back(tab: BrowserTab, focused: Str) {
+  tab.press("control")
+  tab.fire_event(focused, "blur")
+  tab.hide()
+  tab.show()
+  tab.fire_event(focused, "focus")
+}
+
+test "the hint and the flow lines go from a stone to a branch and back" {
+  set_time_limit(120s)
+  tab = open_wide()
+  unlit = flow_light(tab)
+  tab.press_in("Settle a larva", "tab")
+  expect hint_of(tab) == stone_stays and flow_light(tab) > unlit + 40
+  hover_at(tab, drawn(703, 882))
+  expect hint_of(tab).starts_with(fan_branch)
+  expect flow_light(tab) == unlit and tab.is_focused("Stone 1")
+  for _ in 0..4 { tab.press("tab") }
+
+  expect hint_of(tab) == stone_moves
+  hover_at(tab, drawn(2423, 1081))
+  expect hint_of(tab).starts_with(whip_branch)
+  tab.press("left")
+  expect place_of(tab, 5) == 1918 and hint_of(tab) == stone_moves
+}
+
+test "coming back to the tab doesn't put the hint on a stone that was dragged" {
+  set_time_limit(120s)
+  tab = open_wide()
+  tab.hover("Stone 5")
+  tab.pointer_down()
+  hover_at(tab, Spot { x: 1900, y: 1390 })
+  tab.pointer_up()
+  hover_at(tab, drawn(703, 882))
+  leave_and_come_back(tab, "Stone 5")
+  expect hint_of(tab).starts_with(fan_branch) and tab.is_focused("Stone 5")
+}
