@@ -1,5 +1,6 @@
+import random
 import test_tabs
-import test_tabs { BrowserTab, wait }
+import test_tabs { BrowserTab, css, wait }
 import ./helpers { color_at, drawn, hover_at, open_wide, place_of, text_of }
 import ./opening
 import ./space { Spot }
@@ -60,4 +61,57 @@ test "coming back to the tab doesn't put the hint on a stone that was dragged" {
   hover_at(tab, drawn(703, 882))
   leave_and_come_back(tab, "Stone 5")
   expect hint_of(tab).starts_with(fan_branch) and tab.is_focused("Stone 5")
+}
+
+test "in any order of pointing, keys and coming back, the hint is about what was used last" {
+  set_time_limit(300s)
+  (tab, tool, twig) = (open_wide(), each("Sea fan", "Prune"), drawn(703, 882))
+  tab.click(tool)
+  on_nothing = hint_of(tab)
+
+  // This is what pointing gives before any stone has had the focus.
+  spots = [twig, Spot { x: 644, y: 1350 }, Spot { x: 1958, y: 1370 }, Spot { x: 1150, y: 600 }]
+  hints = spots.map(spot => {
+    hover_at(tab, spot)
+    hint_of(tab)
+  })
+
+  tab.focus("Stone 1")
+  var rng = random.new(4), focused = 1, pointed = 3, expected: Text = stone_stays
+  for _ in 0..80 {
+    match rng.below(5) {
+      0 | 1 => {
+        pointed = (pointed + 1 + rng.below(4)) % 5
+        if spots.get(pointed) is some(spot) { hover_at(tab, spot) } else { tab.hover("Flow") }
+        expected = hints.get(pointed) else on_nothing
+      }
+      2 | 3 => {
+        // Stone 1 refuses to go left, and no stone goes up.
+        step = (focused + rng.between(-1, 1)).clamp(1, 3) - focused
+        tab.press(["shift+tab", if focused == 1 { "left" } else { "up" }, "tab"][step + 1])
+        focused += step
+        expected = if focused == 1 { stone_stays } else { stone_moves }
+      }
+      else => leave_and_come_back(tab, "Stone {focused}")
+    }
+
+    expect hint_of(tab) == expected and tab.is_focused("Stone {focused}")
+  }
+}
+
+test "a pointer that's resting doesn't take the hint from the keys, whatever scrolls under it" {
+  set_time_limit(120s)
+  tab = open_wide()
+  tab.resize(360, 740)
+  tab.hover("Stone 1")
+  (control, advice) = each(("Settle a larva", "Settle a sea fan here."), ("Stone 2", stone_moves))
+  tab.focus(control)
+  for _ in 0..16 {
+    tab.press("right")
+    wait(250ms)
+    expect hint_of(tab).starts_with(advice)
+  }
+
+  leave_and_come_back(tab, control)
+  expect hint_of(tab).starts_with(advice)
 }
