@@ -166,6 +166,9 @@ or whether a star chose well.
   first of those reasons that applies.
 - A press on a stone moves nothing until the pointer has gone more than 5 pixels sideways from where
   it went down. From then on it's a drag, even back at that place.
+- Outside a drag, the hint and a stone's flow lines follow whichever was used last, the pointer or the
+  keys. Leaving the tab and coming back counts as neither, and pointing doesn't move the focus. A place
+  that either has aimed at in the water stays aimed at while the other is busy outside the scene.
 - Just after a larva settles, the hint doesn't say that there's no room until the pointer moves.
 - Undo takes the whole sea back to the moment before the latest larva or cut. It's offered for six
   seconds, or for as long as the pointer or the focus rests on it, and another larva or cut replaces

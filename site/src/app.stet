@@ -1,6 +1,8 @@
 import widgets/dialog
 import widgets/toasts
 import widgets/tooltips
+import ./attention
+import ./grip
 import ./hint { Hint }
 import ./keeping
 import ./logbook { Logbook }
@@ -13,7 +15,11 @@ claim before visit.clear_seabed() { dialog.confirm returned true }
 claim never uses visit.show except [visit.clear_seabed, keeping.follow_other_tab]
 
 view Page() {
-  <main class="dark">
+  <main
+    class="dark"
+    on.pointermove={if not attention.is_resting(event) { grip.follow_pointer(event) }}
+    on.keydown={if attention.is_for_page(event) { grip.follow_keys() }}
+  >
     <div class="dive">
       <div class="porthole">
         <Masthead/>

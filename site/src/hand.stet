@@ -16,6 +16,9 @@ pub var is_pruning = false
 // Where the pointer is in the scene. The arrow keys move it too.
 pub var pointer: Vector? = none
 
+// Whether it was the keys that moved it last.
+var is_steered = false
+
 // Whether the pointer is still where it was when its larva settled.
 pub var has_just_settled = false
 
@@ -106,7 +109,13 @@ pub fn point_at(position: Vector?) {
 // A finger only marks by tapping, so that a second tap which slides a little keeps the first's
 // mark.
 pub fn hover(position: Vector, is_finger: Bool) {
+  @is_steered = false
   if not (is_finger and @is_pruning) { point_at(position) }
+}
+
+// The keys can scroll the water out from under a resting mouse, which mustn't spoil their aim.
+pub fn end_hover() {
+  if not @is_steered { look_away() }
 }
 
 pub fn look_away() {
@@ -114,6 +123,7 @@ pub fn look_away() {
 }
 
 pub fn move_pointer(step: Vector) {
+  @is_steered = true
   point_at(((@pointer else keyboard_start) + step).spot().vector())
 }
 

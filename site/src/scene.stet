@@ -1,6 +1,7 @@
 // The canvas, and the unseen controls that lie over it.
 import browser
 import page
+import ./attention
 import ./film
 import ./grip
 import ./hand
@@ -17,7 +18,10 @@ pub view Scene() {
   <div class="stage" id="stage">
     <div
       class="scene"
-      on.pointerdown={if event.button == 0 and not is_finger(event) { press_to_cut(event) }}
+      on.pointerdown={
+        grip.follow_pointer(event)
+        if event.button == 0 and not is_finger(event) { press_to_cut(event) }
+      }
       on.lostpointercapture={if not is_finger(event) { hand.let_go() }}
     >
       <canvas
@@ -45,9 +49,11 @@ view Water() {
     class="water"
     aria-label={if hand.is_pruning { "Cut the marked piece" } else { "Settle a larva" }}
     aria-describedby="hint"
-    on.pointermove={hand.hover(position_of(event), is_finger(event))}
-    on.pointerleave={hand.look_away()}
-    on.blur={hand.look_away()}
+    on.pointermove={
+      if not attention.is_resting(event) { hand.hover(position_of(event), is_finger(event)) }
+    }
+    on.pointerleave={hand.end_hover()}
+    on.blur={if not keeps_focus(".water") { hand.look_away() }}
     on.keydown={
       if step_of(event) is some(step) {
         event.prevent_default()
@@ -97,13 +103,13 @@ view StoneHandle(number: Size, stone: Stone) {
     style.left="{percent(stone.center.x, scene_width)}%"
     style.top="{percent(stone.center.y, scene_height)}%"
     style.width="{percent(stone.half_width() * 2, scene_width)}%"
-    on.pointerenter={grip.touch(number)}
+    on.pointerenter={grip.point_at(number)}
     on.pointerleave={
-      grip.touch(none)
-      if hand.is_pruning { hand.look_away() }
+      grip.point_at(none)
+      if hand.is_pruning { hand.end_hover() }
     }
-    on.focus={grip.touch(number)}
-    on.blur={grip.touch(none)}
+    on.focus={grip.focus_on(number)}
+    on.blur={if not keeps_focus(".stone") { grip.focus_on(none) }}
     on.pointerdown={if event.button == 0 { press(event) }}
     on.mousedown={
       // If the stone took the focus from the water, that would lose the mark.
@@ -113,6 +119,7 @@ view StoneHandle(number: Size, stone: Stone) {
       if hand.is_pruning and event.click_count > 1 { grip.drop() }
     }
     on.pointermove={
+      if attention.is_resting(event) { return }
       position = scene_position(event)
       grip.drag(event.id, position.x, event.client_x)
       if hand.is_pruning and not grip.is_holding { hand.hover(position, is_finger(event)) }
@@ -129,7 +136,7 @@ view StoneHandle(number: Size, stone: Stone) {
     on.keydown={
       if step_of(event) is some(step) and step.x != 0.0 {
         event.prevent_default()
-        hand.unmark()
+        grip.follow_keys()
         grip.nudge(number, step.x.to_int_clamped())
         center_on(F64(visit.sea.reef.seabed.stones[number].center.x))
       }
@@ -148,6 +155,9 @@ fn center_on(x: F64) {
 }
 
 fn box_of(selector: Str) -> page.Rect { page.rect(selector) else panic("the scene has gone") }
+
+// A control hears a blur when the visitor leaves the tab too, though the focus is still its own.
+fn keeps_focus(selector: Str) -> Bool { document.active_element?.matches(selector) == true }
 
 // Not every pen can hover, so one taps as a finger does.
 fn is_finger(event: PointerEvent) -> Bool { event.touch or event.pen }
