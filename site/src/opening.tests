@@ -1,4 +1,5 @@
 import json
+import ./census
 import ./sea { Tide }
 import ./space { Across }
 import ./species { Species }
@@ -57,4 +58,10 @@ test "whatever a visitor does, a sea that's opened again has the current and the
       expect (opened.current.velocity_at(at) - current.velocity_at(at)).length() < 0.01
     }
   }
+}
+
+test "a first visit's next ten years grow the same coral as they always have" {
+  var sea = first_sea()
+  sea.advance(10 * ticks_a_year)
+  expect census.colonies_of(sea.reef).map(colony => colony.polyps) == [683, 189]
 }

@@ -5,11 +5,12 @@ import random
 import test_tabs
 import test_tabs { BrowserTab, TestColor, css, wait }
 import ./helpers {
-  click_at, color_at, drawn, polyp_at, hover_at, hover_beside, is_gold, is_water, open_paused, open_wide, pixels_of,
-  place_of, steer, text_of,
+  click_at, color_at, drawn, polyp_at, hover_at, hover_beside, is_gold, is_water, open_paused,
+  open_wide, pixels_of, place_of, steer, text_of,
 }
 import ./opening
 import ./reef { Reef }
+import ./sea { Sea }
 import ./space { Spot, Vector }
 import ./stars { Star }
 import ./sway
@@ -601,4 +602,40 @@ test "a press cuts no other piece if its own goes, or the keys aim elsewhere, be
 
   tab.pointer_up()
   expect polyps_in(tab, ".polyps") == left
+}
+
+fn is_star(color: TestColor) -> Bool { color.g > 200 and color.b > 150 }
+
+fn star_spot(reef: Reef, star: Size) -> Spot {
+  sway.star_position(Sea(reef, :turning, 0), reef.stars[star], 0.0).spot()
+}
+
+test "a star that's cut from under an overhanging stone lands on the mud" {
+  set_time_limit(120s)
+  var sea = opening.first_sea()
+  for _ in 0..2 { sea.cut(0) }
+
+  sea.settle(:whip, 2500)
+  while not sea.reef.stars.any(star => star.is_at_home()) { sea.advance(1) }
+
+  for stone in [6, 2, 1] { sea.shift_stone(stone - 1, 2650) }
+
+  star = sea.reef.stars.find_where(it => it.is_at_home()) else panic("no star is on the whip")
+  (mud, top) = (Spot { x: 2500, y: 1402 }, sea.reef.seabed.surface_at(2500))
+  expect sea.reef.month() / 12 == 30 and top.y < 1100
+  tab = open_wide_pruning()
+  tab.store(:local, "marine-snow", json.encode(Stored { reef: sea.reef }))
+  wait(450ms)
+  click_at(tab, mud)
+  expect text_of(tab, ".polyps") == "0 polyps"
+  landing = star_spot(saved_reef(tab), star)
+  expect landing.distance_squared(mud) <= 5 * 5
+  if each(true, false) {
+    tab.reload()
+    wait(450ms)
+    expect is_star(color_at(tab, landing)) and not is_star(color_at(tab, top))
+  } else {
+    tab.click("Undo")
+    expect saved_reef(tab) == sea.reef
+  }
 }
