@@ -5,7 +5,8 @@ import ./coral { seed_of }
 import ./opening
 import ./reef { Reef }
 import ./sea { Sea, ticks_a_year }
-import ./space { Across, Spot }
+import ./seabed { Seabed }
+import ./space { Spot, scene_height }
 import ./species { Species }
 import ./stars { Star }
 
@@ -23,7 +24,7 @@ data PlainPolyp {
   recent_catch: Int,
 }
 
-type PlainPlace = on_seabed(Across) | on_polyp(Spot)
+type PlainPlace = on_seabed(Spot) | on_polyp(Spot)
 data PlainStar { place: PlainPlace, branch: Spot?, perch: Spot? }
 data PlainReef { polyps: List<PlainPolyp>, stars: List<PlainStar>, polyps_cut: Int, food_cut: Int }
 
@@ -41,16 +42,17 @@ fn plain(reef: Reef) -> PlainReef {
       savings: reef.larder.savings[i],
       recent_catch: reef.recent_catch[i],
     }),
-    stars: reef.stars.map(star => plain_star(star, polyps)),
+    stars: reef.stars.map(star => plain_star(star, reef)),
     polyps_cut: reef.coral.cut_away.polyps,
     food_cut: reef.larder.cut_away,
   }
 }
 
-fn plain_star(star: Star, polyps: [Polyp]) -> PlainStar {
+fn plain_star(star: Star, reef: Reef) -> PlainStar {
+  polyps = reef.coral.polyps
   PlainStar {
     place: match star.place {
-      :on_seabed(x) => :on_seabed(x)
+      :on_seabed(_) => :on_seabed(star.spot(reef.coral, reef.seabed))
       :on_polyp(polyp) => :on_polyp(polyps[polyp].spot)
     },
     branch: star.home.map(home => polyps[home.branch].spot),
@@ -58,7 +60,15 @@ fn plain_star(star: Star, polyps: [Polyp]) -> PlainStar {
   }
 }
 
-fn PlainReef.cut(edit self, at: Spot) {
+fn first_ground_below(seabed: Seabed, spot: Spot) -> Spot {
+  for y in spot.y..=scene_height {
+    if seabed.is_solid(Spot { ..spot, y }) { return Spot { ..spot, y: y - 1 } }
+  }
+
+  panic("there's no mud")
+}
+
+fn PlainReef.cut(edit self, at: Spot, seabed: Seabed) {
   var gone = Set<Spot>(), falling: List<Spot> = [at]
   while falling.pop() is some(spot) {
     gone.add(spot)
@@ -81,7 +91,10 @@ fn PlainReef.cut(edit self, at: Spot) {
   }
 
   for edit star in @stars {
-    if star.place is :on_polyp(spot) and gone.has(spot) { star.place = :on_seabed(spot.x) }
+    if star.place is :on_polyp(spot) and gone.has(spot) {
+      star.place = :on_seabed(first_ground_below(seabed, spot))
+    }
+
     perch = star.perch else continue
     if gone.has(perch) or @polyps.count(polyp => polyp.branch == star.branch) < 6 {
       (star.branch, star.perch) = (none, none)
@@ -91,7 +104,7 @@ fn PlainReef.cut(edit self, at: Spot) {
 
 fn agrees_with_model(before: Reef, root: Size, after: Reef) -> Bool {
   var model = plain(before)
-  model.cut(before.coral.polyps[root].spot)
+  model.cut(before.coral.polyps[root].spot, before.seabed)
   piece = Piece(before.coral.polyps, root)
   gained = model.polyps.sum(polyp => polyp.savings) - piece.rest_of(before.larder.savings).sum()
   plain(after) == model
@@ -183,4 +196,62 @@ test "the star of a fan that's cut back to its foot can reach no branch, and roa
   sea.advance(10)
   expect sea.reef.stars[0].home is none
   expect sea.reef.stars[0].place is :on_seabed(x) and (x - 692).abs() == 60
+}
+
+// Returns a whip with a star on its way up, beside a heap of stones that may well overhang it.
+fn whip_by_a_heap(seed: Int) -> Reef {
+  var sea = opening.bare_sea(seed), rng = random.new(seed)
+  sea.settle(:whip, 2500) catch _ { panic("the larva was refused") }
+  while sea.reef.coral.polyps.count(polyp => polyp.branch == 0) < 6 { sea.advance(1) }
+
+  var reef = sea.reef
+  for stone in [5, 1, 0, 3, 2] {
+    _ = reef.shift_stone(stone, rng.between(2625, 2665)) catch _ {}
+  }
+
+  reef.add_star(rng.chance(0.5))
+  while reef.stars[0].place is :on_seabed(_) {
+    reef.choose_home(0)
+    reef.move_stars()
+  }
+
+  for _ in 0..rng.below(6) { reef.move_stars() }
+
+  reef
+}
+
+fn has_stone_above(seabed: Seabed, spot: Spot) -> Bool {
+  any y in 0..spot.y { seabed.is_solid(Spot { ..spot, y }) }
+}
+
+test "among stones, a star that's cut loose only drops, and leaves an overhang only by crawling" {
+  set_time_limit(120s)
+  var sheltered_steps = 0
+  for seed in 0..20 {
+    before = whip_by_a_heap(seed)
+    seabed = before.seabed
+    for root in 0..before.coral.polyps.size {
+      var reef = copy before
+      reef.cut(root)
+      var spot = reef.stars[0].spot(reef.coral, seabed)
+      expect spot.y >= before.stars[0].spot(before.coral, seabed).y
+      expect agrees_with_model(before, root, reef)
+
+      // If it has only lost its home, it climbs down. Then it roams, one way or the other.
+      for _ in 0..30 {
+        reef.move_stars()
+        next = reef.stars[0].spot(reef.coral, seabed)
+        expect not seabed.is_solid(next)
+        if reef.stars[0].place is :on_seabed(_) and has_stone_above(seabed, spot) {
+          ahead = Spot { x: next.x, y: min(spot.y, seabed.floor_at(next.x) - 1) }
+          expect seabed.holds(next) and (next.y >= ahead.y - 1 or seabed.is_solid(ahead))
+          sheltered_steps += 1
+        }
+
+        spot = next
+      }
+    }
+  }
+
+  expect sheltered_steps > 100
 }

@@ -343,7 +343,20 @@ pub fn Reef.cut(edit self, root: Size) {
     }
   }
 
-  // It keeps its home and its perch, unless the perch goes or the branch is left too short.
+  // It lands on the first stone or mud below it.
+  claim every i, was in old @stars {
+    if was.place is :on_polyp(polyp) and grew_from(were, polyp, root) {
+      @seabed.is_fall(were[polyp].spot, @stars[i].spot(@coral, @seabed))
+    }
+  }
+
+  // No star at all is left higher than it was, or is put inside stone or mud.
+  claim every i, was in old @stars {
+    (from, to) = (was.spot(old @coral, @seabed), @stars[i].spot(@coral, @seabed))
+    to.y >= from.y and (to == from or not @seabed.is_solid(to))
+  }
+
+  // A star keeps its home and its perch, unless the perch goes or the branch is left too short.
   claim every i, was in old @stars {
     if was.home is some(home)
         and not grew_from(were, home.perch, root)

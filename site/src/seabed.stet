@@ -76,6 +76,14 @@ pub fn Seabed.surface_at(self, x: Across) -> Spot {
   Spot { x, y: (level - 1).clamp(0, scene_height) }
 }
 
+// Whether `to` is straight below `from` through open water, and on the first stone or mud there.
+pub spec fn Seabed.is_fall(self, from: Spot, to: Spot) -> Bool {
+  to.x == from.x
+    and to.y >= from.y
+    and (every y: Down { y < from.y or y > to.y or not @is_solid(Spot { x: to.x, y }) })
+    and (to.y == scene_height or @is_solid(Spot { x: to.x, y: to.y + 1 }))
+}
+
 // Returns the level of a stone's center once it's been lowered at `x`. It sinks some way into the
 // mud, and nestles a little into other stones.
 fn Seabed.level_for(self, radius: Radius, x: Across) -> Int {

@@ -2,7 +2,8 @@
 import ./branches { length_of, lengths_by_branch, total_of, totals_by_branch }
 import ./coral { Coral }
 import ./piece { Piece }
-import ./space { Across, scene_width }
+import ./seabed { Seabed }
+import ./space { Across, Spot, scene_width }
 
 // A star can't swim, and will crawl no further than this over the seabed to the foot of a colony.
 pub const crawling_range = 1000
@@ -20,6 +21,13 @@ pub data Star { place: Place, home: Home? = none, roams_east: Bool }
 
 pub fn Star.is_at_home(self) -> Bool { @home is some(home) and @place == :on_polyp(home.perch) }
 pub fn Star.lives_on(self, branch: Int) -> Bool { @home is some(home) and home.branch == branch }
+
+pub fn Star.spot(self, coral: Coral, seabed: Seabed) -> Spot {
+  match @place {
+    :on_seabed(x) => seabed.surface_at(x)
+    :on_polyp(polyp) => coral.polyps[polyp].spot
+  }
+}
 
 // Whether every polyp that the star knows of is among the first `count`.
 pub fn Star.fits(self, count: Int) -> Bool {
