@@ -84,7 +84,8 @@ climb down if it has none.
   just when the polyp is a foot, and it's never part of another colony.
 - Every other polyp keeps its place, parent, branch and recent catch, and is still joined to its foot.
 - Cutting a foot gives back a larva, and frees its stone unless another colony lives on it.
-- A star on the piece is put on the seabed, no further east or west, and no other star moves or goes.
+- A star on the piece lands on the first stone or mud straight below it, and no other star moves or
+  goes. A cut leaves no star higher than it was, and puts none inside stone or mud.
 - A star loses its home just when its perch is cut away, or its branch is left with fewer than six
   polyps. None is left on coral that's gone.
 
@@ -127,9 +128,8 @@ phone, and that the food brings a flush of shoots.
 
 **Where the proofs stop.**
 
-- They know how far east or west a star on the seabed is, but not how high. So it isn't proved that a
-  cut drops a star downward, or that a star never jumps up or down. Beside an overhanging stone, neither
-  holds today (see REVIEWS.md).
+- They limit how far east or west a crawling star steps, but not how far up or down. That one stays
+  under an overhang, and out of stone and mud as it crawls, is only tested.
 - They take some things from the code on trust: its constants, its sums for distance and for the shape
   of stones and mud, where a larva lands, and where stones come to rest. Those are only tested.
 - So are the current, the drawing and its sway, the figures, the saving and the controls. That includes
@@ -156,6 +156,9 @@ or whether a star chose well.
   within a meter along the seabed. A recent catch fades by a 24th each month. A housed star looks
   again every six years, unless it's still on its way there. It goes to the best branch for any gain,
   however small, so in a full reef the stars spend about a third of their time crawling.
+- A star that has dropped or climbed down under an overhang stays there until it crawls out or meets
+  a stone, even if its home is on top. Any other star on the seabed goes over the top of the stones.
+  A crawling star may get onto or off a pile in one step, however high that is.
 - A polyp can catch a flake within 12 mm. Links share in the order that they grew, so in one month
   a little food can pass along several, though only ever along links.
 - Buds cost more far from a colony's foot, and polyps live on a part of their savings. A starved
@@ -193,8 +196,8 @@ or whether a star chose well.
 
 ### Pruning
 
-A cut is the one way that a polyp ends, a stone comes free or a star jumps. For everything else,
-those promises are as strong as they were before there was pruning.
+A cut is the one way that a polyp ends, a stone comes free or a star falls off coral. For everything
+else, those promises are as strong as they were before there was pruning.
 
 - While Prune is chosen, nothing settles a larva. Choosing a species puts it down, even with no
   larvae left. Stones can still be dragged, but coral comes first where they overlap.
@@ -219,9 +222,9 @@ those promises are as strong as they were before there was pruning.
 - Cutting a foot removes the colony, gives back a larva, and frees its stone unless other coral holds
   it. Other colonies keep their names and colors, and no name is used twice on one seabed, though
   Undo takes back a larva's name along with the larva.
-- A star on the piece drops straight down to the seabed. A star loses its home just when its perch is
-  cut away or its branch is left with fewer than six polyps, and chooses again within a month. For as
-  long as it has no home, it climbs down and roams.
+- A star on the piece drops straight down to the first stone or mud. A star loses its home just when
+  its perch is cut away or its branch is left with fewer than six polyps, and chooses again within a
+  month. For as long as it has no home, it climbs down and roams.
 - Only a few totals are kept of what's been cut, so a reef runs as fast and saves as small as any
   other of its size. Saves from before pruning still load, with the same names.
 

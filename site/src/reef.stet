@@ -87,7 +87,9 @@ pub type Reef {
     every i, was in old @stars { @stars[i].home == was.home }
   }
   claim every method except [move_stars, cut] {
-    every i, was in old @stars { @stars[i].place == was.place }
+    every i, was in old @stars {
+      @stars[i].place == was.place and @stars[i].level == was.level
+    }
   }
   // A flake that has ended never comes back, and only a tick moves one or ends it.
   claim every method { none_returns(old @snow, @snow) }
@@ -370,7 +372,7 @@ pub fn Reef.cut(edit self, root: Size) {
   }
 
   piece = Piece(@coral.polyps, root)
-  @stars = @stars.map(star => star.after_cut(@coral, piece))
+  @stars = @stars.map(star => star.after_cut(@coral, piece, @seabed))
   @recent_catch = piece.rest_of(@recent_catch)
   @larder.cut(@coral, piece)
   @coral.cut(piece)
@@ -535,7 +537,7 @@ pub fn Reef.add_star(edit self, from_west: Bool) {
 pub fn Reef.move_stars(edit self) {
   claim every i, was in old @stars { is_one_step(@coral, was.place, @stars[i].place) }
 
-  for edit star in @stars { star.crawl(@coral) }
+  for edit star in @stars { star.crawl(@coral, @seabed) }
 }
 
 // This is the only way that a star gets a home, or changes it.

@@ -364,7 +364,8 @@ test "a star drops if it's on the piece, and loses a home that's cut away or lef
   at_home = star_after_cutting(12).0
   expect at_home.is_at_home() and at_home.home?.branch == 6 and at_home.home?.perch == 10
   expect star_after_cutting(11) == (Star { place: :on_polyp(10), roams_east: true }, 1)
-  expect star_after_cutting(10) == (Star { place: :on_seabed(600), roams_east: true }, 1)
+  expect star_after_cutting(10)
+    == (Star { place: :on_seabed(600), roams_east: true, level: 1399 }, 1)
   moved_up = star_after_cutting(0).0
   expect moved_up.is_at_home() and moved_up.home?.branch == 0 and moved_up.home?.perch == 4
 }
@@ -389,4 +390,11 @@ test "a saved reef isn't loaded if it's wrong about what was cut away" {
   expect not loads_with(reef, `"price":`, `"price":1`)
   expect not loads_with(reef, `"whips":1`, `"whips":2`)
   expect not loads_with(reef, `"fans":0,"whips":1`, `"fans":1,"whips":0`)
+}
+
+test "a star that has never dropped is saved as it was before stars had levels, and reads back" {
+  reef = with_two_whips()
+  saved = json.encode(reef)
+  expect saved.contains(`"stars":[{"place":{"on_seabed":0},"roams_east":true}]`)
+  expect json.try_decode<Reef>(saved) == reef
 }

@@ -84,6 +84,28 @@ pub spec fn Seabed.is_fall(self, from: Spot, to: Spot) -> Bool {
     and (to.y == scene_height or @is_solid(Spot { x: to.x, y: to.y + 1 }))
 }
 
+// Returns where something small that's let go at `start` comes to rest. If that's inside stone or
+// mud, it climbs straight up and out.
+pub fn Seabed.rest_from(self, start: Spot) -> Spot {
+  claim if not @is_solid(start) { @is_fall(start, result) }
+
+  var y = start.y
+  while y > 0 and @is_solid(Spot { ..start, y }) { y -= 1 }
+
+  while y < scene_height and not @is_solid(Spot { ..start, y: y + 1 }) { y += 1 }
+
+  Spot { ..start, y }
+}
+
+pub fn Seabed.overhangs(self, spot: Spot) -> Bool {
+  @stones.any(stone => stone.center.y < spot.y and stone.covers(Spot { ..spot, y: stone.center.y }))
+}
+
+// Whether there's open water below the rock that holds `spot`.
+pub fn Seabed.is_hollow_under(self, spot: Spot) -> Bool {
+  any y in just_below(spot).y..=scene_height { not @is_solid(Spot { ..spot, y }) }
+}
+
 // Returns the level of a stone's center once it's been lowered at `x`. It sinks some way into the
 // mud, and nestles a little into other stones.
 fn Seabed.level_for(self, radius: Radius, x: Across) -> Int {

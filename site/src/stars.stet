@@ -3,7 +3,7 @@ import ./branches { length_of, lengths_by_branch, total_of, totals_by_branch }
 import ./coral { Coral }
 import ./piece { Piece }
 import ./seabed { Seabed }
-import ./space { Across, Spot, scene_width }
+import ./space { Across, Down, Spot, scene_width }
 
 // A star can't swim, and will crawl no further than this over the seabed to the foot of a colony.
 pub const crawling_range = 1000
@@ -17,13 +17,16 @@ pub type Place = on_seabed(x: Across) | on_polyp(polyp: Size)
 // The perch is the polyp of the branch that the star makes for.
 pub data Home { branch: Size, perch: Size }
 
-pub data Star { place: Place, home: Home? = none, roams_east: Bool }
+// A star on the seabed has a `level` if it has just dropped there, or is under an overhang. One
+// with none is on top of whatever is there.
+pub data Star { place: Place, home: Home? = none, roams_east: Bool, level: Down? = none }
 
 pub fn Star.is_at_home(self) -> Bool { @home is some(home) and @place == :on_polyp(home.perch) }
 pub fn Star.lives_on(self, branch: Int) -> Bool { @home is some(home) and home.branch == branch }
 
 pub fn Star.spot(self, coral: Coral, seabed: Seabed) -> Spot {
   match @place {
+    :on_seabed(x) if @level is some(y) => seabed.rest_from(Spot { x, y })
     :on_seabed(x) => seabed.surface_at(x)
     :on_polyp(polyp) => coral.polyps[polyp].spot
   }
@@ -160,7 +163,7 @@ pub fn Star.loses_home(self, coral: Coral, piece: Piece) -> Bool {
 }
 
 // Returns the star as it will be once the piece has been cut from `coral`.
-pub fn Star.after_cut(self, coral: Coral, piece: Piece) -> Star {
+pub fn Star.after_cut(self, coral: Coral, piece: Piece, seabed: Seabed) -> Star {
   place: Place = match @place {
     :on_seabed(_) => @place
     :on_polyp(polyp) if piece.takes[polyp] => :on_seabed(coral.polyps[polyp].spot.x)
@@ -173,20 +176,45 @@ pub fn Star.after_cut(self, coral: Coral, piece: Piece) -> Star {
     none
   }
 
-  Star { ..self, place, home }
+  level = if @place is :on_polyp(polyp) and piece.takes[polyp] {
+    some(seabed.rest_from(coral.polyps[polyp].spot).y)
+  } else {
+    @level
+  }
+
+  Star { ..self, place, home, level }
 }
 
 // Takes one step toward home. If it has none, it climbs down and roams the seabed.
-pub fn Star.crawl(edit self, coral: Coral) {
+pub fn Star.crawl(edit self, coral: Coral, seabed: Seabed) {
   proved require @fits(coral.polyps.size)
   claim @fits(coral.polyps.size) and @home == old @home
   claim is_one_step(coral, old @place, @place)
 
+  from = @spot(coral, seabed)
   match (@place, @home) {
     (:on_seabed(x), none) => @roam(x)
+    (:on_seabed(x), some(home)) if @must_crawl_out(coral, seabed, home) => @roam(x)
     (:on_seabed(x), some(home)) => @place = step_to_colony(coral, x, home.perch)
     (:on_polyp(polyp), some(home)) => @place = step_along_coral(coral, polyp, home.perch)
     (:on_polyp(polyp), none) => @place = step_down(coral, polyp)
+  }
+
+  @keep_shelter(seabed, from)
+}
+
+// From under an overhang, the straight way to a colony that's on one could lead up through stone.
+fn Star.must_crawl_out(self, coral: Coral, seabed: Seabed, home: Home) -> Bool {
+  foot = coral.polyps[coral.polyps[home.perch].foot].spot
+  seabed.overhangs(@spot(coral, seabed)) and seabed.is_hollow_under(foot)
+}
+
+// A star that has stepped from under an overhang keeps to the ground there, until it's out.
+fn Star.keep_shelter(edit self, seabed: Seabed, from: Spot) {
+  @level = none
+  if @place is :on_seabed(x) and seabed.overhangs(from) {
+    to = seabed.rest_from(Spot { x, y: from.y })
+    if seabed.overhangs(to) { @level = to.y }
   }
 }
 

@@ -1,4 +1,6 @@
-import ./space { Spot }
+import ./seabed { Stone }
+
+const mud = Seabed.flat(1400)
 
 // Each colony is one upright stem of the given length. They're numbered one after another.
 fn stems(places: [(Across, Int)]) -> Coral {
@@ -53,7 +55,7 @@ test "a star moves house by climbing down, crossing the seabed and climbing up" 
   var star = Star { ..walker(0), place: :on_polyp(2), home: home_on(coral, 6) }
   var path = List<Place>()
   while not star.is_at_home() {
-    star.crawl(coral)
+    star.crawl(coral, mud)
     path.push(star.place)
   }
 
@@ -65,7 +67,7 @@ test "a star moves house by climbing down, crossing the seabed and climbing up" 
 
 test "a star with no home turns back at the edge of the scene" {
   var star = walker(scene_width - 12)
-  for _ in 0..4 { star.crawl(Coral()) }
+  for _ in 0..4 { star.crawl(Coral(), mud) }
 
   expect star.place == :on_seabed(scene_width - 24)
 }
@@ -74,9 +76,53 @@ test "a star with no home climbs down, and roams" {
   coral = stems([(100, 3)])
   var star = Star { ..walker(0), place: :on_polyp(2) }, path = List<Place>()
   for _ in 0..4 {
-    star.crawl(coral)
+    star.crawl(coral, mud)
     path.push(star.place)
   }
 
   expect path == [:on_polyp(1), :on_polyp(0), :on_seabed(100), :on_seabed(112)]
+}
+
+// The lower stone reaches from x = 1040 to 1160, and the upper one from 880 to 1240.
+const overhang = Seabed {
+  ..mud,
+  stones: [
+    Stone { center: Spot { x: 1100, y: 1380 }, radius: 40, turn: 0 },
+    Stone { center: Spot { x: 1060, y: 1245 }, radius: 120, turn: 1 },
+  ],
+}
+
+test "a star stays under an overhang until it crawls out or meets a stone" {
+  (roams_east, steps, end) = each((false, 11, 868), (true, 4, 1048))
+  var star = Star { place: :on_seabed(1000), roams_east, level: 1399 }
+  for _ in 0..steps {
+    expect star.spot(Coral(), overhang).y == 1399
+    star.crawl(Coral(), overhang)
+  }
+
+  expect star.spot(Coral(), overhang) == overhang.surface_at(end) and star.level is none
+}
+
+test "a star crawls out from under an overhang to reach a home on top of it" {
+  var coral = Coral()
+  coral.settle(:whip, overhang.surface_at(976), 0)
+  var star = Star {
+    place: :on_seabed(1000),
+    home: home_on(coral, 0),
+    roams_east: false,
+    level: 1399,
+  }
+
+  var path = List<Spot>()
+  while not star.is_at_home() {
+    star.crawl(coral, overhang)
+    path.push(star.spot(coral, overhang))
+  }
+
+  expect path.last_where(spot => spot.y == 1399)?.x == 880
+}
+
+test "a star that has dropped is neither buried nor left in open water when stones are moved" {
+  expect Star { ..walker(1100), level: 1399 }.spot(Coral(), overhang).y == 1128
+  expect Star { ..walker(1100), level: 1128 }.spot(Coral(), mud).y == 1399
 }
