@@ -21,12 +21,6 @@ each colony's figures.
 
 It's written in Stet, whose pages are experimental. It has only been tried in Chromium.
 
-## An open question
-
-Should a cut feed another colony that grows within 5 cm of it? The ticket on passing food on says
-"polyps that are left around the cut", but SPEC.md shares food only along connected branches. So for
-now only the piece's own colony gets any, and a colony that's cut at its foot passes nothing on.
-
 ## The rules
 
 The simulation and the visitor only propose changes. The reef (site/src/reef.stet) accepts or refuses
@@ -133,7 +127,8 @@ phone, and that the food brings a flush of shoots.
 - They take some things from the code on trust: its constants, its sums for distance and for the shape
   of stones and mud, where a larva lands, and where stones come to rest. Those are only tested.
 - So are the current, the drawing and its sway, the figures, the saving and the controls. That includes
-  when Undo's message comes and goes, that a skip plays out to its end, and the focus.
+  what a press cuts or moves, what the hint follows, when Undo's message comes and goes, that a skip
+  plays out to its end, and the focus.
 - The reef's proofs follow one reef as it changes. Undo, "New seabed" and loading put another in its
   place.
 - No proof rules out a panic, or a call that never ends.
@@ -216,6 +211,7 @@ else, those promises are as strong as they were before there was pruning.
   5 cm from the one that was pointed at, in a straight line and before any sway. They may be on any of
   its branches. Each share is rounded down to whole crumbs, which are thousandths of a flake, and the
   rest is counted as cut away. The food arrives at once, even in a pause, and is then ordinary savings.
+- No other colony gets any of that food, however near it is, so a cut foot passes nothing on.
 - While a piece is marked, the hint says how many flakes' worth would be passed on, to the nearest
   tenth, with halves rounded up. It says that no food would be only if not one crumb would, so under
   50 crumbs shows as 0.0.
@@ -239,7 +235,7 @@ pruning.tests tries the tool on the page.
 | The simulation | sea, with current, drift, growth, neighborhood and opening |
 | Undo and skipping | timeline |
 | What's worked out for show | census, lens and sway |
-| The page's state | visit, hand, grip and keeping |
+| The page's state | visit, hand, grip, attention and keeping |
 | The views | app, scene, toolbar, hint and logbook |
 | The drawing | film, and paint/ |
 
