@@ -122,8 +122,9 @@ phone, and that the food brings a flush of shoots.
 
 **Where the proofs stop.**
 
-- They limit how far east or west a crawling star steps, but not how far up or down. That one stays
-  under an overhang, and out of stone and mud as it crawls, is only tested.
+- They limit how far east or west a crawling star steps, but not how far up or down, nor how a moved
+  stone lifts or drops one. That a crawling star stays under an overhang, and out of stone and mud, is
+  only tested.
 - They take some things from the code on trust: its constants, its sums for distance and for the shape
   of stones and mud, where a larva lands, and where stones come to rest. Those are only tested.
 - So are the current, the drawing and its sway, the figures, the saving and the controls. That includes

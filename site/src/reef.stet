@@ -336,7 +336,7 @@ pub fn Reef.cut(edit self, root: Size) {
   // A star drops straight down just if it's on the piece.
   claim every i, was in old @stars {
     match was.place {
-      :on_seabed(_) => @stars[i].place == was.place
+      :on_seabed(_) => @stars[i].place == was.place and @stars[i].level == was.level
       :on_polyp(polyp) => if grew_from(were, polyp, root) {
         @stars[i].place == :on_seabed(were[polyp].spot.x)
       } else {
