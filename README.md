@@ -225,6 +225,15 @@ else, those promises are as strong as they were before there was pruning.
 - Only a few totals are kept of what's been cut, so a reef runs as fast and saves as small as any
   other of its size. Saves from before pruning still load, with the same names.
 
+## Known limits
+
+- Coral stops at an unseen ceiling, so it has little room on a tall pile.
+- A cut low on a fan may stay bare.
+- Undo's two years pass in about two seconds on Fast, and sooner in a skip.
+- While the water has the focus, Space uses the tool even if the scene is scrolled out of sight.
+- After a larva settles in a pause, the Age view may keep old colors until the view is changed.
+- If the browser's graphics restart, the page needs a reload.
+
 ## The code
 
 All of it is in site/src, with each file's tests beside it. piece.tests has a slow model of a cut, and
