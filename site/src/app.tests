@@ -1,6 +1,6 @@
 import test_tabs
 import test_tabs { css, wait }
-import ./helpers { color_at, is_gold, is_gray, is_red, is_water, open_page, open_paused, pixels_of }
+import ./helpers { color_at, is_gold, is_gray, is_red, is_water, open_page, phone, pixels_of }
 import ./opening
 import ./space { Spot }
 import ./sway
@@ -9,7 +9,7 @@ with test_tabs
 
 test "a first visit shows a fan, a whip and the stones, each in its place" {
   set_time_limit(120s)
-  tab = open_page()
+  tab = open_page(is_playing: true)
   seabed = opening.bare_sea(3).reef.seabed
   (fan, whip) = (seabed.surface_at(640), seabed.surface_at(2380))
   expect is_red(color_at(tab, Spot { ..fan, y: fan.y - 12 }))
@@ -23,7 +23,7 @@ test "a first visit shows a fan, a whip and the stones, each in its place" {
 
 test "a brittle star is drawn where it has made its home" {
   set_time_limit(120s)
-  tab = open_page()
+  tab = open_page(is_playing: true)
   var sea = opening.first_sea()
   wait(2s)
   sea.advance(32)
@@ -34,7 +34,7 @@ test "a brittle star is drawn where it has made its home" {
 
 test "the Age view shades the oldest wood blue, and Natural brings its color back" {
   set_time_limit(120s)
-  tab = open_paused()
+  tab = open_page()
   foot = opening.bare_sea(3).reef.seabed.surface_at(640)
   trunk = Spot { ..foot, y: foot.y - 12 }
   tab.click("Age")
@@ -50,9 +50,7 @@ test "the Age view shades the oldest wood blue, and Natural brings its color bac
 
 test "on a phone nothing is cut off, and a tap settles a larva where it lands" {
   set_time_limit(120s)
-  tab = open_paused()
-  tab.resize(360, 740)
-  wait(450ms)
+  tab = open_page(window: phone)
   expect not tab.overflows_horizontally(css("html"))
     and not tab.overflows_horizontally(css(".toolbar"))
   toolbar = tab.bounding_box(css(".toolbar"))
@@ -68,12 +66,12 @@ test "on a phone nothing is cut off, and a tap settles a larva where it lands" {
 
 test "clicking about at random breaks nothing" {
   set_time_limit(120s)
-  open_page().run_random_steps(30)
+  open_page(is_playing: true).run_random_steps(30)
 }
 
 test "the Flow view draws a line where the water really runs over the stones" {
   set_time_limit(120s)
-  tab = open_paused()
+  tab = open_page()
   line = opening.first_sea().current.streamline(1400.0 * 2.35 / 17.0)
   spots = line[36..40].map(point => point.spot())
   before = spots.sum(spot => color_at(tab, spot).g)
@@ -84,7 +82,7 @@ test "the Flow view draws a line where the water really runs over the stones" {
 
 test "the Catch view shades the best-fed tip by its catch" {
   set_time_limit(120s)
-  tab = open_paused()
+  tab = open_page()
   sea = opening.first_sea()
   tab.click("Catch")
   wait(450ms)
@@ -105,7 +103,7 @@ test "the Catch view shades the best-fed tip by its catch" {
 
 test "the controls are in the window and clear of the logbook, whatever its shape" {
   set_time_limit(120s)
-  tab = open_paused()
+  tab = open_page()
   for (width, height) in [(1440, 800), (1920, 850), (1366, 620), (1024, 1100), (768, 1000)] {
     tab.resize(width, height)
     wait(450ms)

@@ -2,7 +2,7 @@ import random
 import test_tabs
 import test_tabs { BrowserTab, css, wait }
 import ./helpers {
-  click_at, color_at, hover_at, hover_beside, is_gray, is_water, open_paused, open_wide, pixels_of,
+  click_at, color_at, hover_at, hover_beside, is_gray, is_water, laptop, open_page, pixels_of,
   place_of, text_of,
 }
 import ./opening
@@ -24,7 +24,7 @@ fn pull(tab: BrowserTab, stone: Int, to: Across) {
 
 test "a dragged stone is drawn where it's put, and stays there once it's let go" {
   set_time_limit(120s)
-  tab = open_paused()
+  tab = open_page()
   (from, to) = (Spot { ..start_of(5), y: start_of(5).y - 50 }, Spot { x: 1150, y: 1350 })
   expect is_gray(color_at(tab, from)) and is_water(color_at(tab, to))
   pull(tab, 5, 1150)
@@ -37,7 +37,7 @@ test "a dragged stone is drawn where it's put, and stays there once it's let go"
 
 test "a stone won't go onto coral, and says why until it's let go" {
   set_time_limit(120s)
-  tab = open_paused()
+  tab = open_page()
   pull(tab, 5, 2380)
   expect text_of(tab, ".hint") == "That would crush the coral."
     and place_of(tab, 5) == start_of(5).x
@@ -47,7 +47,7 @@ test "a stone won't go onto coral, and says why until it's let go" {
 
 test "stones that coral depends on stay where they are" {
   set_time_limit(120s)
-  tab = open_paused()
+  tab = open_page()
   pull(tab, 1, 1200)
   expect text_of(tab, ".hint") == "Coral has taken hold on that stone, so it stays."
   tab.pointer_up()
@@ -59,7 +59,7 @@ test "stones that coral depends on stay where they are" {
 
 test "a touch that's interrupted leaves the stone where it had got to" {
   set_time_limit(120s)
-  tab = open_paused()
+  tab = open_page()
   start = start_of(5)
   tab.finger_down(css(".scene"), pixels_of(tab, start.x), pixels_of(tab, start.y - 20))
   tab.finger_move(css(".scene"), pixels_of(tab, 1150), pixels_of(tab, 1000))
@@ -70,7 +70,7 @@ test "a touch that's interrupted leaves the stone where it had got to" {
 
 test "the arrow keys take a stone over its neighbors and past coral" {
   set_time_limit(120s)
-  tab = open_paused()
+  tab = open_page()
   tab.press_in("Stone 5", "left")
   expect place_of(tab, 5) == start_of(5).x - 40
   for _ in 0..12 { tab.press("right") }
@@ -80,7 +80,7 @@ test "the arrow keys take a stone over its neighbors and past coral" {
 
 test "a stone that's taken by its edge moves as far as the pointer does" {
   set_time_limit(120s)
-  tab = open_paused()
+  tab = open_page()
   start = start_of(5)
   hover_at(tab, Spot { x: start.x + 100, y: start.y - 20 })
   tab.pointer_down()
@@ -120,7 +120,7 @@ fn pull_slowly(tab: BrowserTab, stone: Int, to: Across, after_each_step: fn()) {
 
 test "a stone can't be dragged slowly from under one that a larva has settled on" {
   set_time_limit(120s)
-  tab = open_paused()
+  tab = open_page()
   click_at(tab, Spot { x: 1500, y: 600 })
   before = corners(tab)
   pull_slowly(tab, 3, 1654, () => {
@@ -130,7 +130,7 @@ test "a stone can't be dragged slowly from under one that a larva has settled on
 
 test "a stone can't be dragged slowly from under one that a grown fan lives on" {
   set_time_limit(120s)
-  tab = open_paused()
+  tab = open_page()
   click_at(tab, Spot { x: 1500, y: 600 })
   tab.click("+10 years")
   wait(4s)
@@ -143,7 +143,7 @@ test "a stone can't be dragged slowly from under one that a grown fan lives on" 
 
 test "a finger can't slide a stone from under one that coral lives on" {
   set_time_limit(120s)
-  tab = open_paused()
+  tab = open_page()
   click_at(tab, Spot { x: 1500, y: 600 })
   (before, path) = (corners(tab), slow_path(3, 1654))
   tab.finger_down(css(".scene"), pixels_of(tab, path[0].x), pixels_of(tab, path[0].y))
@@ -157,7 +157,7 @@ test "a finger can't slide a stone from under one that coral lives on" {
 
 test "an arrow key can't take a stone from under one that coral lives on" {
   set_time_limit(120s)
-  tab = open_paused()
+  tab = open_page()
   click_at(tab, Spot { x: 1500, y: 600 })
   before = corners(tab)
   for key in ["right", "left"] {
@@ -168,7 +168,7 @@ test "an arrow key can't take a stone from under one that coral lives on" {
 
 test "with no coral on a pile, its lower stone can be dragged out, and the upper one comes down" {
   set_time_limit(120s)
-  tab = open_paused()
+  tab = open_page()
   pull_slowly(tab, 3, 1150, () => {})
   expect (place_of(tab, 3) - 1150).abs() <= 3 and place_of(tab, 4) == 1501
   expect corners(tab)[3].1 > corners(tab)[2].1
@@ -176,7 +176,7 @@ test "with no coral on a pile, its lower stone can be dragged out, and the upper
 
 test "coral on a pile doesn't stop a stone that lies apart from it" {
   set_time_limit(120s)
-  tab = open_paused()
+  tab = open_page()
   click_at(tab, Spot { x: 1500, y: 600 })
   before = corners(tab)
   pull_slowly(tab, 5, 1800, () => {})
@@ -186,7 +186,7 @@ test "coral on a pile doesn't stop a stone that lies apart from it" {
 
 test "a stone can be taken off the top of one that coral lives on" {
   set_time_limit(120s)
-  tab = open_paused()
+  tab = open_page()
   click_at(tab, Spot { x: 1370, y: 600 })
   expect tab.is_visible("6 larvae to settle")
   before = corners(tab)
@@ -197,7 +197,7 @@ test "a stone can be taken off the top of one that coral lives on" {
 
 test "a stone that's dragged past a larva on its neighbor's shoulder isn't caught there" {
   set_time_limit(120s)
-  tab = open_paused()
+  tab = open_page()
   click_at(tab, Spot { x: 2090, y: 600 })
   expect tab.is_visible("6 larvae to settle")
   pull_slowly(tab, 6, 1150, () => {})
@@ -206,7 +206,7 @@ test "a stone that's dragged past a larva on its neighbor's shoulder isn't caugh
 
 test "a drag withdraws Undo once the stone really moves, and putting it back doesn't restore it" {
   set_time_limit(120s)
-  tab = open_paused()
+  tab = open_page()
   is_finger = each(false, true)
   click_at(tab, Spot { x: 1150, y: 600 })
   start = start_of(5)
@@ -236,7 +236,7 @@ test "a drag withdraws Undo once the stone really moves, and putting it back doe
 
 test "a press that slips leaves a pile as it was, and Undo on offer" {
   set_time_limit(120s)
-  (tab, lower) = (open_wide(), start_of(3))
+  (tab, lower) = (open_page(window: laptop), start_of(3))
   expect lower == Spot { x: 1494, y: 1433 } and start_of(4) == Spot { x: 1501, y: 1276 }
   click_at(tab, Spot { x: 1150, y: 600 })
   before = corners(tab)
@@ -257,7 +257,7 @@ test "a press that slips leaves a pile as it was, and Undo on offer" {
 
 test "once a press has become a drag, the stone follows the pointer all the way back" {
   set_time_limit(120s)
-  (tab, end) = (open_wide(), Spot { ..start_of(5), x: 1900 })
+  (tab, end) = (open_page(window: laptop), Spot { ..start_of(5), x: 1900 })
   click_at(tab, Spot { x: 1150, y: 600 })
   hover_at(tab, start_of(5))
   tab.pointer_down()
@@ -283,7 +283,7 @@ fn press_at(tab: BrowserTab, x: F64, y: F64, is_finger: Bool) {
 
 test "no press moves a stone or withdraws Undo until it has gone more than 5 pixels sideways" {
   set_time_limit(300s)
-  (tab, (is_finger, width)) = (open_paused(), each((false, 1440), (true, 920)))
+  (tab, (is_finger, width)) = (open_page(), each((false, 1440), (true, 920)))
   tab.resize(width, 860)
   click_at(tab, Spot { x: 1150, y: 600 })
   before = tab.bounding_boxes(css(".stone"))

@@ -1,13 +1,13 @@
 import test_tabs
 import test_tabs { css, wait }
-import ./helpers { click_at, color_at, is_gold, is_water, hover_at, open_paused, place_of, text_of }
+import ./helpers { click_at, color_at, hover_at, is_gold, is_water, open_page, place_of, text_of }
 import ./opening
 
 with test_tabs
 
 test "the chosen kind of larva settles below the click, and grows there" {
   set_time_limit(120s)
-  tab = open_paused()
+  tab = open_page()
   foot = opening.bare_sea(3).reef.seabed.surface_at(1150)
   stem = Spot { ..foot, y: foot.y - 12 }
   tab.click("Sea whip")
@@ -23,7 +23,7 @@ test "the chosen kind of larva settles below the click, and grows there" {
 
 test "a second larva can't settle on the first" {
   set_time_limit(120s)
-  tab = open_paused()
+  tab = open_page()
   click_at(tab, Spot { x: 1150, y: 600 })
   hover_at(tab, Spot { x: 1150, y: 610 })
   expect text_of(tab, ".hint") == "There's no room for a larva there."
@@ -34,7 +34,7 @@ test "a second larva can't settle on the first" {
 
 test "the hint doesn't refuse a larva that has just settled, until the pointer moves" {
   set_time_limit(120s)
-  tab = open_paused()
+  tab = open_page()
   match each("click", "double click", "tap", "enter") {
     "click" => click_at(tab, Spot { x: 1150, y: 600 })
     "double click" => tab.double_click("Settle a larva")
@@ -51,14 +51,14 @@ test "the hint doesn't refuse a larva that has just settled, until the pointer m
 
 test "a double click settles one larva, with no complaint" {
   set_time_limit(120s)
-  tab = open_paused()
+  tab = open_page()
   tab.double_click("Settle a larva")
   expect tab.is_visible("6 larvae to settle") and tab.count(css(".toast")) == 1
 }
 
 test "a press on the water that's let go on a stone or a control settles no larva" {
   set_time_limit(120s)
-  tab = open_paused()
+  tab = open_page()
   for end in ["Stone 5", "Flow"] {
     hover_at(tab, Spot { x: 1150, y: 600 })
     tab.pointer_down()
@@ -70,7 +70,7 @@ test "a press on the water that's let go on a stone or a control settles no larv
 
 test "Undo takes back just the latest larva, and wipes it from the picture" {
   set_time_limit(120s)
-  tab = open_paused()
+  tab = open_page()
   foot = opening.bare_sea(3).reef.seabed.surface_at(1150)
   above = Spot { ..foot, y: foot.y - 14 }
   click_at(tab, Spot { x: 1750, y: 600 })
@@ -84,7 +84,7 @@ test "Undo takes back just the latest larva, and wipes it from the picture" {
 
 test "a skip withdraws Undo at once, and for good" {
   set_time_limit(120s)
-  tab = open_paused()
+  tab = open_page()
   click_at(tab, Spot { x: 1150, y: 600 })
   expect tab.is_visible("Undo")
   tab.click("+10 years")
@@ -95,7 +95,7 @@ test "a skip withdraws Undo at once, and for good" {
 
 test "a stone's move withdraws Undo, and the next larva's Undo keeps that move" {
   set_time_limit(120s)
-  tab = open_paused()
+  tab = open_page()
   click_at(tab, Spot { x: 1150, y: 600 })
   tab.press_in("Stone 5", "left")
   expect place_of(tab, 5) == 1918 and not tab.is_visible("Undo")
@@ -110,7 +110,7 @@ test "a stone's move withdraws Undo, and the next larva's Undo keeps that move" 
 
 test "another current withdraws Undo" {
   set_time_limit(120s)
-  tab = open_paused()
+  tab = open_page()
   click_at(tab, Spot { x: 1150, y: 600 })
   tab.click("Westward")
   expect not tab.is_visible("Undo") and tab.attribute("Westward", "aria-pressed") == "true"
@@ -118,7 +118,7 @@ test "another current withdraws Undo" {
 
 test "two years withdraw Undo, even while the pointer or the focus rests on it" {
   set_time_limit(120s)
-  tab = open_paused()
+  tab = open_page()
   tab.click("Play")
   click_at(tab, Spot { x: 1150, y: 600 })
   if each(true, false) { tab.hover("Undo") } else { tab.focus("Undo") }
@@ -141,7 +141,7 @@ test "two years withdraw Undo, even while the pointer or the focus rests on it" 
 
 test "Undo stays through whatever leaves the sea as it was" {
   set_time_limit(120s)
-  tab = open_paused()
+  tab = open_page()
   click_at(tab, Spot { x: 1150, y: 600 })
   click_at(tab, Spot { x: 1157, y: 800 })
   expect tab.has_text(css(".toasts"), "There's no room for a larva there.")
@@ -155,7 +155,7 @@ test "Undo stays through whatever leaves the sea as it was" {
 
 test "in a pause, Undo lasts six seconds, or for as long as the pointer rests on it" {
   set_time_limit(120s)
-  tab = open_paused()
+  tab = open_page()
   tab.set_frame_rate(1)
   click_at(tab, Spot { x: 1150, y: 600 })
   tab.hover("Undo")
@@ -171,7 +171,7 @@ test "in a pause, Undo lasts six seconds, or for as long as the pointer rests on
 
 test "the larvae run out" {
   set_time_limit(120s)
-  tab = open_paused()
+  tab = open_page()
   for i in 0..8 { click_at(tab, Spot { x: 1100 + 100 * i, y: 600 }) }
 
   expect tab.is_visible("0 larvae to settle") and tab.is_disabled("Sea fan")
@@ -180,7 +180,7 @@ test "the larvae run out" {
 
 test "the keyboard can aim and settle a larva" {
   set_time_limit(120s)
-  tab = open_paused()
+  tab = open_page()
   tab.press_in("Settle a larva", "enter")
   expect tab.is_visible("7 larvae to settle")
   expect text_of(tab, ".hint").starts_with("Settle a sea fan here.")
@@ -192,7 +192,7 @@ test "the keyboard can aim and settle a larva" {
 
 test "pointing at coral lights up a branch and gives its figures, and a click settles nothing" {
   set_time_limit(120s)
-  tab = open_paused()
+  tab = open_page()
   sea = opening.first_sea()
   polyps = sea.reef.coral.polyps
   home = sea.reef.stars[1].home else panic("the star has no home")

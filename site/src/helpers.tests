@@ -4,12 +4,32 @@ import ./reef { Reef }
 import ./space { Spot, scene_width }
 import ./sway
 
-// Frames come slowly, so that a test doesn't wait for ones that it won't look at.
-pub fn open_page() -> BrowserTab {
+// Sizes of window, in pixels.
+pub const laptop = (1440, 860)
+pub const phone = (360, 740)
+
+// Opens the page on a first visit. Unless it's playing, time is stopped at the very start, so it
+// shows `opening.first_sea()`. `tool` is the label of a button to choose.
+pub fn open_page(
+  is_playing: Bool = false,
+  window: (Int, Int)? = none,
+  has_touch_screen: Bool = false,
+  tool: Str? = none,
+) -> BrowserTab {
   tab = open_blank_tab()
+
+  // Frames come slowly, so that a test doesn't wait for ones that it won't look at.
   tab.set_frame_rate(5)
+  if not is_playing { tab.set_reduced_motion(true) }
+  if has_touch_screen { tab.add_touch_screen() }
   tab.visit("/")
   wait(450ms)
+  if window is some((width, height)) {
+    tab.resize(width, height)
+    wait(450ms)
+  }
+
+  if tool is some(label) { tab.click(label) }
   tab
 }
 
@@ -59,24 +79,6 @@ pub fn text_of(tab: BrowserTab, selector: Str) -> Text { tab.texts(css(selector)
 
 pub fn place_of(tab: BrowserTab, stone: Int) -> Int {
   tab.attribute("Stone {stone}", "aria-valuenow")?.to_int() else panic("a stone has no place")
-}
-
-// Opens the page with time stopped at the very start, so that it shows `opening.first_sea()`.
-pub fn open_paused() -> BrowserTab {
-  tab = open_blank_tab()
-  tab.set_frame_rate(5)
-  tab.set_reduced_motion(true)
-  tab.visit("/")
-  wait(450ms)
-  tab
-}
-
-// The same, in a laptop's window.
-pub fn open_wide() -> BrowserTab {
-  tab = open_paused()
-  tab.resize(1440, 860)
-  wait(450ms)
-  tab
 }
 
 pub fn is_red(color: TestColor) -> Bool { color.r > 120 and color.r > color.g + 40 }

@@ -1,7 +1,7 @@
 import random
 import test_tabs
 import test_tabs { BrowserTab, css, wait }
-import ./helpers { color_at, drawn, hover_at, open_wide, place_of, text_of }
+import ./helpers { color_at, drawn, hover_at, laptop, open_page, phone, place_of, text_of }
 import ./opening
 import ./space { Spot }
 
@@ -35,7 +35,7 @@ fn leave_and_come_back(tab: BrowserTab, focused: Str) {
 
 test "the hint and the flow lines go from a stone to a branch and back" {
   set_time_limit(120s)
-  tab = open_wide()
+  tab = open_page(window: laptop)
   unlit = flow_light(tab)
   tab.press_in("Settle a larva", "tab")
   expect hint_of(tab) == stone_stays and flow_light(tab) > unlit + 40
@@ -53,7 +53,7 @@ test "the hint and the flow lines go from a stone to a branch and back" {
 
 test "coming back to the tab doesn't put the hint on a stone that was dragged" {
   set_time_limit(120s)
-  tab = open_wide()
+  tab = open_page(window: laptop)
   tab.hover("Stone 5")
   tab.pointer_down()
   hover_at(tab, Spot { x: 1900, y: 1390 })
@@ -65,7 +65,7 @@ test "coming back to the tab doesn't put the hint on a stone that was dragged" {
 
 test "in any order of pointing, keys and coming back, the hint is about what was used last" {
   set_time_limit(300s)
-  (tab, tool, twig) = (open_wide(), each("Sea fan", "Prune"), drawn(703, 882))
+  (tab, tool, twig) = (open_page(window: laptop), each("Sea fan", "Prune"), drawn(703, 882))
   tab.click(tool)
   on_nothing = hint_of(tab)
 
@@ -101,8 +101,7 @@ test "in any order of pointing, keys and coming back, the hint is about what was
 
 test "a pointer that's resting doesn't take the hint from the keys, whatever scrolls under it" {
   set_time_limit(120s)
-  tab = open_wide()
-  tab.resize(360, 740)
+  tab = open_page(window: phone)
   tab.hover("Stone 1")
   (control, advice) = each(("Settle a larva", "Settle a sea fan here."), ("Stone 2", stone_moves))
   tab.focus(control)

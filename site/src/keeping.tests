@@ -1,13 +1,13 @@
 import test_tabs
-import test_tabs { BrowserTab, css, open_tab, wait }
-import ./helpers { click_at, hover_at, open_page, open_paused, text_of }
+import test_tabs { BrowserTab, css, wait }
+import ./helpers { click_at, hover_at, open_page, text_of }
 import ./space { Spot }
 
 with test_tabs
 
 test "the reef is just as it was left after a reload" {
   set_time_limit(120s)
-  tab = open_paused()
+  tab = open_page()
   tab.click("Eastward")
   click_at(tab, Spot { x: 1150, y: 600 })
   tab.press_in("Stone 5", "left")
@@ -22,7 +22,7 @@ const unread_notice = "Your saved reef couldn't be read, so this is a fresh one.
 
 test "a saved reef that breaks a rule is set aside for a fresh one" {
   set_time_limit(120s)
-  tab = open_paused()
+  tab = open_page()
   click_at(tab, Spot { x: 1150, y: 600 })
   tab.hide()
   saved = tab.stored(:local, "marine-snow") else panic("nothing was saved")
@@ -36,10 +36,10 @@ test "a saved reef that breaks a rule is set aside for a fresh one" {
 
 test "a second window follows the first, and doesn't overwrite it" {
   set_time_limit(120s)
-  first = open_page()
+  first = open_page(is_playing: true)
   click_at(first, Spot { x: 1150, y: 600 })
   wait(4s)
-  second = open_page()
+  second = open_page(is_playing: true)
   wait(3s)
   expect second.is_visible("6 larvae to settle")
     and second.attribute("Pause", "aria-pressed") == "true"
@@ -48,9 +48,9 @@ test "a second window follows the first, and doesn't overwrite it" {
 
 test "a larva that's settled in one window isn't lost when the other saves" {
   set_time_limit(120s)
-  first = open_page()
+  first = open_page(is_playing: true)
   wait(3s)
-  second = open_paused()
+  second = open_page()
   click_at(second, Spot { x: 1150, y: 600 })
   wait(5s)
   expect first.is_visible("6 larvae to settle") and second.is_visible("6 larvae to settle")
@@ -102,7 +102,7 @@ fn other_windows_save() -> Text {
 
 test "whatever the visitor has just done outlasts another window's save" {
   set_time_limit(300s)
-  tab = open_paused()
+  tab = open_page()
   carry_out(tab, each(Deed.all))
   done = doings(tab)
   tab.store(:local, "marine-snow", other_windows_save())
@@ -115,7 +115,7 @@ test "whatever the visitor has just done outlasts another window's save" {
 // A tab that's frozen, or that's kept for the Back button, hears nothing of other tabs' saves.
 test "a tab that slept through another's save wakes to the newer reef" {
   set_time_limit(120s)
-  tab = open_page()
+  tab = open_page(is_playing: true)
   tab.hide()
   tab.store(:local, "marine-snow", other_windows_save(), is_heard: false)
   tab.show()
@@ -135,7 +135,7 @@ fn bring_about(tab: BrowserTab, occasion: Occasion) {
 
 test "mere growth is never saved over a reef that this tab hasn't seen" {
   set_time_limit(120s)
-  tab = open_page()
+  tab = open_page(is_playing: true)
   tab.store(:local, "marine-snow", other_windows_save(), is_heard: false)
   bring_about(tab, each(Occasion.all))
   expect stored_reef(tab).larvae_left() == 8
@@ -148,7 +148,7 @@ fn stored_reef(tab: BrowserTab) -> Reef {
 
 test "a tab doesn't take its own older save for another's, even once saving has failed" {
   set_time_limit(120s)
-  tab = open_page()
+  tab = open_page(is_playing: true)
   tab.set_frame_rate(4)
   click_at(tab, Spot { x: 1150, y: 600 })
   tab.set_storage_full(true)
@@ -160,7 +160,7 @@ test "a tab doesn't take its own older save for another's, even once saving has 
 
 test "a larva that couldn't be saved is saved once there's room" {
   set_time_limit(120s)
-  tab = open_paused()
+  tab = open_page()
   tab.set_storage_full(true)
   click_at(tab, Spot { x: 1150, y: 600 })
   tab.set_storage_full(false)
@@ -170,7 +170,7 @@ test "a larva that couldn't be saved is saved once there's room" {
 
 test "however often saving has failed, the next occasion with room stores the reef that's on show" {
   set_time_limit(120s)
-  tab = open_paused()
+  tab = open_page()
   tab.set_frame_rate(1)
   tab.set_storage_full(true)
   click_at(tab, Spot { x: 1150, y: 600 })
@@ -186,9 +186,9 @@ test "however often saving has failed, the next occasion with room stores the re
 
 test "going from one tab to another doesn't pause the reef" {
   set_time_limit(120s)
-  first = open_page()
+  first = open_page(is_playing: true)
   first.hide()
-  second = open_page()
+  second = open_page(is_playing: true)
   first.show()
   second.hide()
   wait(450ms)
@@ -205,7 +205,7 @@ table Turn  | goes_on_growing: Bool {
 
 test "a window pauses for another's save just when the reef goes on growing there" {
   set_time_limit(300s)
-  (tab, other, turn) = (open_page(), open_page(), each(Turn.all))
+  (tab, other, turn) = (open_page(is_playing: true), open_page(is_playing: true), each(Turn.all))
   match turn {
     :speeds_up => other.click("Fast")
     :skips => {
@@ -234,7 +234,7 @@ test "what was saved is either opened, or else reported and kept aside" {
     whole.replace(`"received":6000`, `"received":6001`),
   )
 
-  tab = open_paused()
+  tab = open_page()
   tab.store(:local, "marine-snow", saved, is_heard: false)
   tab.reload()
   tab.click("Eastward")
@@ -246,7 +246,7 @@ test "what was saved is either opened, or else reported and kept aside" {
 
 test "Undo is withdrawn once another window's reef has taken over" {
   set_time_limit(120s)
-  tab = open_paused()
+  tab = open_page()
   click_at(tab, Spot { x: 1150, y: 600 })
   expect tab.is_visible("Undo")
   tab.store(:local, "marine-snow", json.encode(Saved { reef: opening.bare_sea(1).reef }))
@@ -278,7 +278,7 @@ const swapped_reef = """
 
 test "a reef whose stones had swapped places opens just as it was saved" {
   set_time_limit(120s)
-  tab = open_paused()
+  tab = open_page()
   tab.store(:local, "marine-snow", "\{\"reef\":{swapped_reef}}", is_heard: false)
   tab.reload()
   expect tab.is_visible("8 larvae to settle")

@@ -1,6 +1,6 @@
 import test_tabs
 import test_tabs { css }
-import ./helpers { click_at, open_paused }
+import ./helpers { click_at, open_page }
 import ./opening
 import ./reef { Reef }
 import ./space { Spot }
@@ -21,7 +21,7 @@ fn expected_row(reef: Reef, name: Str, foot: Size) -> List<Text> {
 
 test "the table has each colony's figures" {
   set_time_limit(120s)
-  tab = open_paused()
+  tab = open_page()
   reef = opening.first_sea().reef
   tab.click("Thicket")
   click_at(tab, Spot { x: 1150, y: 600 })
@@ -32,7 +32,7 @@ test "the table has each colony's figures" {
 
 test "the account of the snow adds up to all that has fallen" {
   set_time_limit(120s)
-  tab = open_paused()
+  tab = open_page()
   snow = opening.first_sea().reef.snow
   counts = [snow.caught, snow.settled, snow.departed, snow.drifting.size]
   expect tab.texts(css(".logbook dt")) == ["Caught", "Settled", "Carried away", "Still falling"]
@@ -42,7 +42,7 @@ test "the account of the snow adds up to all that has fallen" {
 
 test "the Logbook button brings it into view" {
   set_time_limit(120s)
-  tab = open_paused()
+  tab = open_page()
   expect tab.bounding_box(css(".logbook")).y > 700.0
   tab.click("Logbook")
   expect tab.bounding_box(css(".logbook")).y < 300.0

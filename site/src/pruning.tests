@@ -5,8 +5,8 @@ import random
 import test_tabs
 import test_tabs { BrowserTab, TestColor, css, wait }
 import ./helpers {
-  click_at, color_at, drawn, polyp_at, hover_at, hover_beside, is_gold, is_water, open_paused,
-  open_wide, pixels_of, place_of, steer, text_of,
+  click_at, color_at, drawn, hover_at, hover_beside, is_gold, is_water, laptop, open_page, phone,
+  pixels_of, place_of, polyp_at, steer, text_of,
 }
 import ./opening
 import ./reef { Reef }
@@ -18,12 +18,6 @@ import ./census
 import ./branches
 
 with test_tabs
-
-fn open_pruning() -> BrowserTab {
-  tab = open_paused()
-  tab.click("Prune")
-  tab
-}
 
 data Stored { reef: Reef }
 Stored is Json
@@ -61,7 +55,7 @@ fn is_white(color: TestColor) -> Bool { color.r > 240 and color.g > 240 and colo
 
 test "a double click cuts the marked tip once, a star below it stays, and open water cuts nothing" {
   set_time_limit(120s)
-  tab = open_pruning()
+  tab = open_page(tool: "Prune")
   hover_at(tab, drawn(2423, 1081))
   expect text_of(tab, ".hint")
     == "Sea whip 1: this piece has 8 polyps. It would pass on 12.4 flakes' worth of food. "
@@ -83,7 +77,7 @@ const whip_stem: List<(Int, Int)> = [(2423, 1097), (2424, 1113), (2422, 1129), (
 
 test "a cut tip's savings go at once to the three polyps below it, and Undo takes them back" {
   set_time_limit(120s)
-  (tab, first) = (open_pruning(), opening.first_sea().reef)
+  (tab, first) = (open_page(tool: "Prune"), opening.first_sea().reef)
   click_at(tab, drawn(2423, 1081))
   reef = saved_reef(tab)
   expect savings_at(reef, whip_stem) == [6307, 6475, 6189, 1936]
@@ -100,7 +94,7 @@ test "a cut tip's savings go at once to the three polyps below it, and Undo take
 
 test "food that a stump was given is passed on again when the stump is cut" {
   set_time_limit(120s)
-  tab = open_pruning()
+  tab = open_page(tool: "Prune")
   click_at(tab, drawn(2423, 1081))
   hover_at(tab, drawn(2423, 1097))
   expect tab.has_text(css(".hint"), "has 1 polyp. It would pass on 6.3 flakes' worth of food.")
@@ -111,7 +105,7 @@ test "food that a stump was given is passed on again when the stump is cut" {
 
 test "a cut feeds the side stems around it too, and that's kept after a reload" {
   set_time_limit(120s)
-  tab = open_pruning()
+  tab = open_page(tool: "Prune")
   click_at(tab, drawn(2379, 1353))
   reef = saved_reef(tab)
   expect gains(reef) == List.filled(9, 13_319) and reef.larder.cut_away == 4
@@ -132,7 +126,7 @@ fn steer_to(tab: BrowserTab, spot: Spot) {
 
 test "the keyboard cuts below a star, which drops and chooses again within a month" {
   set_time_limit(120s)
-  tab = open_paused()
+  tab = open_page()
   tab.press_in("Prune", "enter")
   steer_to(tab, drawn(2406, 1209))
   expect text_of(tab, ".hint")
@@ -155,7 +149,7 @@ test "the keyboard cuts below a star, which drops and chooses again within a mon
 
 test "a held key makes one cut, and the next press makes another" {
   set_time_limit(120s)
-  (tab, key) = (open_pruning(), each("enter", "space"))
+  (tab, key) = (open_page(tool: "Prune"), each("enter", "space"))
   steer_to(tab, drawn(2423, 1081))
   tab.key_down(key)
   for _ in 0..3 { tab.key_repeat(key) }
@@ -169,7 +163,7 @@ test "a held key makes one cut, and the next press makes another" {
 
 test "a side stem is still its own branch once the main stem is cut, and after a reload" {
   set_time_limit(120s)
-  tab = open_pruning()
+  tab = open_page(tool: "Prune")
   click_at(tab, drawn(2379, 1353))
   expect tab.is_visible("104 polyps cut away on this seabed.")
   (reef, logbook) = (saved_reef(tab), text_of(tab, ".logbook"))
@@ -193,7 +187,7 @@ test "a side stem is still its own branch once the main stem is cut, and after a
 
 test "a colony that's cut gives its larva back, and no name or color is passed on" {
   set_time_limit(120s)
-  tab = open_paused()
+  tab = open_page()
   seabed = opening.bare_sea(3).reef.seabed
   feet = [1150, 200, 400, 1250, 1750, 2600, 2700].map(x => seabed.surface_at(x))
   for foot in feet { click_at(tab, Spot { ..foot, y: 600 }) }
@@ -219,7 +213,7 @@ test "a colony that's cut gives its larva back, and no name or color is passed o
 
 test "the marked piece stands out in every view, and nothing else does" {
   set_time_limit(120s)
-  tab = open_pruning()
+  tab = open_page(tool: "Prune")
   (inside, below) = (drawn(2422, 1129), drawn(2379, 1353))
   for view in ["Natural", "Flow", "Catch", "Age"] {
     tab.click(view)
@@ -233,7 +227,7 @@ test "the marked piece stands out in every view, and nothing else does" {
 
 test "the mark stays on its polyp as the coral sways under a resting pointer" {
   set_time_limit(120s)
-  tab = open_pruning()
+  tab = open_page(tool: "Prune")
   hover_at(tab, drawn(703, 882))
   tab.press_in("Play", "enter")
   wait(6s)
@@ -247,7 +241,7 @@ test "the mark stays on its polyp as the coral sways under a resting pointer" {
 
 test "a mark doesn't carry over to another window's reef" {
   set_time_limit(120s)
-  tab = open_pruning()
+  tab = open_page(tool: "Prune")
   hover_at(tab, drawn(703, 882))
   tab.store(:local, "marine-snow", json.encode(Stored { reef: opening.bare_sea(1).reef }))
   wait(450ms)
@@ -259,7 +253,7 @@ test "a mark doesn't carry over to another window's reef" {
 
 test "a click cuts nothing that the keys have marked somewhere else, and marks its own piece" {
   set_time_limit(120s)
-  tab = open_pruning()
+  tab = open_page(tool: "Prune")
   hover_at(tab, drawn(703, 882))
   tab.focus("Cut the marked piece")
   for _ in 0..5 { tab.press("down") }
@@ -274,7 +268,7 @@ test "a click cuts nothing that the keys have marked somewhere else, and marks i
 
 test "only the latest cut or larva can be undone" {
   set_time_limit(120s)
-  tab = open_paused()
+  tab = open_page()
   click_at(tab, Spot { x: 1150, y: 600 })
   tab.click("Prune")
   click_at(tab, drawn(2423, 1081))
@@ -295,7 +289,7 @@ const stone_stays = "Coral has taken hold on that stone, so it stays."
 
 test "a foot on a stone can be cut, and Undo brings back the colony, its stars and its hold" {
   set_time_limit(120s)
-  tab = open_pruning()
+  tab = open_page(tool: "Prune")
   if each(false, true) { tab.focus("Cut the marked piece") }
   hover_at(tab, each(Spot { x: 640, y: 1261 }, fan_foot))
   expect text_of(tab, ".hint")
@@ -317,7 +311,7 @@ test "a foot on a stone can be cut, and Undo brings back the colony, its stars a
 
 test "a stone comes free with its colony, and the next fan has a new name, after a reload too" {
   set_time_limit(120s)
-  tab = open_pruning()
+  tab = open_page(tool: "Prune")
   click_at(tab, fan_foot)
   expect place_of(tab, 1) == 644 and tab.is_visible("Undo")
   tab.press_in("Stone 1", "left")
@@ -340,7 +334,7 @@ test "a stone comes free with its colony, and the next fan has a new name, after
 
 test "a fan that's cut back to its foot still holds its stone, and grows again" {
   set_time_limit(300s)
-  tab = open_pruning()
+  tab = open_page(tool: "Prune")
   click_at(tab, drawn(639, 1245))
   expect text_of(tab, ".polyps") == "137 polyps" and tab.is_visible("7 larvae to settle")
   tab.press_in("Stone 1", "left")
@@ -360,7 +354,7 @@ test "a fan that's cut back to its foot still holds its stone, and grows again" 
 
 test "a stone can be dragged while Prune is chosen, and letting go over coral cuts nothing" {
   set_time_limit(120s)
-  tab = open_pruning()
+  tab = open_page(tool: "Prune")
   hover_at(tab, Spot { x: 1958, y: 1370 })
   tab.pointer_down()
   hover_at(tab, Spot { x: 1150, y: 900 })
@@ -378,7 +372,7 @@ test "a stone can be dragged while Prune is chosen, and letting go over coral cu
 
 test "a double click on a foot makes one cut, which can be undone" {
   set_time_limit(120s)
-  tab = open_pruning()
+  tab = open_page(tool: "Prune")
   hover_at(tab, fan_foot)
   tab.double_click(css(".scene"))
   expect text_of(tab, ".polyps") == "136 polyps" and place_of(tab, 1) == 644
@@ -392,7 +386,7 @@ fn tap_at(tab: BrowserTab, spot: Spot) {
 
 test "a finger's first tap marks, and a second in the same place cuts what the first marked" {
   set_time_limit(120s)
-  tab = open_pruning()
+  tab = open_page(tool: "Prune")
   spot = drawn(703, 882)
   tap_at(tab, spot)
   expect text_of(tab, ".hint")
@@ -416,7 +410,7 @@ test "a finger's first tap marks, and a second in the same place cuts what the f
 
 test "a tap somewhere else moves the mark or clears it, and cuts nothing" {
   set_time_limit(120s)
-  tab = open_pruning()
+  tab = open_page(tool: "Prune")
   for elsewhere in [drawn(2423, 1081), Spot { x: 1150, y: 600 }, Spot { x: 1958, y: 1370 }] {
     tap_at(tab, drawn(703, 882))
     expect tab.has_text(css(".hint"), "15 polyps")
@@ -427,7 +421,7 @@ test "a tap somewhere else moves the mark or clears it, and cuts nothing" {
 
 test "on a phone, two taps cut a foot on a stone, even with a change of view between them" {
   set_time_limit(120s)
-  tab = open_paused()
+  tab = open_page()
   tab.resize(each(320, 360), 740)
   tab.tap("Prune")
   expect not tab.overflows_horizontally(css("html"))
@@ -440,8 +434,7 @@ test "on a phone, two taps cut a foot on a stone, even with a change of view bet
 
 test "on a phone, all of the hint shows, and the food only moves at the second tap" {
   set_time_limit(120s)
-  tab = open_paused()
-  tab.resize(360, 740)
+  tab = open_page(window: phone)
   tab.tap("Prune")
   tap_at(tab, drawn(703, 882))
   expect tab.has_text(css(".hint"), "has 15 polyps. It would pass on 10.2 flakes' worth of food.")
@@ -463,7 +456,7 @@ test "on a phone, all of the hint shows, and the food only moves at the second t
 
 test "the hint's figure follows the piece's savings as time passes, and is what a cut passes on" {
   set_time_limit(120s)
-  tab = open_pruning()
+  tab = open_page(tool: "Prune")
   hover_at(tab, drawn(703, 882))
   tab.press_in("Play", "enter")
   wait(3s)
@@ -486,7 +479,7 @@ fn reds_below(tab: BrowserTab, top: Spot) -> List<Int> {
 
 test "a piece is seen to sink and fade, in a pause too, and Undo puts it straight back" {
   set_time_limit(120s)
-  tab = open_pruning()
+  tab = open_page(tool: "Prune")
 
   // There's only water below the westmost of the fan's low twigs.
   low = opening.first_sea().reef.coral.polyps.filter(polyp => polyp.spot.y > 1190)
@@ -512,15 +505,9 @@ test "a piece is seen to sink and fade, in a pause too, and Undo puts it straigh
 
 const trunk = Spot { x: 640, y: 1230 }
 
-fn open_wide_pruning() -> BrowserTab {
-  tab = open_wide()
-  tab.click("Prune")
-  tab
-}
-
 test "a press that slides away to the trunk cuts nothing, from a twig or from open water" {
   set_time_limit(120s)
-  (tab, twig) = (open_wide_pruning(), drawn(703, 882))
+  (tab, twig) = (open_page(window: laptop, tool: "Prune"), drawn(703, 882))
   for start in [twig, Spot { x: 1150, y: 600 }] {
     hover_at(tab, start)
     expect tab.has_text(css(".hint"), "has 15 polyps") == (start == twig)
@@ -536,7 +523,7 @@ test "a press that slides away to the trunk cuts nothing, from a twig or from op
 
 test "a press that slips onto the next polyp keeps its mark, and cuts just that piece" {
   set_time_limit(120s)
-  tab = open_wide_pruning()
+  tab = open_page(window: laptop, tool: "Prune")
   hover_at(tab, trunk)
   expect tab.has_text(css(".hint"), "has 463 polyps")
   tab.pointer_down()
@@ -558,7 +545,7 @@ fn away_from(spot: Spot, distance: Int, edit rng: random.Rng) -> Spot {
 // The presses around the fan's foot cross between the water and a stone, both ways.
 test "wherever a press goes, its mark stays, and it cuts that piece just if it never strayed" {
   set_time_limit(300s)
-  (tab, sea) = (open_pruning(), opening.first_sea())
+  (tab, sea) = (open_page(tool: "Prune"), opening.first_sea())
   places = sea.reef.coral.polyps.map(polyp => sway.position_of(sea, polyp, 0.0).spot())
   var rng = random.new(1), cuts = 0
   for press in 0..60 {
@@ -589,7 +576,7 @@ test "wherever a press goes, its mark stays, and it cuts that piece just if it n
 
 test "a press cuts no other piece if its own goes, or the keys aim elsewhere, before it's let go" {
   set_time_limit(120s)
-  tab = open_pruning()
+  tab = open_page(tool: "Prune")
   hover_at(tab, drawn(703, 882))
   tab.pointer_down()
   (upset, left) = each(("enter", 586), ("down", 601), ("another window", 601))
@@ -623,7 +610,7 @@ test "a star that's cut from under an overhanging stone lands on the mud" {
   star = sea.reef.stars.find_where(it => it.is_at_home()) else panic("no star is on the whip")
   (mud, top) = (Spot { x: 2500, y: 1402 }, sea.reef.seabed.surface_at(2500))
   expect sea.reef.month() / 12 == 30 and top.y < 1100
-  tab = open_wide_pruning()
+  tab = open_page(window: laptop, tool: "Prune")
   tab.store(:local, "marine-snow", json.encode(Stored { reef: sea.reef }))
   wait(450ms)
   click_at(tab, mud)

@@ -1,7 +1,7 @@
 import test_tabs
 import test_tabs { BrowserTab, css }
 import ./census
-import ./helpers { open_paused, pixels_of, place_of, steer, text_of }
+import ./helpers { open_page, phone, pixels_of, place_of, steer, text_of }
 import ./opening
 import ./sea { ticks_a_year }
 import ./species { Species }
@@ -9,23 +9,15 @@ import ./sway
 
 with test_tabs
 
-// A window this narrow shows only part of the seabed. So does a wide one that's zoomed in.
-const narrow_width = 360
-
-fn open_narrow() -> BrowserTab {
-  tab = open_paused()
-  tab.resize(narrow_width, 740)
-  tab
-}
-
-// Whether the part of the scene that's `x` millimeters from its west side is in the window.
+// Whether the part of the scene that's `x` millimeters from its west side is in a phone's window,
+// which shows only part of the seabed. So does a wide one that's zoomed in.
 fn is_in_view(tab: BrowserTab, x: Int) -> Bool {
-  -1.0 <= tab.bounding_box(css(".scene")).x + pixels_of(tab, x) <= F64(narrow_width) + 1.0
+  -1.0 <= tab.bounding_box(css(".scene")).x + pixels_of(tab, x) <= F64(phone.0) + 1.0
 }
 
 test "a narrow window follows the keyboard's pointer along the seabed" {
   set_time_limit(120s)
-  tab = open_narrow()
+  tab = open_page(window: phone)
   tab.focus("Settle a larva")
   for _ in 0..20 { tab.press("right") }
 
@@ -34,7 +26,7 @@ test "a narrow window follows the keyboard's pointer along the seabed" {
 
 test "wherever the keys put the pointer, it's in view" {
   set_time_limit(120s)
-  tab = open_narrow()
+  tab = open_page(window: phone)
   tab.press_in("Settle a larva", "enter")
   var x = 1200
   expect is_in_view(tab, x)
@@ -48,7 +40,7 @@ test "wherever the keys put the pointer, it's in view" {
 
 test "wherever the keys put a stone, it's in view" {
   set_time_limit(120s)
-  tab = open_narrow()
+  tab = open_page(window: phone)
   key = each("left", "right")
   tab.focus("Stone 5")
   for _ in 0..25 {
@@ -59,7 +51,7 @@ test "wherever the keys put a stone, it's in view" {
 
 test "with Shift, the keys can point at a twig that whole steps pass over" {
   set_time_limit(120s)
-  (tab, sea) = (open_paused(), opening.first_sea())
+  (tab, sea) = (open_page(), opening.first_sea())
   polyps = sea.reef.coral.polyps
   var passed = Set<Size>()
   for x in 0..=scene_width by 40 {
@@ -82,7 +74,7 @@ test "with Shift, the keys can point at a twig that whole steps pass over" {
 
 test "with Shift, a key moves a stone by half a centimeter" {
   set_time_limit(120s)
-  tab = open_paused()
+  tab = open_page()
   start = place_of(tab, 5)
   tab.press_in("Stone 5", "shift+left")
   expect place_of(tab, 5) == start - 5

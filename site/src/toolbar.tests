@@ -1,6 +1,6 @@
 import test_tabs
-import test_tabs { BrowserTab, becomes_true, css, open_blank_tab, wait }
-import ./helpers { click_at, color_at, is_red, open_paused, place_of, text_of }
+import test_tabs { BrowserTab, becomes_true, css, wait }
+import ./helpers { click_at, color_at, is_red, open_page, place_of, text_of }
 import ./space { Spot }
 import ./opening
 
@@ -8,7 +8,7 @@ with test_tabs
 
 test "starting over asks first, and then clears everything for good" {
   set_time_limit(120s)
-  tab = open_paused()
+  tab = open_page()
   foot = opening.bare_sea(3).reef.seabed.surface_at(640)
   trunk = Spot { ..foot, y: foot.y - 12 }
   tab.click("New seabed")
@@ -25,7 +25,7 @@ test "starting over asks first, and then clears everything for good" {
 
 test "starting over asks on a bare seabed too, and Cancel leaves the stones where they were" {
   set_time_limit(120s)
-  tab = open_paused()
+  tab = open_page()
   tab.click("New seabed")
   tab.click("Start over")
   start = place_of(tab, 5)
@@ -44,7 +44,7 @@ test "starting over asks on a bare seabed too, and Cancel leaves the stones wher
 
 test "Undo outlasts Cancel, but not starting over" {
   set_time_limit(120s)
-  tab = open_paused()
+  tab = open_page()
   click_at(tab, Spot { x: 1150, y: 600 })
   tab.click("New seabed")
   tab.click("Cancel")
@@ -56,7 +56,7 @@ test "Undo outlasts Cancel, but not starting over" {
 
 test "starting over in the middle of a skip leaves the new seabed at year 0" {
   set_time_limit(120s)
-  tab = open_paused()
+  tab = open_page()
   tab.click("+10 years")
   tab.click("New seabed")
   tab.click("Start over")
@@ -66,7 +66,7 @@ test "starting over in the middle of a skip leaves the new seabed at year 0" {
 
 test "a picture is saved as a PNG that's named for the year" {
   set_time_limit(120s)
-  tab = open_paused()
+  tab = open_page()
   tab.click("Save a picture")
   expect becomes_true(5s, () => tab.downloads().size == 1)
   picture = tab.downloads()[0]
@@ -76,7 +76,7 @@ test "a picture is saved as a PNG that's named for the year" {
 // The buttons are found on the page, so this covers any that's added later.
 test "every button in the toolbar keeps the focus when it's pressed" {
   set_time_limit(120s)
-  tab = open_paused()
+  tab = open_page()
   tab.focus("Sea fan")
   for _ in 0..tab.count(css(".toolbar button")) {
     name = tab.name_of(css(".toolbar button:focus"))
@@ -86,14 +86,6 @@ test "every button in the toolbar keeps the focus when it's pressed" {
     expect tab.is_focused(name)
     tab.press("tab")
   }
-}
-
-fn open_on_touch_screen() -> BrowserTab {
-  tab = open_blank_tab()
-  tab.add_touch_screen()
-  tab.set_frame_rate(1)
-  tab.visit("/")
-  tab
 }
 
 // A new row starts at each button that's wholly below the one before it.
@@ -109,7 +101,7 @@ fn rows_of(tab: BrowserTab) -> Int {
 
 test "on a phone, the controls take three rows and leave the rest to the scene" {
   set_time_limit(120s)
-  tab = open_on_touch_screen()
+  tab = open_page(is_playing: true, has_touch_screen: true)
   for (width, height, least) in [(390, 664, 420.0), (360, 640, 400.0)] {
     tab.resize(width, height)
     expect rows_of(tab) == 3 and tab.bounding_box(css(".scene")).height >= least
@@ -119,7 +111,7 @@ test "on a phone, the controls take three rows and leave the rest to the scene" 
 // Most of these widths are phones', where there's the least room to spare.
 test "on any upright touch screen, every control is whole and in view, in three rows at most" {
   set_time_limit(300s)
-  tab = open_on_touch_screen()
+  tab = open_page(is_playing: true, has_touch_screen: true)
   for width in List.filled_by(41, i => 360 + 3 * i) + List.filled_by(28, i => 500 + 20 * i) {
     height = max(640, width + 1)
     tab.resize(width, height)

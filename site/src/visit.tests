@@ -1,6 +1,6 @@
 import test_tabs
 import test_tabs { wait }
-import ./helpers { click_at, open_page, open_paused, text_of }
+import ./helpers { click_at, open_page, text_of }
 import ./opening
 import ./space { Spot }
 
@@ -8,7 +8,7 @@ with test_tabs
 
 test "a year takes four seconds, or one when it's fast, and none passes in a pause" {
   set_time_limit(120s)
-  tab = open_page()
+  tab = open_page(is_playing: true)
   wait(3500ms)
   expect text_of(tab, ".year") == "Year 25"
   wait(1s)
@@ -23,7 +23,7 @@ test "a year takes four seconds, or one when it's fast, and none passes in a pau
 
 test "skipping passes just ten years, and the heading counts what lives then" {
   set_time_limit(120s)
-  tab = open_paused()
+  tab = open_page()
   tab.click("+10 years")
   expect tab.is_disabled("+10 years")
   wait(4s)
@@ -36,7 +36,7 @@ test "skipping passes just ten years, and the heading counts what lives then" {
 
 test "the keyboard can skip one decade after another, and a press during a skip adds nothing" {
   set_time_limit(120s)
-  tab = open_paused()
+  tab = open_page()
   tab.press_in("+10 years", "enter")
   wait(1s)
   expect tab.is_focused("+10 years") and tab.is_disabled("+10 years")
@@ -51,7 +51,7 @@ test "the keyboard can skip one decade after another, and a press during a skip 
 
 test "Pause stops a skip partway" {
   set_time_limit(120s)
-  tab = open_page()
+  tab = open_page(is_playing: true)
   tab.click("+10 years")
   wait(1s)
   tab.click("Pause")
@@ -61,7 +61,7 @@ test "Pause stops a skip partway" {
 
 test "undoing a larva that settled during a skip doesn't cut the skip short" {
   set_time_limit(120s)
-  tab = open_paused()
+  tab = open_page()
   tab.click("+10 years")
   wait(1s)
   click_at(tab, Spot { x: 1150, y: 600 })
@@ -72,7 +72,7 @@ test "undoing a larva that settled during a skip doesn't cut the skip short" {
 
 test "Undo leaves a skip that was stopped in the year where it was stopped" {
   set_time_limit(120s)
-  tab = open_paused()
+  tab = open_page()
   tab.click("+10 years")
   wait(700ms)
   click_at(tab, Spot { x: 1150, y: 600 })
@@ -86,7 +86,7 @@ test "Undo leaves a skip that was stopped in the year where it was stopped" {
 
 test "the coral grows as it would in the current that's chosen" {
   set_time_limit(120s)
-  tab = open_paused()
+  tab = open_page()
   tab.click("Westward")
   expect tab.attribute("Westward", "aria-pressed") == "true"
   tab.click("+10 years")
