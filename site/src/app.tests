@@ -1,6 +1,8 @@
 import test_tabs
 import test_tabs { css, wait }
-import ./helpers { color_at, is_gold, is_gray, is_red, is_water, open_page, phone, pixels_of }
+import ./helpers {
+  color_at, flow_line_stretch, is_gold, is_gray, is_red, is_water, open_page, phone, tap_at,
+}
 import ./opening
 import ./space { Spot }
 import ./sway
@@ -56,8 +58,7 @@ test "on a phone nothing is cut off, and a tap settles a larva where it lands" {
   toolbar = tab.bounding_box(css(".toolbar"))
   expect toolbar.y + toolbar.height <= 740.0
   tab.scroll_by(css(".stage"), 250.0, 0.0)
-  tab.finger_down(css(".scene"), pixels_of(tab, 1150), pixels_of(tab, 900))
-  tab.finger_up()
+  tap_at(tab, Spot { x: 1150, y: 900 })
   wait(450ms)
   foot = opening.bare_sea(3).reef.seabed.surface_at(1150)
   expect tab.is_visible("6 larvae to settle")
@@ -72,8 +73,7 @@ test "clicking about at random breaks nothing" {
 test "the Flow view draws a line where the water really runs over the stones" {
   set_time_limit(120s)
   tab = open_page()
-  line = opening.first_sea().current.streamline(1400.0 * 2.35 / 17.0)
-  spots = line[36..40].map(point => point.spot())
+  spots = flow_line_stretch()
   before = spots.sum(spot => color_at(tab, spot).g)
   tab.click("Flow")
   wait(450ms)

@@ -2,8 +2,8 @@ import random
 import test_tabs
 import test_tabs { BrowserTab, css, wait }
 import ./helpers {
-  click_at, color_at, hover_at, hover_beside, is_gray, is_water, laptop, open_page, pixels_of,
-  place_of, text_of,
+  Device, click_at, color_at, hint_of, hover_at, hover_beside, is_gray, is_water, laptop, open_page,
+  pixels_of, place_of, stone_stays, text_of, touch_at,
 }
 import ./opening
 import ./space { Spot }
@@ -39,21 +39,20 @@ test "a stone won't go onto coral, and says why until it's let go" {
   set_time_limit(120s)
   tab = open_page()
   pull(tab, 5, 2380)
-  expect text_of(tab, ".hint") == "That would crush the coral."
-    and place_of(tab, 5) == start_of(5).x
+  expect hint_of(tab) == "That would crush the coral." and place_of(tab, 5) == start_of(5).x
   tab.pointer_up()
-  expect text_of(tab, ".hint") != "That would crush the coral."
+  expect hint_of(tab) != "That would crush the coral."
 }
 
 test "stones that coral depends on stay where they are" {
   set_time_limit(120s)
   tab = open_page()
   pull(tab, 1, 1200)
-  expect text_of(tab, ".hint") == "Coral has taken hold on that stone, so it stays."
+  expect hint_of(tab) == stone_stays
   tab.pointer_up()
   click_at(tab, Spot { x: 1500, y: 600 })
   pull(tab, 3, 1150)
-  expect text_of(tab, ".hint") == "That would bring down a stone that coral lives on."
+  expect hint_of(tab) == "That would bring down a stone that coral lives on."
   expect place_of(tab, 1) == start_of(1).x and place_of(tab, 3) == start_of(3).x
 }
 
@@ -61,7 +60,7 @@ test "a touch that's interrupted leaves the stone where it had got to" {
   set_time_limit(120s)
   tab = open_page()
   start = start_of(5)
-  tab.finger_down(css(".scene"), pixels_of(tab, start.x), pixels_of(tab, start.y - 20))
+  touch_at(tab, Spot { ..start, y: start.y - 20 })
   tab.finger_move(css(".scene"), pixels_of(tab, 1150), pixels_of(tab, 1000))
   tab.cancel_touch()
   hover_at(tab, Spot { x: 1100, y: 1380 })
@@ -124,7 +123,7 @@ test "a stone can't be dragged slowly from under one that a larva has settled on
   click_at(tab, Spot { x: 1500, y: 600 })
   before = corners(tab)
   pull_slowly(tab, 3, 1654, () => {
-    expect corners(tab) == before and text_of(tab, ".hint") == brings_down
+    expect corners(tab) == before and hint_of(tab) == brings_down
   })
 }
 
@@ -137,7 +136,7 @@ test "a stone can't be dragged slowly from under one that a grown fan lives on" 
   expect text_of(tab, ".year") == "Year 35"
   before = corners(tab)
   pull_slowly(tab, 3, 1334, () => {
-    expect corners(tab) == before and text_of(tab, ".hint") == brings_down
+    expect corners(tab) == before and hint_of(tab) == brings_down
   })
 }
 
@@ -146,13 +145,13 @@ test "a finger can't slide a stone from under one that coral lives on" {
   tab = open_page()
   click_at(tab, Spot { x: 1500, y: 600 })
   (before, path) = (corners(tab), slow_path(3, 1654))
-  tab.finger_down(css(".scene"), pixels_of(tab, path[0].x), pixels_of(tab, path[0].y))
+  touch_at(tab, path[0])
   for spot in path[1..] {
     tab.finger_move(css(".scene"), pixels_of(tab, spot.x), pixels_of(tab, spot.y))
     expect corners(tab) == before
   }
 
-  expect text_of(tab, ".hint") == brings_down
+  expect hint_of(tab) == brings_down
 }
 
 test "an arrow key can't take a stone from under one that coral lives on" {
@@ -162,7 +161,7 @@ test "an arrow key can't take a stone from under one that coral lives on" {
   before = corners(tab)
   for key in ["right", "left"] {
     tab.press_in("Stone 3", key)
-    expect corners(tab) == before and text_of(tab, ".hint") == brings_down
+    expect corners(tab) == before and hint_of(tab) == brings_down
   }
 }
 
@@ -207,16 +206,11 @@ test "a stone that's dragged past a larva on its neighbor's shoulder isn't caugh
 test "a drag withdraws Undo once the stone really moves, and putting it back doesn't restore it" {
   set_time_limit(120s)
   tab = open_page()
-  is_finger = each(false, true)
+  device = each(Device.all)
   click_at(tab, Spot { x: 1150, y: 600 })
   start = start_of(5)
   (x, y) = (pixels_of(tab, start.x), pixels_of(tab, start.y - 20))
-  if is_finger {
-    tab.finger_down(css(".scene"), x, y)
-  } else {
-    tab.point_at(css(".scene"), x, y)
-    tab.pointer_down()
-  }
+  device.press_at(tab, x, y)
 
   // The first pull is straight up, which leaves the stone where it is.
   for (to, has_moved, is_offered) in [
@@ -224,12 +218,7 @@ test "a drag withdraws Undo once the stone really moves, and putting it back doe
     (x - 50.0, true, false),
     (x, false, false),
   ] {
-    if is_finger {
-      tab.finger_move(css(".scene"), to, y - 60.0)
-    } else {
-      tab.point_at(css(".scene"), to, y - 60.0)
-    }
-
+    device.slide_to(tab, to, y - 60.0)
     expect (place_of(tab, 5) != start.x) == has_moved and tab.is_visible("Undo") == is_offered
   }
 }
@@ -271,20 +260,10 @@ test "once a press has become a drag, the stone follows the pointer all the way 
   }
 }
 
-fn slide_to(tab: BrowserTab, x: F64, y: F64, is_finger: Bool) {
-  if is_finger { tab.finger_move(css(".scene"), x, y) } else { tab.point_at(css(".scene"), x, y) }
-}
-
-fn press_at(tab: BrowserTab, x: F64, y: F64, is_finger: Bool) {
-  if is_finger { return tab.finger_down(css(".scene"), x, y) }
-  tab.point_at(css(".scene"), x, y)
-  tab.pointer_down()
-}
-
 test "no press moves a stone or withdraws Undo until it has gone more than 5 pixels sideways" {
   set_time_limit(300s)
-  (tab, (is_finger, width)) = (open_page(), each((false, 1440), (true, 920)))
-  tab.resize(width, 860)
+  (device, width) = each((Device.mouse, 1440), (Device.finger, 920))
+  tab = open_page(window: (width, 860))
   click_at(tab, Spot { x: 1150, y: 600 })
   before = tab.bounding_boxes(css(".stone"))
   var rng = random.new(width)
@@ -292,12 +271,12 @@ test "no press moves a stone or withdraws Undo until it has gone more than 5 pix
     tab.click(tool)
     for box in before {
       (x, y) = (box.x + box.width * (0.2 + 0.6 * rng.float()), box.y + box.height / 2.0)
-      press_at(tab, x, y, is_finger)
+      device.press_at(tab, x, y)
       for east in [rng.between(-4, 4), 5, -5] {
-        slide_to(tab, x + F64(east), y + F64(rng.between(-200, 20)), is_finger)
+        device.slide_to(tab, x + F64(east), y + F64(rng.between(-200, 20)))
       }
 
-      if is_finger { tab.finger_up() } else { tab.pointer_up() }
+      device.let_go(tab)
       expect tab.bounding_boxes(css(".stone")) == before and tab.is_visible("Undo")
     }
   }
@@ -305,9 +284,9 @@ test "no press moves a stone or withdraws Undo until it has gone more than 5 pix
   for east in [6.0, -6.0] {
     was = tab.bounding_box("Stone 5")
     (x, y) = (was.x + was.width / 2.0, was.y + was.height / 2.0)
-    press_at(tab, x, y, is_finger)
-    slide_to(tab, x + east, y, is_finger)
-    if is_finger { tab.finger_up() } else { tab.pointer_up() }
+    device.press_at(tab, x, y)
+    device.slide_to(tab, x + east, y)
+    device.let_go(tab)
     expect tab.bounding_box("Stone 5").x.is_near(was.x + east, 0.5)
   }
 }

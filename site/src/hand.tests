@@ -1,6 +1,9 @@
 import test_tabs
 import test_tabs { css, wait }
-import ./helpers { click_at, color_at, hover_at, is_gold, is_water, open_page, place_of, text_of }
+import ./helpers {
+  click_at, color_at, hint_of, hover_at, is_gold, is_water, open_page, place_of, stone_stays,
+  text_of,
+}
 import ./opening
 
 with test_tabs
@@ -12,7 +15,7 @@ test "the chosen kind of larva settles below the click, and grows there" {
   stem = Spot { ..foot, y: foot.y - 12 }
   tab.click("Sea whip")
   hover_at(tab, Spot { x: 1150, y: 600 })
-  expect text_of(tab, ".hint") == "Settle a sea whip here. It sends up a few tall stems."
+  expect hint_of(tab) == "Settle a sea whip here. It sends up a few tall stems."
   expect tab.is_visible("7 larvae to settle")
   click_at(tab, Spot { x: 1150, y: 600 })
   expect tab.is_visible("Sea whip 2 has settled.") and tab.is_visible("6 larvae to settle")
@@ -26,7 +29,7 @@ test "a second larva can't settle on the first" {
   tab = open_page()
   click_at(tab, Spot { x: 1150, y: 600 })
   hover_at(tab, Spot { x: 1150, y: 610 })
-  expect text_of(tab, ".hint") == "There's no room for a larva there."
+  expect hint_of(tab) == "There's no room for a larva there."
   click_at(tab, Spot { x: 1157, y: 800 })
   expect tab.has_text(css(".toasts"), "There's no room for a larva there.")
   expect tab.is_visible("6 larvae to settle")
@@ -44,9 +47,9 @@ test "the hint doesn't refuse a larva that has just settled, until the pointer m
 
   wait(450ms)
   expect tab.is_visible("6 larvae to settle")
-  expect text_of(tab, ".hint") == "Your larva has settled. Pick another spot for the next."
+  expect hint_of(tab) == "Your larva has settled. Pick another spot for the next."
   tab.press("up")
-  expect text_of(tab, ".hint") == "There's no room for a larva there."
+  expect hint_of(tab) == "There's no room for a larva there."
 }
 
 test "a double click settles one larva, with no complaint" {
@@ -103,9 +106,9 @@ test "a stone's move withdraws Undo, and the next larva's Undo keeps that move" 
   tab.click("Undo")
   expect tab.is_visible("6 larvae to settle") and place_of(tab, 5) == 1918
   hover_at(tab, Spot { x: 1150, y: 600 })
-  expect text_of(tab, ".hint") == "There's no room for a larva there."
+  expect hint_of(tab) == "There's no room for a larva there."
   hover_at(tab, Spot { x: 1750, y: 600 })
-  expect text_of(tab, ".hint").starts_with("Settle a sea fan here.")
+  expect hint_of(tab).starts_with("Settle a sea fan here.")
 }
 
 test "another current withdraws Undo" {
@@ -146,7 +149,7 @@ test "Undo stays through whatever leaves the sea as it was" {
   click_at(tab, Spot { x: 1157, y: 800 })
   expect tab.has_text(css(".toasts"), "There's no room for a larva there.")
   tab.press_in("Stone 1", "left")
-  expect text_of(tab, ".hint") == "Coral has taken hold on that stone, so it stays."
+  expect hint_of(tab) == stone_stays
   for label in ["To and fro", "Catch", "Thicket", "Fast", "Pause"] { tab.click(label) }
 
   tab.click("Undo")
@@ -183,7 +186,7 @@ test "the keyboard can aim and settle a larva" {
   tab = open_page()
   tab.press_in("Settle a larva", "enter")
   expect tab.is_visible("7 larvae to settle")
-  expect text_of(tab, ".hint").starts_with("Settle a sea fan here.")
+  expect hint_of(tab).starts_with("Settle a sea fan here.")
   tab.press("enter")
   tab.press("left")
   tab.press("enter")
@@ -201,7 +204,7 @@ test "pointing at coral lights up a branch and gives its figures, and a click se
   stem = sway.position_of(sea, polyps[members[1]], 0.0).spot()
   expect is_gold(color_at(tab, stem))
   click_at(tab, sway.position_of(sea, polyps[members[members.size - 2]], 0.0).spot())
-  expect text_of(tab, ".hint")
+  expect hint_of(tab)
     == "Sea whip 1: this branch has {members.size} polyps, and a recent catch of {flakes} flakes. A brittle star has chosen it."
   expect color_at(tab, stem).b > 230 and tab.is_visible("7 larvae to settle")
 }

@@ -1,4 +1,7 @@
+// What the page's tests share: opening the page, acting on it, and reading it back.
+import json { Json }
 import test_tabs { BrowserTab, TestColor, css, open_blank_tab, wait }
+import ./current { whole_stream }
 import ./opening
 import ./reef { Reef }
 import ./space { Spot, scene_width }
@@ -44,12 +47,38 @@ pub fn drawn(x: Int, y: Int) -> Spot {
   sway.position_of(sea, sea.reef.coral.polyps[polyp_at(sea.reef, x, y)], 0.0).spot()
 }
 
+// Returns a stretch of the third flow line from the bottom, where it runs over a first visit's
+// stones. paint/flow.stet draws 17 lines, each 0.35 of the way up its share of the stream.
+pub fn flow_line_stretch() -> List<Spot> {
+  line = opening.first_sea().current.streamline(whole_stream * (2.0 + 0.35) / 17.0)
+  line[36..40].map(point => point.spot())
+}
+
 pub fn pixels_of(tab: BrowserTab, millimeters: Int) -> F64 {
   F64(millimeters) * tab.bounding_box(css("canvas")).width / F64(scene_width)
 }
 
-pub fn color_at(tab: BrowserTab, spot: Spot) -> TestColor {
-  tab.color_at(css("canvas"), pixels_of(tab, spot.x), pixels_of(tab, spot.y))
+pub type Device = mouse | finger
+
+// `x` and `y` are in pixels from the scene's top left corner.
+pub fn Device.press_at(self, tab: BrowserTab, x: F64, y: F64) {
+  if self == :finger { return tab.finger_down(css(".scene"), x, y) }
+  tab.point_at(css(".scene"), x, y)
+  tab.pointer_down()
+}
+
+pub fn Device.slide_to(self, tab: BrowserTab, x: F64, y: F64) {
+  match self {
+    :mouse => tab.point_at(css(".scene"), x, y)
+    :finger => tab.finger_move(css(".scene"), x, y)
+  }
+}
+
+pub fn Device.let_go(self, tab: BrowserTab) {
+  match self {
+    :mouse => tab.pointer_up()
+    :finger => tab.finger_up()
+  }
 }
 
 pub fn hover_at(tab: BrowserTab, spot: Spot) {
@@ -68,7 +97,23 @@ pub fn click_at(tab: BrowserTab, spot: Spot) {
   wait(450ms)
 }
 
-pub fn steer(tab: BrowserTab, millimeters: Int, back: Str, forward: Str) {
+pub fn touch_at(tab: BrowserTab, spot: Spot) {
+  tab.finger_down(css(".scene"), pixels_of(tab, spot.x), pixels_of(tab, spot.y))
+}
+
+pub fn tap_at(tab: BrowserTab, spot: Spot) {
+  touch_at(tab, spot)
+  tab.finger_up()
+}
+
+// Aims with the arrow keys, which start from (1200, 900) if nothing has been aimed at yet.
+pub fn steer_to(tab: BrowserTab, spot: Spot) {
+  tab.focus(css(".water"))
+  steer(tab, spot.x - 1200, "left", "right")
+  steer(tab, spot.y - 900, "up", "down")
+}
+
+fn steer(tab: BrowserTab, millimeters: Int, back: Str, forward: Str) {
   key = if millimeters < 0 { back } else { forward }
   for _ in 0..millimeters.abs() / 40 { tab.press(key) }
 
@@ -76,12 +121,46 @@ pub fn steer(tab: BrowserTab, millimeters: Int, back: Str, forward: Str) {
 }
 
 pub fn text_of(tab: BrowserTab, selector: Str) -> Text { tab.texts(css(selector)).join("|") }
+pub fn hint_of(tab: BrowserTab) -> Text { text_of(tab, ".hint") }
+
+pub const stone_stays = "Coral has taken hold on that stone, so it stays."
 
 pub fn place_of(tab: BrowserTab, stone: Int) -> Int {
   tab.attribute("Stone {stone}", "aria-valuenow")?.to_int() else panic("a stone has no place")
+}
+
+pub fn color_at(tab: BrowserTab, spot: Spot) -> TestColor {
+  tab.color_at(css("canvas"), pixels_of(tab, spot.x), pixels_of(tab, spot.y))
 }
 
 pub fn is_red(color: TestColor) -> Bool { color.r > 120 and color.r > color.g + 40 }
 pub fn is_gold(color: TestColor) -> Bool { color.r > 120 and color.g > color.b + 40 }
 pub fn is_gray(color: TestColor) -> Bool { color.r > 45 and color.b > color.r }
 pub fn is_water(color: TestColor) -> Bool { color.r < 30 }
+
+data Stored { reef: Reef }
+Stored is Json
+
+pub fn saved_text(tab: BrowserTab) -> Text {
+  tab.stored(:local, "marine-snow") else panic("nothing was saved")
+}
+
+// The page saves just after the visitor's last change, so this waits for that, unless `at_once`.
+pub fn saved_reef(tab: BrowserTab, at_once: Bool = false) -> Reef {
+  if not at_once { wait(450ms) }
+  json.try_decode<Stored>(saved_text(tab))?.reef else panic("what was saved can't be read")
+}
+
+// Has the page save the reef that it's showing. A change of current does that, leaves the reef as
+// it is, and shows that the save is a new one.
+pub fn force_save(tab: BrowserTab) {
+  tab.tap("Eastward")
+  wait(450ms)
+  if not saved_text(tab).contains("eastward") { panic("the page didn't save") }
+}
+
+// Saves a reef as another window would, and gives the page time to follow.
+pub fn save_in_another_window(tab: BrowserTab, reef: Reef) {
+  tab.store(:local, "marine-snow", json.encode(Stored { reef }))
+  wait(450ms)
+}

@@ -1,13 +1,13 @@
 import random
 import test_tabs
 import test_tabs { BrowserTab, css, wait }
-import ./helpers { color_at, drawn, hover_at, laptop, open_page, phone, place_of, text_of }
-import ./opening
+import ./helpers {
+  color_at, drawn, flow_line_stretch, hint_of, hover_at, laptop, open_page, phone, place_of,
+  stone_stays,
+}
 import ./space { Spot }
 
 with test_tabs
-
-const stone_stays = "Coral has taken hold on that stone, so it stays."
 
 const stone_moves =
   "Drag the stone to bend the current. Piled up, stones lift a larva into faster water."
@@ -15,13 +15,10 @@ const stone_moves =
 const fan_branch = "Sea fan 1: this branch has 21 polyps, and a recent catch of 11.9 flakes."
 const whip_branch = "Sea whip 1: this branch has 29 polyps, and a recent catch of 26.4 flakes."
 
-fn hint_of(tab: BrowserTab) -> Text { text_of(tab, ".hint") }
-
 // Returns how bright a stretch of one flow line is, once it has had time to show or to fade.
 fn flow_light(tab: BrowserTab) -> Int {
   wait(1200ms)
-  line = opening.first_sea().current.streamline(1400.0 * 2.35 / 17.0)
-  line[36..40].sum(point => color_at(tab, point.spot()).g)
+  flow_line_stretch().sum(spot => color_at(tab, spot).g)
 }
 
 // The browser tells the focused control that it has lost the focus, and then that it has it again.

@@ -1,6 +1,9 @@
 import test_tabs
 import test_tabs { BrowserTab, css, wait }
-import ./helpers { click_at, hover_at, open_page, text_of }
+import ./helpers {
+  click_at, force_save, hover_at, open_page, save_in_another_window, saved_reef, saved_text,
+  text_of,
+}
 import ./space { Spot }
 
 with test_tabs
@@ -25,7 +28,7 @@ test "a saved reef that breaks a rule is set aside for a fresh one" {
   tab = open_page()
   click_at(tab, Spot { x: 1150, y: 600 })
   tab.hide()
-  saved = tab.stored(:local, "marine-snow") else panic("nothing was saved")
+  saved = saved_text(tab)
   expect saved.contains(`"caught":`)
   tab.store(:local, "marine-snow", saved.replace(`"caught":`, `"caught":1`), is_heard: false)
   tab.show()
@@ -138,12 +141,7 @@ test "mere growth is never saved over a reef that this tab hasn't seen" {
   tab = open_page(is_playing: true)
   tab.store(:local, "marine-snow", other_windows_save(), is_heard: false)
   bring_about(tab, each(Occasion.all))
-  expect stored_reef(tab).larvae_left() == 8
-}
-
-fn stored_reef(tab: BrowserTab) -> Reef {
-  saved = tab.stored(:local, "marine-snow") else panic("nothing was saved")
-  json.try_decode<Saved>(saved)?.reef else panic("what was saved has no reef")
+  expect saved_reef(tab, at_once: true).larvae_left() == 8
 }
 
 test "a tab doesn't take its own older save for another's, even once saving has failed" {
@@ -155,7 +153,8 @@ test "a tab doesn't take its own older save for another's, even once saving has 
   click_at(tab, Spot { x: 1750, y: 600 })
   wait(16s)
   expect tab.is_visible("5 larvae to settle") and text_of(tab, ".year") == "Year 29"
-  expect tab.attribute("Play", "aria-pressed") == "true" and stored_reef(tab).larvae_left() == 6
+  expect tab.attribute("Play", "aria-pressed") == "true"
+    and saved_reef(tab, at_once: true).larvae_left() == 6
 }
 
 test "a larva that couldn't be saved is saved once there's room" {
@@ -179,9 +178,10 @@ test "however often saving has failed, the next occasion with room stores the re
   tab.show()
   tab.set_storage_full(false)
   bring_about(tab, each(Occasion.all))
+  saved = saved_reef(tab, at_once: true)
   var shown = opening.first_sea()
-  shown.settle(:fan, stored_reef(tab).coral.polyps.last()?.spot.x else 0)
-  expect stored_reef(tab) == shown.reef
+  shown.settle(:fan, saved.coral.polyps.last()?.spot.x else 0)
+  expect saved == shown.reef
 }
 
 test "going from one tab to another doesn't pause the reef" {
@@ -237,8 +237,7 @@ test "what was saved is either opened, or else reported and kept aside" {
   tab = open_page()
   tab.store(:local, "marine-snow", saved, is_heard: false)
   tab.reload()
-  tab.click("Eastward")
-  wait(450ms)
+  force_save(tab)
   is_opened = tab.is_visible("8 larvae to settle")
   expect is_opened == (saved == whole) and tab.is_visible(unread_notice) == not is_opened
   expect is_opened or tab.stored(:local, "marine-snow.unread") == saved
@@ -249,8 +248,7 @@ test "Undo is withdrawn once another window's reef has taken over" {
   tab = open_page()
   click_at(tab, Spot { x: 1150, y: 600 })
   expect tab.is_visible("Undo")
-  tab.store(:local, "marine-snow", json.encode(Saved { reef: opening.bare_sea(1).reef }))
-  wait(450ms)
+  save_in_another_window(tab, opening.bare_sea(1).reef)
   expect tab.is_visible("9 larvae to settle") and not tab.is_visible("Undo")
 }
 
@@ -283,13 +281,9 @@ test "a reef whose stones had swapped places opens just as it was saved" {
   tab.reload()
   expect tab.is_visible("8 larvae to settle")
     and tab.attribute("Stone 3", "aria-valuenow") == "1574"
-
-  // Changing the current has the page save the reef that it's showing.
-  tab.click("Eastward")
-  tab.hide()
-  saved = tab.stored(:local, "marine-snow") else panic("nothing was saved")
+  force_save(tab)
+  saved = saved_text(tab)
   nothing_cut = `,"cut_away":{"polyps":0,"price":0,"fans":0,"whips":0,"thickets":0}`
   as_it_was = saved.replace(nothing_cut, "").replace(`,"cut_away":0`, "")
   expect as_it_was.contains(swapped_reef.replace("\n", ""))
-  expect saved.contains("eastward")
 }

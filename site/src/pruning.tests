@@ -1,12 +1,12 @@
 // The Prune tool on the page.
-import json { Json }
 import math { tau }
 import random
 import test_tabs
 import test_tabs { BrowserTab, TestColor, css, wait }
 import ./helpers {
-  click_at, color_at, drawn, hover_at, hover_beside, is_gold, is_water, laptop, open_page, phone,
-  pixels_of, place_of, polyp_at, steer, text_of,
+  click_at, color_at, drawn, force_save, hint_of, hover_at, hover_beside, is_gold, is_water, laptop,
+  open_page, phone, pixels_of, place_of, polyp_at, save_in_another_window, saved_reef, steer_to,
+  stone_stays, tap_at, text_of,
 }
 import ./opening
 import ./reef { Reef }
@@ -18,15 +18,6 @@ import ./census
 import ./branches
 
 with test_tabs
-
-data Stored { reef: Reef }
-Stored is Json
-
-fn saved_reef(tab: BrowserTab) -> Reef {
-  wait(450ms)
-  saved = tab.stored(:local, "marine-snow") else panic("nothing was saved")
-  json.try_decode<Stored>(saved)?.reef else panic("what was saved can't be read")
-}
 
 // Returns how many polyps are on the same branch as this one.
 fn branch_length(reef: Reef, x: Int, y: Int) -> Int {
@@ -57,7 +48,7 @@ test "a double click cuts the marked tip once, a star below it stays, and open w
   set_time_limit(120s)
   tab = open_page(tool: "Prune")
   hover_at(tab, drawn(2423, 1081))
-  expect text_of(tab, ".hint")
+  expect hint_of(tab)
     == "Sea whip 1: this piece has 8 polyps. It would pass on 12.4 flakes' worth of food. "
       + "No star would lose its home."
   expect tab.is_visible("0 polyps cut away on this seabed.")
@@ -70,7 +61,7 @@ test "a double click cuts the marked tip once, a star below it stays, and open w
   expect tab.has_text(css(".guide"), "A cut takes one polyp and all that grew from it")
   click_at(tab, Spot { x: 1150, y: 600 })
   expect saved_reef(tab) == reef and tab.is_visible("7 larvae to settle")
-  expect text_of(tab, ".hint").starts_with("Point at a polyp to mark it")
+  expect hint_of(tab).starts_with("Point at a polyp to mark it")
 }
 
 const whip_stem: List<(Int, Int)> = [(2423, 1097), (2424, 1113), (2422, 1129), (2420, 1145)]
@@ -111,17 +102,8 @@ test "a cut feeds the side stems around it too, and that's kept after a reload" 
   expect gains(reef) == List.filled(9, 13_319) and reef.larder.cut_away == 4
   expect savings_at(reef, [(2379, 1369), (2332, 1354), (2380, 1417)]) == [13_694, 13_892, 222]
   tab.reload()
-
-  // Changing the current has the page save the reef that it's showing.
-  tab.click("Eastward")
+  force_save(tab)
   expect saved_reef(tab) == reef
-  expect tab.stored(:local, "marine-snow")?.contains("eastward") == true
-}
-
-fn steer_to(tab: BrowserTab, spot: Spot) {
-  tab.focus("Cut the marked piece")
-  steer(tab, spot.x - 1200, "left", "right")
-  steer(tab, spot.y - 900, "up", "down")
 }
 
 test "the keyboard cuts below a star, which drops and chooses again within a month" {
@@ -129,7 +111,7 @@ test "the keyboard cuts below a star, which drops and chooses again within a mon
   tab = open_page()
   tab.press_in("Prune", "enter")
   steer_to(tab, drawn(2406, 1209))
-  expect text_of(tab, ".hint")
+  expect hint_of(tab)
     == "Sea whip 1: this piece has 16 polyps. It would pass on 29.1 flakes' worth of food. "
       + "1 star would lose its home."
   tab.press("enter")
@@ -156,7 +138,7 @@ test "a held key makes one cut, and the next press makes another" {
 
   tab.key_up(key)
   expect text_of(tab, ".polyps") == "593 polyps"
-  expect text_of(tab, ".hint").starts_with("Sea whip 1: this piece has 1 polyp.")
+  expect hint_of(tab).starts_with("Sea whip 1: this piece has 1 polyp.")
   tab.press(key)
   expect text_of(tab, ".polyps") == "592 polyps"
 }
@@ -174,7 +156,7 @@ test "a side stem is still its own branch once the main stem is cut, and after a
   tab.reload()
   expect text_of(tab, ".logbook") == logbook
   hover_at(tab, Spot { x: 2364, y: 1361 })
-  expect text_of(tab, ".hint").starts_with("Sea whip 1: this branch has 8 polyps")
+  expect hint_of(tab).starts_with("Sea whip 1: this branch has 8 polyps")
   tab.click("+10 years")
   wait(4s)
   tab.hide()
@@ -243,11 +225,10 @@ test "a mark doesn't carry over to another window's reef" {
   set_time_limit(120s)
   tab = open_page(tool: "Prune")
   hover_at(tab, drawn(703, 882))
-  tab.store(:local, "marine-snow", json.encode(Stored { reef: opening.bare_sea(1).reef }))
-  wait(450ms)
+  save_in_another_window(tab, opening.bare_sea(1).reef)
   tab.pointer_down()
   tab.pointer_up()
-  expect text_of(tab, ".hint") == "There's no coral to prune. Choose a larva to settle."
+  expect hint_of(tab) == "There's no coral to prune. Choose a larva to settle."
   expect tab.is_visible("9 larvae to settle")
 }
 
@@ -285,14 +266,13 @@ test "only the latest cut or larva can be undone" {
 
 // This is just inside stone 1, which the fan stands on.
 const fan_foot = Spot { x: 640, y: 1268 }
-const stone_stays = "Coral has taken hold on that stone, so it stays."
 
 test "a foot on a stone can be cut, and Undo brings back the colony, its stars and its hold" {
   set_time_limit(120s)
   tab = open_page(tool: "Prune")
   if each(false, true) { tab.focus("Cut the marked piece") }
   hover_at(tab, each(Spot { x: 640, y: 1261 }, fan_foot))
-  expect text_of(tab, ".hint")
+  expect hint_of(tab)
     == "Sea fan 1: this is the whole colony, of 465 polyps. No food would be passed on. "
       + "1 star would lose its home."
   tab.pointer_down()
@@ -306,7 +286,7 @@ test "a foot on a stone can be cut, and Undo brings back the colony, its stars a
   expect saved_reef(tab) == opening.first_sea().reef
   expect tab.is_visible("0 polyps cut away on this seabed.")
   tab.press_in("Stone 1", "left")
-  expect place_of(tab, 1) == 644 and text_of(tab, ".hint") == stone_stays
+  expect place_of(tab, 1) == 644 and hint_of(tab) == stone_stays
 }
 
 test "a stone comes free with its colony, and the next fan has a new name, after a reload too" {
@@ -338,7 +318,7 @@ test "a fan that's cut back to its foot still holds its stone, and grows again" 
   click_at(tab, drawn(639, 1245))
   expect text_of(tab, ".polyps") == "137 polyps" and tab.is_visible("7 larvae to settle")
   tab.press_in("Stone 1", "left")
-  expect place_of(tab, 1) == 644 and text_of(tab, ".hint") == stone_stays
+  expect place_of(tab, 1) == 644 and hint_of(tab) == stone_stays
   expect saved_reef(tab).stars[0] is Star { place: :on_seabed(692), home: none, .. }
   expect savings_at(saved_reef(tab), [(640, 1261)]) == [190_040]
   for _ in 0..3 {
@@ -379,17 +359,12 @@ test "a double click on a foot makes one cut, which can be undone" {
   expect tab.is_visible("Undo")
 }
 
-fn tap_at(tab: BrowserTab, spot: Spot) {
-  tab.finger_down(css(".scene"), pixels_of(tab, spot.x), pixels_of(tab, spot.y))
-  tab.finger_up()
-}
-
 test "a finger's first tap marks, and a second in the same place cuts what the first marked" {
   set_time_limit(120s)
   tab = open_page(tool: "Prune")
   spot = drawn(703, 882)
   tap_at(tab, spot)
-  expect text_of(tab, ".hint")
+  expect hint_of(tab)
     == "Sea fan 1: this piece has 15 polyps. It would pass on 10.2 flakes' worth of food. "
       + "1 star would lose its home. Tap there again to cut it."
   expect text_of(tab, ".polyps") == "601 polyps"
@@ -445,9 +420,7 @@ test "on a phone, all of the hint shows, and the food only moves at the second t
 
   // It lies below the fan's foot, so it hides none of that coral.
   expect hint.y > tab.bounding_box(css(".scene")).y + pixels_of(tab, fan_foot.y)
-
-  // Changing the current has the page save the reef that it's showing.
-  tab.tap("Eastward")
+  force_save(tab)
   expect saved_reef(tab) == opening.first_sea().reef
   tap_at(tab, drawn(703, 882))
   reef = saved_reef(tab)
@@ -461,7 +434,7 @@ test "the hint's figure follows the piece's savings as time passes, and is what 
   tab.press_in("Play", "enter")
   wait(3s)
   tab.press_in("Pause", "enter")
-  (before, hint) = (saved_reef(tab), text_of(tab, ".hint"))
+  (before, hint) = (saved_reef(tab), hint_of(tab))
   tab.pointer_down()
   tab.pointer_up()
   after = saved_reef(tab)
@@ -581,8 +554,7 @@ test "a press cuts no other piece if its own goes, or the keys aim elsewhere, be
   tab.pointer_down()
   (upset, left) = each(("enter", 586), ("down", 601), ("another window", 601))
   if upset == "another window" {
-    tab.store(:local, "marine-snow", json.encode(Stored { reef: opening.first_sea().reef }))
-    wait(450ms)
+    save_in_another_window(tab, opening.first_sea().reef)
   } else {
     tab.press(upset)
   }
@@ -611,8 +583,7 @@ test "a star that's cut from under an overhanging stone lands on the mud" {
   (mud, top) = (Spot { x: 2500, y: 1402 }, sea.reef.seabed.surface_at(2500))
   expect sea.reef.month() / 12 == 30 and top.y < 1100
   tab = open_page(window: laptop, tool: "Prune")
-  tab.store(:local, "marine-snow", json.encode(Stored { reef: sea.reef }))
-  wait(450ms)
+  save_in_another_window(tab, sea.reef)
   click_at(tab, mud)
   expect text_of(tab, ".polyps") == "0 polyps"
   landing = star_spot(saved_reef(tab), star)

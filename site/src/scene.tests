@@ -1,7 +1,7 @@
 import test_tabs
 import test_tabs { BrowserTab, css }
 import ./census
-import ./helpers { open_page, phone, pixels_of, place_of, steer, text_of }
+import ./helpers { hint_of, open_page, phone, pixels_of, place_of, steer_to }
 import ./opening
 import ./sea { ticks_a_year }
 import ./species { Species }
@@ -62,12 +62,9 @@ test "with Shift, the keys can point at a twig that whole steps pass over" {
   }
 
   twig = polyps.first_where(polyp => not passed.has(polyp.branch)) else panic("none is passed over")
-  spot = sway.position_of(sea, twig, 0.0).spot()
-  tab.focus("Settle a larva")
-  steer(tab, spot.x - 1200, "left", "right")
-  steer(tab, spot.y - 900, "up", "down")
+  steer_to(tab, sway.position_of(sea, twig, 0.0).spot())
   figures = census.branch_of(sea.reef, twig.branch)
-  expect text_of(tab, ".hint").ends_with(
+  expect hint_of(tab).ends_with(
     "this branch has {figures.polyps.with_noun("polyp", "polyps")}, and a recent catch of {figures.recent_flakes.to_fixed(1)} flakes."
   )
 }
