@@ -237,7 +237,7 @@ else, those promises are as strong as they were before there was pruning.
 ## The code
 
 All of it is in site/src, with each file's tests beside it. piece.tests has a slow model of a cut, and
-pruning.tests tries the tool on the page.
+the tests in pruning/ try the tool on the page.
 
 | Part | Files |
 |-|-|

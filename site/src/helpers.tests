@@ -36,6 +36,9 @@ pub fn open_page(
   tab
 }
 
+// This is just inside stone 1, which a first visit's fan stands on.
+pub const fan_foot = Spot { x: 640, y: 1268 }
+
 pub fn polyp_at(reef: Reef, x: Int, y: Int) -> Size {
   reef.coral.polyps.find_where(polyp => polyp.spot.x == x and polyp.spot.y == y)
     else panic("there's no polyp at ({x}, {y})")
@@ -163,4 +166,16 @@ pub fn force_save(tab: BrowserTab) {
 pub fn save_in_another_window(tab: BrowserTab, reef: Reef) {
   tab.store(:local, "marine-snow", json.encode(Stored { reef }))
   wait(450ms)
+}
+
+// Returns the savings of the polyps at these places.
+pub fn savings_at(reef: Reef, places: [(Int, Int)]) -> List<Int> {
+  places.map(((x, y)) => reef.larder.savings[polyp_at(reef, x, y)])
+}
+
+// Returns what each polyp has gained since a first visit began, leaving out those that are as then.
+pub fn gains(reef: Reef) -> List<Int> {
+  first = opening.first_sea().reef
+  had = reef.coral.polyps.map(it => first.larder.savings[polyp_at(first, it.spot.x, it.spot.y)])
+  List.filled_by(had.size, i => reef.larder.savings[i] - had[i]).filter(gain => gain != 0)
 }
