@@ -1,12 +1,13 @@
+import math { tau }
 import random
 import test_tabs
 import test_tabs { BrowserTab, css, wait }
 import ./helpers {
-  Device, click_at, color_at, hint_of, hover_at, hover_beside, is_gray, is_water, laptop, open_page,
-  pixels_of, place_of, stone_stays, text_of, touch_at,
+  Device, click_at, color_at, hint_of, hover_at, hover_beside, is_gray, is_red, is_water, laptop,
+  open_page, pixels_of, place_of, stone_stays, text_of, touch_at,
 }
 import ./opening
-import ./space { Spot }
+import ./space { Spot, Vector }
 
 with test_tabs
 
@@ -42,6 +43,27 @@ test "a stone won't go onto coral, and says why until it's let go" {
   expect hint_of(tab) == "That would crush the coral." and place_of(tab, 5) == start_of(5).x
   tab.pointer_up()
   expect hint_of(tab) != "That would crush the coral."
+}
+
+// Returns how many of 60 places on the edge of stone 5 would be pale red, if it lay at x = 2380.
+fn reds_on_outline(tab: BrowserTab) -> Int {
+  wanted = opening.bare_sea(3).reef.seabed.with_stone_at(4, 2380).stones[4]
+  edge = List.filled_by(60, i => {
+    way = Vector.at_angle(F64(i) * tau / 60.0) * F64(wanted.radius)
+    color_at(tab, (wanted.center.vector() + Vector { ..way, x: way.x * 1.5 }).spot())
+  })
+
+  edge.count(color => is_red(color) and color.b > color.g - 20)
+}
+
+test "a dashed outline shows where a refused stone would have gone, until it's let go" {
+  set_time_limit(120s)
+  tab = open_page(window: laptop)
+  pull(tab, 5, 2380)
+  expect place_of(tab, 5) == 1958 and 15 <= reds_on_outline(tab) <= 45
+  tab.pointer_up()
+  wait(450ms)
+  expect reds_on_outline(tab) == 0
 }
 
 test "stones that coral depends on stay where they are" {

@@ -1,8 +1,8 @@
 import test_tabs
 import test_tabs { css, wait }
 import ./helpers {
-  click_at, color_at, hint_of, hover_at, is_gold, is_water, open_page, place_of, stone_stays,
-  text_of,
+  click_at, color_at, drawn, hint_of, hover_at, is_gold, is_water, laptop, open_page, place_of,
+  stone_stays, text_of,
 }
 import ./opening
 
@@ -179,6 +179,17 @@ test "the larvae run out" {
 
   expect tab.is_visible("0 larvae to settle") and tab.is_disabled("Sea fan")
   expect tab.has_text(css(".toasts"), "You have no larvae left.")
+}
+
+test "once all the larvae have settled, the hint says so, and still gives a branch's figures" {
+  set_time_limit(120s)
+  tab = open_page(window: laptop)
+  for x in [200, 400, 1150, 1250, 1750, 2600, 2700] { click_at(tab, Spot { x, y: 600 }) }
+
+  hover_at(tab, Spot { x: 1050, y: 600 })
+  expect hint_of(tab) == "All your larvae have settled. Point at a branch to see how it's feeding."
+  hover_at(tab, drawn(703, 882))
+  expect hint_of(tab).starts_with("Sea fan 1: this branch has 21 polyps")
 }
 
 test "the keyboard can aim and settle a larva" {

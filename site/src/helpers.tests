@@ -4,6 +4,7 @@ import test_tabs { BrowserTab, TestColor, css, open_blank_tab, wait }
 import ./current { whole_stream }
 import ./opening
 import ./reef { Reef }
+import ./sea { ticks_a_year }
 import ./space { Spot, scene_width }
 import ./sway
 
@@ -45,8 +46,9 @@ pub fn polyp_at(reef: Reef, x: Int, y: Int) -> Size {
 }
 
 // Returns where a first visit draws a polyp, which is a little to one side of where it is.
-pub fn drawn(x: Int, y: Int) -> Spot {
-  sea = opening.first_sea()
+pub fn drawn(x: Int, y: Int, years_later: Size = 0) -> Spot {
+  var sea = opening.first_sea()
+  sea.advance(years_later * ticks_a_year)
   sway.position_of(sea, sea.reef.coral.polyps[polyp_at(sea.reef, x, y)], 0.0).spot()
 }
 

@@ -3,8 +3,8 @@ import test_tabs
 import test_tabs { BrowserTab, css, wait }
 import ../branches
 import ../helpers {
-  click_at, color_at, drawn, fan_foot, gains, hint_of, hover_at, is_gold, open_page, place_of,
-  polyp_at, saved_reef, savings_at, stone_stays, text_of,
+  click_at, color_at, drawn, fan_foot, gains, hint_of, hover_at, is_gold, laptop, open_page,
+  place_of, polyp_at, saved_reef, savings_at, stone_stays, text_of,
 }
 import ../opening
 import ../space { Spot }
@@ -127,4 +127,31 @@ test "a fan that's cut back to its foot still holds its stone, and grows again" 
   expect text_of(tab, ".year") == "Year 55"
   fan = tab.texts(css("tbody tr:first-child > *"))
   expect fan[0] == "Sea fan 1" and (fan[3].to_int() else 0) > 100
+}
+
+test "a skip withdraws a cut's Undo at once, and both colonies grow on from the cut" {
+  set_time_limit(120s)
+  tab = open_page(window: laptop, tool: "Prune")
+  click_at(tab, drawn(2423, 1081))
+  expect tab.is_visible("Undo")
+  tab.click("+10 years")
+  expect text_of(tab, ".year") == "Year 25" and not tab.is_visible("Undo")
+  wait(4s)
+  expect text_of(tab, ".year") == "Year 35" and names(tab) == "Sea fan 1|Sea whip 1"
+  expect text_of(tab, "tbody tr > :nth-child(4)") == "681|193"
+}
+
+test "a new seabed keeps the tool, and forgets the current, the cuts and the names" {
+  set_time_limit(120s)
+  tab = open_page(window: laptop, tool: "Prune")
+  click_at(tab, drawn(703, 882))
+  expect tab.is_visible("15 polyps cut away on this seabed.")
+  for label in ["Westward", "New seabed", "Start over"] { tab.click(label) }
+
+  for label in ["Prune", "To and fro"] { expect tab.attribute(label, "aria-pressed") == "true" }
+
+  expect tab.is_visible("0 polyps cut away on this seabed.")
+  tab.click("Sea fan")
+  click_at(tab, Spot { x: 1150, y: 600 })
+  expect names(tab) == "Sea fan 1"
 }

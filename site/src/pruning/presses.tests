@@ -132,3 +132,18 @@ test "a press cuts no other piece if its own goes, or the keys aim elsewhere, be
   tab.pointer_up()
   expect polyps_in(tab, ".polyps") == left
 }
+
+test "neither a right click nor a press that's let go over a button cuts, and the next click does" {
+  set_time_limit(120s)
+  tab = open_page(window: laptop, tool: "Prune")
+  hover_at(tab, drawn(703, 882))
+  tab.right_click(css(".scene"))
+  expect text_of(tab, ".polyps") == "601 polyps"
+  tab.pointer_down()
+  tab.point_at("Flow", 20.0, 20.0)
+  tab.pointer_up()
+  expect text_of(tab, ".polyps") == "601 polyps"
+  expect tab.attribute("Natural", "aria-pressed") == "true"
+  click_at(tab, drawn(2423, 1081))
+  expect text_of(tab, ".polyps") == "593 polyps"
+}

@@ -3,7 +3,7 @@ import test_tabs
 import test_tabs { TestColor, wait }
 import ../census
 import ../helpers {
-  click_at, color_at, drawn, hint_of, laptop, open_page, polyp_at, save_in_another_window,
+  click_at, color_at, drawn, hint_of, hover_at, laptop, open_page, polyp_at, save_in_another_window,
   saved_reef, steer_to, text_of,
 }
 import ../opening
@@ -75,4 +75,19 @@ test "a star that's cut from under an overhanging stone lands on the mud" {
     tab.click("Undo")
     expect saved_reef(tab) == sea.reef
   }
+}
+
+test "a colony that two stars have chosen can be cut, and every star stays" {
+  set_time_limit(120s)
+  tab = open_page(window: laptop)
+  tab.click("+10 years")
+  wait(4s)
+  tab.click("Prune")
+  foot = drawn(2380, 1417, years_later: 10)
+  hover_at(tab, foot)
+  expect hint_of(tab)
+    == "Sea whip 1: this is the whole colony, of 189 polyps. No food would be passed on. "
+      + "2 stars would lose their homes."
+  click_at(tab, foot)
+  expect text_of(tab, ".clock p") == "Year 35|683 polyps|3 brittle stars"
 }

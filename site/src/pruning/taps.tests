@@ -77,3 +77,30 @@ test "on a phone, all of the hint shows, and the food only moves at the second t
   reef = saved_reef(tab)
   expect gains(reef) == List.filled(17, 598) and reef.larder.cut_away == 16
 }
+
+test "choosing a species clears a tap's mark, so the next tap with Prune only marks" {
+  set_time_limit(120s)
+  tab = open_page(window: (390, 664), has_touch_screen: true)
+  tab.tap("Prune")
+  tap_at(tab, drawn(703, 882))
+  expect tab.has_text(css(".hint"), "has 15 polyps")
+  tab.tap("Thicket")
+  expect hint_of(tab).starts_with("Pick a spot in the water")
+  tab.tap("Prune")
+  expect hint_of(tab).starts_with("Point at a polyp to mark it")
+  tap_at(tab, drawn(703, 882))
+  expect tab.has_text(css(".hint"), "has 15 polyps") and text_of(tab, ".polyps") == "601 polyps"
+}
+
+test "a tap's mark stays through a skip, and a second tap cuts all that has grown from it" {
+  set_time_limit(120s)
+  tab = open_page(window: (390, 664), has_touch_screen: true)
+  tab.tap("Prune")
+  tap_at(tab, drawn(703, 882))
+  tab.tap("+10 years")
+  wait(4s)
+  expect tab.has_text(css(".hint"), "has 54 polyps. It would pass on 52.0 flakes' worth of food.")
+  expect text_of(tab, ".polyps") == "872 polyps"
+  tap_at(tab, drawn(703, 882))
+  expect text_of(tab, ".polyps") == "818 polyps"
+}
