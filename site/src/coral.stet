@@ -38,7 +38,7 @@ pub fn are_apart(a: Spot, b: Spot) -> Bool { a.distance_squared(b) >= elbow_room
 pub fn can_link(a: Spot, b: Spot) -> Bool { a.distance_squared(b) <= longest_link * longest_link }
 
 // These totals are all that's kept of what has been cut away. `price` is what its buds had cost.
-pub data Offcuts {
+pub data CutTotals {
   polyps: Size = 0,
   price: Size = 0,
   fans: Size = 0,
@@ -46,7 +46,7 @@ pub data Offcuts {
   thickets: Size = 0,
 }
 
-pub fn Offcuts.colonies(self, species: Species) -> Size {
+pub fn CutTotals.colonies(self, species: Species) -> Size {
   match species {
     :fan => @fans
     :whip => @whips
@@ -54,7 +54,7 @@ pub fn Offcuts.colonies(self, species: Species) -> Size {
   }
 }
 
-pub type Coral { pub readonly polyps: List<Polyp>, pub readonly cut_away: Offcuts = Offcuts {} }
+pub type Coral { pub readonly polyps: List<Polyp>, pub readonly cut_away: CutTotals = CutTotals {} }
   // No polyp is ever in another's space.
   // allow(slow-guard): A full scene has some 5,000 polyps, which are only checked as it's loaded.
   claim every later in 0..@polyps.size {
@@ -245,7 +245,7 @@ pub fn Coral.cut(edit self, piece: Piece) {
 
   proof colonies_add_up(@polyps)
   proof colonies_add_up(left)
-  @cut_away = Offcuts {
+  @cut_away = CutTotals {
     polyps: @cut_away.polyps + piece.size(),
     price: @cut_away.price + @polyps.sum(polyp => polyp.price()) - left.sum(polyp => polyp.price()),
     fans: @cut_away.fans + Int(root.is_foot_of(:fan)),

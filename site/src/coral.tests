@@ -106,7 +106,7 @@ test "a cut takes all that grew from its polyp, and only totals are kept of it" 
   var coral = forked()
   coral.cut(Piece(coral.polyps, 2))
   expect coral.polyps == forked().polyps[..2]
-  expect coral.cut_away == Offcuts { polyps: 4, price: 2400 }
+  expect coral.cut_away == CutTotals { polyps: 4, price: 2400 }
 }
 
 test "a colony keeps its number and its seeds when an older one is cut, even in an older save" {

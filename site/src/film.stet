@@ -15,7 +15,7 @@ const most_pixels = 2800.0
 
 pub fn play(canvas: HTMLCanvasElement) {
   var last_frame = await Window.next_frame()
-  var painter = Painter(visit.sea, fit_to_screen(canvas)), edition = visit.edition
+  var painter = Painter(visit.sea, fit_to_screen(canvas)), replacements = visit.replacements
   loop {
     now = await Window.next_frame()
 
@@ -24,13 +24,13 @@ pub fn play(canvas: HTMLCanvasElement) {
     last_frame = now
     visit.pass_time(seconds)
 
-    for offcut in visit.take_offcuts() {
-      painter.let_sink(offcut.before, offcut.root, visit.lens, visit.tick_part)
+    for cut in visit.take_fresh_cuts() {
+      painter.let_sink(cut.before, cut.root, visit.lens, visit.tick_part)
     }
 
     scale = fit_to_screen(canvas)
-    if painter.scale != scale or edition != visit.edition {
-      (painter, edition) = (Painter(visit.sea, scale), visit.edition)
+    if painter.scale != scale or replacements != visit.replacements {
+      (painter, replacements) = (Painter(visit.sea, scale), visit.replacements)
     }
 
     pen = pen_of(canvas)

@@ -7,7 +7,12 @@ import ./species { Species }
 import ./sway
 import ./visit
 
+// These are in millimeters. Pointing picks out the nearest polyp within the first, a press may
+// stray no further than the second, and a second tap has to land within the third of the first tap.
 const pointing_reach = 26.0
+pub const longest_stray = 26.0
+const second_tap_reach = 26.0
+
 const keyboard_start = Vector { x: 1200.0, y: 900.0 }
 
 pub var species = Species.fan
@@ -22,10 +27,10 @@ var is_steered = false
 // Whether the pointer is still where it was when its larva settled.
 pub var has_just_settled = false
 
-// The polyp that the pointer was on when it last moved, and the edition of the sea that it's in.
-// The mark stays on that polyp as it sways, so the piece doesn't change just as it's about to be
-// cut.
-data Mark { polyp: Size, edition: Int, is_tapped: Bool = false }
+// The polyp that the pointer was on when it last moved. The mark stays on that polyp as it sways,
+// so the piece doesn't change just as it's about to be cut. It lapses once `visit.replacements` has
+// gone up, since the polyp was in another sea.
+data Mark { polyp: Size, replacements: Int, is_tapped: Bool = false }
 
 var mark: Mark? = none
 
@@ -38,7 +43,7 @@ var press: Press? = none
 // Nothing else can be marked while the button is down.
 live is_pressing = @press?.is_down == true
 
-live marked: Size? = if @mark is some(mark) and mark.edition == visit.edition {
+live marked: Size? = if @mark is some(mark) and mark.replacements == visit.replacements {
   mark.polyp
 } else if @is_pressing {
   none
@@ -47,7 +52,8 @@ live marked: Size? = if @mark is some(mark) and mark.edition == visit.edition {
 }
 
 // A finger's mark outlasts its touch, and waits for a second tap.
-pub live awaits_tap = @mark is some(mark) and mark.is_tapped and mark.edition == visit.edition
+pub live awaits_tap =
+  @mark is some(mark) and mark.is_tapped and mark.replacements == visit.replacements
 
 // What a cut would take now.
 pub live piece: Piece? = if @is_pruning {
@@ -95,12 +101,12 @@ pub fn point_at(position: Vector?) {
   if position != @pointer { @has_just_settled = false }
   @pointer = position
   if edit @press is some(press) and press.is_down {
-    if not is_same_place(position, press.start) { press.may_cut = false }
+    if not press.start.is_within(longest_stray, position) { press.may_cut = false }
     return
   }
 
   @mark = if @is_pruning and position is some(at) and polyp_at(at) is some(polyp) {
-    Mark { polyp, edition: visit.edition }
+    Mark { polyp, replacements: visit.replacements }
   } else {
     none
   }
@@ -128,7 +134,7 @@ pub fn move_pointer(step: Vector) {
 }
 
 pub fn press_at(position: Vector) {
-  @mark = @marked.map(polyp => Mark { polyp, edition: visit.edition })
+  @mark = @marked.map(polyp => Mark { polyp, replacements: visit.replacements })
 
   // The keys or a finger may have marked a piece that's somewhere else.
   @press = Press { start: position, may_cut: is_near_pointer(position) }
@@ -158,7 +164,7 @@ pub fn click(position: Vector, count: Int, is_finger: Bool) {
 }
 
 fn tap(position: Vector) {
-  if @awaits_tap and is_near_pointer(position) {
+  if @awaits_tap and position.is_within(second_tap_reach, @pointer) {
     cut_piece()
     point_at(none)
   } else {
@@ -167,11 +173,7 @@ fn tap(position: Vector) {
   }
 }
 
-fn is_near_pointer(position: Vector) -> Bool { is_same_place(@pointer, position) }
-
-pub fn is_same_place(earlier: Vector?, position: Vector) -> Bool {
-  earlier is some(place) and (position - place).length() <= pointing_reach
-}
+fn is_near_pointer(position: Vector) -> Bool { position.is_within(pointing_reach, @pointer) }
 
 // Whether a press here is for Prune, even if it's on a stone.
 pub fn would_prune(position: Vector) -> Bool {

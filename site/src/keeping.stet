@@ -9,7 +9,7 @@ import ./visit
 
 const saving_interval = 8s
 
-// A drag is many deeds in a row, so they're saved once they've stopped for this long.
+// A drag is many changes in a row, so they're saved once they've stopped for this long.
 const lull = 250ms
 
 // The current isn't saved, since it follows from the reef. A reef that breaks a rule can't be read.
@@ -19,9 +19,9 @@ Saved is Json
 
 live slot = storage.slot("marine-snow", Saved {}, on.outside_change: follow_other_tab())
 
-// What `visit.revision` and `visit.deeds` were when the sea was last saved or loaded.
-var saved_revision = 0
-var saved_deeds = 0
+// What visit.stet's two counts of changes were when the sea was last saved or loaded.
+var all_changes_saved = 0
+var hand_made_changes_saved = 0
 
 pub fn opening_sea() -> Sea { saved_sea() else opening.first_sea() }
 
@@ -43,7 +43,7 @@ task report_unreadable_reef {
 fn save() {
   // A tab that has been asleep hasn't heard what the others saved meanwhile.
   @slot.read_again()
-  if @saved_revision == visit.revision { return }
+  if @all_changes_saved == visit.all_changes { return }
   @slot.set(Saved { reef: visit.sea.reef, tide: visit.sea.tide, is_growing: is_growing_here() })
   if not @slot.has_failed { mark_as_saved() }
 }
@@ -54,14 +54,14 @@ fn is_growing_here() -> Bool {
 }
 
 fn mark_as_saved() {
-  (@saved_revision, @saved_deeds) = (visit.revision, visit.deeds)
+  (@all_changes_saved, @hand_made_changes_saved) = (visit.all_changes, visit.hand_made_changes)
 }
 
-task save_each_deed {
-  restart on visit.deeds
+task save_each_hand_made_change {
+  restart on visit.hand_made_changes
 
   await sleep(lull)
-  if @saved_deeds != visit.deeds { save() }
+  if @hand_made_changes_saved != visit.hand_made_changes { save() }
 }
 
 task save_now_and_then {
@@ -81,7 +81,7 @@ task save_on_leaving {
 // Two tabs that both ran would keep overwriting each other, so the one that saves first carries on.
 fn follow_other_tab() {
   // What the visitor has just done here is about to be saved, and the other tab will follow that.
-  if @saved_deeds != visit.deeds { return }
+  if @hand_made_changes_saved != visit.hand_made_changes { return }
 
   visit.show(saved_sea() else return)
   if @slot.value.is_growing and is_growing_here() {

@@ -10,8 +10,8 @@ import ./space { Spot, scene_height }
 import ./species { Species }
 import ./stars { Star }
 
-// A slow model of a cut, from the tickets' words. It knows each polyp by its spot, which never
-// changes, and knows nothing of places in a list.
+// A slow model of a cut, which follows README.md's rules. It knows each polyp by its spot, which
+// never changes, and knows nothing of places in a list.
 data PlainPolyp {
   spot: Spot,
   parent: Spot?,

@@ -126,7 +126,7 @@ view StoneHandle(number: Size, stone: Stone) {
     }
     on.click={
       position = scene_position(event)
-      is_swipe = is_finger(event) and not hand.is_same_place(@press_on_coral, position)
+      is_swipe = is_finger(event) and not position.is_within(hand.longest_stray, @press_on_coral)
       if @press_on_coral is not none and not is_swipe {
         hand.click(position, event.click_count, is_finger(event))
       }

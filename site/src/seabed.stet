@@ -11,7 +11,7 @@ const roll_step = 10
 const steepest_rest = 3
 
 // Coral is held by rock that's no further below it than this.
-const grip = 10
+const foothold_depth = 10
 
 pub type Radius = Int where 40 <= it <= 140
 
@@ -28,7 +28,9 @@ pub fn Stone.covers(self, spot: Spot) -> Bool {
 
 pub fn Stone.holds(self, spot: Spot) -> Bool { @covers(just_below(spot)) }
 
-fn just_below(spot: Spot) -> Spot { Spot { x: spot.x, y: min(spot.y + grip, scene_height) } }
+fn just_below(spot: Spot) -> Spot {
+  Spot { x: spot.x, y: min(spot.y + foothold_depth, scene_height) }
+}
 
 // Returns the top at `x` of an ellipse of a stone's shape, or none if it doesn't stretch that far.
 fn top_of(center: Spot, radius: Int, x: Int) -> Int? {

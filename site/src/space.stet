@@ -24,6 +24,11 @@ pub fn Vector.at_angle(angle: F64) -> Vector { Vector { x: angle.sin(), y: -angl
 pub fn Vector.angle(self) -> F64 { @x.atan2(-@y) }
 pub fn Vector.length(self) -> F64 { (@x * @x + @y * @y).sqrt() }
 
+// Whether there's another position, and it's no further than `reach` from this one.
+pub fn Vector.is_within(self, reach: F64, other: Vector?) -> Bool {
+  other is some(position) and (self - position).length() <= reach
+}
+
 // A vector of zero has no direction, and stays zero.
 pub fn Vector.unit(self) -> Vector {
   length = @length()

@@ -22,14 +22,16 @@ pub live colonies = census.colonies_of(@sea.reef)
 pub live can_undo = @timeline.can_undo()
 pub live year = @sea.reef.ticks / ticks_a_year
 
-// This goes up whenever another sea takes the place of the one on show.
-pub var edition = 0
+// How many times another sea has taken the place of the one on show, by Undo, "New seabed" or
+// another window's save. A polyp's place in the list means nothing once this has gone up.
+pub var replacements = 0
 
-// This goes up with every change to the sea.
-pub var revision = 0
+// How many times anything has changed, which includes time passing.
+pub var all_changes = 0
 
-// This goes up with everything that's done to the sea, but not as time passes in it.
-pub var deeds = 0
+// How many of those were made by hand, such as a cut, a new pace or another window's save. That
+// leaves out only the passing of time.
+pub var hand_made_changes = 0
 
 pub var pace = if Window.matches_media("(prefers-reduced-motion: reduce)") {
   Pace.paused
@@ -40,10 +42,10 @@ pub var pace = if Window.matches_media("(prefers-reduced-motion: reduce)") {
 pub var lens = Lens.natural
 
 // A piece that has been cut, and the sea that it was part of.
-pub data Offcut { before: Sea, root: Size }
+pub data FreshCut { before: Sea, root: Size }
 
 // These are only kept until the next frame, which starts to show them sinking.
-var offcuts: List<Offcut> = []
+var fresh_cuts: List<FreshCut> = []
 
 // The part of a tick that has passed since the last one, by which the picture runs ahead.
 pub var tick_part = 0.0
@@ -58,7 +60,7 @@ pub fn pass_time(seconds: F64) {
   ticks = due.floor().to_int_clamped()
   if ticks > 0 {
     @timeline.advance(ticks)
-    @revision += 1
+    @all_changes += 1
   }
 }
 
@@ -68,20 +70,20 @@ pub fn set_pace(chosen: Pace) {
 }
 
 pub fn skip_decade() {
-  if @timeline.skip_decade() { note_deed() }
+  if @timeline.skip_decade() { count_hand_made_change() }
 }
 
 pub fn undo() {
   change(it => it.undo())
-  @edition += 1
+  @replacements += 1
 }
 
 pub fn clear_seabed() { show(opening.bare_sea(Random.below(1_000_000))) }
 
 pub fn show(take other: Sea) {
   @timeline = Timeline(other)
-  @edition += 1
-  note_deed()
+  @replacements += 1
+  count_hand_made_change()
 }
 
 pub fn settle(species: Species, x: Across) { change(it => it.settle(species, x)) }
@@ -90,18 +92,18 @@ pub fn set_tide(tide: Tide) { change(it => it.set_tide(tide)) }
 pub fn set_lens(chosen: Lens) { @lens = chosen }
 
 pub fn cut(root: Size) {
-  @offcuts.push(Offcut { before: @sea, root })
+  @fresh_cuts.push(FreshCut { before: @sea, root })
   change(it => it.cut(root))
 }
 
-pub fn take_offcuts() -> List<Offcut> { replace(edit @offcuts, []) }
+pub fn take_fresh_cuts() -> List<FreshCut> { replace(edit @fresh_cuts, []) }
 
 fn change<E>(make_change: fn(edit Timeline) fails E) fails E {
   make_change(edit @timeline)
-  note_deed()
+  count_hand_made_change()
 }
 
-fn note_deed() {
-  @deeds += 1
-  @revision += 1
+fn count_hand_made_change() {
+  @hand_made_changes += 1
+  @all_changes += 1
 }
