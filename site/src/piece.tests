@@ -52,7 +52,7 @@ fn plain_star(star: Star, reef: Reef) -> PlainStar {
   polyps = reef.coral.polyps
   PlainStar {
     place: match star.place {
-      :on_seabed(_) => :on_seabed(star.spot(reef.coral, reef.seabed))
+      :on_seabed(_, _) => :on_seabed(star.spot(reef.coral, reef.seabed))
       :on_polyp(polyp) => :on_polyp(polyps[polyp].spot)
     },
     branch: star.home.map(home => polyps[home.branch].spot),
@@ -195,7 +195,7 @@ test "the star of a fan that's cut back to its foot can reach no branch, and roa
   sea.cut(root else panic("the fan has no stem"))
   sea.advance(10)
   expect sea.reef.stars[0].home is none
-  expect sea.reef.stars[0].place is :on_seabed(x) and (x - 692).abs() == 60
+  expect sea.reef.stars[0].place is :on_seabed(x, _) and (x - 692).abs() == 60
 }
 
 // Returns a whip with a star on its way up, beside a heap of stones that may well overhang it.
@@ -210,7 +210,7 @@ fn whip_by_a_heap(seed: Int) -> Reef {
   }
 
   reef.add_star(rng.chance(0.5))
-  while reef.stars[0].place is :on_seabed(_) {
+  while reef.stars[0].place is :on_seabed(_, _) {
     reef.choose_home(0)
     reef.move_stars()
   }
@@ -242,7 +242,7 @@ test "among stones, a star that's cut loose only drops, and leaves an overhang o
         reef.move_stars()
         next = reef.stars[0].spot(reef.coral, seabed)
         expect not seabed.is_solid(next)
-        if reef.stars[0].place is :on_seabed(_) and has_stone_above(seabed, spot) {
+        if reef.stars[0].place is :on_seabed(_, _) and has_stone_above(seabed, spot) {
           ahead = Spot { x: next.x, y: min(spot.y, seabed.floor_at(next.x) - 1) }
           expect seabed.holds(next) and (next.y >= ahead.y - 1 or seabed.is_solid(ahead))
           sheltered_steps += 1

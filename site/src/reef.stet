@@ -87,9 +87,7 @@ pub type Reef {
     every i, was in old @stars { @stars[i].home == was.home }
   }
   claim every method except [move_stars, cut] {
-    every i, was in old @stars {
-      @stars[i].place == was.place and @stars[i].level == was.level
-    }
+    every i, was in old @stars { @stars[i].place == was.place }
   }
   // A flake that has ended never comes back, and only a tick moves one or ends it.
   claim every method { none_returns(old @snow, @snow) }
@@ -336,9 +334,9 @@ pub fn Reef.cut(edit self, root: Size) {
   // A star drops straight down just if it's on the piece.
   claim every i, was in old @stars {
     match was.place {
-      :on_seabed(_) => @stars[i].place == was.place and @stars[i].level == was.level
+      :on_seabed(_, _) => @stars[i].place == was.place
       :on_polyp(polyp) => if grew_from(were, polyp, root) {
-        @stars[i].place == :on_seabed(were[polyp].spot.x)
+        @stars[i].place is :on_seabed(x, _) and x == were[polyp].spot.x
       } else {
         @stars[i].place is :on_polyp(now) and rest[now] == polyp
       }
@@ -525,11 +523,11 @@ pub fn Reef.add_star(edit self, from_west: Bool) {
     newcomer = @stars[old @stars.size]
     @stars == old @stars + [newcomer]
       and newcomer.home is none
-      and newcomer.place == :on_seabed(if from_west { 0 } else { scene_width })
+      and newcomer.place == :on_seabed(if from_west { 0 } else { scene_width }, none)
   }
 
   @stars.push(Star {
-    place: :on_seabed(if from_west { 0 } else { scene_width }),
+    place: :on_seabed(if from_west { 0 } else { scene_width }, none),
     roams_east: from_west,
   })
 }

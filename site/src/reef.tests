@@ -364,8 +364,7 @@ test "a star drops if it's on the piece, and loses a home that's cut away or lef
   at_home = star_after_cutting(12).0
   expect at_home.is_at_home() and at_home.home?.branch == 6 and at_home.home?.perch == 10
   expect star_after_cutting(11) == (Star { place: :on_polyp(10), roams_east: true }, 1)
-  expect star_after_cutting(10)
-    == (Star { place: :on_seabed(600), roams_east: true, level: 1399 }, 1)
+  expect star_after_cutting(10) == (Star { place: :on_seabed(600, 1399), roams_east: true }, 1)
   moved_up = star_after_cutting(0).0
   expect moved_up.is_at_home() and moved_up.home?.branch == 0 and moved_up.home?.perch == 4
 }
@@ -378,7 +377,7 @@ test "a star that drops on its way to a home elsewhere keeps that home" {
   feed(edit reef, [0, 0, 0, 1, 1, 1])
   reef.choose_home(0)
   reef.cut(9)
-  expect reef.stars[0].place == :on_seabed(600) and reef.stars[0].home?.perch == 4
+  expect reef.stars[0].place == :on_seabed(600, 1399) and reef.stars[0].home?.perch == 4
 }
 
 test "a saved reef isn't loaded if it's wrong about what was cut away" {
@@ -396,5 +395,19 @@ test "a star that has never dropped is saved as it was before stars had levels, 
   reef = with_two_whips()
   saved = json.encode(reef)
   expect saved.contains(`"stars":[{"place":{"on_seabed":0},"roams_east":true}]`)
+  expect json.try_decode<Reef>(saved) == reef
+}
+
+test "a star that has dropped is saved with its level beside its place, and reads back" {
+  var reef = with_two_whips()
+  reef.choose_home(0)
+  while not reef.stars[0].is_at_home() { reef.move_stars() }
+
+  expect json.encode(reef).contains(
+    `"stars":[{"place":{"on_polyp":10},"home":{"branch":6,"perch":10},"roams_east":true}]`
+  )
+  reef.cut(10)
+  saved = json.encode(reef)
+  expect saved.contains(`"stars":[{"place":{"on_seabed":600},"roams_east":true,"level":1399}]`)
   expect json.try_decode<Reef>(saved) == reef
 }

@@ -12,22 +12,53 @@ const crawling_step = 12
 // A branch of fewer polyps than this won't bear a star.
 pub const shortest_home = 6
 
-pub type Place = on_seabed(x: Across) | on_polyp(polyp: Size)
+// A star on the seabed has a `level`, which is its height in the scene, if it has just dropped
+// there or is under an overhang. One with none is on top of whatever is at `x`.
+pub type Place = on_seabed(x: Across, level: Down?) | on_polyp(polyp: Size)
 
 // The perch is the polyp of the branch that the star makes for.
 pub data Home { branch: Size, perch: Size }
 
-// A star on the seabed has a `level` if it has just dropped there, or is under an overhang. One
-// with none is on top of whatever is there.
-pub data Star { place: Place, home: Home? = none, roams_east: Bool, level: Down? = none }
+pub data Star { place: Place, home: Home? = none, roams_east: Bool }
+
+// A save has the level beside the place, which lets saves from before there were levels load too.
+pub type SavedPlace = on_seabed(x: Across) | on_polyp(polyp: Size)
+pub data SavedStar { place: SavedPlace, home: Home? = none, roams_east: Bool, level: Down? = none }
+
+pub Star is StandIn {
+  fn stand_in(self) -> SavedStar {
+    (place, level): (SavedPlace, Down?) = match @place {
+      :on_seabed(x, level) => (:on_seabed(x), level)
+      :on_polyp(polyp) => (:on_polyp(polyp), none)
+    }
+
+    SavedStar { place, home: @home, roams_east: @roams_east, level }
+  }
+
+  fn from_stand_in(take saved: SavedStar) -> Star? {
+    place: Place = match saved.place {
+      :on_seabed(x) => :on_seabed(x, saved.level)
+      :on_polyp(polyp) => :on_polyp(polyp)
+    }
+
+    Star { place, home: saved.home, roams_east: saved.roams_east }
+  }
+}
+
+// Neither shape loses anything of the other, but for a level on a polyp, which no page ever saved.
+pub proof fn shapes_agree(star: Star, saved: SavedStar) {
+  claim Star.from_stand_in(star.stand_in()) == star
+  claim Star.from_stand_in(saved) is some(loaded)
+    and (loaded.stand_in() == saved or (saved.place is :on_polyp(_) and saved.level is not none))
+}
 
 pub fn Star.is_at_home(self) -> Bool { @home is some(home) and @place == :on_polyp(home.perch) }
 pub fn Star.lives_on(self, branch: Int) -> Bool { @home is some(home) and home.branch == branch }
 
 pub fn Star.spot(self, coral: Coral, seabed: Seabed) -> Spot {
   match @place {
-    :on_seabed(x) if @level is some(y) => seabed.rest_from(Spot { x, y })
-    :on_seabed(x) => seabed.surface_at(x)
+    :on_seabed(x, some(y)) => seabed.rest_from(Spot { x, y })
+    :on_seabed(x, none) => seabed.surface_at(x)
     :on_polyp(polyp) => coral.polyps[polyp].spot
   }
 }
@@ -50,7 +81,7 @@ fn foot_x(coral: Coral, polyp: Size) -> Across { coral.polyps[coral.polyps[polyp
 
 fn Star.x_on_seabed(self, coral: Coral) -> Across {
   match @place {
-    :on_seabed(x) => x
+    :on_seabed(x, _) => x
     :on_polyp(polyp) => foot_x(coral, polyp)
   }
 }
@@ -59,7 +90,7 @@ fn Star.x_on_seabed(self, coral: Coral) -> Across {
 pub spec fn is_reachable(coral: Coral, stars: [Star], chooser: Size, branch: Size) -> Bool {
   polyps = coral.polyps
   from = match stars[chooser].place {
-    :on_seabed(x) => x
+    :on_seabed(x, _) => x
     :on_polyp(polyp) => polyps[polyps[polyp].foot].spot.x
   }
 
@@ -165,8 +196,11 @@ pub fn Star.loses_home(self, coral: Coral, piece: Piece) -> Bool {
 // Returns the star as it will be once the piece has been cut from `coral`.
 pub fn Star.after_cut(self, coral: Coral, piece: Piece, seabed: Seabed) -> Star {
   place: Place = match @place {
-    :on_seabed(_) => @place
-    :on_polyp(polyp) if piece.takes[polyp] => :on_seabed(coral.polyps[polyp].spot.x)
+    :on_seabed(_, _) => @place
+    :on_polyp(polyp) if piece.takes[polyp] => {
+      landing = seabed.rest_from(coral.polyps[polyp].spot)
+      :on_seabed(landing.x, landing.y)
+    }
     :on_polyp(polyp) => :on_polyp(piece.place_after(polyp))
   }
 
@@ -176,13 +210,7 @@ pub fn Star.after_cut(self, coral: Coral, piece: Piece, seabed: Seabed) -> Star 
     none
   }
 
-  level = if @place is :on_polyp(polyp) and piece.takes[polyp] {
-    some(seabed.rest_from(coral.polyps[polyp].spot).y)
-  } else {
-    @level
-  }
-
-  Star { ..self, place, home, level }
+  Star { ..self, place, home }
 }
 
 // Takes one step toward home. If it has none, it climbs down and roams the seabed.
@@ -192,30 +220,21 @@ pub fn Star.crawl(edit self, coral: Coral, seabed: Seabed) {
   claim is_one_step(coral, old @place, @place)
 
   from = @spot(coral, seabed)
-  match (@place, @home) {
-    (:on_seabed(x), none) => @roam(x)
-    (:on_seabed(x), some(home)) if @must_crawl_out(coral, seabed, home) => @roam(x)
-    (:on_seabed(x), some(home)) => @place = step_to_colony(coral, x, home.perch)
-    (:on_polyp(polyp), some(home)) => @place = step_along_coral(coral, polyp, home.perch)
-    (:on_polyp(polyp), none) => @place = step_down(coral, polyp)
+  @place = match (@place, @home) {
+    (:on_seabed(_, _), some(home)) if not must_crawl_out(coral, seabed, from, home) =>
+      step_to_colony(coral, seabed, from, home.perch)
+    (:on_seabed(x, _), _) => step_on_seabed(seabed, from, @roam_from(x))
+    (:on_polyp(polyp), some(home)) => step_along_coral(coral, seabed, polyp, home.perch)
+    (:on_polyp(polyp), none) => step_down(coral, seabed, polyp)
   }
-
-  @keep_shelter(seabed, from)
 }
 
-// From under an overhang, the straight way to a colony that's on one could lead up through stone.
-fn Star.must_crawl_out(self, coral: Coral, seabed: Seabed, home: Home) -> Bool {
+// A star gets onto a colony as soon as it's at the same x as the foot, at whatever height. If the
+// star is under an overhang and the colony stands on one, there could be stone between the two. So
+// such a star roams until it's out in the open, and only then makes for its home.
+fn must_crawl_out(coral: Coral, seabed: Seabed, from: Spot, home: Home) -> Bool {
   foot = coral.polyps[coral.polyps[home.perch].foot].spot
-  seabed.overhangs(@spot(coral, seabed)) and seabed.is_hollow_under(foot)
-}
-
-// A star that has stepped from under an overhang keeps to the ground there, until it's out.
-fn Star.keep_shelter(edit self, seabed: Seabed, from: Spot) {
-  @level = none
-  if @place is :on_seabed(x) and seabed.overhangs(from) {
-    to = seabed.rest_from(Spot { x, y: from.y })
-    if seabed.overhangs(to) { @level = to.y }
-  }
+  seabed.overhangs(from) and seabed.is_hollow_under(foot)
 }
 
 // A star can't swim or jump. It crawls a little way over the seabed or along one link, and gets on
@@ -223,30 +242,40 @@ fn Star.keep_shelter(edit self, seabed: Seabed, from: Spot) {
 pub spec fn is_one_step(coral: Coral, from: Place, to: Place) -> Bool {
   polyps = coral.polyps
   match (from, to) {
-    (:on_seabed(a), :on_seabed(b)) => -crawling_step <= b - a <= crawling_step
+    (:on_seabed(a, _), :on_seabed(b, _)) => -crawling_step <= b - a <= crawling_step
     (:on_polyp(a), :on_polyp(b)) => a == b or polyps[a].parent == b or polyps[b].parent == a
-    (:on_seabed(x), :on_polyp(polyp)) | (:on_polyp(polyp), :on_seabed(x)) =>
+    (:on_seabed(x, _), :on_polyp(polyp)) | (:on_polyp(polyp), :on_seabed(x, _)) =>
       polyps[polyp].parent is none and polyps[polyp].spot.x == x
   }
 }
 
-fn Star.roam(edit self, x: Across) {
+// Returns the x of a roaming star's next step. At the edge of the scene, it turns round instead.
+fn Star.roam_from(edit self, x: Across) -> Across {
   step = if @roams_east { crawling_step } else { -crawling_step }
-  if Across.of(x + step) is some(next) {
-    @place = :on_seabed(next)
-  } else {
-    @roams_east = not @roams_east
-  }
+  if Across.of(x + step) is some(next) { return next }
+  @roams_east = not @roams_east
+  x
 }
 
-fn step_to_colony(coral: Coral, x: Across, goal: Size) -> Place {
-  gap = foot_x(coral, goal) - x
+// Returns where a step from `from` to `x` ends. A star that's under an overhang keeps to the ground
+// there for as long as that's overhung, and any other goes over the top of the stones.
+fn step_on_seabed(seabed: Seabed, from: Spot, x: Across) -> Place {
+  if seabed.overhangs(from) {
+    to = seabed.rest_from(Spot { x, y: from.y })
+    if seabed.overhangs(to) { return :on_seabed(x, to.y) }
+  }
+
+  :on_seabed(x, none)
+}
+
+fn step_to_colony(coral: Coral, seabed: Seabed, from: Spot, goal: Size) -> Place {
+  gap = foot_x(coral, goal) - from.x
   if gap == 0 { return :on_polyp(coral.polyps[goal].foot) }
-  :on_seabed(x + gap.clamp(-crawling_step, crawling_step))
+  step_on_seabed(seabed, from, from.x + gap.clamp(-crawling_step, crawling_step))
 }
 
 // The way leads outward if the goal grew from here, and otherwise back toward the foot and off it.
-fn step_along_coral(coral: Coral, here: Size, goal: Size) -> Place {
+fn step_along_coral(coral: Coral, seabed: Seabed, here: Size, goal: Size) -> Place {
   if here == goal { return :on_polyp(here) }
   var outer = goal
   while coral.polyps[outer].parent is some(inner) {
@@ -254,13 +283,11 @@ fn step_along_coral(coral: Coral, here: Size, goal: Size) -> Place {
     outer = inner
   }
 
-  step_down(coral, here)
+  step_down(coral, seabed, here)
 }
 
-fn step_down(coral: Coral, here: Size) -> Place {
-  if coral.polyps[here].parent is some(inner) {
-    :on_polyp(inner)
-  } else {
-    :on_seabed(foot_x(coral, here))
-  }
+fn step_down(coral: Coral, seabed: Seabed, here: Size) -> Place {
+  polyp = coral.polyps[here]
+  if polyp.parent is some(inner) { return :on_polyp(inner) }
+  step_on_seabed(seabed, polyp.spot, polyp.spot.x)
 }

@@ -18,7 +18,9 @@ fn stems(places: [(Across, Int)]) -> Coral {
 
 fn grow(edit coral: Coral, parent: Size, spot: Spot) { coral.bud(parent, spot, 0) }
 
-fn walker(x: Across) -> Star { Star { place: :on_seabed(x), roams_east: true } }
+fn walker(x: Across, level: Down? = none) -> Star {
+  Star { place: :on_seabed(x, level), roams_east: true }
+}
 
 fn catches(coral: Coral, by_polyp: [(Int, Int)]) -> List<Int> {
   var recent = List.filled(coral.polyps.size, 0)
@@ -60,7 +62,7 @@ test "a star moves house by climbing down, crossing the seabed and climbing up" 
   }
 
   down: List<Place> = [:on_polyp(1), :on_polyp(0)]
-  across = [100, 112, 124, 130].map(x => Place.on_seabed(x))
+  across = [100, 112, 124, 130].map(x => Place.on_seabed(x, none))
   up = [6, 7, 8, 9, 10].map(polyp => Place.on_polyp(polyp))
   expect path == down + across + up
 }
@@ -69,7 +71,7 @@ test "a star with no home turns back at the edge of the scene" {
   var star = walker(scene_width - 12)
   for _ in 0..4 { star.crawl(Coral(), mud) }
 
-  expect star.place == :on_seabed(scene_width - 24)
+  expect star.place == :on_seabed(scene_width - 24, none)
 }
 
 test "a star with no home climbs down, and roams" {
@@ -80,7 +82,7 @@ test "a star with no home climbs down, and roams" {
     path.push(star.place)
   }
 
-  expect path == [:on_polyp(1), :on_polyp(0), :on_seabed(100), :on_seabed(112)]
+  expect path == [:on_polyp(1), :on_polyp(0), :on_seabed(100, none), :on_seabed(112, none)]
 }
 
 // The lower stone reaches from x = 1040 to 1160, and the upper one from 880 to 1240.
@@ -94,25 +96,20 @@ const overhang = Seabed {
 
 test "a star stays under an overhang until it crawls out or meets a stone" {
   (roams_east, steps, end) = each((false, 11, 868), (true, 4, 1048))
-  var star = Star { place: :on_seabed(1000), roams_east, level: 1399 }
+  var star = Star { place: :on_seabed(1000, 1399), roams_east }
   for _ in 0..steps {
     expect star.spot(Coral(), overhang).y == 1399
     star.crawl(Coral(), overhang)
   }
 
-  expect star.spot(Coral(), overhang) == overhang.surface_at(end) and star.level is none
+  expect star.spot(Coral(), overhang) == overhang.surface_at(end)
+  expect star.place == :on_seabed(end, none)
 }
 
 test "a star crawls out from under an overhang to reach a home on top of it" {
   var coral = Coral()
   coral.settle(:whip, overhang.surface_at(976), 0)
-  var star = Star {
-    place: :on_seabed(1000),
-    home: home_on(coral, 0),
-    roams_east: false,
-    level: 1399,
-  }
-
+  var star = Star { place: :on_seabed(1000, 1399), home: home_on(coral, 0), roams_east: false }
   var path = List<Spot>()
   while not star.is_at_home() {
     star.crawl(coral, overhang)
@@ -123,6 +120,6 @@ test "a star crawls out from under an overhang to reach a home on top of it" {
 }
 
 test "a star that has dropped is neither buried nor left in open water when stones are moved" {
-  expect Star { ..walker(1100), level: 1399 }.spot(Coral(), overhang).y == 1128
-  expect Star { ..walker(1100), level: 1128 }.spot(Coral(), mud).y == 1399
+  expect walker(1100, level: 1399).spot(Coral(), overhang).y == 1128
+  expect walker(1100, level: 1128).spot(Coral(), mud).y == 1399
 }

@@ -27,7 +27,7 @@ pub fn position_of(sea: Sea, polyp: Polyp, tick_part: F64) -> Vector {
 
 pub fn star_position(sea: Sea, star: Star, tick_part: F64) -> Vector {
   match star.place {
-    :on_seabed(_) => star.spot(sea.reef.coral, sea.reef.seabed).vector()
+    :on_seabed(_, _) => star.spot(sea.reef.coral, sea.reef.seabed).vector()
     :on_polyp(polyp) => position_of(sea, sea.reef.coral.polyps[polyp], tick_part)
   }
 }

@@ -116,7 +116,7 @@ test "a fan that's cut back to its foot still holds its stone, and grows again" 
   expect text_of(tab, ".polyps") == "137 polyps" and tab.is_visible("7 larvae to settle")
   tab.press_in("Stone 1", "left")
   expect place_of(tab, 1) == 644 and hint_of(tab) == stone_stays
-  expect saved_reef(tab).stars[0] is Star { place: :on_seabed(692), home: none, .. }
+  expect saved_reef(tab).stars[0] is Star { place: :on_seabed(692, _), home: none, .. }
   expect savings_at(saved_reef(tab), [(640, 1261)]) == [190_040]
   for _ in 0..3 {
     tab.click("+10 years")

@@ -36,7 +36,7 @@ test "the keyboard cuts below a star, which drops and chooses again within a mon
   tab.press("enter")
   expect text_of(tab, ".polyps") == "585 polyps"
   reef = saved_reef(tab)
-  expect reef.stars[1].place == :on_seabed(2422) and reef.stars[1].home is none
+  expect reef.stars[1].place is :on_seabed(2422, _) and reef.stars[1].home is none
   stem = census.branch_of(reef, reef.coral.polyps[polyp_at(reef, 2291, 988)].branch)
   expect stem.polyps == 22 and stem.recent_flakes.round() == 19.0
 
