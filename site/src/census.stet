@@ -1,7 +1,7 @@
 // The figures that the page shows about each colony and branch.
 import ./branches { lengths_by_branch, totals_by_branch }
 import ./coral { number_of }
-import ./larder { passed_on_by }
+import ./cut_rules { passed_on_by }
 import ./piece { Piece }
 import ./reef { Reef }
 import ./space { Spot }

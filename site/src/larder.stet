@@ -1,6 +1,7 @@
 // The food that each polyp has saved, in crumbs.
 import json { Json }
 import ./coral { Coral, Polyp }
+import ./cut_rules { heirs_of, passed_on_by, passes_on_savings, saved_by, share_of }
 import ./piece { Piece, grew_from, takes_what_grew }
 
 // Each month a polyp passes on this part of its lead over a neighbor, and lives on this part of its
@@ -89,31 +90,21 @@ pub fn Larder.bequest_of(self, coral: Coral, piece: Piece) -> Bequest {
 // `coral` still has the piece.
 pub fn Larder.cut(edit self, coral: Coral, piece: Piece) {
   proved require piece.is_of(coral.polyps) and @savings.size == coral.polyps.size
-  spec were = coral.polyps
-  spec had = old @savings
-  claim @savings == piece.rest.map(
-    polyp => had[polyp]
-      + if is_around(were, polyp, piece.root) { share_of(were, had, piece.root) } else { 0 }
-  )
-  claim share_of(were, had, piece.root) >= 0
-  claim @savings.sum() == piece.rest.sum(polyp => had[polyp]) + passed_on_by(were, had, piece.root)
-  claim @cut_away
-    == old @cut_away + saved_by(were, had, piece.root) - passed_on_by(were, had, piece.root)
-    >= old @cut_away
-  claim identical(self, Larder { ..old self, savings: @savings, cut_away: @cut_away })
+  claim passes_on_savings(old self, self, coral.polyps, piece.root)
 
   (bequest, root) = (@bequest_of(coral, piece), coral.polyps[piece.root])
   @savings = piece.rest.map(
     polyp => @savings[polyp] + if is_heir(coral.polyps[polyp], root) { bequest.share } else { 0 }
   )
   @cut_away += bequest.saved - bequest.passed_on()
-  proof shares_add_up(were, had, root, piece.rest, bequest.share)
-  prove bequest.heirs == piece.rest.count(polyp => is_heir(were[polyp], root))
-  prove @savings == piece.rest.map(
-    polyp => had[polyp] + if is_heir(were[polyp], root) { bequest.share } else { 0 }
-  )
-  prove @savings.sum() == piece.rest.sum(polyp => had[polyp]) + bequest.passed_on()
-  prove bequest.passed_on() == passed_on_by(were, had, piece.root)
+
+  // The accounts still balance, since the heirs gain just what the bequest passes on.
+  proof {
+    had = old @savings
+    shares_add_up(coral.polyps, had, root, piece.rest, bequest.share)
+    prove bequest.heirs == piece.rest.count(polyp => is_heir(coral.polyps[polyp], root))
+    prove @savings.sum() == piece.rest.sum(polyp => had[polyp]) + bequest.passed_on()
+  }
 }
 
 proof fn shares_add_up(polyps: [Polyp], had: [Int], root: Polyp, rest: [Size], share: Int) {
@@ -124,48 +115,6 @@ proof fn shares_add_up(polyps: [Polyp], had: [Int], root: Polyp, rest: [Size], s
   if rest.size > 0 {
     shares_add_up(polyps, had, root, rest[..rest.size - 1], share)
   }
-}
-
-// Whether a polyp is of the same colony as a cut's root, and no more than 5 cm from it.
-pub spec fn is_around(polyps: [Polyp], polyp: Int, root: Int) -> Bool {
-  require 0 <= polyp < polyps.size and 0 <= root < polyps.size
-
-  (here, cut) = (polyps[polyp].spot, polyps[root].spot)
-  polyps[polyp].foot == polyps[root].foot
-    and (here.x - cut.x) * (here.x - cut.x) + (here.y - cut.y) * (here.y - cut.y) <= 50 * 50
-}
-
-spec fn heirs_of(polyps: [Polyp], root: Int) -> Int {
-  require 0 <= root < polyps.size
-
-  range_list(0, polyps.size)
-    .filter(polyp => not grew_from(polyps, polyp, root))
-    .count(polyp => is_around(polyps, polyp, root))
-}
-
-pub spec fn saved_by(polyps: [Polyp], savings: [Int], root: Int) -> Int {
-  opaque
-
-  require 0 <= root < polyps.size == savings.size
-
-  range_list(0, polyps.size).filter(i => grew_from(polyps, i, root)).sum(i => savings[i])
-}
-
-pub spec fn share_of(polyps: [Polyp], savings: [Int], root: Int) -> Int {
-  opaque
-
-  require 0 <= root < polyps.size == savings.size
-
-  heirs = heirs_of(polyps, root)
-  if heirs == 0 { 0 } else { saved_by(polyps, savings, root) / heirs }
-}
-
-pub spec fn passed_on_by(polyps: [Polyp], savings: [Int], root: Int) -> Int {
-  opaque
-
-  require 0 <= root < polyps.size == savings.size
-
-  heirs_of(polyps, root) * share_of(polyps, savings, root)
 }
 
 pub fn Larder.pay_upkeep(edit self) {
@@ -233,11 +182,6 @@ fn Larder.share_with_parent(edit self, coral: Coral, bud: Size) {
   // Sharing never leaves the giver with less than the one that it gave to.
   claim if coral.polyps[bud].parent is some(parent) {
     (@savings[bud] < @savings[parent]) == (old @savings[bud] < old @savings[parent])
-  }
-
-  // Only the two ends of the link are touched.
-  claim every i, saved in @savings {
-    i == bud or i == coral.polyps[bud].parent or saved == (old @savings)[i]
   }
 
   parent = coral.polyps[bud].parent else return

@@ -1,15 +1,16 @@
 // The whole scene, and the rules that tie its parts together. The simulation and the visitor only
 // ever propose a change, and the functions here decide whether it happens.
 import json { Json }
-import ./branches { length_of, total_of }
-import ./coral { Coral, are_apart, can_link, is_rest_of, tentacle_reach }
-import ./larder { Larder, after_sharing, after_upkeep, is_around, passed_on_by, saved_by, share_of }
-import ./piece { Piece, grew_from }
+import ./branches { total_of }
+import ./coral { Coral, are_apart, can_link, tentacle_reach }
+import ./cut_rules
+import ./larder { Larder, after_sharing, after_upkeep }
+import ./piece { Piece }
 import ./seabed { Seabed, Stone }
 import ./snow { Fate, Flake, Snow, drifts_on, none_returns }
 import ./space { Across, Spot, Vector, scene_width }
 import ./species { Depth, Species, crumbs_a_flake }
-import ./stars { Star, best_branch, home_on, is_best, is_one_step, shortest_home }
+import ./stars { Star, best_branch, home_on, homes_stay_sound, is_best, is_one_step }
 
 pub const ticks_a_month = 5
 pub const most_colonies = 9
@@ -166,7 +167,7 @@ pub fn Reef.settle(edit self, species: Species, x: Across) {
   @recent_catch.push(0)
 }
 
-spec fn Reef.has_coral_on(self, stone: Stone) -> Bool {
+pub spec fn Reef.has_coral_on(self, stone: Stone) -> Bool {
   any i, polyp in @coral.polyps { polyp.foot == i and stone.holds(polyp.spot) }
 }
 
@@ -288,111 +289,17 @@ pub fn Reef.bud(edit self, parent: Size, spot: Spot) -> Bool {
 // Cuts away a polyp, and everything that grew from it.
 pub fn Reef.cut(edit self, root: Size) {
   require root < @coral.polyps.size
-  spec were = old @coral.polyps
-  spec rest = range_list(0, were.size).filter(polyp => not grew_from(were, polyp, root))
-
-  // Just that piece goes. Every other polyp keeps its spot, parent, branch and recent catch.
-  claim is_rest_of(were, @coral.polyps, rest)
-  claim @recent_catch == rest.map(polyp => (old @recent_catch)[polyp])
-  claim @coral.cut_away.polyps == old @coral.cut_away.polyps + were.size - rest.size
-
-  // Its savings are split equally, in whole crumbs, among those of its colony that are left within
-  // 5 cm.
-  spec had = old @larder.savings
-  claim @larder.savings == rest.map(
-    polyp => had[polyp] + if is_around(were, polyp, root) { share_of(were, had, root) } else { 0 }
-  )
-
-  // No polyp that's left is the poorer, and no food crosses to another colony.
-  claim every i, polyp in rest { @larder.savings[i] >= had[polyp] }
-  claim every i, polyp in rest {
-    were[polyp].foot == were[root].foot or @larder.savings[i] == had[polyp]
-  }
-
-  // A cut makes no food and loses none, and passes on the figure that census.stet gives.
-  spec kept = rest.sum(polyp => had[polyp])
-  claim (@larder.savings.sum() - kept) + (@larder.cut_away - old @larder.cut_away)
-    == saved_by(were, had, root)
-  claim @larder.cut_away >= old @larder.cut_away
-  claim @larder.savings.sum() - kept == passed_on_by(were, had, root)
-
-  // Whatever isn't passed on is counted as cut away, and no other account changes.
-  claim @larder.cut_away == old @larder.cut_away + old @larder.savings.sum() - @larder.savings.sum()
-  claim @larder.received == old @larder.received
-    and @larder.spent_on_buds == old @larder.spent_on_buds
-    and @larder.spent_on_living == old @larder.spent_on_living
-
-  // Cutting a foot gives back a larva, and a stone is then held just if a foot that's left holds
-  // it.
-  claim @larvae_left() == (old self).larvae_left() + Int(were[root].parent is none)
-  claim every stone in @seabed.stones {
-    @has_coral_on(stone) == any i, polyp in were {
-      i != root and polyp.parent is none and stone.holds(polyp.spot)
-    }
-  }
-
-  // A star drops straight down just if it's on the piece.
-  claim every i, was in old @stars {
-    match was.place {
-      :on_seabed(_, _) => @stars[i].place == was.place
-      :on_polyp(polyp) => if grew_from(were, polyp, root) {
-        @stars[i].place is :on_seabed(x, _) and x == were[polyp].spot.x
-      } else {
-        @stars[i].place is :on_polyp(now) and rest[now] == polyp
-      }
-    }
-  }
-
-  // It lands on the first stone or mud below it.
-  claim every i, was in old @stars {
-    if was.place is :on_polyp(polyp) and grew_from(were, polyp, root) {
-      @seabed.is_fall(were[polyp].spot, @stars[i].spot(@coral, @seabed))
-    }
-  }
-
-  // No star at all is left higher than it was, or is put inside stone or mud.
-  claim every i, was in old @stars {
-    (from, to) = (was.spot(old @coral, @seabed), @stars[i].spot(@coral, @seabed))
-    to.y >= from.y and (to == from or not @seabed.is_solid(to))
-  }
-
-  // A star keeps its home and its perch, unless the perch goes or the branch is left too short.
-  claim every i, was in old @stars {
-    if was.home is some(home)
-        and not grew_from(were, home.perch, root)
-        and rest.count(polyp => were[polyp].branch == home.branch) >= shortest_home {
-      @stars[i].home is some(now)
-        and rest[now.branch] == home.branch
-        and rest[now.perch] == home.perch
-    } else {
-      @stars[i].home is none
-    }
-  }
+  claim cut_rules.takes_just_the_piece(old self, self, root)
+  claim cut_rules.passes_on_savings(old @larder, @larder, old @coral.polyps, root)
+  claim cut_rules.drops_its_stars(old self, self, root)
+  claim cut_rules.spares_sound_homes(old self, self, root)
 
   piece = Piece(@coral.polyps, root)
   @stars = @stars.map(star => star.after_cut(@coral, piece, @seabed))
   @recent_catch = piece.rest_of(@recent_catch)
   @larder.cut(@coral, piece)
   @coral.cut(piece)
-  prove every i, was in old @stars {
-    was.home is none or @stars[i].home is not some(now) or now.is_sound(@coral)
-  } by {
-    if @stars[i].home is some(now) and was.home is some(home) {
-      prove home.is_sound(old @coral) and not was.loses_home(old @coral, piece)
-      prove not piece.takes[home.branch]
-      prove now.branch < piece.rest.size and piece.rest[now.branch] == home.branch
-      prove now.perch < piece.rest.size and piece.rest[now.perch] == home.perch
-      prove @coral.polyps[now.perch].branch == now.branch
-      prove length_of(@coral, now.branch) >= shortest_home
-    }
-  }
-
-  prove every i, polyp in were {
-    i == root
-      or polyp.parent is not none
-      or (@coral.polyps[piece.place_after(i)].spot == polyp.spot
-        and @coral.polyps[piece.place_after(i)].foot == piece.place_after(i))
-  }
+  proof homes_stay_sound(old @stars, @stars, old @coral, @coral, piece)
 }
 
 pub fn Reef.add_flake(edit self, position: Vector) {

@@ -1,6 +1,6 @@
 // Brittle stars: how one chooses a home, and how it gets there.
 import ./branches { length_of, lengths_by_branch, total_of, totals_by_branch }
-import ./coral { Coral }
+import ./coral { Coral, is_rest_of }
 import ./piece { Piece }
 import ./seabed { Seabed }
 import ./space { Across, Down, Spot, scene_width }
@@ -211,6 +211,32 @@ pub fn Star.after_cut(self, coral: Coral, piece: Piece, seabed: Seabed) -> Star 
   }
 
   Star { ..self, place, home }
+}
+
+// A home that's kept through a cut will still bear its star, and still has its perch.
+pub proof fn homes_stay_sound(
+  were: [Star],
+  are: [Star],
+  before: Coral,
+  after: Coral,
+  piece: Piece,
+) {
+  require piece.is_of(before.polyps) and is_rest_of(before.polyps, after.polyps, piece.rest)
+  require every branch, was in piece.rest {
+    length_of(after, branch) == piece.rest.count(polyp => before.polyps[polyp].branch == was)
+  }
+
+  require were.size == are.size and every i, star in are {
+    star.home is not some(now)
+      or (were[i].home is some(was)
+        and was.is_sound(before)
+        and not (piece.takes[was.branch] or piece.takes[was.perch])
+        and piece.rest.count(polyp => before.polyps[polyp].branch == was.branch) >= shortest_home
+        and now.branch == piece.place_after(was.branch)
+        and now.perch == piece.place_after(was.perch))
+  }
+
+  claim every star in are { star.home is not some(now) or now.is_sound(after) }
 }
 
 // Takes one step toward home. If it has none, it climbs down and roams the seabed.
