@@ -3,10 +3,12 @@ import browser
 import widgets/toasts
 import ./grip
 import ./hand
+import ./larva
 import ./paint/layer { Pen, pen_of }
 import ./paint/marks
 import ./paint/painter { Painter }
 import ./paint/tint { tint_of }
+import ./prune
 import ./space { scene_height, scene_width }
 import ./visit
 
@@ -34,7 +36,7 @@ pub fn play(canvas: HTMLCanvasElement) {
     }
 
     pen = pen_of(canvas)
-    shows_flow = visit.lens == :flow or (grip.stone is not none and hand.piece is none)
+    shows_flow = visit.lens == :flow or (grip.stone is not none and prune.piece is none)
     painter.glide(visit.sea, visit.tick_part, seconds, shows_flow)
     painter.paint(pen, visit.sea, visit.colonies, visit.lens, visit.tick_part)
     paint_marks(pen)
@@ -49,13 +51,13 @@ fn paint_marks(pen: Pen) {
     )
   }
 
-  pointer = hand.pointer else return
+  aim = hand.aim else return
   if hand.branch is some(branch) { marks.paint_branch(pen, visit.sea, branch, visit.tick_part) }
-  if hand.piece is some(piece) { marks.paint_piece(pen, visit.sea, piece, visit.tick_part) }
-  marks.paint_pointer(pen, pointer)
-  if hand.landing is some(landing) {
+  if prune.piece is some(piece) { marks.paint_piece(pen, visit.sea, piece, visit.tick_part) }
+  marks.paint_pointer(pen, aim)
+  if larva.landing is some(landing) {
     number = visit.sea.reef.coral.larvae_settled(hand.species) + 1
-    marks.paint_landing(pen, pointer, landing.vector(), tint_of(hand.species, number))
+    marks.paint_landing(pen, aim, landing.vector(), tint_of(hand.species, number))
   }
 }
 

@@ -1,7 +1,7 @@
 // Moving a stone. It slides over the seabed as it's dragged, so wherever a drag is cut short, the
 // stone is already somewhere that it may stay.
 import ./attention
-import ./hand
+import ./prune
 import ./reef { Refusal }
 import ./space { Across, scene_width }
 import ./visit
@@ -48,7 +48,7 @@ pub fn focus_on(which: Size?) {
 
 pub fn follow_keys() {
   attention.turn_to_keys()
-  if @focused is not none { hand.unmark() }
+  if @focused is not none { prune.unmark() }
 }
 
 pub fn follow_pointer(event: PointerEvent) {

@@ -2,7 +2,9 @@
 import ./census
 import ./grip
 import ./hand
+import ./larva
 import ./lens { shade_colors }
+import ./prune
 import ./reef { Refusal }
 import ./species { crumbs_a_flake }
 import ./visit
@@ -25,7 +27,7 @@ pub view Hint() {
 }
 
 fn piece_report() -> Text? {
-  cutting = try hand.cutting
+  cutting = try prune.cutting
   polyps = cutting.polyps.with_noun("polyp", "polyps")
   extent = if cutting.is_whole_colony { "this is the whole colony, of" } else { "this piece has" }
   homes = match cutting.homes_lost {
@@ -34,7 +36,7 @@ fn piece_report() -> Text? {
     else => "{cutting.homes_lost} stars would lose their homes."
   }
 
-  next = if hand.awaits_tap { " Tap there again to cut it." } else { "" }
+  next = if prune.awaits_tap { " Tap there again to cut it." } else { "" }
   "{cutting.colony}: {extent} {polyps}. {food_report(cutting.crumbs_passed_on)} {homes}{next}"
 }
 
@@ -81,12 +83,12 @@ fn larva_advice() -> Text {
     return "All your larvae have settled. Point at a branch to see how it's feeding."
   }
 
-  if hand.pointer is none {
+  if hand.aim is none {
     return "Pick a spot in the water to settle a larva below it, or drag a stone to bend the current."
   }
 
-  if hand.landing is none {
-    if hand.has_just_settled {
+  if larva.landing is none {
+    if larva.has_just_settled {
       return "Your larva has settled. Pick another spot for the next."
     }
 

@@ -5,6 +5,8 @@ import ./attention
 import ./film
 import ./grip
 import ./hand
+import ./press
+import ./prune
 import ./seabed { Stone }
 import ./space { Vector, scene_height, scene_width }
 import ./visit
@@ -22,7 +24,7 @@ pub view Scene() {
         grip.follow_pointer(event)
         if event.button == 0 and not is_finger(event) { press_to_cut(event) }
       }
-      on.lostpointercapture={if not is_finger(event) { hand.let_go() }}
+      on.lostpointercapture={if not is_finger(event) { press.let_go() }}
     >
       <canvas
         id="reef"
@@ -41,7 +43,7 @@ fn press_to_cut(event: PointerEvent) {
   if not hand.is_pruning or grip.is_holding { return }
   pressed = browser.event_of(event.handle)?.target?.as<HTMLElement>() else return
   pressed.set_pointer_capture(event.id)
-  hand.press_at(scene_position(event))
+  press.press_at(scene_position(event))
 }
 
 view Water() {
@@ -57,7 +59,7 @@ view Water() {
     on.keydown={
       if step_of(event) is some(step) {
         event.prevent_default()
-        hand.move_pointer(step)
+        hand.steer(step)
         follow_pointer()
       }
 
@@ -70,7 +72,7 @@ view Water() {
         hand.use_tool()
         follow_pointer()
       } else {
-        hand.click(position_of(event), event.click_count, is_finger(event))
+        press.click(position_of(event), event.click_count, is_finger(event))
       }
     }
   ></button>
@@ -80,11 +82,11 @@ view Water() {
 view StoneHandle(number: Size, stone: Stone) {
   var press_on_coral: Vector? = none
 
-  fn press(event: PointerEvent) {
+  fn go_down(event: PointerEvent) {
     position = scene_position(event)
-    @press_on_coral = if hand.would_prune(position) { position } else { none }
+    @press_on_coral = if prune.has_coral_at(position) { position } else { none }
     if @press_on_coral is none {
-      hand.unmark()
+      prune.unmark()
       grip.take_hold(number, event.id, position.x, event.client_x)
     }
   }
@@ -92,7 +94,7 @@ view StoneHandle(number: Size, stone: Stone) {
   <div
     class="stone"
     class.anchored={visit.sea.reef.is_anchored(stone)}
-    class.behind-coral={hand.piece is not none}
+    class.behind-coral={prune.piece is not none}
     role="slider"
     tabindex="0"
     aria-label="Stone {number + 1}"
@@ -110,7 +112,7 @@ view StoneHandle(number: Size, stone: Stone) {
     }
     on.focus={grip.focus_on(number)}
     on.blur={if not keeps_focus(".stone") { grip.focus_on(none) }}
-    on.pointerdown={if event.button == 0 { press(event) }}
+    on.pointerdown={if event.button == 0 { go_down(event) }}
     on.mousedown={
       // If the stone took the focus from the water, that would lose the mark.
       if @press_on_coral is not none { event.prevent_default() }
@@ -126,9 +128,9 @@ view StoneHandle(number: Size, stone: Stone) {
     }
     on.click={
       position = scene_position(event)
-      is_swipe = is_finger(event) and not position.is_within(hand.longest_stray, @press_on_coral)
+      is_swipe = is_finger(event) and not position.is_within(press.longest_stray, @press_on_coral)
       if @press_on_coral is not none and not is_swipe {
-        hand.click(position, event.click_count, is_finger(event))
+        press.click(position, event.click_count, is_finger(event))
       }
     }
     on.pointerup={grip.let_go(event.id)}
@@ -145,7 +147,7 @@ view StoneHandle(number: Size, stone: Stone) {
 }
 
 fn follow_pointer() {
-  if hand.pointer is some(pointer) { center_on(pointer.x) }
+  if hand.aim is some(aim) { center_on(aim.x) }
 }
 
 // A narrow window shows only part of the seabed, so it follows whatever the keys are steering.

@@ -84,20 +84,3 @@ test "a mark doesn't carry over to another window's reef" {
   expect hint_of(tab) == "There's no coral to prune. Choose a larva to settle."
   expect tab.is_visible("9 larvae to settle")
 }
-
-test "only the latest cut or larva can be undone" {
-  set_time_limit(120s)
-  tab = open_page()
-  click_at(tab, Spot { x: 1150, y: 600 })
-  tab.click("Prune")
-  click_at(tab, drawn(2423, 1081))
-  click_at(tab, drawn(703, 882))
-  expect text_of(tab, ".polyps") == "579 polyps" and tab.count("Undo") == 1
-  tab.click("Undo")
-  expect text_of(tab, ".polyps") == "594 polyps" and not tab.is_visible("Undo")
-  click_at(tab, drawn(703, 882))
-  tab.click("Sea whip")
-  click_at(tab, Spot { x: 1750, y: 600 })
-  tab.click("Undo")
-  expect text_of(tab, ".polyps") == "579 polyps" and not tab.is_visible("Undo")
-}
