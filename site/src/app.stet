@@ -2,7 +2,6 @@ import widgets/dialog
 import widgets/toasts
 import widgets/tooltips
 import ./attention
-import ./grip
 import ./hint { Hint }
 import ./keeping
 import ./logbook { Logbook }
@@ -17,8 +16,8 @@ claim never uses visit.show except [visit.clear_seabed, keeping.follow_other_tab
 view Page() {
   <main
     class="dark"
-    on.pointermove={if not attention.is_resting(event) { grip.follow_pointer(event) }}
-    on.keydown={if attention.is_for_page(event) { grip.follow_keys() }}
+    on.pointermove={if not attention.is_resting(event) { attention.turn_to_pointer(event) }}
+    on.keydown={if attention.is_for_page(event) { attention.turn_to_keys() }}
   >
     <div class="dive">
       <div class="porthole">

@@ -1,6 +1,7 @@
 // The loop that moves time on, and paints each frame.
 import browser
 import widgets/toasts
+import ./attention
 import ./grip
 import ./hand
 import ./larva
@@ -36,7 +37,7 @@ pub fn play(canvas: HTMLCanvasElement) {
     }
 
     pen = pen_of(canvas)
-    shows_flow = visit.lens == :flow or (grip.stone is not none and prune.piece is none)
+    shows_flow = visit.lens == :flow or (attention.stone is not none and prune.piece is none)
     painter.glide(visit.sea, visit.tick_part, seconds, shows_flow)
     painter.paint(pen, visit.sea, visit.colonies, visit.lens, visit.tick_part)
     paint_marks(pen)

@@ -1,7 +1,5 @@
 // Moving a stone. It slides over the seabed as it's dragged, so wherever a drag is cut short, the
 // stone is already somewhere that it may stay.
-import ./attention
-import ./prune
 import ./reef { Refusal }
 import ./space { Across, scene_width }
 import ./visit
@@ -20,41 +18,9 @@ pub data Snag { stone: Size, x: Across, refusal: Refusal }
 var hold: Hold? = none
 pub var snag: Snag? = none
 
-// The stone that the pointer is on, and the one that has the focus.
-var pointed: Size? = none
-var focused: Size? = none
+pub live held_stone = @hold?.stone
 
-// The stone that the hint and the flow lines are for.
-pub live stone: Size? = if @hold is some(hold) {
-  hold.stone
-} else if attention.is_on_keys {
-  @focused
-} else {
-  @pointed
-}
-
-pub live is_holding = @hold is not none
-
-pub fn point_at(which: Size?) { @pointed = which }
-
-pub fn focus_on(which: Size?) {
-  // A stone hears that it has the focus again each time that the visitor comes back to the tab.
-  if which == @focused { return }
-  @focused = which
-  if @is_holding { return }
-  @snag = none
-  if which is not none { follow_keys() }
-}
-
-pub fn follow_keys() {
-  attention.turn_to_keys()
-  if @focused is not none { prune.unmark() }
-}
-
-pub fn follow_pointer(event: PointerEvent) {
-  attention.turn_to_pointer(event)
-  if not @is_holding { @snag = none }
-}
+pub fn forget_snag() { @snag = none }
 
 pub fn take_hold(which: Size, pointer_id: Int, x: F64, window_x: F64) {
   @hold = Hold { stone: which, pointer_id, offset: x - F64(center_x(which)), window_x }

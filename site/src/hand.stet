@@ -9,16 +9,12 @@ import ./visit
 
 // Pointing picks out the nearest polyp that's drawn within this many millimeters.
 const pointing_reach = 26.0
-const keyboard_start = Vector { x: 1200.0, y: 900.0 }
 
 pub var species = Species.fan
 pub var is_pruning = false
 
 // The place in the scene that the pointer or the arrow keys have picked.
 pub var aim: Vector? = none
-
-// Whether it was the keys that moved it last.
-var is_steered = false
 
 // The branch that the aim is on. Pointing at coral is for looking, and settles no larva.
 pub live branch: Size? = if @is_pruning { none } else { branch_at(try @aim) }
@@ -51,29 +47,10 @@ pub fn aim_at(position: Vector?) {
   prune.mark_aim()
 }
 
-// A finger only marks by tapping, so that a second tap which slides a little keeps the first's
-// mark.
-pub fn hover(position: Vector, is_finger: Bool) {
-  @is_steered = false
-  if not (is_finger and @is_pruning) { aim_at(position) }
-}
-
-// The keys can scroll the water out from under a resting mouse, which mustn't spoil their aim.
-pub fn end_hover() {
-  if not @is_steered { look_away() }
-}
-
 pub fn look_away() {
   if not prune.awaits_tap { aim_at(none) }
 }
 
-pub fn steer(step: Vector) {
-  @is_steered = true
-  aim_at(((@aim else keyboard_start) + step).spot().vector())
-}
-
-// This is for Enter and Space. If nothing is aimed at yet, they only start the keys' aim.
 pub fn use_tool() {
-  position = @aim else return steer(Vector {})
-  if @is_pruning { prune.cut_piece() } else { larva.release(position) }
+  if @is_pruning { prune.cut_piece() } else { larva.release() }
 }

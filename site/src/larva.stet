@@ -22,7 +22,9 @@ fn landing_below(position: Vector) -> Spot? {
 
 pub fn note_new_aim() { @has_just_settled = false }
 
-pub fn release(position: Vector) {
+// Lets a larva go at the aim.
+pub fn release() {
+  position = hand.aim else return
   if hand.branch is not none { return }
   _ = visit.settle(hand.species, position.spot().x) catch refusal {
     return toasts.show(refusal.reason)

@@ -43,7 +43,7 @@ pub fn let_go() {
 pub fn click(position: Vector, count: Int, is_finger: Bool) {
   if not hand.is_pruning {
     hand.aim_at(position)
-    if count == 1 { larva.release(position) }
+    if count == 1 { larva.release() }
   } else if not is_finger and @press is some(press) {
     if press.may_cut and count == 1 { prune.cut_piece() }
     @press = none

@@ -21,7 +21,7 @@ pub view Scene() {
     <div
       class="scene"
       on.pointerdown={
-        grip.follow_pointer(event)
+        attention.turn_to_pointer(event)
         if event.button == 0 and not is_finger(event) { press_to_cut(event) }
       }
       on.lostpointercapture={if not is_finger(event) { press.let_go() }}
@@ -40,7 +40,7 @@ pub view Scene() {
 
 // What was pressed captures the pointer, so a slip from the water onto a stone is still a click.
 fn press_to_cut(event: PointerEvent) {
-  if not hand.is_pruning or grip.is_holding { return }
+  if not hand.is_pruning or grip.held_stone is not none { return }
   pressed = browser.event_of(event.handle)?.target?.as<HTMLElement>() else return
   pressed.set_pointer_capture(event.id)
   press.press_at(scene_position(event))
@@ -52,25 +52,27 @@ view Water() {
     aria-label={if hand.is_pruning { "Cut the marked piece" } else { "Settle a larva" }}
     aria-describedby="hint"
     on.pointermove={
-      if not attention.is_resting(event) { hand.hover(position_of(event), is_finger(event)) }
+      if not attention.is_resting(event) {
+        attention.aim_by_pointer(position_of(event), is_finger(event))
+      }
     }
-    on.pointerleave={hand.end_hover()}
+    on.pointerleave={attention.end_pointer_aim()}
     on.blur={if not keeps_focus(".water") { hand.look_away() }}
     on.keydown={
       if step_of(event) is some(step) {
         event.prevent_default()
-        hand.steer(step)
-        follow_pointer()
+        attention.aim_by_keys(step)
+        scroll_to_aim()
       }
 
       // A key that's held down would go on to cut the stump.
       if hand.is_pruning and event.repeat and event.key == "Enter" { event.prevent_default() }
     }
     on.click={
-      // A click that comes from the keyboard has no position of its own.
+      // A click that comes from the keyboard has no position of its own, so it needs an aim first.
       if event.click_count == 0 {
-        hand.use_tool()
-        follow_pointer()
+        if hand.aim is none { attention.aim_by_keys(Vector {}) } else { hand.use_tool() }
+        scroll_to_aim()
       } else {
         press.click(position_of(event), event.click_count, is_finger(event))
       }
@@ -105,13 +107,13 @@ view StoneHandle(number: Size, stone: Stone) {
     style.left="{percent(stone.center.x, scene_width)}%"
     style.top="{percent(stone.center.y, scene_height)}%"
     style.width="{percent(stone.half_width() * 2, scene_width)}%"
-    on.pointerenter={grip.point_at(number)}
+    on.pointerenter={attention.point_at_stone(number)}
     on.pointerleave={
-      grip.point_at(none)
-      if hand.is_pruning { hand.end_hover() }
+      attention.point_at_stone(none)
+      if hand.is_pruning { attention.end_pointer_aim() }
     }
-    on.focus={grip.focus_on(number)}
-    on.blur={if not keeps_focus(".stone") { grip.focus_on(none) }}
+    on.focus={attention.focus_on_stone(number)}
+    on.blur={if not keeps_focus(".stone") { attention.focus_on_stone(none) }}
     on.pointerdown={if event.button == 0 { go_down(event) }}
     on.mousedown={
       // If the stone took the focus from the water, that would lose the mark.
@@ -124,7 +126,9 @@ view StoneHandle(number: Size, stone: Stone) {
       if attention.is_resting(event) { return }
       position = scene_position(event)
       grip.drag(event.id, position.x, event.client_x)
-      if hand.is_pruning and not grip.is_holding { hand.hover(position, is_finger(event)) }
+      if hand.is_pruning and grip.held_stone is none {
+        attention.aim_by_pointer(position, is_finger(event))
+      }
     }
     on.click={
       position = scene_position(event)
@@ -138,7 +142,7 @@ view StoneHandle(number: Size, stone: Stone) {
     on.keydown={
       if step_of(event) is some(step) and step.x != 0.0 {
         event.prevent_default()
-        grip.follow_keys()
+        attention.turn_to_keys()
         grip.nudge(number, step.x.to_int_clamped())
         center_on(F64(visit.sea.reef.seabed.stones[number].center.x))
       }
@@ -146,7 +150,7 @@ view StoneHandle(number: Size, stone: Stone) {
   ></div>
 }
 
-fn follow_pointer() {
+fn scroll_to_aim() {
   if hand.aim is some(aim) { center_on(aim.x) }
 }
 
