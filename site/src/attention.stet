@@ -1,8 +1,9 @@
 // Whether the page is following the pointer or the keys. That's two questions, since a visitor can
 // aim in the water with one of them, and then use the other somewhere else.
-import ./grip
 import ./hand
+import ./press
 import ./prune
+import ./shifting
 import ./space { Vector }
 
 // The keys aim from here if nothing is aimed at yet.
@@ -23,7 +24,7 @@ var pointed_stone: Size? = none
 var focused_stone: Size? = none
 
 // The stone that the hint and the flow lines are for.
-pub live stone: Size? = if grip.held_stone is some(held) {
+pub live stone: Size? = if press.held_stone is some(held) {
   held
 } else if @used_last == :keys {
   @focused_stone
@@ -43,7 +44,7 @@ pub fn is_for_page(event: KeyEvent) -> Bool {
 
 pub fn turn_to_pointer(event: PointerEvent) {
   (@used_last, @pointer_place) = (:pointer, (event.client_x, event.client_y))
-  if grip.held_stone is none { grip.forget_snag() }
+  if press.held_stone is none { shifting.forget_snag() }
 }
 
 pub fn turn_to_keys() {
@@ -57,8 +58,8 @@ pub fn focus_on_stone(which: Size?) {
   // A stone hears that it has the focus again each time that the visitor comes back to the tab.
   if which == @focused_stone { return }
   @focused_stone = which
-  if grip.held_stone is not none { return }
-  grip.forget_snag()
+  if press.held_stone is not none { return }
+  shifting.forget_snag()
   if which is not none { turn_to_keys() }
 }
 

@@ -2,7 +2,6 @@
 import browser
 import widgets/toasts
 import ./attention
-import ./grip
 import ./hand
 import ./larva
 import ./paint/layer { Pen, pen_of }
@@ -10,6 +9,7 @@ import ./paint/marks
 import ./paint/painter { Painter }
 import ./paint/tint { tint_of }
 import ./prune
+import ./shifting
 import ./space { scene_height, scene_width }
 import ./visit
 
@@ -45,7 +45,7 @@ pub fn play(canvas: HTMLCanvasElement) {
 }
 
 fn paint_marks(pen: Pen) {
-  if grip.snag is some(snag) {
+  if shifting.snag is some(snag) {
     marks.paint_snag(
       pen,
       visit.sea.reef.seabed.with_stone_at(snag.stone, snag.x).stones[snag.stone],

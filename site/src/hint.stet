@@ -1,12 +1,12 @@
 // The line of help at the bottom of the scene, which follows what the visitor is doing.
 import ./attention
 import ./census
-import ./grip
 import ./hand
 import ./larva
 import ./lens { shade_colors }
 import ./prune
 import ./reef { Refusal }
+import ./shifting
 import ./species { crumbs_a_flake }
 import ./visit
 
@@ -55,7 +55,7 @@ test food_report {
 }
 
 fn stone_advice() -> Text? {
-  if grip.snag is some(snag) { return snag.refusal.reason }
+  if shifting.snag is some(snag) { return snag.refusal.reason }
   stone = visit.sea.reef.seabed.stones[try attention.stone]
   if visit.sea.reef.is_anchored(stone) { return Refusal.anchored.reason }
   "Drag the stone to bend the current. Piled up, stones lift a larva into faster water."

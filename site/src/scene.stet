@@ -1,17 +1,18 @@
-// The canvas, and the unseen controls that lie over it.
+// The canvas, and the unseen controls that lie over it. press.stet explains the order of a press's
+// events.
 import browser
-import page
 import ./attention
 import ./film
-import ./grip
 import ./hand
+import ./pointing { box_of, is_finger, position_in_scene, position_in_water, target_of }
 import ./press
 import ./prune
 import ./seabed { Stone }
+import ./shifting
 import ./space { Vector, scene_height, scene_width }
 import ./visit
 
-// An arrow key moves the pointer or a stone this many millimeters. With Shift, its steps are fine
+// An arrow key moves the aim or a stone this many millimeters. With Shift, its steps are fine
 // enough to single out a polyp.
 const key_step = 40.0
 const fine_key_step = 5.0
@@ -22,9 +23,11 @@ pub view Scene() {
       class="scene"
       on.pointerdown={
         attention.turn_to_pointer(event)
-        if event.button == 0 and not is_finger(event) { press_to_cut(event) }
+
+        // If the water had this handler itself, it would capture every press, and not just a cut's.
+        if target_of(event)?.matches(".water") == true { press.go_down(event, :water) }
       }
-      on.lostpointercapture={if not is_finger(event) { press.let_go() }}
+      on.lostpointercapture={press.let_go_of_mark(event)}
     >
       <canvas
         id="reef"
@@ -38,14 +41,6 @@ pub view Scene() {
   </div>
 }
 
-// What was pressed captures the pointer, so a slip from the water onto a stone is still a click.
-fn press_to_cut(event: PointerEvent) {
-  if not hand.is_pruning or grip.held_stone is not none { return }
-  pressed = browser.event_of(event.handle)?.target?.as<HTMLElement>() else return
-  pressed.set_pointer_capture(event.id)
-  press.press_at(scene_position(event))
-}
-
 view Water() {
   <button
     class="water"
@@ -53,7 +48,7 @@ view Water() {
     aria-describedby="hint"
     on.pointermove={
       if not attention.is_resting(event) {
-        attention.aim_by_pointer(position_of(event), is_finger(event))
+        attention.aim_by_pointer(position_in_water(event), is_finger(event))
       }
     }
     on.pointerleave={attention.end_pointer_aim()}
@@ -74,25 +69,13 @@ view Water() {
         if hand.aim is none { attention.aim_by_keys(Vector {}) } else { hand.use_tool() }
         scroll_to_aim()
       } else {
-        press.click(position_of(event), event.click_count, is_finger(event))
+        press.click(event, :water)
       }
     }
   ></button>
 }
 
-// While Prune is chosen, coral comes first where it overlaps a stone, so every foot can be reached.
 view StoneHandle(number: Size, stone: Stone) {
-  var press_on_coral: Vector? = none
-
-  fn go_down(event: PointerEvent) {
-    position = scene_position(event)
-    @press_on_coral = if prune.has_coral_at(position) { position } else { none }
-    if @press_on_coral is none {
-      prune.unmark()
-      grip.take_hold(number, event.id, position.x, event.client_x)
-    }
-  }
-
   <div
     class="stone"
     class.anchored={visit.sea.reef.is_anchored(stone)}
@@ -114,37 +97,24 @@ view StoneHandle(number: Size, stone: Stone) {
     }
     on.focus={attention.focus_on_stone(number)}
     on.blur={if not keeps_focus(".stone") { attention.focus_on_stone(none) }}
-    on.pointerdown={if event.button == 0 { go_down(event) }}
-    on.mousedown={
-      // If the stone took the focus from the water, that would lose the mark.
-      if @press_on_coral is not none { event.prevent_default() }
-
-      // The second half of a double click on a foot mustn't move the stone that the first freed.
-      if hand.is_pruning and event.click_count > 1 { grip.drop() }
-    }
+    on.pointerdown={press.go_down(event, :stone(number))}
+    on.mousedown={press.mouse_down_on_stone(event, number)}
     on.pointermove={
       if attention.is_resting(event) { return }
-      position = scene_position(event)
-      grip.drag(event.id, position.x, event.client_x)
-      if hand.is_pruning and grip.held_stone is none {
-        attention.aim_by_pointer(position, is_finger(event))
+      press.drag(event)
+      if hand.is_pruning and press.held_stone is none {
+        attention.aim_by_pointer(position_in_scene(event), is_finger(event))
       }
     }
-    on.click={
-      position = scene_position(event)
-      is_swipe = is_finger(event) and not position.is_within(press.longest_stray, @press_on_coral)
-      if @press_on_coral is not none and not is_swipe {
-        press.click(position, event.click_count, is_finger(event))
-      }
-    }
-    on.pointerup={grip.let_go(event.id)}
-    on.pointercancel={grip.let_go(event.id)}
+    on.pointerup={press.let_go_of_stone(event)}
+    on.pointercancel={press.let_go_of_stone(event)}
+    on.click={press.click(event, :stone(number))}
     on.keydown={
       if step_of(event) is some(step) and step.x != 0.0 {
         event.prevent_default()
         attention.turn_to_keys()
-        grip.nudge(number, step.x.to_int_clamped())
-        center_on(F64(visit.sea.reef.seabed.stones[number].center.x))
+        shifting.nudge(number, step.x.to_int_clamped())
+        center_on(F64(shifting.center_x(number)))
       }
     }
   ></div>
@@ -160,25 +130,10 @@ fn center_on(x: F64) {
   Window.scroll("stage", left.to_int_clamped(), 0)
 }
 
-fn box_of(selector: Str) -> page.Rect { page.rect(selector) else panic("the scene has gone") }
-
 // A control hears a blur when the visitor leaves the tab too, though the focus is still its own.
 fn keeps_focus(selector: Str) -> Bool { document.active_element?.matches(selector) == true }
 
-// Not every pen can hover, so one taps as a finger does.
-fn is_finger(event: PointerEvent) -> Bool { event.touch or event.pen }
-
 fn percent(part: Int, whole: Int) -> F64 { F64(part) * 100.0 / F64(whole) }
-
-fn scene_position(event: PointerEvent) -> Vector {
-  box = box_of(".scene")
-  Vector { x: event.client_x - box.x, y: event.client_y - box.y } * F64(scene_width) / box.width
-}
-
-// The event has to be from a handler on an element that's as large as the scene.
-fn position_of(event: PointerEvent) -> Vector {
-  Vector { x: event.x, y: event.y } * (F64(scene_width) / event.width)
-}
 
 fn step_of(event: KeyEvent) -> Vector? {
   length = if event.shift { fine_key_step } else { key_step }
