@@ -96,7 +96,7 @@ pub proof fn frees_a_larva_and_its_stone(before: Reef, after: Reef, root: Int) {
   prove every i in rest { i != root }
 }
 
-// It follows from rule 2 that a cut starves no polyp, and makes no food and loses none.
+// It follows from rule 2 that a cut robs no polyp, and makes no food and loses none.
 pub proof fn keeps_all_food(before: Larder, after: Larder, were: [Polyp], root: Int) {
   require 0 <= root < were.size == before.savings.size
   require passes_on_savings(before, after, were, root)
